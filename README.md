@@ -1,0 +1,3 @@
+# statblock
+
+Publishes a server's changing set of counters in one self-describing block of bytes, which a separate monitor can read without asking the server.
