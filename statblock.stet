@@ -4,6 +4,17 @@
 pub module
 
 import ./src/description
+import ./src/layout
+import ./src/memory
+import ./src/publisher
 
 pub type Kind = description.Kind
 pub type Field = description.Field
+pub type GroupId = layout.GroupId
+
+pub trait Memory = memory.Memory
+pub type Block = memory.Block
+
+pub type Publisher<M: Memory + Owned> = publisher.Publisher<M>
+pub type Group = publisher.Group
+pub type Refusal = publisher.Refusal

@@ -1,0 +1,121 @@
+// The server's side, which declares and retires groups.
+//
+// A monitor may read between any two stores, and the server may stop there for good. So the order
+// of the stores in this module matters.
+import ./description { Field }
+import ./layout { GroupId, word_size }
+import ./memory { Memory }
+import ./space { Space }
+
+// A call that's refused has changed nothing.
+pub type Refusal = full | name_in_use(Text) | duplicate_field(Text) | zero_byte(Text) | retired
+
+Refusal is Shown {
+  fn text(self) -> Text {
+    match self {
+      :full => "the statistics block has no room"
+      :name_in_use(name) => "there's already a group named {name}"
+      :duplicate_field(name) => "the group has two fields named {name}"
+      :zero_byte(_) => "a name or a unit has a zero byte in it"
+      :retired => "the group has been retired"
+    }
+  }
+}
+
+// The one writer of a block. It can't be copied, since two would give out the same room.
+pub unique type Publisher<M: Memory + Owned> {
+  pub readonly memory: M,
+  run: u64,
+  space: Space,
+  slot_count: Size = 0,
+  vacant_slots: List<Size> = [],
+  names: Set<Text> = Set(),
+}
+
+// A handle to some values that are read together. Use it only with the publisher that it came from.
+pub type Group { pub readonly id: GroupId, pub readonly name: Text, record: Size, size: Size }
+
+// Starts an empty directory in the memory, whatever that held before. Pass the current time, from
+// which monitors tell this run of the server from an earlier one.
+pub fn Publisher.new(take memory: M, started: Moment) -> Publisher<M> fails Refusal {
+  size = memory.size() / word_size * word_size
+  if size < layout.header_size { fail :full }
+
+  var block = take memory
+  run = next_run(block, started)
+
+  // The old directory has to be gone first, or its groups would be taken for the new run's.
+  block.store(layout.slot_count_at, 0)
+  block.store(layout.block_size_at, u64(size))
+  block.store(layout.run_at, run)
+  block.store(layout.magic_at, layout.magic)
+  Publisher { memory: block, run, space: Space(layout.header_size, size) }
+}
+
+// A run that takes over a block gets a new number even if the clock has stood still or gone back.
+fn next_run(memory: any Memory, started: Moment) -> u64 {
+  from_clock = u64.wrap(started.micros())
+  previous = memory.load(layout.run_at)
+  is_takeover = memory.load(layout.magic_at) == layout.magic
+  if is_takeover and previous >= from_clock { previous +% 1 } else { from_clock }
+}
+
+// Publishes a new group, whose values all start at zero.
+pub fn Publisher.declare(edit self, name: Str, fields: [Field]) -> Group fails Refusal {
+  if description.find_unwritable(name, fields) is some(text) { fail :zero_byte(text) }
+  if @names.has(name) { fail :name_in_use(name) }
+
+  var field_names = Set<Str>()
+  for field in fields {
+    if not field_names.add(field.name) { fail :duplicate_field(field.name) }
+  }
+
+  encoded = description.encode(name, fields)
+  size = layout.description_at(fields.size) + encoded.size
+  needs_new_slot = @vacant_slots.is_empty()
+  record = @space.reserve(size, if needs_new_slot { layout.slot_size } else { 0 }) else fail :full
+  @write_record(record, size, fields.size, encoded)
+
+  slot = @vacant_slots.pop() else @slot_count
+  slot_at = layout.slot_at(slot)
+  generation = if needs_new_slot { 1 } else { @memory.load(slot_at + layout.generation_at) + 1 }
+  @memory.store(slot_at + layout.record_start_at, u64(record))
+  @memory.store(slot_at + layout.record_size_at, u64(size))
+
+  // A monitor finds the group from here on, or for a new slot, once the count includes it.
+  @memory.store(slot_at + layout.generation_at, generation)
+  if needs_new_slot {
+    @slot_count += 1
+    @memory.store(layout.slot_count_at, u64(@slot_count))
+  }
+
+  @names.add(name)
+  Group { id: GroupId { run: @run, slot, generation }, name, record, size }
+}
+
+// Withdraws a group, and frees its slot, its room and its name. Its handles are refused from now
+// on.
+pub fn Publisher.retire(edit self, group: Group) fails Refusal {
+  if not @is_live(group.id) { fail :retired }
+
+  @memory.store(layout.slot_at(group.id.slot) + layout.generation_at, group.id.generation + 1)
+  @vacant_slots.push(group.id.slot)
+  @space.release(group.record, group.size)
+  @names.swap_remove(group.name)
+}
+
+fn Publisher.is_live(self, id: GroupId) -> Bool {
+  id.run == @run and @memory.load(layout.slot_at(id.slot) + layout.generation_at) == id.generation
+}
+
+fn Publisher.write_record(edit self, record: Size, size: Size, field_count: Size, encoded: [u8]) {
+  @memory.store(record + layout.own_size_at, u64(size))
+  @memory.store(record + layout.field_count_at, u64(field_count))
+  @memory.store(record + layout.sequence_at, 0)
+
+  description_at = record + layout.description_at(field_count)
+  for at in record + layout.values_at..description_at by word_size { @memory.store(at, 0) }
+  for at in 0..encoded.size by word_size {
+    @memory.store(description_at + at, encoded.load_le64(at))
+  }
+}
