@@ -17,4 +17,8 @@ pub type Block = memory.Block
 
 pub type Publisher<M: Memory + Owned> = publisher.Publisher<M>
 pub type Group = publisher.Group
+pub type Counter = publisher.Counter
+pub type Gauge = publisher.Gauge
+pub type FloatGauge = publisher.FloatGauge
+pub type Change = publisher.Change
 pub type Refusal = publisher.Refusal

@@ -23,19 +23,26 @@ pub const record_start_at = 8
 pub const record_size_at = 16
 pub const slot_size = 24
 
-// A group's record, from its start. The values are followed by a backup of each, and then by the
-// description.
+// A group's record, from its start. It has a cell for each field, and then the description.
 pub const own_size_at = 0
 pub const field_count_at = 8
 pub const sequence_at = 16
-pub const values_at = 24
+pub const cells_at = 24
+
+// A cell, from its start. Between updates, the backup equals the value.
+pub const value_at = 0
+pub const backup_at = 8
+pub const cell_size = 16
 
 // Tells a group from every other that has been in the block, even one that had the same name.
 pub data GroupId { run: u64, slot: Size, generation: u64 }
 
 pub fn slot_at(slot: Size) -> Int { header_size + slot * slot_size }
-pub fn backups_at(field_count: Size) -> Int { values_at + field_count * word_size }
-pub fn description_at(field_count: Size) -> Int { values_at + 2 * field_count * word_size }
+pub fn cell_at(field: Size) -> Int { cells_at + field * cell_size }
+pub fn description_at(field_count: Size) -> Int { cell_at(field_count) }
 
 // A slot's generation goes up by one when a group moves in, and again when that group is retired.
 pub fn is_occupied(generation: u64) -> Bool { generation % 2 == 1 }
+
+// A group's sequence number goes up with each update, and is odd while several values are changing.
+pub fn is_mid_update(sequence: u64) -> Bool { sequence % 2 == 1 }

@@ -1,14 +1,24 @@
-// The server's side, which declares and retires groups.
+// The server's side, which declares, updates and retires groups.
 //
 // A monitor may read between any two stores, and the server may stop there for good. So the order
 // of the stores in this module matters.
-import ./description { Field }
+part updates
+
+import ./description { Field, Kind }
 import ./layout { GroupId, word_size }
 import ./memory { Memory }
 import ./space { Space }
 
 // A call that's refused has changed nothing.
-pub type Refusal = full | name_in_use(Text) | duplicate_field(Text) | zero_byte(Text) | retired
+pub type Refusal =
+  | full
+  | name_in_use(Text)
+  | duplicate_field(Text)
+  | zero_byte(Text)
+  | no_such_field(Kind, Text)
+  | retired
+  | mixed_groups
+  | gauge_overflow
 
 Refusal is Shown {
   fn text(self) -> Text {
@@ -17,7 +27,10 @@ Refusal is Shown {
       :name_in_use(name) => "there's already a group named {name}"
       :duplicate_field(name) => "the group has two fields named {name}"
       :zero_byte(_) => "a name or a unit has a zero byte in it"
+      :no_such_field(kind, name) => "the group has no {kind.name} named {name}"
       :retired => "the group has been retired"
+      :mixed_groups => "an update has changes to more than one group"
+      :gauge_overflow => "a gauge would go outside the range of 64 bits"
     }
   }
 }
@@ -33,7 +46,13 @@ pub unique type Publisher<M: Memory + Owned> {
 }
 
 // A handle to some values that are read together. Use it only with the publisher that it came from.
-pub type Group { pub readonly id: GroupId, pub readonly name: Text, record: Size, size: Size }
+pub type Group {
+  pub readonly id: GroupId,
+  pub readonly name: Text,
+  record: Size,
+  size: Size,
+  cells: Map<Text, (Kind, Size)>,  // Each field's kind and position, by its name.
+}
 
 // Starts an empty directory in the memory, whatever that held before. Pass the current time, from
 // which monitors tell this run of the server from an earlier one.
@@ -65,9 +84,9 @@ pub fn Publisher.declare(edit self, name: Str, fields: [Field]) -> Group fails R
   if description.find_unwritable(name, fields) is some(text) { fail :zero_byte(text) }
   if @names.has(name) { fail :name_in_use(name) }
 
-  var field_names = Set<Str>()
-  for field in fields {
-    if not field_names.add(field.name) { fail :duplicate_field(field.name) }
+  var cells = Map<Text, (Kind, Size)>()
+  for index, field in fields {
+    if cells.put(field.name, (field.kind, index)) is not none { fail :duplicate_field(field.name) }
   }
 
   encoded = description.encode(name, fields)
@@ -90,7 +109,7 @@ pub fn Publisher.declare(edit self, name: Str, fields: [Field]) -> Group fails R
   }
 
   @names.add(name)
-  Group { id: GroupId { run: @run, slot, generation }, name, record, size }
+  Group { id: GroupId { run: @run, slot, generation }, name, record, size, cells }
 }
 
 // Withdraws a group, and frees its slot, its room and its name. Its handles are refused from now
@@ -114,7 +133,7 @@ fn Publisher.write_record(edit self, record: Size, size: Size, field_count: Size
   @memory.store(record + layout.sequence_at, 0)
 
   description_at = record + layout.description_at(field_count)
-  for at in record + layout.values_at..description_at by word_size { @memory.store(at, 0) }
+  for at in record + layout.cells_at..description_at by word_size { @memory.store(at, 0) }
   for at in 0..encoded.size by word_size {
     @memory.store(description_at + at, encoded.load_le64(at))
   }

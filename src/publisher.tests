@@ -57,3 +57,62 @@ test "a restarted server refuses the earlier run's handles, whatever the clock s
   expect group.id.run > old_group.id.run
   expect stats.retire(old_group) fails :retired
 }
+
+const site_fields: List<Field> = [
+  hits,
+  Field { name: "open", kind: :gauge },
+  Field { name: "load", kind: :float },
+]
+
+// The three values, after checking that the group is at rest.
+fn values(stats: Publisher<Block>, group: Group) -> (u64, Int, F64) {
+  bytes = stats.memory.bytes[group.record..]
+  expect bytes.load_le64(16) % 2 == 0
+  for at in [24, 40, 56] { expect bytes.load_le64(at) == bytes.load_le64(at + 8) }
+  (bytes.load_le64(24), Int.wrap(bytes.load_le64(40)), F64.from_bits(bytes.load_le64(56)))
+}
+
+test "changes are made one at a time or together, in order" {
+  var stats = new_publisher(512)
+  site = stats.declare("web", site_fields)
+  (requests, open, load) = (site.counter("hits"), site.gauge("open"), site.float("load"))
+  stats.apply(requests.add(2))
+  stats.apply(open.add(-3))
+  expect values(stats, site) == (2, -3, 0.0)
+  stats.apply_all([requests.add(1), open.set(9), load.set(0.5), open.add(1), requests.add(4)])
+  stats.apply_all([])
+  expect values(stats, site) == (7, 10, 0.5)
+}
+
+test "a handle is only given for a field of that name and kind" {
+  var stats = new_publisher(512)
+  site = stats.declare("web", site_fields)
+  expect site.counter("misses") fails :no_such_field(:counter, "misses")
+  expect site.gauge("hits") fails :no_such_field(:gauge, "hits")
+}
+
+test "a counter wraps, but an update that overflows a gauge is undone" {
+  var stats = new_publisher(512)
+  site = stats.declare("web", site_fields)
+  (requests, open) = (site.counter("hits"), site.gauge("open"))
+  (limit, step) = each((Int.max_value(), 1), (Int.min_value(), -1))
+  stats.apply_all([requests.add(u64.max_value()), requests.add(3), open.set(limit - step)])
+  expect stats.apply(open.add(2 * step)) fails :gauge_overflow
+  expect stats.apply_all([requests.add(1), open.add(step), open.add(step)]) fails :gauge_overflow
+  expect values(stats, site) == (2, limit - step, 0.0)
+}
+
+test "a retired group's handle can't write to the group that took its place" {
+  var stats = new_publisher(512)
+  gone = stats.declare("gone", site_fields)
+  stale = gone.counter("hits")
+  stats.apply(stale.add(5))
+  stats.retire(gone)
+  site = stats.declare("next", site_fields)
+  expect site.record == gone.record and values(stats, site) == (0, 0, 0.0)
+  before = copy stats.memory.bytes
+  expect stats.apply(stale.add(1)) fails :retired
+  expect stats.apply_all([stale.add(1)]) fails :retired
+  expect stats.apply_all([site.counter("hits").add(1), stale.add(1)]) fails :mixed_groups
+  expect stats.memory.bytes == before
+}
