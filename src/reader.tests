@@ -1,0 +1,59 @@
+import ./description { Field }
+import ./memory { Block }
+import ./publisher { Publisher }
+
+const hits = Field { name: "hits", kind: :counter }
+const web = GroupId { run: 1000, slot: 0, generation: 1 }
+const web_record = Record { start: 64, size: 56, field_count: 1 }
+
+// A block whose one group has counted 7 hits.
+fn sample_block() -> List<u8> {
+  var stats = Publisher.new(Block(120), Moment.from_ms(1))
+  stats.apply(stats.declare("web", [hits]).counter("hits").add(7))
+  stats.memory.bytes
+}
+
+fn with_word(at: Size, word: u64) -> List<u8> {
+  var bytes = sample_block()
+  bytes.store_le64(at, word)
+  bytes
+}
+
+fn header_of(bytes: [u8]) -> Header { read_header(bytes.size, at => bytes.load_le64(at)) }
+fn record_of(bytes: [u8]) -> Record? { find_record(0, bytes.size, at => bytes.load_le64(at)) }
+
+fn hits_in(bytes: [u8]) -> u64? {
+  var words = [u64(0)]
+  if read_values(web, web_record, edit words, at => bytes.load_le64(at)) { words[0] } else { none }
+}
+
+test "a group is found from the bytes alone" {
+  bytes = sample_block()
+  expect header_of(bytes) == Header { run: 1000, slot_count: 1 }
+  expect record_of(bytes) == web_record
+  expect read_description(web_record, at => bytes.load_le64(at))
+    == Description { name: "web", fields: [hits] }
+  expect hits_in(bytes) == 7
+}
+
+test "an impossible header is refused" {
+  expect header_of([]) fails :not_a_block
+  expect header_of(Block(120).bytes) fails :not_a_block
+  expect header_of(sample_block()[..119]) fails :truncated
+  expect header_of(with_word(24, each(4, u64.max_value()))) fails :bad_slot_count
+}
+
+test "an impossible record isn't followed" {
+  (at, word) = each((40, 65), (40, 72), (40, 1 << 62), (48, 0), (48, 48), (48, 64), (72, 2))
+  expect record_of(with_word(at, u64(word))) is none
+}
+
+test "the backup is read while an update is under way" {
+  var bytes = with_word(80, 3)
+  bytes.store_le64(88, 8)
+  expect hits_in(bytes) == 7
+}
+
+test "values aren't believed once the generation or the run has moved" {
+  expect hits_in(with_word(each(16, 32), 3)) is none
+}
