@@ -6,7 +6,12 @@ pub module
 import ./src/description
 import ./src/layout
 import ./src/memory
+import ./src/monitor
 import ./src/publisher
+import ./src/reader
+import ./src/reading
+
+pub type Attempts = monitor.Attempts
 
 pub type Kind = description.Kind
 pub type Field = description.Field
@@ -22,3 +27,9 @@ pub type Gauge = publisher.Gauge
 pub type FloatGauge = publisher.FloatGauge
 pub type Change = publisher.Change
 pub type Refusal = publisher.Refusal
+
+pub type Monitor = monitor.Monitor
+pub type Event = monitor.Event
+pub type Reading = reading.Reading
+pub type Number = reading.Number
+pub type Unreadable = reader.Unreadable
