@@ -25,15 +25,25 @@ pub type Monitor {
 }
 
 // A group's place and description can't change while it's live, so they're only read once.
-type Known { id: GroupId, record: Record, description: Description, is_reported: Bool = false }
+type Known {
+  id: GroupId,
+  record: Record,
+  description: Description,
+
+  // The last reading that was delivered. It's dropped with the group, so a difference never spans
+  // two owners of a slot.
+  words: List<u64>,
+  read_at: MonotonicTime? = none,
+}
 
 // A poll tries each group up to `attempts` times before it asks for a retry.
 pub fn Monitor.new(attempts: Attempts = 4) -> Monitor { Monitor { attempts } }
 
 // Reads a block that isn't changing, such as a stopped server's, and calls `visit` with each event.
 // A plain copy of a running server's block isn't good enough, as it can hold half of an update.
-pub fn Monitor.poll<E>(edit self, block: [u8], visit: fn(Event) fails E) fails Unreadable | E {
-  @poll_live(block.size, at => block.load_le64(at), visit)
+pub fn Monitor.poll<E>(edit self, block: [u8], now: MonotonicTime, visit: fn(Event) fails E)
+    fails Unreadable | E {
+  @poll_live(block.size, at => block.load_le64(at), now, visit)
 }
 
 // Reads a block that the server may be changing. `load` returns the word at an offset, which is
@@ -43,6 +53,7 @@ pub fn Monitor.poll_live<E>(
   edit self,
   block_size: Size,
   load: fn(Int) -> u64 fails E,
+  now: MonotonicTime,
   visit: fn(Event) fails E,
 ) fails Unreadable | E {
   header = reader.read_header(block_size, load)
@@ -52,7 +63,7 @@ pub fn Monitor.poll_live<E>(
   for slot in 0..header.slot_count {
     var is_done = false
     for _ in 0..@attempts {
-      is_done = @try_slot(header.run, slot, block_size, load, visit)
+      is_done = @try_slot(header.run, slot, block_size, load, now, visit)
       if is_done { break }
     }
 
@@ -82,6 +93,7 @@ inline fn Monitor.try_slot<E>(
   slot: Size,
   block_size: Size,
   load: fn(Int) -> u64 fails E,
+  now: MonotonicTime,
   visit: fn(Event) fails E,
 ) -> Bool fails E {
   id = GroupId { run, slot, generation: reader.read_generation(slot, load) }
@@ -104,14 +116,17 @@ inline fn Monitor.try_slot<E>(
   edit words = @scratch[..known.record.field_count]
   if not reader.read_values(id, known.record, edit words, load) { return false }
 
-  visit(:reading(Reading(id, known.description.name, known.description.fields, words)))
-  known.is_reported = true
+  elapsed = known.read_at.map(earlier => now - earlier)
+  visit(:reading(Reading(id, known.description, words, known.words, elapsed)))
+  known.words.copy_from(words)
+  known.read_at = now
   true
 }
 
 fn describe<E>(id: GroupId, block_size: Size, load: fn(Int) -> u64 fails E) -> Known? fails E {
   record = try reader.find_record(id.slot, block_size, load)
-  Known { id, record, description: try reader.read_description(record, load) }
+  description = try reader.read_description(record, load)
+  Known { id, record, description, words: List.filled(record.field_count, u64(0)) }
 }
 
 fn Monitor.remember<E>(edit self, take known: Known, visit: fn(Event) fails E) fails E {
@@ -123,7 +138,7 @@ fn Monitor.remember<E>(edit self, take known: Known, visit: fn(Event) fails E) f
 
 fn Monitor.forget<E>(edit self, slot: Size, visit: fn(Event) fails E) fails E {
   known = @groups[slot] else return
-  if known.is_reported { visit(:retired(known.id, known.description.name)) }
+  if known.read_at is not none { visit(:retired(known.id, known.description.name)) }
   @slots_by_name.swap_remove(known.description.name)
   @groups[slot] = none
 }

@@ -1,6 +1,7 @@
 import ./description { Field }
 import ./memory { Block }
 import ./publisher { Publisher }
+import ./reading { Number }
 
 const hits = Field { name: "hits", kind: :counter }
 
@@ -24,7 +25,7 @@ fn summary(event: Event) -> Text {
 
 fn Monitor.events(edit self, block: [u8]) -> List<Text> {
   var events = List<Text>()
-  @poll(block, event => events.push(summary(event)))
+  @poll(block, Clock.monotonic(), event => events.push(summary(event)))
   events
 }
 
@@ -81,8 +82,65 @@ test "a group that never holds still asks for a retry, and doesn't hide the othe
       stats.apply(busy.add(1))
       stats.memory.bytes.load_le64(at)
     },
+    Clock.monotonic(),
     event => events.push(summary(event)),
   )
 
   expect events == ["retry 0", "calm: hits=0"]
+}
+
+// The differences of a block's only group, and the time that they cover.
+fn Monitor.differences(edit self, block: [u8], now: MonotonicTime) -> (List<Number>, Duration?) {
+  var differences = List<Number>(), elapsed: Duration? = none
+  @poll(block, now, event => if event is :reading(group) {
+    for index in 0..group.fields.size {
+      if group.difference(index) is some(difference) { differences.push(difference) }
+    }
+
+    elapsed = group.elapsed
+  })
+
+  (differences, elapsed)
+}
+
+test "differences are since the last reading, for each kind" {
+  var stats = new_publisher(), monitor = Monitor()
+  start = Clock.monotonic()
+  site = stats.declare("web", [
+    hits,
+    Field { name: "open", kind: :gauge },
+    Field { name: "load", kind: :float },
+  ])
+
+  (requests, open, load) = (site.counter("hits"), site.gauge("open"), site.float("load"))
+  stats.apply_all([requests.add(u64.max_value() - 1), open.set(5), load.set(1.5)])
+  expect monitor.differences(stats.memory.bytes, start) == ([], none)
+  stats.apply_all([requests.add(7), open.set(2), load.set(1.0)])
+  expect monitor.differences(stats.memory.bytes, start + 2s)
+    == ([:whole(7), :whole(-3), :real(-0.5)], 2s)
+  expect monitor.differences(stats.memory.bytes, start + 3s)
+    == ([:whole(0), :whole(0), :real(0.0)], 1s)
+}
+
+test "a group that comes back under the same name, in the same slot, has no difference" {
+  var stats = new_publisher(), monitor = Monitor()
+  first = stats.declare("web", [hits])
+  stats.apply(first.counter("hits").add(100))
+  _ = monitor.events(stats.memory.bytes)
+  stats.retire(first)
+  stats.apply(stats.declare("web", [hits]).counter("hits").add(3))
+  expect monitor.differences(stats.memory.bytes, Clock.monotonic()) == ([], none)
+}
+
+data Undelivered {}
+
+test "a difference that couldn't be delivered is part of the next one" {
+  var stats = new_publisher(), monitor = Monitor()
+  start = Clock.monotonic()
+  requests = stats.declare("web", [hits]).counter("hits")
+  _ = monitor.differences(stats.memory.bytes, start)
+  stats.apply(requests.add(1))
+  expect monitor.poll(stats.memory.bytes, start + 1s, _ => fail Undelivered {}) fails Undelivered {}
+  stats.apply(requests.add(2))
+  expect monitor.differences(stats.memory.bytes, start + 2s) == ([:whole(3)], 2s)
 }

@@ -1,5 +1,5 @@
-// What a monitor is given for a group: its values, as numbers of their declared kinds.
-import ./description { Field, Kind }
+// What a monitor is given for a group: its values, and how they've changed since it last read them.
+import ./description { Description, Field, Kind }
 import ./layout { GroupId }
 
 // Counters and gauges are whole numbers, and float gauges are real ones.
@@ -20,12 +20,22 @@ pub type Reading {
   pub readonly name: Str,
   pub readonly fields: [Field],
   words: [u64],
-} where words.size == fields.size
+  earlier_words: [u64],
 
-internal fn Reading.new(id: GroupId, name: Str, fields: [Field], words: [u64]) -> Reading {
-  require words.size == fields.size
+  // The time since this monitor last read this group, or none if it never has.
+  pub readonly elapsed: Duration?,
+} where words.size == fields.size, earlier_words.size == fields.size
 
-  Reading { id, name, fields, words }
+internal fn Reading.new(
+  id: GroupId,
+  description: Description,
+  words: [u64],
+  earlier_words: [u64],
+  elapsed: Duration?,
+) -> Reading {
+  require words.size == description.fields.size, earlier_words.size == words.size
+
+  Reading { id, name: description.name, fields: description.fields, words, earlier_words, elapsed }
 }
 
 // Returns the position of the field that has this name.
@@ -37,10 +47,41 @@ pub fn Reading.value(self, field: Size) -> Number {
   value_of(@fields[field].kind, @words[field])
 }
 
+// Returns how much a value has changed since this monitor last read this group. It's none the first
+// time, since the monitor can't tell over how long the value built up.
+pub fn Reading.difference(self, field: Size) -> Number? {
+  require field < @fields.size
+
+  if @elapsed is none { return none }
+  difference_of(@fields[field].kind, @earlier_words[field], @words[field])
+}
+
 fn value_of(kind: Kind, word: u64) -> Number {
   match kind {
     :counter => :whole(word)
     :gauge => :whole(Int.wrap(word))
     :float => :real(F64.from_bits(word))
   }
+}
+
+fn difference_of(kind: Kind, earlier: u64, later: u64) -> Number {
+  match kind {
+    :counter => :whole(later -% earlier)
+    :gauge => :whole(i128(Int.wrap(later)) - Int.wrap(earlier))
+    :float => :real(F64.from_bits(later) - F64.from_bits(earlier))
+  }
+}
+
+// A counter's difference is what was added to it, even if it wrapped on the way.
+pub proof fn counter_difference_is_exact(start: u64, added: u64) {
+  claim difference_of(:counter, start, start +% added) is :whole(n) and n == added
+}
+
+// A gauge's difference is exact, even from one end of its range to the other.
+pub proof fn gauge_difference_is_exact(from: Int, to: Int) {
+  // A lemma's Ints have no limit, unlike those that a server can pass.
+  require Int.min_value() <= from <= Int.max_value(), Int.min_value() <= to <= Int.max_value()
+
+  claim value_of(:gauge, u64.wrap(to)) is :whole(n) and n == to
+  claim difference_of(:gauge, u64.wrap(from), u64.wrap(to)) is :whole(n) and n == to - from
 }
