@@ -10,6 +10,7 @@ import ./src/monitor
 import ./src/publisher
 import ./src/reader
 import ./src/reading
+import ./src/simulation
 
 pub type Attempts = monitor.Attempts
 
@@ -33,3 +34,7 @@ pub type Event = monitor.Event
 pub type Reading = reading.Reading
 pub type Number = reading.Number
 pub type Unreadable = reader.Unreadable
+
+pub type Recording = simulation.Recording
+pub type Replay = simulation.Replay
+pub type Store = simulation.Store
