@@ -68,41 +68,46 @@ fn explore(server: Server, start: Replay, observer: Observer) -> Size {
   }
 }
 
-// Starts with one group of two values, which the monitor may have read already.
-fn explore_steps(steps: [Step], has_read_before: Bool, attempts: Int) -> Size {
-  var server = Server(512), observer = Observer(attempts)
-  server.declare("a", 2)
-  server.update(0, [0, 1])
-  start = Replay(server.stats.memory)
-  if has_read_before { observer.poll_stopped(server, start) }
-  for step in steps { take_step(edit server, step) }
-  explore(server, start, observer)
+// Declares a group of two values, which the monitor may have read before the steps begin.
+fn explore_steps(take server: Server, steps: [Step], has_read_before: Bool, attempts: Int) -> Size {
+  var running = take server, observer = Observer(attempts)
+  running.declare("a", 2)
+  take_step(edit running, :update_both)
+  start = Replay(running.stats.memory)
+  if has_read_before { observer.poll_stopped(running, start) }
+  for step in steps { take_step(edit running, step) }
+  explore(running, start, observer)
 }
 
-test "any three steps" {
+test "any four steps" {
+  (first, second, has_read_before) = (each(Step.all), each(Step.all), each(true, false))
+  for third in Step.all {
+    for fourth in Step.all {
+      _ = explore_steps(Server(512), [first, second, third, fourth], has_read_before, attempts: 1)
+    }
+  }
+}
+
+test "any three steps, with a second attempt" {
   steps = [each(Step.all), each(Step.all), each(Step.all)]
-  _ = explore_steps(steps, has_read_before: each(true, false), attempts: 1)
+  _ = explore_steps(Server(512), steps, has_read_before: each(true, false), attempts: 2)
 }
 
-test "any two steps, with a second attempt" {
-  _ = explore_steps(
-    [each(Step.all), each(Step.all)],
-    has_read_before: each(true, false),
-    attempts: 2,
-  )
+test "after a torn read, the next owner brings the sequence number back to where it was" {
+  steps: List<Step> = [:update_both, each(:retire, :restart), :declare_alike, :update_both]
+  expect explore_steps(Server(512), steps, has_read_before: each(true, false), attempts: 1) > 0
 }
 
-// Here the sequence number comes back to what the monitor first saw, in a record that's not the
-// same.
-test "a slot is reused and updated as often as before" {
-  steps: List<Step> = [each(:retire, :restart), :declare_alike, :update_both, :update_first]
-  expect explore_steps(steps, has_read_before: each(true, false), attempts: 1) > 0
+test "after a slot is reused, a restart brings its generation back to where it was" {
+  steps: List<Step> = [:retire, :declare_alike, :update_both, :restart, :declare_alike]
+  expect explore_steps(Server(512), steps, has_read_before: each(true, false), attempts: 1) > 0
 }
 
-test "a name moves to another slot" {
+test "a name moves to a later slot" {
+  // The first slot is the next to be reused, so that's where the group starts.
+  var server = Server(512)
+  for name in ["x", "y"] { server.declare(name, 0) }
+  for which in [1, 0] { server.retire(which) }
   steps: List<Step> = [:retire, :declare_different, :declare_alike]
-  expect explore_steps(steps, has_read_before: true, attempts: 1) > 0
-
-  // The first slot changes owner only once, so a second attempt finds it settled.
-  expect explore_steps(steps, has_read_before: true, attempts: 2) == 0
+  expect explore_steps(server, steps, has_read_before: each(true, false), attempts: 1) > 0
 }
