@@ -22,6 +22,10 @@ pub type Monitor {
   groups: List<Known?> = [],  // By slot.
   slots_by_name: Map<Text, Size> = Map(),
   scratch: List<u64> = [],
+
+  // How many more bytes of records this poll may take in. Live records never overlap, so they add
+  // up to less than the block, but a forged directory could lead to one large record many times.
+  allowance: Int = 0,
 }
 
 // A group's place and description can't change while it's live, so they're only read once.
@@ -57,7 +61,7 @@ pub fn Monitor.poll_live<E>(
   visit: fn(Event) fails E,
 ) fails Unreadable | E {
   header = reader.read_header(block_size, load)
-  @forget_retired(header, load, visit)
+  @forget_retired(header, block_size, load, visit)
   @groups.grow_to(header.slot_count, none)
 
   for slot in 0..header.slot_count {
@@ -71,18 +75,22 @@ pub fn Monitor.poll_live<E>(
   }
 }
 
+// Forgets the groups that are gone, and takes the others' records out of a new allowance.
 fn Monitor.forget_retired<E>(
   edit self,
   header: Header,
+  block_size: Size,
   load: fn(Int) -> u64 fails E,
   visit: fn(Event) fails E,
 ) fails E {
+  @allowance = block_size
   for slot in 0..@groups.size {
-    id = @groups[slot]?.id else continue
+    Known { id, record, .. } = @groups[slot] else continue
     is_live = id.run == header.run
       and slot < header.slot_count
+      and record.size <= block_size - record.start
       and reader.read_generation(slot, load) == id.generation
-    if not is_live { @forget(slot, visit) }
+    if is_live { @allowance -= record.size } else { @forget(slot, visit) }
   }
 }
 
@@ -101,7 +109,13 @@ inline fn Monitor.try_slot<E>(
     @forget(slot, visit)
     if not layout.is_occupied(id.generation) { return true }
 
-    found = describe(id, block_size, load)
+    var found: Known? = none
+    if reader.find_record(slot, block_size, load) is some(record) {
+      if record.size > @allowance { return false }
+      @allowance -= record.size
+      found = describe(id, record, load)
+    }
+
     if not reader.is_still_live(id, load) { return false }
     known = found else {
       visit(:damaged(slot))
@@ -123,8 +137,7 @@ inline fn Monitor.try_slot<E>(
   true
 }
 
-fn describe<E>(id: GroupId, block_size: Size, load: fn(Int) -> u64 fails E) -> Known? fails E {
-  record = try reader.find_record(id.slot, block_size, load)
+fn describe<E>(id: GroupId, record: Record, load: fn(Int) -> u64 fails E) -> Known? fails E {
   description = try reader.read_description(record, load)
   Known { id, record, description, words: List.filled(record.field_count, u64(0)) }
 }

@@ -1,0 +1,88 @@
+// Blocks that no publisher wrote.
+import statblock { Block, Field, Monitor, Publisher }
+
+const fields: List<Field> = [
+  Field { name: "hits", kind: :counter },
+  Field { name: "load", kind: :float, unit: "%" },
+]
+
+fn sample_block() -> List<u8> {
+  var stats = Publisher.new(Block(320), Moment.epoch())
+  for name in ["a", "b"] { _ = stats.declare(name, fields) }
+  stats.memory.bytes
+}
+
+// Uses all that each event offers, and says what kind it was.
+fn poll(edit monitor: Monitor, block: [u8]) -> List<Text> {
+  var events = List<Text>()
+  monitor.poll(block, Clock.monotonic(), event => events.push(match event {
+    :reading(group) => {
+      for field in 0..group.fields.size { _ = (group.value(field), group.difference(field)) }
+      "read {group.name}"
+    }
+    :retired(_, name) => "retired {name}"
+    :retry(slot) => "retry {slot}"
+    :damaged(slot) => "damaged {slot}"
+  }))
+
+  events
+}
+
+test "a damaged slot doesn't hide the others" {
+  var block = sample_block(), monitor = Monitor()
+  block.store_le64(40, 8)
+  expect poll(edit monitor, block) == ["damaged 0", "read b"]
+  expect poll(edit monitor, sample_block()) == ["read a", "read b"]
+}
+
+test "no single wrong word makes the monitor panic, or hides a group that it's no part of" {
+  good = sample_block()
+  wrong_words = List.filled_by(330, n => u64(n)) + [1 << 55, 1 << 56, 1 << 63, u64.max_value()]
+  at = 8 * each(0..40)
+  record_of_b = Int(good.load_le64(64))
+  is_needed_for_b = at < 32 or 56 <= at < 80 or 0 <= at - record_of_b < good.load_le64(72)
+  for word in wrong_words {
+    var block = copy good, monitor = Monitor()
+    block.store_le64(at, word)
+    for bytes in [block, good, block] {
+      events = poll(edit monitor, bytes) catch _ { List<Text>() }
+      expect is_needed_for_b or events.has("read b")
+    }
+  }
+}
+
+test "many wrong bytes and a missing end cause no panic" (edits: List<(u16, u8)>, missing: u8) {
+  var block = sample_block(), monitor = Monitor()
+  for (at, byte) in edits {
+    block[Int(at) % block.size] = byte
+    _ = poll(edit monitor, block) catch _ { continue }
+    _ = poll(edit monitor, block[..block.size - missing]) catch _ { continue }
+  }
+}
+
+test "a block that shrinks under a known record isn't read past its end" {
+  var block = sample_block(), monitor = Monitor()
+  expect poll(edit monitor, block) == ["read a", "read b"]
+  block.store_le64(8, 256)
+  expect poll(edit monitor, block[..256]) == ["retired a", "damaged 0", "read b"]
+}
+
+test "a directory whose slots all lead to one large record doesn't multiply the work" {
+  size = 1 << 16
+  var stats = Publisher.new(Block(size), Moment.epoch()), monitor = Monitor(), loads = 0
+  _ = stats.declare("x".repeat(size / 2), [])
+  var block = copy stats.memory.bytes
+  for slot in 1..1000 { block.copy_items(32, 32 + 24 * slot, 24) }
+  block.store_le64(24, 1000)
+  monitor.poll_live(
+    size,
+    at => {
+      loads += 1
+      block.load_le64(at)
+    },
+    Clock.monotonic(),
+    _ => {},
+  )
+
+  expect loads < size / 8 + 30 * 1000
+}
