@@ -25,8 +25,9 @@ pub type Monitor {
 
   // How many more bytes of records this poll may take in. Live records never overlap, so they add
   // up to less than the block, but a forged directory could lead to one large record many times.
-  allowance: Int = 0,
+  allowance: Size = 0,
 }
+  claim every _, slot in @slots_by_name { slot < @groups.size }
 
 // A group's place and description can't change while it's live, so they're only read once.
 type Known {
@@ -38,7 +39,7 @@ type Known {
   // two owners of a slot.
   words: List<u64>,
   read_at: MonotonicTime? = none,
-}
+} where words.size == record.field_count, description.fields.size == record.field_count
 
 // A poll tries each group up to `attempts` times before it asks for a retry.
 pub fn Monitor.new(attempts: Attempts = 4) -> Monitor { Monitor { attempts } }
@@ -88,7 +89,7 @@ fn Monitor.forget_retired<E>(
     Known { id, record, .. } = @groups[slot] else continue
     is_live = id.run == header.run
       and slot < header.slot_count
-      and record.size <= block_size - record.start
+      and record.size <= @allowance
       and reader.read_generation(slot, load) == id.generation
     if is_live { @allowance -= record.size } else { @forget(slot, visit) }
   }
@@ -105,7 +106,8 @@ inline fn Monitor.try_slot<E>(
   visit: fn(Event) fails E,
 ) -> Bool fails E {
   id = GroupId { run, slot, generation: reader.read_generation(slot, load) }
-  if @groups[slot]?.id != id {
+  is_known = @groups[slot] is some(known) and known.id == id and known.record.fits_in(block_size)
+  if not is_known {
     @forget(slot, visit)
     if not layout.is_occupied(id.generation) { return true }
 

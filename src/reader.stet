@@ -25,8 +25,12 @@ pub data Header { run: u64, slot_count: Size }
 pub data Record { start: Size, size: Size, field_count: Size }
   where layout.description_at(field_count) < size, start % word_size == 0, size % word_size == 0
 
+pub fn Record.fits_in(self, block_size: Size) -> Bool { @start + @size <= block_size }
+
 pub fn read_header<E>(block_size: Size, load: fn(Int) -> u64 fails E) -> Header
     fails Unreadable | E {
+  claim if succeeds { layout.slot_at(result.slot_count) <= block_size }
+
   if block_size < layout.header_size or load(layout.magic_at) != layout.magic {
     fail Unreadable.not_a_block
   }
@@ -55,6 +59,8 @@ pub inline fn is_still_live<E>(id: GroupId, load: fn(Int) -> u64 fails E) -> Boo
 // Returns none if the slot doesn't lead to a possible record.
 pub fn find_record<E>(slot: Size, block_size: Size, load: fn(Int) -> u64 fails E) -> Record?
     fails E {
+  claim if succeeds and result is some(record) { record.fits_in(block_size) }
+
   start = try Size.of(load(layout.slot_at(slot) + layout.record_start_at))
   size = try Size.of(load(layout.slot_at(slot) + layout.record_size_at))
   if start % word_size != 0 or size % word_size != 0 { return none }
