@@ -1,5 +1,7 @@
 // This file is only here for its proofs. The package's users can't import it.
+import ./src/memory { Block }
 import ./src/monitor { Monitor }
+import ./src/publisher { Change, Publisher }
 import ./src/reading { Number }
 
 // A block about which nothing is known. Each load may return any word, so this covers a damaged
@@ -19,4 +21,12 @@ pub fn poll_any_block(edit monitor: Monitor, size: Size, now: MonotonicTime) -> 
   })
 
   last
+}
+
+// This can't be claimed of the methods themselves, since another kind of memory may allocate.
+pub fn update_a_block(edit stats: Publisher<Block>, single: Change, several: [Change]) {
+  claim never allocates
+
+  stats.apply(single)
+  stats.apply_all(several)
 }

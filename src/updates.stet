@@ -51,8 +51,6 @@ pub fn FloatGauge.set(self, level: F64) -> Change {
 
 // Makes one change, as an update of its own.
 pub inline fn Publisher.apply(edit self, change: Change) fails Refusal {
-  claim never allocates
-
   Target { group, record, cell } = change.target
   if not @is_live(group) { fail :retired }
   word = change.operation.result_on(@memory.load(cell + layout.value_at)) else fail :gauge_overflow
@@ -66,8 +64,6 @@ pub inline fn Publisher.apply(edit self, change: Change) fails Refusal {
 
 // Makes changes to one group, in order, as one update. A monitor sees all of them or none.
 pub inline fn Publisher.apply_all(edit self, changes: [Change]) fails Refusal {
-  claim never allocates
-
   Target { group, record, .. } = (changes.first() else return).target
   if changes.any(change => change.target.group != group) { fail :mixed_groups }
   if not @is_live(group) { fail :retired }
