@@ -9,7 +9,7 @@ import ./layout { GroupId, word_size }
 import ./memory { Memory }
 import ./space { Space }
 
-// A call that's refused has changed nothing.
+// A call that's refused has changed no group and no value.
 pub type Refusal =
   | full
   | name_in_use(Text)

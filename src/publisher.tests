@@ -116,3 +116,8 @@ test "a retired group's handle can't write to the group that took its place" {
   expect stats.apply_all([site.counter("hits").add(1), stale.add(1)]) fails :mixed_groups
   expect stats.memory.bytes == before
 }
+
+test "a refusal says what was wrong" {
+  expect "{Refusal.name_in_use("web")}" == "there's already a group named web"
+  expect "{Refusal.no_such_field(:gauge, "hits")}" == "the group has no gauge named hits"
+}

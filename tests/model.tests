@@ -13,6 +13,7 @@ type Life {
   states: List<State>,
   declared: Size,
   ending: Size? = none,
+  room: (Int, Int),
 }
 
 pub type Server { pub stats: Publisher<Recording>, lives: List<Life> = [], next_amount: Int = 1 }
@@ -47,7 +48,8 @@ pub fn Server.declare(edit self, name: Str, field_count: Size) {
 
   expect not is_taken and @lives.all(life => life.group.id != group.id)
   state = State { values: List.filled(field_count, 0), after: start }
-  @lives.push(Life { group, fields, states: [state], declared: @now() })
+  @lives.push(Life { group, fields, states: [state], declared: @now(), room: @room_of(group) })
+  @expect_others_untouched(@lives.size - 1, start)
 }
 
 pub fn Server.retire(edit self, which: Size) {
@@ -59,6 +61,7 @@ pub fn Server.retire(edit self, which: Size) {
 
   @stats.retire(@lives[which].group)
   @end(which, start)
+  @expect_others_untouched(which, start)
 }
 
 pub fn Server.restart(edit self) {
@@ -88,6 +91,7 @@ pub fn Server.update(edit self, which: Size, fields: [Int]) {
   if changes is [only] { @stats.apply(only) } else { @stats.apply_all(changes) }
   @latest(which).before = @now()
   @lives[which].states.push(State { values, after: start })
+  @expect_others_untouched(which, start)
 }
 
 // An update that's refused after it has begun, none of which may ever be seen.
@@ -95,6 +99,22 @@ pub fn Server.overflow(edit self, which: Size) {
   if @lives[which].fields.size < 2 or @lives[which].ending is not none { return }
   too_much = @change(which, 1, Int.max_value())
   expect @stats.apply_all([@change(which, 0, 1000), too_much, too_much]) fails :gauge_overflow
+}
+
+// The start and size of a group's record, as the directory gives them.
+fn Server.room_of(self, group: Group) -> (Int, Int) {
+  slot = @stats.memory.block.bytes[32 + 24 * group.id.slot..]
+  (Int(slot.load_le64(8)), Int(slot.load_le64(16)))
+}
+
+// No live group has moved, and the stores since `start` were to no record but this group's.
+fn Server.expect_others_untouched(self, which: Size, start: Size) {
+  for other in @live() {
+    (record, size) = @lives[other].room
+    expect @room_of(@lives[other].group) == (record, size)
+    if other == which { continue }
+    expect not @stats.memory.stores[start..].any(store => record <= store.at < record + size)
+  }
 }
 
 fn Server.change(self, which: Size, field: Size, amount: Int) -> Change {
