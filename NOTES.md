@@ -10,6 +10,16 @@
 2. The values of a group come from one completed update, or I'm asked to retry.
 3. A live counter never moves, and nothing but its own updates changes it.
 4. Wherever the server stops, even halfway through an update, I can read every live group.
-5. A difference is between two readings of the same group, and a group's differences add up to all that happened since I first saw it.
+5. A difference is between two readings of the same group, and a group's differences add up to all that happened between its first reading and its latest.
 6. The room that a retired site took can be used again, and a refused call changes nothing.
 7. A damaged block can't crash my monitor.
+
+## Other rules
+- Live groups have different names, and so do a group's fields. A name or a unit may be any text without a zero byte, even an empty one, and a group may have no fields.
+- A group's fields are fixed when it's declared, and start at zero. To change them, retire it and declare it again, which makes it a new group with no earlier reading.
+- A counter wraps at 2^64. An update that would take a gauge outside 64 signed bits is refused whole.
+- An update can't span two groups, and a poll reads different groups at different moments.
+- Since nothing moves, a block can be full while it has enough free bytes in separate pieces. A slot's 24 bytes stay in the directory until the server restarts.
+- A poll tries a group four times, or as often as `Monitor(attempts)` says, before it asks for a retry. It also asks for one rather than take in more records than the block could hold.
+- What happens to a group between its last reading and its retirement is never reported, and nor is a group that comes and goes between two polls.
+- A publisher that's started on a used block retires all that was in it.

@@ -45,6 +45,16 @@ test "a monitor learns names, kinds, units and values from the block" {
     == ["web: sent=18446744073709551615B skew=-4ms load=0.25", "idle:"]
 }
 
+test "a field is found by its name" {
+  var stats = new_publisher(), monitor = Monitor(), found = List<Int?>()
+  _ = stats.declare("web", [Field { name: "open", kind: :gauge }, hits])
+  monitor.poll(stats.memory.bytes, Clock.monotonic(), event => if event is :reading(site) {
+    found = [site.find("hits"), site.find("misses")]
+  })
+
+  expect found == [1, none]
+}
+
 test "a slot that's reused between polls is reported under its new owner" {
   var stats = new_publisher(), monitor = Monitor()
   first = stats.declare("a", [hits])

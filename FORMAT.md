@@ -1,0 +1,50 @@
+# The block's format
+This is enough to write a monitor in another language. Offsets and sizes are in bytes. Every number is an aligned, little-endian 64-bit word.
+
+    | header | directory → |    free    | ← records |
+
+| Header | |
+|-|-|
+| 0 | The bytes `statblk1` |
+| 8 | The size of the block |
+| 16 | The run, which is different each time that a server starts |
+| 24 | The number of slots, which only grows during a run |
+
+| Slot n, at 32 + 24n | |
+|-|-|
+| 0 | The generation: odd while a group lives here, and one higher with each arrival and departure |
+| 8 | The start of the group's record |
+| 16 | The size of that record |
+
+| A record with n fields | |
+|-|-|
+| 0 | Its size again |
+| 8 | n |
+| 16 | The sequence number: it changes with each update, and is odd while several values are changing |
+| 24 + 16i | The value of field i |
+| 32 + 16i | Its backup |
+| 24 + 16n | The description |
+
+The description is the group's name, and then each field's kind, name and unit. A text is UTF-8 and ends with a zero byte. A kind is one letter: `c` for an unsigned counter, `g` for a signed gauge, or `f` for an IEEE 754 double. Zeros fill the last word.
+
+## Reading
+Use atomic acquire loads, in this order. Until the last step has passed, anything may be garbage, so check each offset before you follow it.
+
+1. Load the magic word, the run and then the number of slots.
+2. Load a slot's generation, and skip the slot if that's even.
+3. Load its record's place and description. You can keep these for as long as the run and the generation stay the same.
+4. Load the sequence number. If it's even, load the values, and if it's odd, the backups.
+5. Load the sequence number, then the generation, and then the run. If any has changed, try again.
+
+A group is identified by its run, slot and generation together.
+
+## Writing
+The server uses atomic release stores, and may stop after any of them.
+
+| To | It stores, in order |
+|-|-|
+| Start | Zero slots, the size, a new run, the magic word |
+| Declare | The record, the slot's start and size, an odd generation, and for a new slot the number of slots |
+| Change one value | The value, the sequence number plus 2, the backup |
+| Change several | An odd sequence number, the values, an even sequence number, the backups |
+| Retire | An even generation |
