@@ -90,7 +90,7 @@ fn Monitor.forget_retired<E>(
     is_live = id.run == header.run
       and slot < header.slot_count
       and record.size <= @allowance
-      and reader.read_generation(slot, load) == id.generation
+      and reader.is_still_live(id, load)
     if is_live { @allowance -= record.size } else { @forget(slot, visit) }
   }
 }

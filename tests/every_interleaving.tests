@@ -69,13 +69,21 @@ fn explore(server: Server, start: Replay, observer: Observer) -> Size {
 }
 
 // Declares a group of two values, which the monitor may have read before the steps begin.
-fn explore_steps(take server: Server, steps: [Step], has_read_before: Bool, attempts: Int) -> Size {
+// The first `already_over` of them have ended when the poll starts.
+fn explore_steps(
+  take server: Server,
+  steps: [Step],
+  has_read_before: Bool,
+  attempts: Int,
+  already_over: Size = 0,
+) -> Size {
   var running = take server, observer = Observer(attempts)
   running.declare("a", 2)
   take_step(edit running, :update_both)
+  if has_read_before { observer.poll_stopped(running, Replay(running.stats.memory)) }
+  for step in steps[..already_over] { take_step(edit running, step) }
   start = Replay(running.stats.memory)
-  if has_read_before { observer.poll_stopped(running, start) }
-  for step in steps { take_step(edit running, step) }
+  for step in steps[already_over..] { take_step(edit running, step) }
   explore(running, start, observer)
 }
 
@@ -88,9 +96,26 @@ test "any four steps" {
   }
 }
 
+test "any four steps, of which some are over before the poll begins" {
+  (first, second, has_read_before) = (each(Step.all), each(Step.all), each(true, false))
+  for third in Step.all {
+    for fourth in Step.all {
+      for already_over in 1..=4 {
+        steps = [first, second, third, fourth]
+        _ = explore_steps(Server(512), steps, has_read_before, attempts: 1, already_over)
+      }
+    }
+  }
+}
+
 test "any three steps, with a second attempt" {
-  steps = [each(Step.all), each(Step.all), each(Step.all)]
-  _ = explore_steps(Server(512), steps, has_read_before: each(true, false), attempts: 2)
+  (steps, already_over) = ([each(Step.all), each(Step.all), each(Step.all)], each(0..3))
+  _ = explore_steps(Server(512), steps, each(true, false), attempts: 2, already_over)
+}
+
+test "a retirement isn't put off by a restart that brings its generation back during the poll" {
+  steps: List<Step> = [:retire, :restart, :declare_alike]
+  expect explore_steps(Server(512), steps, has_read_before: true, attempts: 1, already_over: 1) > 0
 }
 
 test "after a torn read, the next owner brings the sequence number back to where it was" {
