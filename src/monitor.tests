@@ -1,6 +1,6 @@
 import ./description { Field }
 import ./memory { Block }
-import ./publisher { Publisher }
+import ./publisher { Change, Publisher }
 import ./reading { Number }
 
 const hits = Field { name: "hits", kind: :counter }
@@ -99,6 +99,42 @@ test "a group that never holds still asks for a retry, and doesn't hide the othe
   expect events == ["retry 0", "calm: hits=0"]
 }
 
+// Polls a group that's updated during each of the first few tries to read it.
+fn Monitor.poll_busy(
+  edit self,
+  edit stats: Publisher<Block>,
+  change: Change,
+  spoiled_tries: Size,
+  now: MonotonicTime,
+) -> List<Text> {
+  value_at = Int(stats.memory.bytes.load_le64(40)) + 24
+  var events = List<Text>(), tries = 0
+  @poll_live(
+    1024,
+    at => {
+      if at == value_at {
+        tries += 1
+        if tries <= spoiled_tries { stats.apply(change) }
+      }
+
+      stats.memory.bytes.load_le64(at)
+    },
+    now,
+    event => events.push(summary(event)),
+  )
+
+  events
+}
+
+test "a group is tried four times, or as often as the monitor was told" {
+  var stats = new_publisher()
+  hit = stats.declare("web", [hits]).counter("hits").add(1)
+  var (monitor, attempts) = each((Monitor(), 4), (Monitor(1), 1), (Monitor(7), 7))
+  now = Clock.monotonic()
+  expect monitor.poll_busy(edit stats, hit, attempts - 1, now) == ["web: hits={attempts - 1}"]
+  expect monitor.poll_busy(edit stats, hit, attempts, now) == ["retry 0"]
+}
+
 // The differences of a block's only group, and the time that they cover.
 fn Monitor.differences(edit self, block: [u8], now: MonotonicTime) -> (List<Number>, Duration?) {
   var differences = List<Number>(), elapsed: Duration? = none
@@ -153,4 +189,27 @@ test "a difference that couldn't be delivered is part of the next one" {
   expect monitor.poll(stats.memory.bytes, start + 1s, _ => fail Undelivered {}) fails Undelivered {}
   stats.apply(requests.add(2))
   expect monitor.differences(stats.memory.bytes, start + 2s) == ([:whole(3)], 2s)
+}
+
+test "a poll that ends in a retry doesn't shorten the time that the next difference covers" {
+  var stats = new_publisher(), monitor = Monitor(2)
+  start = Clock.monotonic()
+  hit = stats.declare("web", [hits]).counter("hits").add(1)
+  _ = monitor.differences(stats.memory.bytes, start)
+  expect monitor.poll_busy(edit stats, hit, 2, start + 1s) == ["retry 0"]
+  expect monitor.differences(stats.memory.bytes, start + 3s) == ([:whole(2)], 3s)
+}
+
+test "a retirement that couldn't be delivered is reported by the next poll" {
+  var stats = new_publisher(), monitor = Monitor()
+  site = stats.declare("web", [hits])
+  _ = monitor.events(stats.memory.bytes)
+  stats.retire(site)
+  expect monitor.poll(
+    stats.memory.bytes,
+    Clock.monotonic(),
+    _ => fail Undelivered {},
+  ) fails Undelivered {}
+  expect monitor.events(stats.memory.bytes) == ["retired web"]
+  expect monitor.events(stats.memory.bytes) == []
 }

@@ -84,11 +84,33 @@ test "changes are made one at a time or together, in order" {
   expect values(stats, site) == (7, 10, 0.5)
 }
 
+test "a value that's set on its own has its backup set too" {
+  var stats = new_publisher(512)
+  site = stats.declare("web", site_fields)
+  stats.apply(site.gauge("open").set(-9))
+  stats.apply(site.float("load").set(0.5))
+  expect values(stats, site) == (0, -9, 0.5)
+}
+
+fn ask_for_handle(group: Group, kind: Kind, name: Str) {
+  match kind {
+    :counter => _ = group.counter(name)
+    :gauge => _ = group.gauge(name)
+    :float => _ = group.float(name)
+  }
+}
+
 test "a handle is only given for a field of that name and kind" {
   var stats = new_publisher(512)
   site = stats.declare("web", site_fields)
-  expect site.counter("misses") fails :no_such_field(:counter, "misses")
-  expect site.gauge("hits") fails :no_such_field(:gauge, "hits")
+  (name, declared) =
+    each(("hits", some(Kind.counter)), ("open", :gauge), ("load", :float), ("x", none))
+  kind = each(Kind.all)
+  if kind == declared {
+    expect ask_for_handle(site, kind, name) succeeds
+  } else {
+    expect ask_for_handle(site, kind, name) fails :no_such_field(kind, name)
+  }
 }
 
 test "a counter wraps, but an update that overflows a gauge is undone" {
@@ -114,6 +136,16 @@ test "a retired group's handle can't write to the group that took its place" {
   expect stats.apply(stale.add(1)) fails :retired
   expect stats.apply_all([stale.add(1)]) fails :retired
   expect stats.apply_all([site.counter("hits").add(1), stale.add(1)]) fails :mixed_groups
+  expect stats.memory.bytes == before
+}
+
+test "an earlier run's change can't be mixed with the group that has its slot and generation" {
+  var earlier = new_publisher(512)
+  stale = earlier.declare("web", site_fields).counter("hits").add(1)
+  var stats = Publisher.new(earlier.memory, Moment.from_ms(1))
+  fresh = stats.declare("web", site_fields).counter("hits").add(1)
+  before = copy stats.memory.bytes
+  expect stats.apply_all(each([fresh, stale], [stale, fresh])) fails :mixed_groups
   expect stats.memory.bytes == before
 }
 

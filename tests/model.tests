@@ -71,12 +71,20 @@ pub fn Server.restart(edit self) {
 }
 
 // Adds a different amount to each of these fields, so that no mixture of two states is a state.
+// Every other time, a gauge is set to its new level instead.
 pub fn Server.update(edit self, which: Size, fields: [Int]) {
   start = @now()
   var values = copy @latest(which).values, changes = List<Change>()
   for field in fields.filter(field => field < values.size) {
     values[field] += @next_amount
-    changes.push(@change(which, field, @next_amount))
+    changes.push(
+      if field % 2 == 1 and @next_amount % 2 == 1 {
+        @lives[which].group.gauge("{field}").set(values[field])
+      } else {
+        @change(which, field, @next_amount)
+      }
+    )
+
     @next_amount += 1
   }
 
@@ -139,20 +147,24 @@ fn Server.life_of(self, id: GroupId) -> read Life {
   @lives.first_where(life => life.group.id == id) else panic("{id} was never declared")
 }
 
-data Seen { name: Text, values: List<Int> }
+data Seen { name: Text, values: List<Int>, at: MonotonicTime }
 
 pub type Observer {
   monitor: Monitor,
   seen: Map<GroupId, Seen> = Map(),
+  clock: MonotonicTime,  // Each poll is a second after the one before.
   pub readonly retries: Size = 0,
 }
 
-pub fn Observer.new(attempts: Int) -> Observer { Observer { monitor: Monitor(attempts) } }
+pub fn Observer.new(attempts: Int) -> Observer {
+  Observer { monitor: Monitor(attempts), clock: Clock.monotonic() }
+}
 
 // Polls once, starting at some time. `load` returns a word, and the time at which it was loaded.
 pub fn Observer.poll(edit self, server: Server, start: Size, load: fn(Int) -> (u64, Size)) {
   var end = start, readings = List<(GroupId, List<Int>)>()
   var retried = List<Size>(), retired = List<GroupId>()
+  @clock += 1s
   @monitor.poll_live(
     server.stats.memory.block.bytes.size,
     at => {
@@ -161,9 +173,11 @@ pub fn Observer.poll(edit self, server: Server, start: Size, load: fn(Int) -> (u
       end = time
       word
     },
-    Clock.monotonic(),
+    @clock,
     event => match event {
-      :reading(reading) => readings.push((reading.id, note_reading(edit @seen, server, reading)))
+      :reading(reading) => {
+        readings.push((reading.id, note_reading(edit @seen, server, reading, @clock)))
+      }
       :retired(id, name) => {
         expect @seen.swap_remove(id)?.name == name
         retired.push(id)
@@ -201,12 +215,19 @@ pub fn Observer.poll(edit self, server: Server, start: Size, load: fn(Int) -> (u
 fn State.is_over_by(self, time: Size) -> Bool { @before is some(before) and before <= time }
 
 // Checks a reading's labels and differences, and returns its values.
-fn note_reading(edit seen: Map<GroupId, Seen>, server: Server, reading: Reading) -> List<Int> {
+fn note_reading(
+  edit seen: Map<GroupId, Seen>,
+  server: Server,
+  reading: Reading,
+  now: MonotonicTime,
+) -> List<Int> {
   life = server.life_of(reading.id)
   expect reading.name == life.group.name and reading.fields == life.fields
   expect seen.all((id, other) => {
     id == reading.id or (id.slot != reading.id.slot and other.name != reading.name)
   })
+
+  expect reading.elapsed == seen.get(reading.id).map(earlier => now - earlier.at)
 
   var values = List<Int>()
   for field in 0..life.fields.size {
@@ -219,7 +240,7 @@ fn note_reading(edit seen: Map<GroupId, Seen>, server: Server, reading: Reading)
     }
   }
 
-  seen[reading.id] = Seen { name: reading.name, values }
+  seen[reading.id] = Seen { name: reading.name, values, at: now }
   values
 }
 
