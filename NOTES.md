@@ -23,4 +23,5 @@
 - A poll tries a group four times, or as often as `Monitor(attempts)` says, before it asks for a retry. It also asks for one rather than take in more records than the block could hold.
 - A group that's gone when a poll begins is reported as retired by that poll, whatever else has to be retried.
 - What happens to a group between its last reading and its retirement is never reported, and nor is a group that comes and goes between two polls.
+- A publisher refuses another's handles. If the two were given the same start time, it tells them apart by the group's place and a 64-bit hash of its name and fields. So it only takes a handle to a twin of one of its own groups, and the change then goes to that group's field of the same name.
 - A publisher that's started on a used block retires all that was in it.

@@ -58,7 +58,7 @@ demo/main.stet goes further, with a simulated monitor that reads during updates,
 | `monitor.poll_live(size, load, now, visit)` | Reads a block that may be changing, a word at a time. |
 | `reading.value(i)`, `difference(i)`, `elapsed` | A field's value, and its change and the time since the group's last reading. `find(name)` gives `i`. |
 
-Use a handle only with the publisher that it came from, and a monitor for one server's block. A group takes 48 bytes, 16 for each field, and its names and units.
+Another publisher's handle fails with `:retired` too, unless both started at the same time and have the very same group in the same place. Use a monitor for one server's block. A group takes 48 bytes, 16 for each field, and its names and units.
 
 ## Sharing the block
 The package does no input or output, so where the bytes live is up to you.

@@ -4,6 +4,7 @@
 // of the stores in this module matters.
 part updates
 
+import xxh
 import ./description { Field, Kind }
 import ./layout { GroupId, word_size }
 import ./memory { Memory }
@@ -16,7 +17,7 @@ pub type Refusal =
   | duplicate_field(Text)
   | zero_byte(Text)
   | no_such_field(Kind, Text)
-  | retired
+  | retired  // Or the handle is another publisher's.
   | mixed_groups
   | gauge_overflow
 
@@ -28,7 +29,7 @@ Refusal is Shown {
       :duplicate_field(name) => "the group has two fields named {name}"
       :zero_byte(_) => "a name or a unit has a zero byte in it"
       :no_such_field(kind, name) => "the group has no {kind.name} named {name}"
-      :retired => "the group has been retired"
+      :retired => "the group has been retired, or is another publisher's"
       :mixed_groups => "an update has changes to more than one group"
       :gauge_overflow => "a gauge would go outside the range of 64 bits"
     }
@@ -40,17 +41,24 @@ pub unique type Publisher<M: Memory + Owned> {
   pub readonly memory: M,
   run: u64,
   space: Space,
-  slot_count: Size = 0,
+  slots: List<Slot> = [],
   vacant_slots: List<Size> = [],
   names: Set<Text> = Set(),
 }
 
-// A handle to some values that are read together. Use it only with the publisher that it came from.
+// The publisher's own copy of a slot, which it checks each handle against.
+data Slot { generation: u64, fingerprint: u64, record: Size, size: Size, field_count: Size }
+
+// Which group a handle is for. An id isn't enough, since two publishers that start at the same time
+// give out the same ids. The fingerprint is a hash of the group's name and fields.
+data Owner { id: GroupId, fingerprint: u64, record: Size }
+
+// A handle to some values that are read together.
 pub type Group {
   pub readonly id: GroupId,
   pub readonly name: Text,
+  fingerprint: u64,
   record: Size,
-  size: Size,
   cells: Map<Text, (Kind, Size)>,  // Each field's kind and position, by its name.
 }
 
@@ -95,36 +103,46 @@ pub fn Publisher.declare(edit self, name: Str, fields: [Field]) -> Group fails R
   record = @space.reserve(size, if needs_new_slot { layout.slot_size } else { 0 }) else fail :full
   @write_record(record, size, fields.size, encoded)
 
-  slot = @vacant_slots.pop() else @slot_count
+  slot = @vacant_slots.pop() else @slots.size
   slot_at = layout.slot_at(slot)
-  generation = if needs_new_slot { 1 } else { @memory.load(slot_at + layout.generation_at) + 1 }
+  generation = if needs_new_slot { 1 } else { @slots[slot].generation + 1 }
   @memory.store(slot_at + layout.record_start_at, u64(record))
   @memory.store(slot_at + layout.record_size_at, u64(size))
 
   // A monitor finds the group from here on, or for a new slot, once the count includes it.
   @memory.store(slot_at + layout.generation_at, generation)
-  if needs_new_slot {
-    @slot_count += 1
-    @memory.store(layout.slot_count_at, u64(@slot_count))
-  }
+  if needs_new_slot { @memory.store(layout.slot_count_at, u64(slot + 1)) }
 
+  fingerprint = xxh.xxh64(encoded)
+  entry = Slot { generation, fingerprint, record, size, field_count: fields.size }
+  if needs_new_slot { @slots.push(entry) } else { @slots[slot] = entry }
   @names.add(name)
-  Group { id: GroupId { run: @run, slot, generation }, name, record, size, cells }
+  Group { id: GroupId { run: @run, slot, generation }, name, fingerprint, record, cells }
 }
 
 // Withdraws a group, and frees its slot, its room and its name. Its handles are refused from now
 // on.
 pub fn Publisher.retire(edit self, group: Group) fails Refusal {
-  if not @is_live(group.id) { fail :retired }
+  if not @is_live(group.owner()) { fail :retired }
 
-  @memory.store(layout.slot_at(group.id.slot) + layout.generation_at, group.id.generation + 1)
+  edit slot = @slots[group.id.slot]
+  slot.generation += 1
+  @memory.store(layout.slot_at(group.id.slot) + layout.generation_at, slot.generation)
   @vacant_slots.push(group.id.slot)
-  @space.release(group.record, group.size)
+  @space.release(slot.record, slot.size)
   @names.swap_remove(group.name)
 }
 
-fn Publisher.is_live(self, id: GroupId) -> Bool {
-  id.run == @run and @memory.load(layout.slot_at(id.slot) + layout.generation_at) == id.generation
+fn Group.owner(self) -> Owner {
+  Owner { id: @id, fingerprint: @fingerprint, record: @record }
+}
+
+inline fn Publisher.is_live(self, owner: Owner) -> Bool {
+  owner.id.run == @run
+    and @slots.get(owner.id.slot) is some(slot)
+    and slot.generation == owner.id.generation
+    and slot.fingerprint == owner.fingerprint
+    and slot.record == owner.record
 }
 
 fn Publisher.write_record(edit self, record: Size, size: Size, field_count: Size, encoded: [u8]) {

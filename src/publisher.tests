@@ -149,6 +149,36 @@ test "an earlier run's change can't be mixed with the group that has its slot an
   expect stats.memory.bytes == before
 }
 
+test "two publishers that start at the same time refuse each other's handles" {
+  var first = new_publisher(512), second = new_publisher(each(512, 256, 1024))
+  (name, fields) = each(
+    ("b.example", site_fields),
+    ("a.example", [Field { ..hits, name: "miss" }] + site_fields[1..]),
+    ("a.example", [Field { ..hits, kind: :gauge }] + site_fields[1..]),
+  )
+
+  theirs = first.declare("a.example", site_fields)
+  ours = second.declare(name, fields)
+  expect ours.id == theirs.id
+  stray = theirs.counter("hits").add(77)
+  before = copy second.memory.bytes
+  expect second.apply(stray) fails :retired
+  expect second.apply_all([stray]) fails :retired
+  expect second.apply_all([ours.gauge("open").add(1), stray]) fails :mixed_groups
+  expect second.retire(theirs) fails :retired
+  expect second.memory.bytes == before
+}
+
+test "another publisher's handle is refused if its slot or its record is beyond this block" {
+  var large = new_publisher(4096), small = new_publisher(112)
+  _ = small.declare("0", [hits])
+  for n in 0..20 {
+    group = large.declare("{n}", [hits])
+    expect small.apply(group.counter("hits").add(1)) fails :retired
+    expect small.retire(group) fails :retired
+  }
+}
+
 test "a refusal says what was wrong" {
   expect "{Refusal.name_in_use("web")}" == "there's already a group named web"
   expect "{Refusal.no_such_field(:gauge, "hits")}" == "the group has no gauge named hits"

@@ -2,7 +2,9 @@
 part of publisher
 
 // Where a field's cell is, and which group that room belonged to when the handle was made.
-type Target { group: GroupId, record: Size, cell: Size }
+type Target { owner: Owner, field: Size }
+
+inline fn Target.cell(self) -> Int { @owner.record + layout.cell_at(@field) }
 
 pub type Counter { target: Target }
 pub type Gauge { target: Target }
@@ -27,7 +29,7 @@ pub fn Group.float(self, name: Str) -> FloatGauge fails Refusal {
 
 fn Group.target(self, kind: Kind, name: Str) -> Target {
   if @cells.get(name) is some((declared_kind, index)) and declared_kind == kind {
-    return Target { group: @id, record: @record, cell: @record + layout.cell_at(index) }
+    return Target { owner: @owner(), field: index }
   }
 
   fail Refusal.no_such_field(kind, name)
@@ -51,8 +53,8 @@ pub fn FloatGauge.set(self, level: F64) -> Change {
 
 // Makes one change, as an update of its own.
 pub inline fn Publisher.apply(edit self, change: Change) fails Refusal {
-  Target { group, record, cell } = change.target
-  if not @is_live(group) { fail :retired }
+  if not @has_target(change.target) { fail :retired }
+  (record, cell) = (change.target.owner.record, change.target.cell())
   word = change.operation.result_on(@memory.load(cell + layout.value_at)) else fail :gauge_overflow
 
   // One store can't be seen half done, so the sequence number needn't go odd. It still has to move,
@@ -64,14 +66,17 @@ pub inline fn Publisher.apply(edit self, change: Change) fails Refusal {
 
 // Makes changes to one group, in order, as one update. A monitor sees all of them or none.
 pub inline fn Publisher.apply_all(edit self, changes: [Change]) fails Refusal {
-  Target { group, record, .. } = (changes.first() else return).target
-  if changes.any(change => change.target.group != group) { fail :mixed_groups }
-  if not @is_live(group) { fail :retired }
+  owner = (changes.first() else return).target.owner
+  if changes.any(change => change.target.owner != owner) { fail :mixed_groups }
+  if not @is_live(owner) { fail :retired }
+  field_count = @slots[owner.id.slot].field_count
+  if changes.any(change => change.target.field >= field_count) { fail :retired }
+  record = owner.record
 
   // Monitors read the backups while the sequence number is odd.
   @advance_sequence(record, 1)
   for change in changes {
-    at = change.target.cell + layout.value_at
+    at = change.target.cell() + layout.value_at
     word = change.operation.result_on(@memory.load(at)) else {
       @copy_within_cells(changes, from: layout.backup_at, to: layout.value_at)
       @advance_sequence(record, 1)
@@ -83,6 +88,11 @@ pub inline fn Publisher.apply_all(edit self, changes: [Change]) fails Refusal {
 
   @advance_sequence(record, 1)
   @copy_within_cells(changes, from: layout.value_at, to: layout.backup_at)
+}
+
+// The field is checked too, so that staying inside the record doesn't rest on a hash.
+inline fn Publisher.has_target(self, target: Target) -> Bool {
+  @is_live(target.owner) and target.field < @slots[target.owner.id.slot].field_count
 }
 
 // Returns none if a gauge would overflow. A counter is meant to wrap, as differences survive that.
@@ -101,6 +111,6 @@ inline fn Publisher.advance_sequence(edit self, record: Size, steps: u64) {
 
 inline fn Publisher.copy_within_cells(edit self, changes: [Change], from: Size, to: Size) {
   for change in changes {
-    @memory.store(change.target.cell + to, @memory.load(change.target.cell + from))
+    @memory.store(change.target.cell() + to, @memory.load(change.target.cell() + from))
   }
 }
