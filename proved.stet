@@ -1,7 +1,8 @@
 // This file is only here for its proofs. The package's users can't import it.
-import ./src/memory { Block }
+import ./src/description { Field }
+import ./src/memory { Block, Memory }
 import ./src/monitor { Monitor }
-import ./src/publisher { Change, Publisher }
+import ./src/publisher { Change, Group, Publisher }
 import ./src/reading { Number }
 
 // A block about which nothing is known. Each load may return any word, so this covers a damaged
@@ -21,6 +22,47 @@ pub fn poll_any_block(edit monitor: Monitor, size: Size, now: MonotonicTime) -> 
   })
 
   last
+}
+
+// The same for a publisher. This memory needn't even keep what's stored in it.
+pub port AnyWords {
+  load(at: Int) -> u64
+  store(at: Int, word: u64)
+}
+
+pub data AnyMemory { length: Size }
+
+AnyMemory is Memory {
+  fn size(self) -> Size { @length }
+  fn load(self, at: Int) -> u64 { AnyWords.load(at) }
+  fn store(edit self, at: Int, word: u64) { AnyWords.store(at, word) }
+}
+
+// A call of a publisher. Its handles may be live, retired or another publisher's.
+pub type Call = declare(Text, List<Field>) | retire(Group) | apply(Change) | apply_all(List<Change>)
+
+fn make_call<M: Memory + Owned>(edit stats: Publisher<M>, call: Call) {
+  _ = {
+    match call {
+      :declare(name, fields) => _ = stats.declare(name, fields)
+      :retire(group) => stats.retire(group)
+      :apply(change) => stats.apply(change)
+      :apply_all(changes) => stats.apply_all(changes)
+    }
+  } catch _ {}
+}
+
+// Whatever a publisher is asked to do, it only uses aligned words inside its memory.
+pub fn publish_to_any_memory(size: Size, started: Moment, calls: [Call]) {
+  claim before AnyWords.load(at) { 0 <= at <= size - 8 and at % 8 == 0 }
+  claim before AnyWords.store(at, _) { 0 <= at <= size - 8 and at % 8 == 0 }
+
+  var stats = Publisher.new(AnyMemory { length: size }, started)
+  for call in calls {
+    invariant stats.size() <= size
+
+    make_call(edit stats, call)
+  }
 }
 
 // This can't be claimed of the methods themselves, since another kind of memory may allocate.

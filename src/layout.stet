@@ -41,6 +41,11 @@ pub fn slot_at(slot: Size) -> Int { header_size + slot * slot_size }
 pub fn cell_at(field: Size) -> Int { cells_at + field * cell_size }
 pub fn description_at(field_count: Size) -> Int { cell_at(field_count) }
 
+// Whether two stretches of the block have no byte in common.
+pub spec fn are_apart(start: Int, size: Int, other_start: Int, other_size: Int) -> Bool {
+  start + size <= other_start or other_start + other_size <= start
+}
+
 // A slot's generation goes up by one when a group moves in, and again when that group is retired.
 pub fn is_occupied(generation: u64) -> Bool { generation % 2 == 1 }
 

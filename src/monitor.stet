@@ -28,6 +28,9 @@ pub type Monitor {
   allowance: Size = 0,
 }
   claim every _, slot in @slots_by_name { slot < @groups.size }
+  claim every slot, group in @groups {
+    if group is some(known) { known.id.slot == slot }
+  }
 
 // A group's place and description can't change while it's live, so they're only read once.
 type Known {

@@ -6,7 +6,7 @@ part updates
 
 import xxh
 import ./description { Field, Kind }
-import ./layout { GroupId, word_size }
+import ./layout { GroupId, are_apart, is_occupied, word_size }
 import ./memory { Memory }
 import ./space { Space }
 
@@ -45,13 +45,38 @@ pub unique type Publisher<M: Memory + Owned> {
   vacant_slots: List<Size> = [],
   names: Set<Text> = Set(),
 }
+  // Live records are inside the block, and overlap neither each other nor the directory.
+  claim layout.slot_at(@slots.size) <= @space.gap_start and @space.is_aligned()
+  claim every slot in @slots {
+    if is_occupied(slot.generation) { @space.is_taken(slot.record, slot.size) }
+  }
+  claim every i, a in @slots {
+    every j, b in @slots {
+      if i != j and is_occupied(a.generation) and is_occupied(b.generation) {
+        are_apart(a.record, a.size, b.record, b.size)
+      }
+    }
+  }
+  // A slot is only given to one group at a time.
+  claim every slot in @vacant_slots {
+    slot < @slots.size and not is_occupied(@slots[slot].generation)
+  }
+  claim every j in 0..@vacant_slots.size {
+    every i in 0..j { @vacant_slots[i] != @vacant_slots[j] }
+  }
+  claim every pub method { @size() == (old self).size() }
+
+// How many bytes of its memory the publisher uses.
+pub spec fn Publisher.size(self) -> Int { @space.end }
 
 // The publisher's own copy of a slot, which it checks each handle against.
 data Slot { generation: u64, fingerprint: u64, record: Size, size: Size, field_count: Size }
+  where record % word_size == 0, size % word_size == 0, layout.description_at(field_count) < size
 
 // Which group a handle is for. An id isn't enough, since two publishers that start at the same time
 // give out the same ids. The fingerprint is a hash of the group's name and fields.
-data Owner { id: GroupId, fingerprint: u64, record: Size }
+type Owner { id: GroupId, fingerprint: u64, record: Size }
+  claim is_occupied(@id.generation)
 
 // A handle to some values that are read together.
 pub type Group {
@@ -61,6 +86,7 @@ pub type Group {
   record: Size,
   cells: Map<Text, (Kind, Size)>,  // Each field's kind and position, by its name.
 }
+  claim is_occupied(@id.generation)
 
 // Starts an empty directory in the memory, whatever that held before. Pass the current time, from
 // which monitors tell this run of the server from an earlier one.
