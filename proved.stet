@@ -3,6 +3,7 @@ import ./src/description { Field }
 import ./src/memory { Block, Memory }
 import ./src/monitor { Monitor }
 import ./src/publisher { Change, Group, Publisher }
+import ./src/watched { WatchedBlock }
 import ./src/reading { Number }
 
 // A block about which nothing is known. Each load may return any word, so this covers a damaged
@@ -63,6 +64,18 @@ pub fn publish_to_any_memory(size: Size, started: Moment, calls: [Call]) {
 
     make_call(edit stats, call)
   }
+}
+
+// Any calls keep to the protocol, on a block that holds anything, such as what an earlier server
+// left when it stopped in the middle of a call. WatchedBlock's own claim says so.
+pub fn publish_to_a_block(
+  take block: WatchedBlock,
+  started: Moment,
+  calls: [Call],
+) -> WatchedBlock {
+  var stats = Publisher.new(block, started)
+  for call in calls { make_call(edit stats, call) }
+  stats.memory
 }
 
 // This can't be claimed of the methods themselves, since another kind of memory may allocate.

@@ -1,4 +1,5 @@
 // The memory that a publisher writes to.
+import ./protocol { Snapshot }
 
 // Every offset that's passed in is a multiple of 8, and its word is inside the memory.
 //
@@ -6,8 +7,19 @@
 // release store, so that the monitor sees whole words, in the order that they were stored.
 pub trait Memory {
   size(self) -> Size
+    claim if Self.is_watched { result == @now().words.size }
+
   load(self, at: Int) -> u64
+    claim if Self.is_watched and @now().has_word(at) { result == @now().word(at) }
+
   store(edit self, at: Int, word: u64)
+    proved require if Self.is_watched { @now().allows(at, word) }
+    claim if Self.is_watched { @now() == (old self).now().after(at, word) }
+
+  // These are for the package's proofs, which watch each store to a memory of their own. Yours can
+  // leave them out, and the clauses above then ask nothing of it.
+  const is_watched: Bool = false
+  spec now(self) -> Snapshot { Snapshot {} }
 }
 
 // Ordinary bytes, which nothing else can look at during a publisher's call.

@@ -2,12 +2,14 @@
 //
 // A monitor may read between any two stores, and the server may stop there for good. So the order
 // of the stores in this module matters.
-part updates
+part updates, shown
 
 import xxh
 import ./description { Field, Kind }
+import ./job { Job, is_at_rest, others_are_untouched, others_show_the_same }
 import ./layout { GroupId, are_apart, is_occupied, word_size }
 import ./memory { Memory }
+import ./protocol { Snapshot }
 import ./space { Space }
 
 // A call that's refused has changed no group and no value.
@@ -65,9 +67,20 @@ pub unique type Publisher<M: Memory + Owned> {
     every i in 0..j { @vacant_slots[i] != @vacant_slots[j] }
   }
   claim every pub method { @size() == (old self).size() }
+  // Between calls, the block has exactly these slots, and no update is under way.
+  claim if M.is_watched { is_in_step(@memory.now(), @run, @slots, @space.end) }
+  // At most one of a call's stores changes what the block shows, and none does if it's refused. So
+  // wherever the server stops, the block shows what it did before the call, or will after it.
+  claim every pub method {
+    @changes() <= (old self).changes() + if fails { 0 } else { 1 }
+  }
 
 // How many bytes of its memory the publisher uses.
 pub spec fn Publisher.size(self) -> Int { @space.end }
+
+spec fn Publisher.changes(self) -> Int {
+  if M.is_watched { @memory.now().changes } else { 0 }
+}
 
 // The publisher's own copy of a slot, which it checks each handle against.
 data Slot { generation: u64, fingerprint: u64, record: Size, size: Size, field_count: Size }
@@ -91,6 +104,8 @@ pub type Group {
 // Starts an empty directory in the memory, whatever that held before. Pass the current time, from
 // which monitors tell this run of the server from an earlier one.
 pub fn Publisher.new(take memory: M, started: Moment) -> Publisher<M> fails Refusal {
+  claim if succeeds and M.is_watched { result.memory.now().slots == 0 }
+
   size = memory.size() / word_size * word_size
   if size < layout.header_size { fail :full }
 
@@ -115,6 +130,18 @@ fn next_run(memory: any Memory, started: Moment) -> u64 {
 
 // Publishes a new group, whose values all start at zero.
 pub fn Publisher.declare(edit self, name: Str, fields: [Field]) -> Group fails Refusal {
+  spec before = (old @memory).now()
+
+  claim if succeeds { @is_live(result.owner()) }
+  claim if succeeds and M.is_watched {
+    not before.is_live(result.id.slot)
+      and @memory.now().has(result.id)
+      and @memory.now().field_count(result.id.slot) == fields.size
+      and every field in 0..fields.size { @memory.now().value(result.id.slot, field) == 0 }
+  }
+
+  claim if succeeds and M.is_watched { before.shows_same_except(@memory.now(), result.id.slot) }
+
   if description.find_unwritable(name, fields) is some(text) { fail :zero_byte(text) }
   if @names.has(name) { fail :name_in_use(name) }
 
@@ -127,9 +154,11 @@ pub fn Publisher.declare(edit self, name: Str, fields: [Field]) -> Group fails R
   size = layout.description_at(fields.size) + encoded.size
   needs_new_slot = @vacant_slots.is_empty()
   record = @space.reserve(size, if needs_new_slot { layout.slot_size } else { 0 }) else fail :full
-  @write_record(record, size, fields.size, encoded)
-
   slot = @vacant_slots.pop() else @slots.size
+  job: ProofOnly<Job> = proof_only(Job { before: @memory.now(), slot, start: record, size })
+  proof if M.is_watched { start_job(job, @run, @slots, @space.end) }
+  write_record(edit @memory, record, size, fields.size, encoded, job)
+
   slot_at = layout.slot_at(slot)
   generation = if needs_new_slot { 1 } else { @slots[slot].generation + 1 }
   @memory.store(slot_at + layout.record_start_at, u64(record))
@@ -143,13 +172,30 @@ pub fn Publisher.declare(edit self, name: Str, fields: [Field]) -> Group fails R
   entry = Slot { generation, fingerprint, record, size, field_count: fields.size }
   if needs_new_slot { @slots.push(entry) } else { @slots[slot] = entry }
   @names.add(name)
+  proof if M.is_watched {
+    end_job(job, @memory.now(), @run, old @slots, @slots, @space.end)
+  }
+
   Group { id: GroupId { run: @run, slot, generation }, name, fingerprint, record, cells }
 }
 
 // Withdraws a group, and frees its slot, its room and its name. Its handles are refused from now
 // on.
 pub fn Publisher.retire(edit self, group: Group) fails Refusal {
+  spec before = (old @memory).now()
+
+  claim succeeds == (old self).is_live(group.owner())
+  claim not @is_live(group.owner())
+  claim if succeeds and M.is_watched {
+    before.has(group.id)
+      and not @memory.now().is_live(group.id.slot)
+      and before.shows_same_except(@memory.now(), group.id.slot)
+  }
+
   if not @is_live(group.owner()) { fail :retired }
+
+  spec job = @job_for(group.owner())
+  proof if M.is_watched { start_job(job, @run, @slots, @space.end) }
 
   edit slot = @slots[group.id.slot]
   slot.generation += 1
@@ -157,6 +203,9 @@ pub fn Publisher.retire(edit self, group: Group) fails Refusal {
   @vacant_slots.push(group.id.slot)
   @space.release(slot.record, slot.size)
   @names.swap_remove(group.name)
+  proof if M.is_watched {
+    end_job(job, @memory.now(), @run, old @slots, @slots, @space.end)
+  }
 }
 
 fn Group.owner(self) -> Owner {
@@ -171,14 +220,43 @@ inline fn Publisher.is_live(self, owner: Owner) -> Bool {
     and slot.record == owner.record
 }
 
-fn Publisher.write_record(edit self, record: Size, size: Size, field_count: Size, encoded: [u8]) {
-  @memory.store(record + layout.own_size_at, u64(size))
-  @memory.store(record + layout.field_count_at, u64(field_count))
-  @memory.store(record + layout.sequence_at, 0)
+fn write_record<M: Memory>(
+  edit memory: M,
+  record: Size,
+  size: Size,
+  field_count: Size,
+  encoded: [u8],
+  job: ProofOnly<Job>,
+) {
+  spec cells_end = record + 24 + 16 * field_count
+
+  proved require record % word_size == 0 and encoded.size % word_size == 0
+  proved require job.start == record
+    and job.size == size
+    and record + size == cells_end + encoded.size
+  proved require if M.is_watched { is_drafting(job, memory.now(), field_count, record) }
+  claim if M.is_watched {
+    is_drafting(job, memory.now(), field_count, cells_end)
+      and memory.now().holds(cells_end, encoded)
+  }
+
+  memory.store(record + layout.own_size_at, u64(size))
+  memory.store(record + layout.field_count_at, u64(field_count))
+  memory.store(record + layout.sequence_at, 0)
 
   description_at = record + layout.description_at(field_count)
-  for at in record + layout.cells_at..description_at by word_size { @memory.store(at, 0) }
+  for at in record + layout.cells_at..description_at by word_size {
+    invariant if M.is_watched { is_drafting(job, memory.now(), field_count, at) }
+
+    memory.store(at, 0)
+  }
+
   for at in 0..encoded.size by word_size {
-    @memory.store(description_at + at, encoded.load_le64(at))
+    invariant if M.is_watched {
+      is_drafting(job, memory.now(), field_count, cells_end)
+        and every i in 0..at by 8 { memory.now().word(cells_end + i) == encoded.load_le64(i) }
+    }
+
+    memory.store(description_at + at, encoded.load_le64(at))
   }
 }

@@ -1,0 +1,132 @@
+// How a publisher's own account is tied to its block, for proofs.
+part of publisher
+
+spec fn is_in_step(now: Snapshot, run: u64, slots: [Slot], size: Int) -> Bool {
+  opaque
+
+  claim if result {
+    now.is_started()
+      and now.run() == run
+      and size <= now.words.size
+      and now.slots == slots.size
+      and now.word(24) == slots.size
+  }
+
+  now.is_started()
+    and now.run() == run
+    and size <= now.words.size
+    and now.slots == slots.size
+    and now.word(24) == slots.size
+    and every index, slot in slots { slot.is_shown(now, index) }
+}
+
+spec fn Slot.is_shown(self, now: Snapshot, index: Int) -> Bool {
+  now.generation(index) == @generation
+    and (not now.is_live(index)
+      or (now.record(index) == @record
+        and now.record_size(index) == @size
+        and now.field_count(index) == @field_count
+        and is_at_rest(now, index)))
+}
+
+proof fn start_job(job: Job, run: u64, slots: [Slot], size: Int) {
+  require is_in_step(job.before, run, slots, size), 0 <= job.slot <= slots.size
+  require job.directory_end() <= job.start <= job.start + job.size <= size
+  require every index, slot in slots {
+    if index != job.slot and is_occupied(slot.generation) {
+      job.directory_end() <= slot.record and are_apart(job.start, job.size, slot.record, slot.size)
+    }
+  }
+
+  claim job.is_kept(job.before)
+  claim if job.slot < slots.size { slots[job.slot].is_shown(job.before, job.slot) }
+}
+
+proof fn end_job(job: Job, now: Snapshot, run: u64, earlier: [Slot], slots: [Slot], size: Int) {
+  require is_in_step(job.before, run, earlier, size), job.is_kept(now)
+  require slots.size == max(earlier.size, job.slot + 1),
+    now.slots == slots.size,
+    now.word(24) == slots.size
+  require every index, slot in earlier { index == job.slot or slots[index] == slot }
+  require slots[job.slot].is_shown(now, job.slot)
+  claim is_in_step(now, run, slots, size) and job.before.shows_same_except(now, job.slot)
+
+  others_show_the_same(job, now)
+  prove every index, slot in earlier {
+    if index != job.slot { slot.is_shown(now, index) }
+  } by {
+    others_are_untouched(job, now, index)
+  }
+}
+
+// Whether the job has left the directory as it was.
+spec fn keeps_directory(job: Job, now: Snapshot) -> Bool {
+  job.is_kept(now)
+    and now.slots == job.before.slots
+    and now.word(24) == job.before.word(24)
+    and now.generation(job.slot) == job.before.generation(job.slot)
+}
+
+// A new record has been written up to some offset, and no monitor can see it yet.
+spec fn is_drafting(job: Job, now: Snapshot, field_count: Int, until: Int) -> Bool {
+  keeps_directory(job, now)
+    and not now.is_live(job.slot)
+    and now.changes == job.before.changes
+    and (until == job.start or now.word(job.start + 8) == field_count)
+    and every at in job.start + 16..until by 8 { now.word(at) == 0 }
+}
+
+// The job is to update a live group, whose place it has left as it was.
+spec fn is_updating(job: Job, now: Snapshot) -> Bool {
+  keeps_directory(job, now)
+    and now.is_live(job.slot)
+    and job.start % 8 == 0
+    and now.record(job.slot) == job.start
+    and now.record_size(job.slot) == job.size
+    and now.field_count(job.slot) == job.before.field_count(job.slot)
+    and now.description_at(job.slot) <= job.start + job.size
+}
+
+spec fn Publisher.job_for(self, owner: Owner) -> Job {
+  size = if @slots.get(owner.id.slot) is some(slot) { slot.size } else { 0 }
+  Job { before: @memory.now(), slot: owner.id.slot, start: owner.record, size }
+}
+
+spec fn are_for(changes: [Change], job: Job) -> Bool {
+  every change in changes {
+    change.target.owner.record == job.start
+      and change.target.field < job.before.field_count(job.slot)
+  }
+}
+
+// Whether only the fields that these changes are to can differ from their backups.
+spec fn differs_only_by(now: Snapshot, slot: Int, changes: [Change]) -> Bool {
+  every field in 0..now.field_count(slot) {
+    now.word(now.cell(slot, field)) == now.word(now.cell(slot, field) + 8)
+      or any change in changes { change.target.field == field }
+  }
+}
+
+// Some of an update's values have been stored, and the backups still show those from before it.
+spec fn has_begun(job: Job, now: Snapshot, done: [Change]) -> Bool {
+  is_updating(job, now)
+    and now.changes == job.before.changes
+    and now.sequence(job.slot) % 2 == 1
+    and every field in 0..now.field_count(job.slot) {
+      now.word(now.cell(job.slot, field) + 8) == job.before.value(job.slot, field)
+        and now.word(now.cell(job.slot, field))
+          == after_changes(job.before.value(job.slot, field), field, done)
+    }
+}
+
+// Whether the half of each cell that's being shown has stayed as it was.
+spec fn is_copying(job: Job, earlier: Snapshot, now: Snapshot, from: Int) -> Bool {
+  is_updating(job, now)
+    and now.changes == earlier.changes
+    and now.sequence(job.slot) == earlier.sequence(job.slot)
+    and from == now.sequence(job.slot) % 2 * 8
+    and (from == 8 or not now.is_value(job.slot, now.last_at))
+    and every field in 0..now.field_count(job.slot) {
+      now.word(now.cell(job.slot, field) + from) == earlier.word(now.cell(job.slot, field) + from)
+    }
+}
