@@ -18,6 +18,8 @@ pub data Description { name: Text, fields: List<Field> }
 
 // Returns the first text that can't be encoded, because a zero byte would end it early.
 pub fn find_unwritable(name: Str, fields: [Field]) -> Str? {
+  claim (result is none) == is_writable(name, fields)
+
   if name.has(0) { return name }
   for field in fields {
     if field.name.has(0) { return field.name }
@@ -29,10 +31,13 @@ pub fn find_unwritable(name: Str, fields: [Field]) -> Str? {
 
 pub fn encode(name: Str, fields: [Field]) -> List<u8> {
   claim result.size > 0 and result.size % 8 == 0
+  claim if is_writable(name, fields) { spells(result, name, fields) }
 
   var bytes = List<u8>()
   put_text(edit bytes, name)
-  for field in fields {
+  for done, field in fields {
+    invariant bytes == text_bytes(name) + fields_bytes(fields[..done])
+
     bytes.push(field.kind.letter)
     put_text(edit bytes, field.name)
     put_text(edit bytes, field.unit)
@@ -45,10 +50,13 @@ pub fn encode(name: Str, fields: [Field]) -> List<u8> {
 // Returns none if the bytes aren't a description of exactly that many fields.
 pub fn decode(bytes: [u8], field_count: Size) -> Description? {
   claim if result is some(found) { found.fields.size == field_count }
+  claim if result is some(found) { spells(bytes, found.name, found.fields) }
 
   (name, after_name) = try cut_text(bytes)
   var rest = after_name, fields = List<Field>()
   for _ in 0..field_count {
+    invariant bytes == text_bytes(name) + fields_bytes(fields) + rest and is_writable(name, fields)
+
     letter = try rest.first()
     kind = try Kind.all.first_where(kind => kind.letter == letter)
     (field_name, after_field_name) = try cut_text(rest[1..])
@@ -68,6 +76,78 @@ fn put_text(edit bytes: List<u8>, text: Str) {
 
 // Returns the first text, and what follows its zero byte.
 fn cut_text(bytes: [u8]) -> (Str, [u8])? {
+  claim if result is some((text, rest)) { bytes == text_bytes(text) + rest and not text.has(0) }
+
   (text, rest) = bytes.cut(0)
   (try text.utf8(), try rest)
+}
+
+// Whether some bytes start with the description of this name and these fields.
+pub spec fn spells(bytes: [u8], name: [u8], fields: [Field]) -> Bool {
+  opaque
+
+  is_writable(name, fields) and (text_bytes(name) + fields_bytes(fields)).is_prefix_of(bytes)
+}
+
+pub spec fn is_writable(name: [u8], fields: [Field]) -> Bool {
+  not name.has(0) and every field in fields { not field.name.has(0) and not field.unit.has(0) }
+}
+
+spec fn text_bytes(text: [u8]) -> [u8] { text + [0] }
+spec fn fields_bytes(fields: [Field]) -> [u8] { fields.flat_map(field => field_bytes(field)) }
+
+spec fn field_bytes(field: Field) -> [u8] {
+  [field.kind.letter] + text_bytes(field.name) + text_bytes(field.unit)
+}
+
+// So what a monitor decodes can only be what the publisher encoded.
+pub proof fn bytes_spell_one_description(
+  bytes: [u8],
+  name: [u8],
+  fields: [Field],
+  other_name: [u8],
+  other_fields: [Field],
+) {
+  require spells(bytes, name, fields), spells(bytes, other_name, other_fields)
+  require fields.size == other_fields.size
+  claim name == other_name and fields == other_fields
+
+  same_text(bytes, name, other_name)
+  same_fields(bytes[name.size + 1..], fields, other_fields)
+}
+
+proof fn same_text(bytes: [u8], a: [u8], b: [u8]) {
+  require not a.has(0),
+    not b.has(0),
+    text_bytes(a).is_prefix_of(bytes),
+    text_bytes(b).is_prefix_of(bytes)
+  claim a == b
+
+  prove bytes[a.size] == 0 and bytes[b.size] == 0
+}
+
+proof fn same_fields(bytes: [u8], a: [Field], b: [Field]) {
+  require a.size == b.size, is_writable([], a), is_writable([], b)
+  require fields_bytes(a).is_prefix_of(bytes), fields_bytes(b).is_prefix_of(bytes)
+  decreases a.size
+  claim a == b
+
+  if a.size > 0 {
+    prove fields_bytes(a) == field_bytes(a[0]) + fields_bytes(a[1..])
+    prove fields_bytes(b) == field_bytes(b[0]) + fields_bytes(b[1..])
+    same_field(bytes, a[0], b[0])
+    same_fields(bytes[field_bytes(a[0]).size..], a[1..], b[1..])
+  }
+}
+
+proof fn same_field(bytes: [u8], a: Field, b: Field) {
+  require is_writable([], [a, b]),
+    field_bytes(a).is_prefix_of(bytes),
+    field_bytes(b).is_prefix_of(bytes)
+  claim a == b
+
+  prove a.kind.letter == bytes[0] and b.kind.letter == bytes[0]
+
+  same_text(bytes[1..], a.name, b.name)
+  same_text(bytes[a.name.size + 2..], a.unit, b.unit)
 }
