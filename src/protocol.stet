@@ -3,6 +3,7 @@
 // A publisher is proved to make only the stores that `Snapshot.allows`. A monitor is proved to read
 // correctly from any history of such stores. The offsets are written out from FORMAT.md, and not
 // taken from layout.stet, so that a slip there can't change both sides.
+import ./description { Field, spells }
 import ./layout { GroupId }
 
 // The block between two stores.
@@ -76,6 +77,32 @@ pub spec fn Snapshot.shows_same_except(self, other: Snapshot, changed: Int) -> B
 // Whether these bytes are at this offset.
 pub spec fn Snapshot.holds(self, at: Int, bytes: [u8]) -> Bool {
   every i in 0..bytes.size - 7 by 8 { @word(at + i) == bytes.load_le64(i) }
+}
+
+// Whether a slot's record has this name and these fields.
+pub spec fn Snapshot.describes(self, slot: Int, name: [u8], fields: [Field]) -> Bool {
+  opaque
+
+  any bytes: List<u8> {
+    @has_description(slot, bytes)
+      and @field_count(slot) == fields.size
+      and spells(bytes, name, fields)
+  }
+}
+
+pub spec fn Snapshot.has_description(self, slot: Int, bytes: [u8]) -> Bool {
+  @record(slot) >= 32
+    and bytes.size % 8 == 0
+    and @description_at(slot) + bytes.size == @record(slot) + @record_size(slot)
+    and @holds(@description_at(slot), bytes)
+}
+
+pub proof fn bytes_describe(now: Snapshot, slot: Int, bytes: [u8], name: [u8], fields: [Field]) {
+  require now.has_description(slot, bytes),
+    now.field_count(slot) == fields.size,
+    spells(bytes, name, fields)
+  require bytes.size <= 1 << 48
+  claim now.describes(slot, name, fields)
 }
 
 pub spec fn Snapshot.after(self, at: Int, word: u64) -> Snapshot {
@@ -184,6 +211,15 @@ pub spec fn History.at(self, time: Int) -> Snapshot {
   if 0 <= time < @snapshots.size { @snapshots[time] } else { Snapshot {} }
 }
 
+// Whether a group was live with this name and these fields.
+pub spec fn History.has_declared(self, id: GroupId, name: [u8], fields: [Field]) -> Bool {
+  opaque
+
+  any time in 0..@snapshots.size {
+    @at(time).has(id) and @at(time).describes(id.slot, name, fields)
+  }
+}
+
 pub spec fn History.latest(self) -> Snapshot { @at(@snapshots.size - 1) }
 
 // Whether the two have the same record for a slot, with the same description.
@@ -268,4 +304,79 @@ pub proof fn an_id_is_never_reused(
 
   later_snapshots_follow(history, first, time, id.slot)
   later_snapshots_follow(history, time, last, id.slot)
+}
+
+// An id only ever stands for one name and one list of fields.
+pub proof fn an_id_has_one_description(
+  history: History,
+  id: GroupId,
+  name: [u8],
+  fields: [Field],
+  other_name: [u8],
+  other_fields: [Field],
+) {
+  require history.is_lawful(), history.never_wraps()
+  require history.has_declared(id, name, fields), history.has_declared(id, other_name, other_fields)
+  claim name == other_name and fields == other_fields
+
+  prove every time in 0..history.snapshots.size {
+    every other_time in 0..history.snapshots.size {
+      (now, other) = (history.at(time), history.at(other_time))
+      if now.has(id)
+          and now.describes(id.slot, name, fields)
+          and other.has(id)
+          and other.describes(id.slot, other_name, other_fields) {
+        name == other_name and fields == other_fields
+      }
+    }
+  } by {
+    if history.at(time).has(id) and history.at(other_time).has(id) {
+      a_live_group_never_moves(history, id, time, other_time)
+      same_description(
+        history.at(time),
+        history.at(other_time),
+        id.slot,
+        name,
+        fields,
+        other_name,
+        other_fields,
+      )
+    }
+  }
+}
+
+proof fn same_description(
+  now: Snapshot,
+  other: Snapshot,
+  slot: Int,
+  name: [u8],
+  fields: [Field],
+  other_name: [u8],
+  other_fields: [Field],
+) {
+  require now.has_same_record(other, slot)
+  claim if now.describes(slot, name, fields) and other.describes(slot, other_name, other_fields) {
+    name == other_name and fields == other_fields
+  }
+
+  prove every a: List<u8>, b: List<u8> {
+    if now.has_description(slot, a)
+        and other.has_description(slot, b)
+        and spells(a, name, fields)
+        and spells(b, other_name, other_fields)
+        and fields.size == other_fields.size {
+      name == other_name and fields == other_fields
+    }
+  } by {
+    same_bytes(a, b)
+    description.bytes_spell_one_description(a, name, fields, other_name, other_fields)
+  }
+}
+
+proof fn same_bytes(a: [u8], b: [u8]) {
+  require a.size == b.size, a.size % 8 == 0
+  require every at in 0..a.size - 7 by 8 { a.load_le64(at) == b.load_le64(at) }
+  claim a == b
+
+  prove every i in 0..a.size { a[i] == b[i] } by { loads_same(a, i / 8 * 8, b, i / 8 * 8) }
 }

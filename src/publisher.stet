@@ -136,7 +136,7 @@ pub fn Publisher.declare(edit self, name: Str, fields: [Field]) -> Group fails R
   claim if succeeds and M.is_watched {
     not before.is_live(result.id.slot)
       and @memory.now().has(result.id)
-      and @memory.now().field_count(result.id.slot) == fields.size
+      and @memory.now().describes(result.id.slot, name, fields)
       and every field in 0..fields.size { @memory.now().value(result.id.slot, field) == 0 }
   }
 
@@ -167,6 +167,10 @@ pub fn Publisher.declare(edit self, name: Str, fields: [Field]) -> Group fails R
   // A monitor finds the group from here on, or for a new slot, once the count includes it.
   @memory.store(slot_at + layout.generation_at, generation)
   if needs_new_slot { @memory.store(layout.slot_count_at, u64(slot + 1)) }
+
+  proof if M.is_watched {
+    protocol.bytes_describe(@memory.now(), slot, encoded, name, fields)
+  }
 
   fingerprint = xxh.xxh64(encoded)
   entry = Slot { generation, fingerprint, record, size, field_count: fields.size }
