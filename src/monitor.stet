@@ -4,6 +4,7 @@ import ./description { Description }
 import ./layout { GroupId }
 import ./reader { Header, Record, Unreadable }
 import ./reading { Reading }
+import ./view { View, look_back, time_only_moves_on }
 
 pub type Event =
   | reading(Reading)
@@ -26,7 +27,13 @@ pub type Monitor {
   // How many more bytes of records this poll may take in. Live records never overlap, so they add
   // up to less than the block, but a forged directory could lead to one large record many times.
   allowance: Size = 0,
+  view: ProofOnly<View>,
 }
+  claim if @view.is_sound() {
+    every group in @groups {
+      if group is some(known) { known.is_right(@view) }
+    }
+  }
   claim every _, slot in @slots_by_name { slot < @groups.size }
   claim every slot, group in @groups {
     if group is some(known) { known.id.slot == slot }
@@ -44,8 +51,30 @@ type Known {
   read_at: MonotonicTime? = none,
 } where words.size == record.field_count, description.fields.size == record.field_count
 
+// Whether all that's remembered of a group is true of that very group.
+spec fn Known.is_right(self, view: View) -> Bool {
+  opaque
+
+  layout.is_occupied(@id.generation)
+    and @record.belongs_to(view.history, @id)
+    and view.history.has_declared(@id, @description.name, @description.fields)
+    and (@read_at is none or view.history.has_shown(@id, @words, 0, view.time))
+}
+
+proof fn what_was_right_stays_right(known: Known, earlier: View, later: View) {
+  about known.is_right(earlier), later.follows(earlier)
+  claim if known.is_right(earlier) and later.follows(earlier) { known.is_right(later) }
+}
+
 // A poll tries each group up to `attempts` times before it asks for a retry.
-pub fn Monitor.new(attempts: Attempts = 4) -> Monitor { Monitor { attempts } }
+pub fn Monitor.new(attempts: Attempts = 4) -> Monitor {
+  Monitor.with_view(attempts, proof_only(View {}))
+}
+
+// A new monitor meets its claims with any view, and no view can change what it does.
+fn Monitor.with_view(attempts: Attempts, view: ProofOnly<View>) -> Monitor {
+  Monitor { attempts, view }
+}
 
 // Reads a block that isn't changing, such as a stopped server's, and calls `visit` with each event.
 // A plain copy of a running server's block isn't good enough, as it can hold half of an update.
@@ -64,13 +93,19 @@ pub fn Monitor.poll_live<E>(
   now: MonotonicTime,
   visit: fn(Event) fails E,
 ) fails Unreadable | E {
-  header = reader.read_header(block_size, load)
+  header = reader.read_header(block_size, load, edit @view)
+  spec counted = @view
   @forget_retired(header, block_size, load, visit)
   @groups.grow_to(header.slot_count, none)
 
   for slot in 0..header.slot_count {
+    invariant @view.follows(counted)
+
     var is_done = false
     for _ in 0..@attempts {
+      invariant @view.follows(counted)
+
+      proof time_only_moves_on(counted, @view, slot)
       is_done = @try_slot(header.run, slot, block_size, load, now, visit)
       if is_done { break }
     }
@@ -87,13 +122,17 @@ fn Monitor.forget_retired<E>(
   load: fn(Int) -> u64 fails E,
   visit: fn(Event) fails E,
 ) fails E {
+  claim @view.follows(old @view)
+
   @allowance = block_size
   for slot in 0..@groups.size {
+    invariant @view.follows(old @view)
+
     Known { id, record, .. } = @groups[slot] else continue
     is_live = id.run == header.run
       and slot < header.slot_count
       and record.size <= @allowance
-      and reader.is_still_live(id, load)
+      and reader.is_still_live(id, load, edit @view)
     if is_live { @allowance -= record.size } else { @forget(slot, visit) }
   }
 }
@@ -108,23 +147,48 @@ inline fn Monitor.try_slot<E>(
   now: MonotonicTime,
   visit: fn(Event) fails E,
 ) -> Bool fails E {
-  id = GroupId { run, slot, generation: reader.read_generation(slot, load) }
+  proved require if @view.is_sound() { @view.has_counted(run, slot + 1) }
+  claim @view.follows(old @view)
+
+  id = GroupId { run, slot, generation: reader.read_generation(slot, load, edit @view) }
+  spec reached = @view
+  prove if reached.is_sound() { reached.has_reached(id) } by {
+    time_only_moves_on(old @view, reached, slot)
+  }
+
   is_known = @groups[slot] is some(known) and known.id == id and known.record.fits_in(block_size)
   if not is_known {
     @forget(slot, visit)
     if not layout.is_occupied(id.generation) { return true }
 
     var found: Known? = none
-    if reader.find_record(slot, block_size, load) is some(record) {
+    if reader.find_record(id, block_size, load, edit @view) is some(record) {
       if record.size > @allowance { return false }
       @allowance -= record.size
-      found = describe(id, record, load)
+      spec located = @view
+      found = describe(id, record, load, edit @view)
+      proof {
+        look_back(reached, located, id)
+        look_back(located, @view, id)
+      }
     }
 
-    if not reader.is_still_live(id, load) { return false }
+    spec described = @view
+    prove described.follows(reached)
+    prove if described.is_sound() { described.has_reached(id) } by {
+      look_back(reached, described, id)
+    }
+
+    if not reader.is_still_live(id, load, edit @view) { return false }
     known = found else {
       visit(:damaged(slot))
       return true
+    }
+
+    proof if @view.is_sound() {
+      prove described.is_sound()
+      prove described.now().has(id)
+      prove known.is_right(described)
     }
 
     @remember(known, visit)
@@ -133,21 +197,52 @@ inline fn Monitor.try_slot<E>(
   edit known = @groups[slot] else panic("the slot's group was just found or remembered")
   @scratch.grow_to(known.record.field_count, 0)
   edit words = @scratch[..known.record.field_count]
-  if not reader.read_values(id, known.record, edit words, load) { return false }
+  prove known.id == id and (not @view.is_sound() or known.is_right(@view))
+  start = @view
+  proof look_back(reached, start, id)
+  if not reader.read_values(id, known.record, edit words, load, edit @view) { return false }
 
   elapsed = known.read_at.map(earlier => now - earlier)
-  visit(:reading(Reading(id, known.description, words, known.words, elapsed)))
+  visit(:reading(Reading(id, known.description, words, known.words, elapsed, start, @view)))
   known.words.copy_from(words)
   known.read_at = now
   true
 }
 
-fn describe<E>(id: GroupId, record: Record, load: fn(Int) -> u64 fails E) -> Known? fails E {
-  description = try reader.read_description(record, load)
-  Known { id, record, description, words: List.filled(record.field_count, u64(0)) }
+fn describe<E>(
+  id: GroupId,
+  record: Record,
+  load: fn(Int) -> u64 fails E,
+  edit view: ProofOnly<View>,
+) -> Known? fails E {
+  claim view.follows(old view)
+  claim if succeeds and result is some(known) {
+    known.id == id and known.record == record and known.read_at is none
+  }
+
+  claim if succeeds
+      and result is some(known)
+      and view.is_within(old view, id)
+      and record.is_of((old view).now(), id.slot) {
+    known.is_right(view)
+  }
+
+  description = try reader.read_description(id, record, load, edit view)
+  known = Known { id, record, description, words: List.filled(record.field_count, u64(0)) }
+  proof if view.is_within(old view, id) and record.is_of((old view).now(), id.slot) {
+    look_back(old view, view, id)
+    reader.record_stays(record, view, id)
+    prove view.history.has_declared(id, known.description.name, known.description.fields)
+  }
+
+  known
 }
 
 fn Monitor.remember<E>(edit self, take known: Known, visit: fn(Event) fails E) fails E {
+  proved require if @view.is_sound() { known.is_right(@view) }
+  claim identical(@view, old @view)
+  claim if succeeds { identical(@groups.get(known.id.slot), some(some(known))) }
+
   // No two live groups share a name, so a group that was seen with this one earlier is gone.
   if @slots_by_name.get(known.description.name) is some(slot) { @forget(slot, visit) }
   @slots_by_name[known.description.name] = known.id.slot
@@ -155,6 +250,8 @@ fn Monitor.remember<E>(edit self, take known: Known, visit: fn(Event) fails E) f
 }
 
 fn Monitor.forget<E>(edit self, slot: Size, visit: fn(Event) fails E) fails E {
+  claim identical(@view, old @view)
+
   known = @groups[slot] else return
   if known.read_at is not none { visit(:retired(known.id, known.description.name)) }
   @slots_by_name.swap_remove(known.description.name)

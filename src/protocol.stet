@@ -51,6 +51,10 @@ pub spec fn Snapshot.value(self, slot: Int, field: Int) -> Int {
   @word(@cell(slot, field) + if @sequence(slot) % 2 == 1 { 8 } else { 0 })
 }
 
+pub spec fn Snapshot.has_values(self, slot: Int, values: [u64]) -> Bool {
+  every field, value in values { @value(slot, field) == value }
+}
+
 // Whether a slot shows the same group with the same values in both, or is vacant in both.
 pub spec fn Snapshot.shows_same_in(self, other: Snapshot, slot: Int) -> Bool {
   if not @is_live(slot) { return not other.is_live(slot) }
@@ -157,12 +161,15 @@ pub spec fn Snapshot.group_allows(self, slot: Int, at: Int, word: u64) -> Bool {
   if at == @record(slot) + 16 { return goes_up(@sequence(slot), word) }
 
   // Only one value may change under an even sequence number, and no backup under an odd one.
-  is_even = @sequence(slot) % 2 == 0
-  if is_even and @is_value(slot, @last_at) { return false }
-  if @is_in_cells(slot, at) { return is_even or @is_value(slot, at) }
+  if @has_just_changed(slot) { return false }
+  if @is_in_cells(slot, at) { return @sequence(slot) % 2 == 0 or @is_value(slot, at) }
 
   // Nothing else in its record ever changes.
   at < @record(slot) or at >= max(@record(slot) + @record_size(slot), @description_at(slot))
+}
+
+pub spec fn Snapshot.has_just_changed(self, slot: Int) -> Bool {
+  @sequence(slot) % 2 == 0 and @is_value(slot, @last_at)
 }
 
 pub spec fn Snapshot.description_at(self, slot: Int) -> Int { @cell(slot, @field_count(slot)) }
@@ -220,6 +227,11 @@ pub spec fn History.has_declared(self, id: GroupId, name: [u8], fields: [Field])
   }
 }
 
+// Whether a group had all of these values at once, at some time in a range.
+pub spec fn History.has_shown(self, id: GroupId, values: [u64], from: Int, to: Int) -> Bool {
+  any time in from..=to { @at(time).has(id) and @at(time).has_values(id.slot, values) }
+}
+
 pub spec fn History.latest(self) -> Snapshot { @at(@snapshots.size - 1) }
 
 // Whether the two have the same record for a slot, with the same description.
@@ -235,13 +247,18 @@ pub spec fn Snapshot.has_same_record(self, other: Snapshot, slot: Int) -> Bool {
 
 // What a later snapshot of the same group has to look like.
 pub spec fn Snapshot.group_leads_to(self, later: Snapshot, slot: Int) -> Bool {
-  @has_same_record(later, slot)
-    and (@record(slot) < 32
-      or (later.sequence(slot) >= @sequence(slot)
-        and (later.sequence(slot) > @sequence(slot) or every field in 0..@field_count(slot) {
-          later.value(slot, field) == @value(slot, field)
-            or (later.last_at == @cell(slot, field) and @sequence(slot) % 2 == 0)
-        })))
+  if not @has_same_record(later, slot) { return false }
+  if @record(slot) < 32 { return true }
+  if later.sequence(slot) != @sequence(slot) { return later.sequence(slot) > @sequence(slot) }
+
+  // Under one sequence number, at most one value changes, and that's the last store.
+  (not @has_just_changed(slot) or later.last_at == @last_at)
+    and every field in 0..@field_count(slot) {
+      later.value(slot, field) == @value(slot, field)
+        or (later.has_just_changed(slot)
+          and not @has_just_changed(slot)
+          and later.last_at == @cell(slot, field))
+    }
 }
 
 // What any later snapshot has to look like, as far as one slot goes.
@@ -278,6 +295,17 @@ pub proof fn later_snapshots_follow(history: History, time: Int, later: Int, slo
 proof fn one_more_store(first: Snapshot, before: Snapshot, at: Int, word: u64, slot: Int) {
   require first.leads_to(before, slot), before.allows(at, word), before.is_below_top()
   claim first.leads_to(before.after(at, word), slot)
+}
+
+pub proof fn count_is_within_slots(history: History, time: Int) {
+  require history.is_lawful(), 0 <= time < history.snapshots.size
+  decreases time
+  claim history.at(time).word(24) <= history.at(time).slots
+
+  if time > 0 {
+    count_is_within_slots(history, time - 1)
+    prove history.at(time - 1).may_become(history.at(time))
+  }
 }
 
 // A live group never moves, and its description never changes.

@@ -5,6 +5,8 @@
 // Until then it's treated as hostile, and so is checked before it's used as an offset.
 import ./description { Description }
 import ./layout { GroupId, word_size }
+import ./protocol { History, Snapshot }
+import ./view { View, look_back, time_only_moves_on }
 
 // Why nothing in a block can be read.
 pub type Unreadable = not_a_block | truncated | bad_slot_count
@@ -23,60 +25,175 @@ pub data Header { run: u64, slot_count: Size }
 
 // The room that a group takes in the block.
 pub data Record { start: Size, size: Size, field_count: Size }
-  where layout.description_at(field_count) < size, start % word_size == 0, size % word_size == 0
+  where layout.description_at(field_count) < size,
+    start % word_size == 0,
+    size % word_size == 0,
+    start >= layout.header_size
 
 pub fn Record.fits_in(self, block_size: Size) -> Bool { @start + @size <= block_size }
 
-pub fn read_header<E>(block_size: Size, load: fn(Int) -> u64 fails E) -> Header
-    fails Unreadable | E {
-  claim if succeeds { layout.slot_at(result.slot_count) <= block_size }
+// Whether this is where a snapshot has a slot's record.
+pub spec fn Record.is_of(self, now: Snapshot, slot: Int) -> Bool {
+  @start == now.record(slot)
+    and @size == now.record_size(slot)
+    and @field_count == now.field_count(slot)
+}
 
-  if block_size < layout.header_size or load(layout.magic_at) != layout.magic {
+// Whether this is a group's record for as long as that's live.
+pub spec fn Record.belongs_to(self, history: History, id: GroupId) -> Bool {
+  every time in 0..history.snapshots.size {
+    not history.at(time).has(id) or @is_of(history.at(time), id.slot)
+  }
+}
+
+// Every load goes through here, so that proofs can follow it.
+inline fn fetch<E>(at: Int, load: fn(Int) -> u64 fails E, edit view: ProofOnly<View>) -> u64
+    fails E {
+  word = load(at)
+  view = proof_only(view.after_load(at, word))
+  word
+}
+
+pub fn read_header<E>(
+  block_size: Size,
+  load: fn(Int) -> u64 fails E,
+  edit view: ProofOnly<View>,
+) -> Header fails Unreadable | E {
+  claim if succeeds { layout.slot_at(result.slot_count) <= block_size }
+  claim view.follows(old view)
+  claim if succeeds and view.is_sound() { view.has_counted(result.run, result.slot_count) }
+
+  if block_size < layout.header_size or fetch(layout.magic_at, load, edit view) != layout.magic {
     fail Unreadable.not_a_block
   }
 
   // The run comes first, so that the count can't be from an earlier one.
-  run = load(layout.run_at)
-  if load(layout.block_size_at) > u64(block_size) { fail Unreadable.truncated }
-  slot_count = load(layout.slot_count_at)
+  spec at_magic = view
+  run = fetch(layout.run_at, load, edit view)
+  spec at_run = view
+  if fetch(layout.block_size_at, load, edit view) > u64(block_size) { fail Unreadable.truncated }
+  slot_count = fetch(layout.slot_count_at, load, edit view)
   if slot_count > u64((block_size - layout.header_size) / layout.slot_size) {
     fail Unreadable.bad_slot_count
+  }
+
+  proof {
+    time_only_moves_on(at_magic, at_run, 0)
+    time_only_moves_on(at_run, view, 0)
   }
 
   Header { run, slot_count: Int(slot_count) }
 }
 
-pub inline fn read_generation<E>(slot: Size, load: fn(Int) -> u64 fails E) -> u64 fails E {
-  load(layout.slot_at(slot) + layout.generation_at)
+pub inline fn read_generation<E>(
+  slot: Size,
+  load: fn(Int) -> u64 fails E,
+  edit view: ProofOnly<View>,
+) -> u64 fails E {
+  fetch(layout.slot_at(slot) + layout.generation_at, load, edit view)
 }
 
 // If this is true, all that was loaded since the generation was first seen belongs to that group.
 // The run comes last, because a restarted server gives out the same generations again.
-pub inline fn is_still_live<E>(id: GroupId, load: fn(Int) -> u64 fails E) -> Bool fails E {
-  read_generation(id.slot, load) == id.generation and load(layout.run_at) == id.run
+pub inline fn is_still_live<E>(
+  id: GroupId,
+  load: fn(Int) -> u64 fails E,
+  edit view: ProofOnly<View>,
+) -> Bool fails E {
+  claim view.follows(old view)
+  claim if succeeds
+      and result
+      and view.is_sound()
+      and (old view).has_reached(id)
+      and layout.is_occupied(id.generation) {
+    (old view).now().has(id)
+  }
+
+  if read_generation(id.slot, load, edit view) != id.generation { return false }
+  spec at_generation = view
+  run = fetch(layout.run_at, load, edit view)
+  proof {
+    time_only_moves_on(old view, at_generation, id.slot)
+    time_only_moves_on(at_generation, view, id.slot)
+  }
+
+  run == id.run
 }
 
-// Returns none if the slot doesn't lead to a possible record.
-pub fn find_record<E>(slot: Size, block_size: Size, load: fn(Int) -> u64 fails E) -> Record?
-    fails E {
+// Returns none if the group's slot doesn't lead to a possible record.
+pub fn find_record<E>(
+  id: GroupId,
+  block_size: Size,
+  load: fn(Int) -> u64 fails E,
+  edit view: ProofOnly<View>,
+) -> Record? fails E {
   claim if succeeds and result is some(record) { record.fits_in(block_size) }
+  claim view.follows(old view)
+  claim if succeeds and result is some(record) and view.is_within(old view, id) {
+    record.is_of(view.now(), id.slot)
+  }
 
-  start = try Size.of(load(layout.slot_at(slot) + layout.record_start_at))
-  size = try Size.of(load(layout.slot_at(slot) + layout.record_size_at))
-  if start % word_size != 0 or size % word_size != 0 { return none }
+  slot_at = layout.slot_at(id.slot)
+  start = try Size.of(fetch(slot_at + layout.record_start_at, load, edit view))
+  size = try Size.of(fetch(slot_at + layout.record_size_at, load, edit view))
+  if start % word_size != 0 or size % word_size != 0 or start < layout.header_size { return none }
   if size <= layout.cells_at or size > block_size - start { return none }
-  if load(start + layout.own_size_at) != u64(size) { return none }
+  if fetch(start + layout.own_size_at, load, edit view) != u64(size) { return none }
 
-  field_count = try Size.of(load(start + layout.field_count_at))
+  field_count = try Size.of(fetch(start + layout.field_count_at, load, edit view))
   if layout.description_at(field_count) >= size { return none }
   Record { start, size, field_count }
 }
 
-pub fn read_description<E>(record: Record, load: fn(Int) -> u64 fails E) -> Description? fails E {
+pub fn read_description<E>(
+  id: GroupId,
+  record: Record,
+  load: fn(Int) -> u64 fails E,
+  edit view: ProofOnly<View>,
+) -> Description? fails E {
+  spec is_its_record = record.is_of((old view).now(), id.slot)
+
+  claim view.follows(old view)
+  claim if succeeds and result is some(found) and view.is_within(old view, id) and is_its_record {
+    view.now().describes(id.slot, found.name, found.fields)
+  }
+
   offset = layout.description_at(record.field_count)
   var bytes = List.filled(record.size - offset, u8(0))
-  for at in 0..bytes.size by word_size { bytes.store_le64(at, load(record.start + offset + at)) }
-  description.decode(bytes, record.field_count)
+  for at in 0..bytes.size by word_size {
+    invariant view.follows(old view)
+    invariant if view.is_within(old view, id) and is_its_record {
+      every i in 0..at by 8 {
+        (old view).now().word(record.start + offset + i) == bytes.load_le64(i)
+      }
+    }
+
+    spec earlier = view
+    spec loaded = bytes
+    word = fetch(record.start + offset + at, load, edit view)
+    bytes.store_le64(at, word)
+    prove every i in 0..at by 8 { bytes.load_le64(i) == loaded.load_le64(i) }
+    prove bytes.load_le64(at) == word
+    proof if view.is_within(old view, id) and is_its_record {
+      look_back(old view, earlier, id)
+      look_back(earlier, view, id)
+      look_back(old view, view, id)
+      prove earlier.is_within(old view, id)
+      prove (old view).now().word(record.start + offset + at) == word
+      prove every i in 0..at by 8 {
+        (old view).now().word(record.start + offset + i) == bytes.load_le64(i)
+      }
+
+      prove at % 8 == 0
+    }
+  }
+
+  found = try description.decode(bytes, record.field_count)
+  proof if view.is_within(old view, id) and is_its_record {
+    protocol.bytes_describe(view.now(), id.slot, bytes, found.name, found.fields)
+  }
+
+  found
 }
 
 // Fills `words` from the group's last completed update, or returns false if it can't be sure of
@@ -86,14 +203,87 @@ pub inline fn read_values<E>(
   record: Record,
   edit words: [u64],
   load: fn(Int) -> u64 fails E,
+  edit view: ProofOnly<View>,
 ) -> Bool fails E {
-  require words.size == record.field_count
+  spec is_known = (old view).has_reached(id)
+    and layout.is_occupied(id.generation)
+    and record.belongs_to((old view).history, id)
 
-  sequence = load(record.start + layout.sequence_at)
-  stable_half = if layout.is_mid_update(sequence) { layout.backup_at } else { layout.value_at }
-  for field in 0..words.size {
-    words[field] = load(record.start + layout.cell_at(field) + stable_half)
+  require words.size == record.field_count
+  claim view.follows(old view)
+  claim if succeeds and result and view.is_sound() and is_known {
+    view.history.has_shown(id, words, (old view).time, view.time)
   }
 
-  load(record.start + layout.sequence_at) == sequence and is_still_live(id, load)
+  sequence = fetch(record.start + layout.sequence_at, load, edit view)
+  spec first = view
+  stable_half = if layout.is_mid_update(sequence) { layout.backup_at } else { layout.value_at }
+  for field in 0..words.size {
+    invariant view.follows(first)
+    invariant if is_known and view.is_undisturbed(first, id) {
+      are_from_one_moment(words[..field], first.now(), view.now(), id.slot)
+    }
+
+    spec earlier = view
+    spec done = words[..field]
+    words[field] = fetch(record.start + layout.cell_at(field) + stable_half, load, edit view)
+    proof if is_known and view.is_undisturbed(first, id) {
+      look_back(old view, first, id)
+      look_back(first, earlier, id)
+      look_back(earlier, view, id)
+      look_back(first, view, id)
+      prove record.is_of(first.now(), id.slot)
+      prove words[..field + 1] == done + [words[field]]
+      one_more_value(done, words[field], first.now(), earlier.now(), view.now(), id.slot)
+    }
+  }
+
+  spec last = view
+  if fetch(record.start + layout.sequence_at, load, edit view) != sequence { return false }
+  spec checked = view
+  is_live = is_still_live(id, load, edit view)
+  proof if is_live and is_known and view.is_sound() {
+    look_back(old view, first, id)
+    look_back(first, last, id)
+    look_back(last, checked, id)
+    prove record.is_of(first.now(), id.slot)
+    prove last.is_undisturbed(first, id)
+    prove first.now().has_values(id.slot, words) or last.now().has_values(id.slot, words)
+  }
+
+  is_live
+}
+
+// The values are the first snapshot's, or else one has changed since, and they're the latest's.
+spec fn are_from_one_moment(values: [u64], first: Snapshot, now: Snapshot, slot: Int) -> Bool {
+  first.has_values(slot, values) or (now.has_just_changed(slot) and now.has_values(slot, values))
+}
+
+proof fn one_more_value(
+  values: [u64],
+  value: u64,
+  first: Snapshot,
+  earlier: Snapshot,
+  now: Snapshot,
+  slot: Int,
+) {
+  require first.group_leads_to(earlier, slot),
+    earlier.group_leads_to(now, slot),
+    first.group_leads_to(now, slot)
+  require first.record(slot) >= 32,
+    now.sequence(slot) == first.sequence(slot),
+    values.size < first.field_count(slot)
+  require are_from_one_moment(values, first, earlier, slot), value == now.value(slot, values.size)
+  claim are_from_one_moment(values + [value], first, now, slot)
+}
+
+pub proof fn record_stays(record: Record, view: View, id: GroupId) {
+  require view.is_sound(), view.now().has(id), record.is_of(view.now(), id.slot)
+  claim record.belongs_to(view.history, id)
+
+  prove every time in 0..view.history.snapshots.size {
+    if view.history.at(time).has(id) { record.is_of(view.history.at(time), id.slot) }
+  } by {
+    protocol.a_live_group_never_moves(view.history, id, view.time, time)
+  }
 }

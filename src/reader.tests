@@ -19,20 +19,34 @@ fn with_word(at: Size, word: u64) -> List<u8> {
   bytes
 }
 
-fn header_of(bytes: [u8]) -> Header { read_header(bytes.size, at => bytes.load_le64(at)) }
-fn record_of(bytes: [u8]) -> Record? { find_record(0, bytes.size, at => bytes.load_le64(at)) }
+fn any_view() -> ProofOnly<View> { proof_only(View {}) }
+
+fn header_of(bytes: [u8]) -> Header {
+  var view = any_view()
+  read_header(bytes.size, at => bytes.load_le64(at), edit view)
+}
+
+fn record_of(bytes: [u8]) -> Record? {
+  var view = any_view()
+  find_record(web, bytes.size, at => bytes.load_le64(at), edit view)
+}
+
+fn description_in(bytes: [u8]) -> Description? {
+  var view = any_view()
+  read_description(web, web_record, at => bytes.load_le64(at), edit view)
+}
 
 fn hits_in(bytes: [u8]) -> u64? {
-  var words = [u64(0)]
-  if read_values(web, web_record, edit words, at => bytes.load_le64(at)) { words[0] } else { none }
+  var words = [u64(0)], view = any_view()
+  is_read = read_values(web, web_record, edit words, at => bytes.load_le64(at), edit view)
+  if is_read { words[0] } else { none }
 }
 
 test "a group is found from the bytes alone" {
   bytes = sample_block()
   expect header_of(bytes) == Header { run: 1000, slot_count: 1 }
   expect record_of(bytes) == web_record
-  expect read_description(web_record, at => bytes.load_le64(at))
-    == Description { name: "web", fields: [hits] }
+  expect description_in(bytes) == Description { name: "web", fields: [hits] }
   expect hits_in(bytes) == 7
 }
 
@@ -56,4 +70,10 @@ test "the backup is read while an update is under way" {
 
 test "values aren't believed once the generation or the run has moved" {
   expect hits_in(with_word(each(16, 32), 3)) is none
+}
+
+test "a record inside the header isn't followed, even if its numbers agree" {
+  var bytes = with_word(40, 16)
+  bytes.store_le64(16, 56)
+  expect record_of(bytes) is none
 }

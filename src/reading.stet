@@ -1,6 +1,7 @@
 // What a monitor is given for a group: its values, and how they've changed since it last read them.
 import ./description { Description, Field, Kind }
 import ./layout { GroupId }
+import ./view { View }
 
 // Counters and gauges are whole numbers, and float gauges are real ones.
 pub type Number = whole(i128) | real(F64)
@@ -24,7 +25,19 @@ pub type Reading {
 
   // The time since this monitor last read this group, or none if it never has.
   pub readonly elapsed: Duration?,
+
+  // For proofs, where the monitor was before and after it loaded the values.
+  start: ProofOnly<View>,
+  end: ProofOnly<View>,
 } where words.size == fields.size, earlier_words.size == fields.size
+  // The name and fields are this group's, and not those of its slot's or its room's other owners.
+  claim if @end.is_sound() { @end.history.has_declared(@id, @name, @fields) }
+  // The group had all of these values at one moment while they were being loaded.
+  claim if @end.is_sound() { @end.history.has_shown(@id, @words, @start.time, @end.time) }
+  // A difference is from values that the same group had before that.
+  claim if @end.is_sound() and @elapsed is not none {
+    @end.history.has_shown(@id, @earlier_words, 0, @start.time)
+  }
 
 internal fn Reading.new(
   id: GroupId,
@@ -32,10 +45,26 @@ internal fn Reading.new(
   words: [u64],
   earlier_words: [u64],
   elapsed: Duration?,
+  start: ProofOnly<View>,
+  end: ProofOnly<View>,
 ) -> Reading {
   require words.size == description.fields.size, earlier_words.size == words.size
+  proved require if end.is_sound() {
+    end.history.has_declared(id, description.name, description.fields)
+      and end.history.has_shown(id, words, start.time, end.time)
+      and (elapsed is none or end.history.has_shown(id, earlier_words, 0, start.time))
+  }
 
-  Reading { id, name: description.name, fields: description.fields, words, earlier_words, elapsed }
+  Reading {
+    id,
+    name: description.name,
+    fields: description.fields,
+    words,
+    earlier_words,
+    elapsed,
+    start,
+    end,
+  }
 }
 
 // Returns the position of the field that has this name.
