@@ -122,8 +122,6 @@ proof fn same_text(bytes: [u8], a: [u8], b: [u8]) {
     text_bytes(a).is_prefix_of(bytes),
     text_bytes(b).is_prefix_of(bytes)
   claim a == b
-
-  prove bytes[a.size] == 0 and bytes[b.size] == 0
 }
 
 proof fn same_fields(bytes: [u8], a: [Field], b: [Field]) {
@@ -146,8 +144,7 @@ proof fn same_field(bytes: [u8], a: Field, b: Field) {
     field_bytes(b).is_prefix_of(bytes)
   claim a == b
 
-  prove a.kind.letter == bytes[0] and b.kind.letter == bytes[0]
-
+  // Once the names are the same, the units start at the same place.
   same_text(bytes[1..], a.name, b.name)
   same_text(bytes[a.name.size + 2..], a.unit, b.unit)
 }

@@ -58,49 +58,12 @@ pub spec fn is_at_rest(now: Snapshot, slot: Int) -> Bool {
     }
 }
 
-pub spec fn is_untouched(before: Snapshot, now: Snapshot, slot: Int) -> Bool {
-  now.generation(slot) == before.generation(slot)
-    and now.record(slot) == before.record(slot)
-    and now.record_size(slot) == before.record_size(slot)
-    and (not before.is_live(slot)
-      or (now.field_count(slot) == before.field_count(slot)
-        and now.sequence(slot) == before.sequence(slot)
-        and not now.is_value(slot, now.last_at)
-        and every at in before.cell(slot, 0)..before.description_at(slot) {
-          now.word(at) == before.word(at)
-        }))
-}
-
-pub proof fn others_are_untouched(job: Job, now: Snapshot, other: Int) {
-  require job.is_kept(now), 0 <= other < job.before.slots, other != job.slot
-  claim job.is_clear_of(other) and is_untouched(job.before, now, other)
-  claim job.before.shows_same_in(now, other)
-  claim if job.before.is_live(other) and is_at_rest(job.before, other) { is_at_rest(now, other) }
-}
-
-pub proof fn others_show_the_same(job: Job, now: Snapshot) {
-  require job.is_kept(now)
-  claim job.before.shows_same_except(now, job.slot)
-
-  prove every other in 0..job.before.slots {
-    if other != job.slot { job.before.shows_same_in(now, other) }
-  } by {
-    others_are_untouched(job, now, other)
-  }
-}
-
 pub proof fn only_its_own_slot_can_object(job: Job, now: Snapshot, at: Int, word: u64) {
   require job.is_kept(now), job.may_write(at), now.has_word(at)
   require job.slot >= now.slots or now.slot_allows(job.slot, at, word)
 
   about job.is_kept(now), now.allows(at, word)
   claim now.allows(at, word)
-
-  prove every other in 0..job.before.slots {
-    if other != job.slot { now.slot_allows(other, at, word) }
-  } by {
-    others_are_untouched(job, now, other)
-  }
 }
 
 pub proof fn only_its_own_slot_can_change(job: Job, now: Snapshot, at: Int, word: u64) {
@@ -109,13 +72,4 @@ pub proof fn only_its_own_slot_can_change(job: Job, now: Snapshot, at: Int, word
   about job.is_kept(now), now.after(at, word)
   claim job.is_kept(now.after(at, word))
   claim if now.shows_same_in(now.after(at, word), job.slot) { now.shows_same(now.after(at, word)) }
-
-  next = now.after(at, word)
-  prove job.is_kept(next)
-  prove every other in 0..job.before.slots {
-    if other != job.slot { now.shows_same_in(next, other) }
-  } by {
-    others_are_untouched(job, now, other)
-    others_are_untouched(job, next, other)
-  }
 }

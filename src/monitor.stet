@@ -27,7 +27,8 @@ pub type Monitor {
   // How many more bytes of records this poll may take in. Live records never overlap, so they add
   // up to less than the block, but a forged directory could lead to one large record many times.
   allowance: Size = 0,
-  view: ProofOnly<View>,
+
+  view: ProofOnly<View>,  // For proofs, where its loads have got to in the block's history.
 }
   claim if @view.is_sound() {
     every group in @groups {
@@ -126,8 +127,6 @@ fn Monitor.forget_retired<E>(
 
   @allowance = block_size
   for slot in 0..@groups.size {
-    invariant @view.follows(old @view)
-
     Known { id, record, .. } = @groups[slot] else continue
     is_live = id.run == header.run
       and slot < header.slot_count
@@ -230,7 +229,6 @@ fn describe<E>(
   description = try reader.read_description(id, record, load, edit view)
   known = Known { id, record, description, words: List.filled(record.field_count, u64(0)) }
   proof if view.is_within(old view, id) and record.is_of((old view).now(), id.slot) {
-    look_back(old view, view, id)
     reader.record_stays(record, view, id)
     prove view.history.has_declared(id, known.description.name, known.description.fields)
   }

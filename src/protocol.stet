@@ -168,6 +168,7 @@ pub spec fn Snapshot.group_allows(self, slot: Int, at: Int, word: u64) -> Bool {
   at < @record(slot) or at >= max(@record(slot) + @record_size(slot), @description_at(slot))
 }
 
+// Whether the last store changed one of this group's values on its own, for monitors to see.
 pub spec fn Snapshot.has_just_changed(self, slot: Int) -> Bool {
   @sequence(slot) % 2 == 0 and @is_value(slot, @last_at)
 }
@@ -302,10 +303,7 @@ pub proof fn count_is_within_slots(history: History, time: Int) {
   decreases time
   claim history.at(time).word(24) <= history.at(time).slots
 
-  if time > 0 {
-    count_is_within_slots(history, time - 1)
-    prove history.at(time - 1).may_become(history.at(time))
-  }
+  if time > 0 { count_is_within_slots(history, time - 1) }
 }
 
 // A live group never moves, and its description never changes.
@@ -405,6 +403,4 @@ proof fn same_bytes(a: [u8], b: [u8]) {
   require a.size == b.size, a.size % 8 == 0
   require every at in 0..a.size - 7 by 8 { a.load_le64(at) == b.load_le64(at) }
   claim a == b
-
-  prove every i in 0..a.size { a[i] == b[i] } by { loads_same(a, i / 8 * 8, b, i / 8 * 8) }
 }

@@ -6,7 +6,7 @@ part updates, shown
 
 import xxh
 import ./description { Field, Kind }
-import ./job { Job, is_at_rest, others_are_untouched, others_show_the_same }
+import ./job { Job, is_at_rest }
 import ./layout { GroupId, are_apart, is_occupied, word_size }
 import ./memory { Memory }
 import ./protocol { Snapshot }

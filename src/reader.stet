@@ -228,12 +228,7 @@ pub inline fn read_values<E>(
     spec done = words[..field]
     words[field] = fetch(record.start + layout.cell_at(field) + stable_half, load, edit view)
     proof if is_known and view.is_undisturbed(first, id) {
-      look_back(old view, first, id)
-      look_back(first, earlier, id)
-      look_back(earlier, view, id)
       look_back(first, view, id)
-      prove record.is_of(first.now(), id.slot)
-      prove words[..field + 1] == done + [words[field]]
       one_more_value(done, words[field], first.now(), earlier.now(), view.now(), id.slot)
     }
   }
@@ -247,7 +242,6 @@ pub inline fn read_values<E>(
     look_back(first, last, id)
     look_back(last, checked, id)
     prove record.is_of(first.now(), id.slot)
-    prove last.is_undisturbed(first, id)
     prove first.now().has_values(id.slot, words) or last.now().has_values(id.slot, words)
   }
 

@@ -1,6 +1,7 @@
 // How a publisher's own account is tied to its block, for proofs.
 part of publisher
 
+// Whether the block has exactly these slots, with no update under way.
 spec fn is_in_step(now: Snapshot, run: u64, slots: [Slot], size: Int) -> Bool {
   opaque
 
@@ -29,6 +30,7 @@ spec fn Slot.is_shown(self, now: Snapshot, index: Int) -> Bool {
         and is_at_rest(now, index)))
 }
 
+// Each call that stores anything begins its proof with this, and ends it with the next.
 proof fn start_job(job: Job, run: u64, slots: [Slot], size: Int) {
   require is_in_step(job.before, run, slots, size), 0 <= job.slot <= slots.size
   require job.directory_end() <= job.start <= job.start + job.size <= size
@@ -50,13 +52,6 @@ proof fn end_job(job: Job, now: Snapshot, run: u64, earlier: [Slot], slots: [Slo
   require every index, slot in earlier { index == job.slot or slots[index] == slot }
   require slots[job.slot].is_shown(now, job.slot)
   claim is_in_step(now, run, slots, size) and job.before.shows_same_except(now, job.slot)
-
-  others_show_the_same(job, now)
-  prove every index, slot in earlier {
-    if index != job.slot { slot.is_shown(now, index) }
-  } by {
-    others_are_untouched(job, now, index)
-  }
 }
 
 // Whether the job has left the directory as it was.
