@@ -82,8 +82,9 @@ spec fn Publisher.changes(self) -> Int {
   if M.is_watched { @memory.now().changes } else { 0 }
 }
 
-// The publisher's own copy of a slot, which it checks each handle against.
-data Slot { generation: u64, fingerprint: u64, record: Size, size: Size, field_count: Size }
+// The publisher's own copy of a slot, which it checks each handle against. What an update reads
+// comes first, so that it's more often in one cache line.
+data Slot { generation: u64, fingerprint: u64, record: Size, field_count: Size, size: Size }
   where record % word_size == 0, size % word_size == 0, layout.description_at(field_count) < size
 
 // Which group a handle is for. An id isn't enough, since two publishers that start at the same time
