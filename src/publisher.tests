@@ -58,6 +58,14 @@ test "a restarted server refuses the earlier run's handles, whatever the clock s
   expect stats.retire(old_group) fails :retired
 }
 
+test "a run is numbered by the clock, unless an earlier run's number is in the way" {
+  var leftovers = Block(112)
+  leftovers.store(16, 5000)
+  expect Publisher.new(leftovers, Moment.from_ms(1)).run == 1000
+  expect Publisher.new(new_publisher(112).memory, Moment.from_ms(7)).run == 7000
+  expect Publisher.new(new_publisher(112).memory, Moment.from_ms(each(0, 1))).run == 1001
+}
+
 const site_fields: List<Field> = [
   hits,
   Field { name: "open", kind: :gauge },

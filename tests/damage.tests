@@ -86,3 +86,15 @@ test "a directory whose slots all lead to one large record doesn't multiply the 
 
   expect loads < size / 8 + 30 * 1000
 }
+
+test "the records that a monitor already knows count against what a forged directory may add" {
+  name = "x".repeat(600)
+  var stats = Publisher.new(Block(1024), Moment.epoch()), monitor = Monitor()
+  _ = stats.declare(name, [])
+  var block = copy stats.memory.bytes
+  block.copy_items(32, 56, 24)
+  block.store_le64(24, 2)
+  for _ in 0..2 {
+    expect poll(edit monitor, block) == ["read {name}", "retry 1"]
+  }
+}
