@@ -48,3 +48,5 @@ The server uses atomic release stores, and may stop after any of them.
 | Change one value | The value, the sequence number plus 2, the backup |
 | Change several | An odd sequence number, the values, an even sequence number, the backups |
 | Retire | An even generation |
+
+src/protocol.stet says exactly which stores are allowed, and has the proofs' own copy of these offsets. A change to the format has to be made there too.

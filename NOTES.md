@@ -3,16 +3,18 @@
 ## Open questions about the spec
 - **Who shares the bytes?** The spec's monitor is simulated, and it names no way to share memory between processes. So the package reaches no file or mapping. It writes and reads the block a word at a time through memory that its caller supplies.
 - **May several threads write one block?** The spec says "writers". They are taken to be the parts of one server, which take turns at one publisher. Threads need a lock around it, or a block each.
+- **Must a publisher refuse every other publisher's handles?** It does, with one exception. If two were given the same start time and have twin groups, with the same name, fields, id and place, each takes the other's handles to that group. The value then goes to the right name in the wrong block. Telling twins apart needs a random number, and so a grant from every program that uses the package.
 - **How large is a block?** The spec gives no size, so the caller chooses, and names and groups are limited only by the room in it.
 
 ## What must always hold
-1. I never see one site's numbers under another site's name, even when a slot is reused or the server restarts.
+1. I never see one site's numbers under another site's name, even when a slot is reused, the server restarts or a handle is given to the wrong publisher.
 2. The values of a group come from one completed update, or I'm asked to retry.
 3. A live counter never moves, and nothing but its own updates changes it.
 4. Wherever the server stops, even halfway through an update, I can read every live group.
 5. A difference is between two readings of the same group, and a group's differences add up to all that happened between its first reading and its latest.
 6. The room that a retired site took can be used again, and a refused call changes nothing.
 7. A damaged block can't crash my monitor.
+8. A publisher only uses aligned words inside its memory, and live records overlap neither each other nor the directory.
 
 ## Other rules
 - Live groups have different names, and so do a group's fields. A name or a unit may be any text without a zero byte, even an empty one, and a group may have no fields.
@@ -23,5 +25,4 @@
 - A poll tries a group four times, or as often as `Monitor(attempts)` says, before it asks for a retry. It also asks for one rather than take in more records than the block could hold.
 - A group that's gone when a poll begins is reported as retired by that poll, whatever else has to be retried.
 - What happens to a group between its last reading and its retirement is never reported, and nor is a group that comes and goes between two polls.
-- A publisher refuses another's handles. If the two were given the same start time, it tells them apart by the group's place and a 64-bit hash of its name and fields. So it only takes a handle to a twin of one of its own groups, and the change then goes to that group's field of the same name.
 - A publisher that's started on a used block retires all that was in it.

@@ -68,24 +68,43 @@ The package does no input or output, so where the bytes live is up to you.
 FORMAT.md has the layout, and the order of loads and stores.
 
 ## Speed
-These are from one run of bench/main.stet, on a `Block` with four values for each site, and sites picked at random.
+These are the best of several runs of bench/main.stet, on a `Block` with four values for each site, and sites picked at random.
 
 | Time for | 1,000 sites | 1,000,000 sites |
 |-|-:|-:|
-| Adding to one counter | 2 ns | 50 ns |
-| Changing three values together | 11 ns | 110 ns |
-| Polling, for each site that's been seen before | 55 ns | 60 ns |
-| Retiring a site and declaring another | 0.8 µs | 2.6 µs |
+| Adding to one counter | 4 ns | 60 ns |
+| Changing three values together | 16 ns | 130 ns |
+| Polling, for each site that's been seen before | 40 ns | 60 ns |
+| Retiring a site and declaring another | 0.9 µs | 3 µs |
 
 ## What's proved
+The publisher is proved to make only the stores that src/protocol.stet allows. The monitor is proved against every history of such stores, with its loads at any times, so that covers restarts and a server that stops at any store. Together they give the spec's three rules.
+- **A value is never attributed to another group.** A reading has the name, fields, kinds and units that its id was declared with, and that group's values. An id never comes back, even if its slot is reused or the server restarts. A difference is from values that the same group had earlier.
+- **A group's values are from one completed update.** The block showed all of a reading's values at one moment during the read. At most one store of a `declare`, a `retire` or an update changes what the block shows, and none does if the call is refused. An update makes its changes in order, to the fields that its handles point at, and every other group stays as it was.
+- **A live counter never moves.** A live group's record keeps its place, its size and its description.
+
+Those proofs assume three things, and stop there.
+- The memory keeps what's stored in it, as `Block` is proved to, and a monitor sees whole words in the order that they were stored. Nothing checks that of your own `Memory` or `load`.
+- Only one publisher at a time writes to the block, and nothing else does. The monitor follows that one block.
+- No run or sequence number comes within 2 of 2^64. That would take 2^63 updates of one group, or a start time just before 1970.
+
+These need none of those assumptions.
+- Live records overlap neither each other nor the directory, and a publisher only gives its `Memory` aligned offsets inside it. That holds for any calls with any handles, even if the memory returns wrong words.
+- A group is live once it's declared, and not once it's retired. An update with live handles to one group can only be refused for a gauge's overflow, and any other update is always refused.
 - Whatever words a block gives, `poll_live` doesn't panic, and only asks for aligned words inside the block. Nor does asking a reading for its fields' values and differences panic. (Running out of memory isn't covered.)
-- The subtraction behind a difference is exact, for a counter that wraps and for a gauge anywhere in its range. That it's given the right two readings is only tested.
+- The subtraction behind a difference is exact, for a counter that wraps and for a gauge anywhere in its range.
 - Updating a `Block` doesn't allocate.
 
+`stet prove` in a program that uses the package proves some of these again, for that program's own `Memory` and closures. That takes about 15 seconds the first time, and asks nothing of you.
+
 ## What's only tested
-- No value is reported under another group's name, each reading is of one completed update, and each difference is from the same group's last reading. These are compared with a model, for every way that a poll can overlap any four of eight kinds of step on a small block, and in long random runs. The simulation assumes that words are seen whole and in order.
-- Every live group can be read, whichever store the server stops at.
-- A live group never moves, and no other group's calls write to its record.
-- Freed room is merged and reused, a refused call changes no value, and names and units read back as they were declared.
+The proofs say that a reading is right, and not that one arrives. The first three of these are compared with a model, for every way that a poll can overlap any four of eight kinds of step on a small block, some of which may be over before it begins, and in long random runs.
+- Each poll gives a reading or a retry for every live group, and a retry only if the server is writing. So every live group can be read, whichever store the server stops at.
+- Each retirement is reported once, neither early nor late, and a publisher's block is never called damaged.
+- A difference and its `elapsed` are from the group's very last reading that was delivered.
+- A handle points at the field that was asked for by name and kind, and `value(i)` reads a word as that field's kind.
+- Another publisher's handle doesn't pass for a live one. If the two started at the same time, that rests on a 64-bit hash.
+- Exactly when a declaration is refused, or a gauge overflows, and that live groups have different names.
+- Freed room is merged and reused, and a publisher doesn't panic.
 
 Each update checks at run time that its group is still live. There's no checksum, so damage to a value or a name can go unnoticed.
