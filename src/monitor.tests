@@ -135,6 +135,55 @@ test "a group is tried four times, or as often as the monitor was told" {
   expect monitor.poll_busy(edit stats, hit, attempts, now) == ["retry 0"]
 }
 
+// Polls a block of 1024 bytes, and fails the test if that would go on for ever.
+fn Monitor.live_events(edit self, load: fn(Int) -> u64) -> List<Text> {
+  var events = List<Text>(), loads = 0
+  @poll_live(
+    1024,
+    at => {
+      loads += 1
+      expect loads < 1000
+      load(at)
+    },
+    Clock.monotonic(),
+    event => events.push(summary(event)),
+  )
+
+  events
+}
+
+test "a poll doesn't keep trying once the server has restarted" {
+  var earlier = new_publisher(), monitor = Monitor(Int.max_value()), is_past_header = false
+  _ = earlier.declare("a", [hits])
+  var stats = Publisher.new(earlier.memory, Moment.from_ms(2))
+  _ = stats.declare("b", [hits])
+  events = monitor.live_events(at => {
+    if at >= 32 { is_past_header = true }
+    if is_past_header { stats.memory.load(at) } else { earlier.memory.load(at) }
+  })
+
+  expect events == ["retry 0"]
+  expect monitor.events(stats.memory.bytes) == ["b: hits=0"]
+}
+
+test "a poll doesn't keep trying once it has taken in all the records that it may" {
+  name = "x".repeat(600)
+  var stats = new_publisher(), monitor = Monitor(Int.max_value())
+  var group = stats.declare(name, []), replacements = 0
+  events = monitor.live_events(at => {
+    if at == 1016 and replacements < 3 {
+      stats.retire(group) catch _ { panic("the group is live") }
+      group = stats.declare(name, []) catch _ { panic("its room is free") }
+      replacements += 1
+    }
+
+    stats.memory.load(at)
+  })
+
+  expect events == ["retry 0"]
+  expect monitor.events(stats.memory.bytes) == ["{name}:"]
+}
+
 // The differences of a block's only group, and the time that they cover.
 fn Monitor.differences(edit self, block: [u8], now: MonotonicTime) -> (List<Number>, Duration?) {
   var differences = List<Number>(), elapsed: Duration? = none
