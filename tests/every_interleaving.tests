@@ -113,6 +113,11 @@ test "any three steps, with a second attempt" {
   _ = explore_steps(Server(512), steps, each(true, false), attempts: 2, already_over)
 }
 
+test "any three steps, with no limit on attempts" {
+  steps = [each(Step.all), each(Step.all), each(Step.all)]
+  _ = explore_steps(Server(512), steps, each(true, false), attempts: Int.max_value())
+}
+
 test "a retirement isn't put off by a restart that brings its generation back during the poll" {
   steps: List<Step> = [:retire, :restart, :declare_alike]
   expect explore_steps(Server(512), steps, has_read_before: true, attempts: 1, already_over: 1) > 0

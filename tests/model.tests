@@ -163,13 +163,18 @@ pub fn Observer.new(attempts: Int) -> Observer {
 // Polls once, starting at some time. `load` returns a word, and the time at which it was loaded.
 pub fn Observer.poll(edit self, server: Server, start: Size, load: fn(Int) -> (u64, Size)) {
   var end = start, readings = List<(GroupId, List<Int>)>()
-  var retried = List<Size>(), retired = List<GroupId>()
+  var retried = List<Size>(), retired = List<GroupId>(), idle_loads = 0
+  size = server.stats.memory.block.bytes.size
   @clock += 1s
   @monitor.poll_live(
-    server.stats.memory.block.bytes.size,
+    size,
     at => {
       expect at % 8 == 0
       (word, time) = load(at)
+
+      // Whatever its attempts, a poll ends within a few passes over a block that has stood still.
+      idle_loads = if time == end { idle_loads + 1 } else { 0 }
+      expect idle_loads <= 3 * size / 8
       end = time
       word
     },

@@ -36,13 +36,13 @@ fn random_run(edit rng: Rng, steps: Size) -> (Server, Replay) {
   (server, replay)
 }
 
-test "two monitors read correctly while the server runs at an uneven pace" (seed: u32) {
+test "three monitors read correctly while the server runs at an uneven pace" (seed: u32) {
   var rng = random.new(seed)
   (server, start) = random_run(edit rng, 120)
-  var replay = start, observers = [Observer(1), Observer(3)]
+  var replay = start, observers = [Observer(1), Observer(3), Observer(Int.max_value())]
   while replay.position < server.now() {
     burst = [2, 10, 60][rng.below(3)]
-    observers[rng.below(2)].poll(server, replay.position, at => {
+    observers[rng.below(3)].poll(server, replay.position, at => {
       if rng.chance(0.1) { replay.advance(server.stats.memory, rng.below(burst)) }
       (replay.load(at), replay.position)
     })
