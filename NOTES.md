@@ -22,7 +22,7 @@
 - A counter wraps at 2^64. An update that would take a gauge outside 64 signed bits is refused whole.
 - An update can't span two groups, and a poll reads different groups at different moments.
 - Since nothing moves, a block can be full while it has enough free bytes in separate pieces. A slot's 24 bytes stay in the directory until the server restarts.
-- A poll tries a group four times, or as often as `Monitor(attempts)` says, before it asks for a retry. It also asks for one rather than take in more records than the block could hold.
+- A poll tries a group four times, or as often as `Monitor(attempts)` says, before it asks for a retry. It asks for one at once if the server has restarted since the poll began, or rather than take in more records than the block could hold.
 - A group that's gone when a poll begins is reported as retired by that poll, whatever else has to be retried.
 - What happens to a group between its last reading and its retirement is never reported, and nor is a group that comes and goes between two polls.
 - A publisher that's started on a used block retires all that was in it.

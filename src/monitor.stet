@@ -108,7 +108,9 @@ pub fn Monitor.poll_live<E>(
 
       proof time_only_moves_on(counted, @view, slot)
       is_done = @try_slot(header.run, slot, block_size, load, now, visit)
-      if is_done { break }
+
+      // Nothing of this run can be read once it's over. The next poll starts on the new one.
+      if is_done or reader.read_run(load, edit @view) != header.run { break }
     }
 
     if not is_done { visit(:retry(slot)) }
@@ -136,7 +138,7 @@ fn Monitor.forget_retired<E>(
   }
 }
 
-// Returns false if the server changed the slot while it was being read.
+// Returns false if the server changed the slot while it was being read, so it's worth trying again.
 inline fn Monitor.try_slot<E>(
   edit self,
   run: u64,
@@ -162,7 +164,11 @@ inline fn Monitor.try_slot<E>(
 
     var found: Known? = none
     if reader.find_record(id, block_size, load, edit @view) is some(record) {
-      if record.size > @allowance { return false }
+      if record.size > @allowance {
+        visit(:retry(slot))  // Another attempt would have no more allowance.
+        return true
+      }
+
       @allowance -= record.size
       spec located = @view
       found = describe(id, record, load, edit @view)

@@ -69,7 +69,7 @@ pub fn read_header<E>(
 
   // The run comes first, so that the count can't be from an earlier one.
   spec at_magic = view
-  run = fetch(layout.run_at, load, edit view)
+  run = read_run(load, edit view)
   spec at_run = view
   if fetch(layout.block_size_at, load, edit view) > u64(block_size) { fail Unreadable.truncated }
   slot_count = fetch(layout.slot_count_at, load, edit view)
@@ -83,6 +83,10 @@ pub fn read_header<E>(
   }
 
   Header { run, slot_count: Int(slot_count) }
+}
+
+pub inline fn read_run<E>(load: fn(Int) -> u64 fails E, edit view: ProofOnly<View>) -> u64 fails E {
+  fetch(layout.run_at, load, edit view)
 }
 
 pub inline fn read_generation<E>(
@@ -111,7 +115,7 @@ pub inline fn is_still_live<E>(
 
   if read_generation(id.slot, load, edit view) != id.generation { return false }
   spec at_generation = view
-  run = fetch(layout.run_at, load, edit view)
+  run = read_run(load, edit view)
   proof {
     time_only_moves_on(old view, at_generation, id.slot)
     time_only_moves_on(at_generation, view, id.slot)
