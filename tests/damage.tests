@@ -35,6 +35,25 @@ test "a damaged slot doesn't hide the others" {
   expect poll(edit monitor, sample_block()) == ["read a", "read b"]
 }
 
+test "a vacant slot that looks occupied doesn't hide the group that has its room" {
+  name = "x".repeat(500)
+  var stats = Publisher.new(Block(1024), Moment.epoch()), monitor = Monitor()
+  gone = [stats.declare("y".repeat(600), []), stats.declare("small", [])]
+  for group in gone { stats.retire(group) }
+  _ = stats.declare(name, [])
+  var block = copy stats.memory.bytes
+  block[32] ^= 1
+  for _ in 0..2 {
+    expect poll(edit monitor, block) == ["damaged 0", "read {name}"]
+  }
+}
+
+test "a name that's damaged into another group's doesn't retire that group" {
+  var block = sample_block(), monitor = Monitor()
+  block[block.find_bytes("b\0chits") else panic("the sample has b")] = 'a'
+  for _ in 0..2 { expect poll(edit monitor, block) == ["read a", "read a"] }
+}
+
 test "no single wrong word makes the monitor panic, or hides a group that it's no part of" {
   good = sample_block()
   wrong_words = List.filled_by(330, n => u64(n)) + [1 << 55, 1 << 56, 1 << 63, u64.max_value()]
