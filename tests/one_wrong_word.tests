@@ -1,0 +1,66 @@
+// Damage stays with the slot that it's in, on blocks that are nearly full and have been reused.
+import random { Rng }
+import statblock { Block, Field, Group, GroupId, Monitor, Publisher }
+
+const block_size = 640
+
+// Groups come in a few sizes, so that what a vacant slot last led to often fits a live record.
+fn used_block(edit rng: Rng) -> (List<u8>, List<Group>) {
+  var stats = Publisher.new(Block(block_size), Moment.epoch()), live = List<Group>()
+  for n in 0..20 {
+    if live.size > 0 and rng.chance(0.4) {
+      stats.retire(live.swap_remove(rng.below(live.size)))
+      continue
+    }
+
+    hits = Field { name: "hits", kind: :counter, unit: "x".repeat([0, 100, 340][rng.below(3)]) }
+    group = stats.declare("site-{n.zero_pad(2)}", [hits]) catch :full { continue }
+    stats.apply(group.counter("hits").add(u64(1000 + group.id.slot)))
+    live.push(group)
+  }
+
+  (stats.memory.bytes, live)
+}
+
+fn is_part_of(at: Size, group: Group, block: [u8]) -> Bool {
+  slot = 32 + 24 * group.id.slot
+  0 <= at - slot < 24 or 0 <= at - Int(block.load_le64(slot + 8)) < block.load_le64(slot + 16)
+}
+
+// What a poll says of each id.
+fn poll(edit monitor: Monitor, block: [u8]) -> Map<GroupId, List<Text>> {
+  var said = Map<GroupId, List<Text>>()
+  monitor.poll(block, Clock.monotonic(), event => match event {
+    :reading(group) => for field in 0..group.fields.size {
+      growth = if group.difference(field) is some(more) { "+{more}" } else { "new" }
+      said.get_or_insert(group.id, []).push("{group.name} {group.value(field)} {growth}")
+    }
+    :retired(id, _) => said.get_or_insert(id, []).push("retired")
+    :retry(_) | :damaged(_) => {}
+  })
+
+  said
+}
+
+test "one wrong word past the header changes nothing that's said of the other groups" (seed: u32) {
+  var rng = random.new(seed)
+  (good, live) = used_block(edit rng)
+  words = List.filled_by(block_size / 8, i => good.load_le64(8 * i))
+  for at in 32..block_size by 8 {
+    others = live.filter(group => not is_part_of(at, group, good))
+    for word in [words[at / 8] ^ 1, words[rng.below(words.size)], words[rng.below(words.size)]] {
+      var block = copy good, monitor = Monitor(), has_read = rng.chance(0.5)
+      if has_read { _ = poll(edit monitor, good) }
+      block.store_le64(at, word)
+      for _ in 0..2 {
+        said = poll(edit monitor, block)
+        growth = if has_read { "+0" } else { "new" }
+        for group in others {
+          expect said.get(group.id) == ["{group.name} {1000 + group.id.slot} {growth}"]
+        }
+
+        has_read = true
+      }
+    }
+  }
+}
