@@ -196,7 +196,9 @@ inline fn Monitor.try_slot<E>(
       prove known.is_right(described)
     }
 
-    @remember(known, visit)
+    @forget_namesake(known.description.name, block_size, load, visit)
+    @slots_by_name[known.description.name] = slot
+    @groups[slot] = known
   }
 
   edit known = @groups[slot] else panic("the slot's group was just found or remembered")
@@ -242,15 +244,21 @@ fn describe<E>(
   known
 }
 
-fn Monitor.remember<E>(edit self, take known: Known, visit: fn(Event) fails E) fails E {
-  proved require if @view.is_sound() { known.is_right(@view) }
-  claim identical(@view, old @view)
-  claim if succeeds { identical(@groups.get(known.id.slot), some(some(known))) }
+// Reports that a name's last owner has gone, if this poll hasn't noticed yet. It can only still be
+// live if the block is damaged. Nothing says which of the two is right, so both are then read.
+fn Monitor.forget_namesake<E>(
+  edit self,
+  name: Str,
+  block_size: Size,
+  load: fn(Int) -> u64 fails E,
+  visit: fn(Event) fails E,
+) fails E {
+  claim @view.follows(old @view)
 
-  // No two live groups share a name, so a group that was seen with this one earlier is gone.
-  if @slots_by_name.get(known.description.name) is some(slot) { @forget(slot, visit) }
-  @slots_by_name[known.description.name] = known.id.slot
-  @groups[known.id.slot] = known
+  slot = @slots_by_name.get(name) else return
+  Known { id, .. } = @groups[slot] else return
+  is_live = layout.slot_at(slot + 1) <= block_size and reader.is_still_live(id, load, edit @view)
+  if not is_live { @forget(slot, visit) }
 }
 
 fn Monitor.forget<E>(edit self, slot: Size, visit: fn(Event) fails E) fails E {
