@@ -13,7 +13,7 @@
 4. Wherever the server stops, even halfway through an update, I can read every live group.
 5. A difference is between two readings of the same group, and a group's differences add up to all that happened between its first reading and its latest.
 6. The room that a retired site took can be used again, and a refused call changes nothing.
-7. A damaged block can't crash my monitor.
+7. A damaged block can't crash my monitor, and one damaged slot or record doesn't affect what I'm told of the other groups.
 8. A publisher only uses aligned words inside its memory, and live records overlap neither each other nor the directory.
 
 ## Other rules
@@ -22,7 +22,8 @@
 - A counter wraps at 2^64. An update that would take a gauge outside 64 signed bits is refused whole.
 - An update can't span two groups, and a poll reads different groups at different moments.
 - Since nothing moves, a block can be full while it has enough free bytes in separate pieces. A slot's 24 bytes stay in the directory until the server restarts.
-- A poll tries a group four times, or as often as `Monitor(attempts)` says, before it asks for a retry. It asks for one at once if the server has restarted since the poll began, or rather than take in more records than the block could hold.
+- A poll tries a group four times, or as often as `Monitor(attempts)` says, before it asks for a retry. It asks for one at once if the server has restarted since the poll began, or rather than take in more than two blocks' worth of records.
 - A group that's gone when a poll begins is reported as retired by that poll, whatever else has to be retried.
 - What happens to a group between its last reading and its retirement is never reported, and nor is a group that comes and goes between two polls.
+- If damage gives two live groups the same name, both are read, each under its own id.
 - A publisher that's started on a used block retires all that was in it.

@@ -24,9 +24,10 @@ pub type Monitor {
   slots_by_name: Map<Text, Size> = Map(),
   scratch: List<u64> = [],
 
-  // How many more bytes of records this poll may take in. Live records never overlap, so they add
-  // up to less than the block, but a forged directory could lead to one large record many times.
-  allowance: Size = 0,
+  // How many more bytes of records this poll may take in, since a forged directory could lead to
+  // one large record many times. It starts at two blocks' worth: one for the live records, which
+  // never overlap, and one so that a damaged slot can't use up their share.
+  allowance: Int = 0,
 
   view: ProofOnly<View>,  // For proofs, where its loads have got to in the block's history.
 }
@@ -127,7 +128,7 @@ fn Monitor.forget_retired<E>(
 ) fails E {
   claim @view.follows(old @view)
 
-  @allowance = block_size
+  @allowance = 2 * block_size
   for slot in 0..@groups.size {
     Known { id, record, .. } = @groups[slot] else continue
     is_live = id.run == header.run

@@ -111,9 +111,9 @@ test "the records that a monitor already knows count against what a forged direc
   var stats = Publisher.new(Block(1024), Moment.epoch()), monitor = Monitor()
   _ = stats.declare(name, [])
   var block = copy stats.memory.bytes
-  block.copy_items(32, 56, 24)
-  block.store_le64(24, 2)
+  for slot in 1..4 { block.copy_items(32, 32 + 24 * slot, 24) }
+  block.store_le64(24, 4)
   for _ in 0..2 {
-    expect poll(edit monitor, block) == ["read {name}", "retry 1"]
+    expect poll(edit monitor, block) == ["read {name}", "read {name}", "read {name}", "retry 3"]
   }
 }
