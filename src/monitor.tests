@@ -82,6 +82,17 @@ test "a restarted server's groups aren't taken for the earlier run's" {
   expect monitor.events(stats.memory.bytes) == ["retired a", "retired b", "c: hits=0"]
 }
 
+test "a clock that's stuck just before 1970 doesn't bring an earlier run back" {
+  stuck = Moment.epoch() - 1us
+  var first = Publisher.new(Block(1024), stuck), monitor = Monitor()
+  _ = first.declare("a", [hits])
+  _ = monitor.events(first.memory.bytes)
+  second = Publisher.new(first.memory, stuck)
+  var third = Publisher.new(second.memory, stuck)
+  third.apply(third.declare("b", [hits]).counter("hits").add(3))
+  expect monitor.events(third.memory.bytes) == ["retired a", "b: hits=3"]
+}
+
 test "a group that never holds still asks for a retry, and doesn't hide the others" {
   var stats = new_publisher(), monitor = Monitor(), events = List<Text>()
   busy = stats.declare("busy", [hits]).counter("hits")
