@@ -107,6 +107,13 @@ pub type Group {
 pub fn Publisher.new(take memory: M, started: Moment) -> Publisher<M> fails Refusal {
   claim if succeeds and M.is_watched { result.memory.now().slots == 0 }
 
+  // A run that wrapped could come back. Whatever the clock says, that takes about 2^63 restarts.
+  claim if succeeds and M.is_watched {
+    result.memory.now().run() < 1 << 63
+      or ((old memory).now().is_started()
+        and result.memory.now().run() == (old memory).now().run() + 1)
+  }
+
   size = memory.size() / word_size * word_size
   if size < layout.header_size { fail :full }
 
