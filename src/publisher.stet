@@ -130,7 +130,7 @@ pub fn Publisher.new(take memory: M, started: Moment) -> Publisher<M> fails Refu
 
 // A run that takes over a block gets a new number even if the clock has stood still or gone back.
 fn next_run(memory: any Memory, started: Moment) -> u64 {
-  from_clock = u64.wrap(started.micros())
+  from_clock = u64.wrap(started.micros()) % (1 << 63)  // A time before 1970 is negative.
   previous = memory.load(layout.run_at)
   is_takeover = memory.load(layout.magic_at) == layout.magic
   if is_takeover and previous >= from_clock { previous +% 1 } else { from_clock }
