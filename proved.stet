@@ -4,6 +4,7 @@ import ./src/memory { Block, Memory }
 import ./src/monitor { Monitor }
 import ./src/publisher { Change, Group, Publisher }
 import ./src/watched { WatchedBlock }
+import ./src/reader
 import ./src/reading { Number }
 
 // A block about which nothing is known. Each load may return any word, so this covers a damaged
@@ -15,7 +16,8 @@ pub port AnyBlock {
 // Polls it, with a monitor that may have read anything before, and uses all that the poll offers.
 pub fn poll_any_block(edit monitor: Monitor, size: Size, now: MonotonicTime) -> List<Number?> {
   claim never panics
-  claim before AnyBlock.load(at) { 0 <= at <= size - 8 and at % 8 == 0 }
+  claim before reader.will_load(at) { 0 <= at <= size - 8 and at % 8 == 0 }
+  claim before AnyBlock.load(at) { reader.will_load(at) called }
 
   var last: List<Number?> = []
   monitor.poll_live(size, at => AnyBlock.load(at), now, event => if event is :reading(group) {

@@ -150,6 +150,8 @@ inline fn Monitor.try_slot<E>(
   visit: fn(Event) fails E,
 ) -> Bool fails E {
   proved require if @view.is_sound() { @view.has_counted(run, slot + 1) }
+  proved require layout.slot_at(slot + 1) <= block_size
+  claim before reader.will_load(at) { 0 <= at <= block_size - 8 and at % 8 == 0 }
   claim @view.follows(old @view)
 
   id = GroupId { run, slot, generation: reader.read_generation(slot, load, edit @view) }
@@ -197,9 +199,7 @@ inline fn Monitor.try_slot<E>(
       prove known.is_right(described)
     }
 
-    @forget_namesake(known.description.name, block_size, load, visit)
-    @slots_by_name[known.description.name] = slot
-    @groups[slot] = known
+    @remember(known, block_size, load, visit)
   }
 
   edit known = @groups[slot] else panic("the slot's group was just found or remembered")
@@ -214,6 +214,7 @@ inline fn Monitor.try_slot<E>(
   visit(:reading(Reading(id, known.description, words, known.words, elapsed, start, @view)))
   known.words.copy_from(words)
   known.read_at = now
+  prove if @view.is_sound() { known.is_right(@view) }
   true
 }
 
@@ -245,21 +246,28 @@ fn describe<E>(
   known
 }
 
-// Reports that a name's last owner has gone, if this poll hasn't noticed yet. It can only still be
-// live if the block is damaged. Nothing says which of the two is right, so both are then read.
-fn Monitor.forget_namesake<E>(
+fn Monitor.remember<E>(
   edit self,
-  name: Str,
+  take known: Known,
   block_size: Size,
   load: fn(Int) -> u64 fails E,
   visit: fn(Event) fails E,
 ) fails E {
+  proved require if @view.is_sound() { known.is_right(@view) }
   claim @view.follows(old @view)
+  claim if succeeds { identical(@groups.get(known.id.slot), some(some(known))) }
 
-  slot = @slots_by_name.get(name) else return
-  Known { id, .. } = @groups[slot] else return
-  is_live = layout.slot_at(slot + 1) <= block_size and reader.is_still_live(id, load, edit @view)
-  if not is_live { @forget(slot, visit) }
+  // A group that was seen with this name earlier is gone, unless the block is damaged. Nothing then
+  // says which of the two is right, so both are read.
+  if @slots_by_name.get(known.description.name) is some(slot) {
+    is_live = @groups[slot] is some(Known { id, .. })
+      and layout.slot_at(slot + 1) <= block_size
+      and reader.is_still_live(id, load, edit @view)
+    if not is_live { @forget(slot, visit) }
+  }
+
+  @slots_by_name[known.description.name] = known.id.slot
+  @groups[known.id.slot] = known
 }
 
 fn Monitor.forget<E>(edit self, slot: Size, visit: fn(Event) fails E) fails E {

@@ -49,10 +49,14 @@ pub spec fn Record.belongs_to(self, history: History, id: GroupId) -> Bool {
 // Every load goes through here, so that proofs can follow it.
 inline fn fetch<E>(at: Int, load: fn(Int) -> u64 fails E, edit view: ProofOnly<View>) -> u64
     fails E {
+  will_load(at)
   word = load(at)
   view = proof_only(view.after_load(at, word))
   word
 }
+
+// Claims can't ask about the calls of a closure, so they ask about this.
+inline fn will_load(_at: Int) {}
 
 pub fn read_header<E>(
   block_size: Size,
