@@ -67,6 +67,17 @@ pub unique type Publisher<M: Memory + Owned> {
     every i in 0..j { @vacant_slots[i] != @vacant_slots[j] }
   }
   claim every pub method { @size() == (old self).size() }
+  // A group's handles work until it's retired, and never after that.
+  claim every pub method except [retire] {
+    every owner: Owner {
+      if (old self).is_live(owner) { @is_live(owner) }
+    }
+  }
+  claim every pub method {
+    every id: GroupId {
+      if (old self).has_retired(id) { @has_retired(id) }
+    }
+  }
   // Between calls, the block has exactly these slots, and no update is under way.
   claim if M.is_watched { is_in_step(@memory.now(), @run, @slots, @space.end) }
   // At most one of a call's stores changes what the block shows, and none does if it's refused. So
@@ -77,6 +88,14 @@ pub unique type Publisher<M: Memory + Owned> {
 
 // How many bytes of its memory the publisher uses.
 pub spec fn Publisher.size(self) -> Int { @space.end }
+
+spec fn Publisher.has_retired(self, id: GroupId) -> Bool {
+  claim every owner: Owner {
+    if result and owner.id == id { not @is_live(owner) }
+  }
+
+  @slots.get(id.slot) is some(slot) and slot.generation > id.generation
+}
 
 spec fn Publisher.changes(self) -> Int {
   if M.is_watched { @memory.now().changes } else { 0 }
@@ -198,6 +217,11 @@ pub fn Publisher.retire(edit self, group: Group) fails Refusal {
 
   claim succeeds == (old self).is_live(group.owner())
   claim not @is_live(group.owner())
+  claim if succeeds { @has_retired(group.id) }
+  claim every other: Owner {
+    if (old self).is_live(other) and other != group.owner() { @is_live(other) }
+  }
+
   claim if succeeds and M.is_watched {
     before.has(group.id)
       and not @memory.now().is_live(group.id.slot)
