@@ -34,7 +34,7 @@ Use atomic acquire loads, in this order. Until the last step has passed, anythin
 2. Load a slot's generation, and skip the slot if that's even.
 3. Load its record's place and description. You can keep these for as long as the run and the generation stay the same.
 4. Load the sequence number. If it's even, load the values, and if it's odd, the backups.
-5. Load the sequence number, then the generation, and then the run. If any has changed, try again.
+5. Load the sequence number, then the generation, and then the run. If any has changed, try again, from step 1 if it's the run.
 
 A group is identified by its run, slot and generation together.
 

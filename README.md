@@ -58,7 +58,9 @@ demo/main.stet goes further, with a simulated monitor that reads during updates,
 | `monitor.poll_live(size, load, now, visit)` | Reads a block that may be changing, a word at a time. |
 | `reading.value(i)`, `difference(i)`, `elapsed` | A field's value, and its change and the time since the group's last reading. `find(name)` gives `i`. |
 
-Another publisher's handle fails with `:retired` too, unless both started at the same time and have the very same group in the same place. Use a monitor for one server's block. A group takes 48 bytes, 16 for each field, and its names and units.
+**Give each block its own monitor, and its own start time.** The time is all that tells two blocks apart, and two calls of `Clock.now()` in a row often give the same one. If two blocks share it, a monitor that's moved from one to the other can show a site's values under another's name, and each publisher takes the other's handles to a group that's the very same in both. Any other publisher's handle fails with `:retired`. A restart on the same bytes is safe, whatever the clock says.
+
+To size a block, allow 32 bytes for its header, and for each group 56 bytes, 19 for each field, and the bytes of its names and units. Leave some to spare, since the directory can't grow once a block has filled, until the groups next to it are retired.
 
 ## Sharing the block
 The package does no input or output, so where the bytes live is up to you.
@@ -85,26 +87,28 @@ The publisher is proved to make only the stores that src/protocol.stet allows. T
 
 Those proofs assume three things, and stop there.
 - The memory keeps what's stored in it, as `Block` is proved to, and a monitor sees whole words in the order that they were stored. Nothing checks that of your own `Memory` or `load`.
-- Only one publisher at a time writes to the block, and nothing else does. The monitor follows that one block.
-- No run or sequence number comes within 2 of 2^64. That would take 2^63 updates of one group, or a start time just before 1970.
+- Only one publisher at a time writes to the block, and nothing else does. The monitor follows that one block, and not a new one that replaces it.
+- No run or sequence number comes within 2 of 2^64. From a fresh block, that would take about 2^63 updates of one group, or as many restarts.
 
 These need none of those assumptions.
 - Live records overlap neither each other nor the directory, and a publisher only gives its `Memory` aligned offsets inside it. That holds for any calls with any handles, even if the memory returns wrong words.
-- A group is live once it's declared, and not once it's retired. An update with live handles to one group can only be refused for a gauge's overflow, and any other update is always refused.
+- A group is live from when it's declared until it's retired, and never after. An update with live handles to one group can only be refused for a gauge's overflow, and any other update is always refused.
 - Whatever words a block gives, `poll_live` doesn't panic, and only asks for aligned words inside the block. Nor does asking a reading for its fields' values and differences panic. (Running out of memory isn't covered.)
 - The subtraction behind a difference is exact, for a counter that wraps and for a gauge anywhere in its range.
 - Updating a `Block` doesn't allocate.
 
-`stet prove` in a program that uses the package proves some of these again, for that program's own `Memory` and closures. That takes about 15 seconds the first time, and asks nothing of you.
+`stet prove` in a program that uses the package proves some of these again, for that program's own `Memory` and closures. That takes about 20 seconds the first time, and asks nothing of you.
 
 ## What's only tested
 The proofs say that a reading is right, and not that one arrives. The first three of these are compared with a model, for every way that a poll can overlap any four of eight kinds of step on a small block, some of which may be over before it begins, and in long random runs.
 - Each poll gives a reading or a retry for every live group, and a retry only if the server is writing. So every live group can be read, whichever store the server stops at.
 - Each retirement is reported once, neither early nor late, and a publisher's block is never called damaged.
 - A difference and its `elapsed` are from the group's very last reading that was delivered.
-- A handle points at the field that was asked for by name and kind, and `value(i)` reads a word as that field's kind.
+- A poll ends soon after the server stops writing, however many attempts it's allowed.
+- One wrong word past the header changes nothing that's reported of the groups that it's no part of.
+- A handle points at the field that was asked for by name and kind, and its `add` or `set` describes that change. `value(i)` and `difference(i)` read that field's words as its kind.
 - Another publisher's handle doesn't pass for a live one. If the two started at the same time, that rests on a 64-bit hash.
 - Exactly when a declaration is refused, or a gauge overflows, and that live groups have different names.
 - Freed room is merged and reused, and a publisher doesn't panic.
 
-Each update checks at run time that its group is still live. There's no checksum, so damage to a value or a name can go unnoticed.
+Each update checks at run time that its group is still live. There's no checksum, so damage to a value, a name or the directory can go unnoticed.

@@ -122,7 +122,7 @@ pub type Group {
   claim is_occupied(@id.generation)
 
 // Starts an empty directory in the memory, whatever that held before. Pass the current time, from
-// which monitors tell this run of the server from an earlier one.
+// which monitors tell this run of the server from an earlier one. Two blocks need different times.
 pub fn Publisher.new(take memory: M, started: Moment) -> Publisher<M> fails Refusal {
   claim if succeeds and M.is_watched { result.memory.now().slots == 0 }
 
