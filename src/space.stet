@@ -110,6 +110,39 @@ pub fn Space.release(edit self, record: Size, size: Size) {
   if start == @gap_end { @gap_end = end } else { @add_hole(start, end - start) }
 }
 
+// Works out how many of some records would have to be released, in order, before there's room for
+// one of this size. It only asks `record_at` for the start and size of as many as it needs.
+pub fn Space.releases_needed(
+  self,
+  size: Size,
+  records: Size,
+  record_at: fn(Size) -> (Size, Size),
+) -> Size? {
+  claim if result is some(count) { count <= records }
+
+  if @gap_end - @gap_start >= size or @smallest_hole(size) is not none { return 0 }
+
+  // The free stretches that those releases would make, each found by either of its ends.
+  var start_by_end = Map<Int, Int>(), end_by_start = Map<Int, Int>()
+  for n in 0..records {
+    (record, record_size) = record_at(n)
+    record_end = record + record_size
+    free_before = if record == @gap_end {
+      @gap_end - @gap_start
+    } else {
+      @size_until.get(record) else 0
+    }
+
+    start = start_by_end.get(record) else (record - free_before)
+    end = end_by_start.get(record_end) else (record_end + (@size_from.get(record_end) else 0))
+    if end - start >= size { return n + 1 }
+    start_by_end[end] = start
+    end_by_start[start] = end
+  }
+
+  none
+}
+
 fn Space.smallest_hole(self, size: Size) -> (Size, Size)? {
   claim if result is some((hole_size, start)) {
     hole_size >= size and @size_from.get(start) == hole_size

@@ -53,3 +53,30 @@ test "it never gives a byte twice, and only refuses when nothing would fit" (see
   expect space.holes.is_empty() and space.size_from.is_empty() and space.size_until.is_empty()
   expect space.gap_start == directory_end and space.gap_end == 120
 }
+
+// The plain version releases the records from a copy, until there's room.
+fn releases_by_trying(space: Space, size: Size, records: [(Size, Size)]) -> Size? {
+  var trial = copy space
+  for count in 0..=records.size {
+    if count > 0 { trial.release(records[count - 1].0, records[count - 1].1) }
+    if trial.reserve(size, 0) is not none { return count }
+  }
+
+  none
+}
+
+test "it foresees how many releases would make room" (seed: u32) {
+  var rng = random.new(seed), space = Space(0, 120), records = List<(Size, Size)>()
+  for _ in 0..20 {
+    size = 1 + rng.below(12)
+    if space.reserve(size, rng.below(2)) is some(start) { records.push((start, size)) }
+  }
+
+  rng.shuffle(edit records)
+  for (start, size) in records.split_off(records.size - rng.below(5)) { space.release(start, size) }
+  records.truncate(rng.below(records.size + 1))
+  for size in 1..=121 {
+    expect space.releases_needed(size, records.size, n => records[n])
+      == releases_by_trying(space, size, records)
+  }
+}
