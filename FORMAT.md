@@ -8,11 +8,11 @@ This is enough to write a monitor in another language. Offsets and sizes are in 
 | 0 | The bytes `statblk1` |
 | 8 | The size of the block |
 | 16 | The run, which is different each time that a server starts |
-| 24 | The number of slots, which only grows during a run |
+| 24 | The number of slots, which only grows during a run. If the run keeps retired groups, the top byte is the letter `k`, which is no part of the number |
 
 | Slot n, at 32 + 24n | |
 |-|-|
-| 0 | The generation: odd while a group lives here, and one higher with each arrival and departure |
+| 0 | The state. Its low 63 bits are the generation: odd while a group is here, and one higher with each arrival and departure. Its top bit is set while that group is retired but kept |
 | 8 | The start of the group's record |
 | 16 | The size of that record |
 
@@ -43,10 +43,14 @@ The server uses atomic release stores, and may stop after any of them.
 
 | To | It stores, in order |
 |-|-|
-| Start | Zero slots, the size, a new run, the magic word |
-| Declare | The record, the slot's start and size, an odd generation, and for a new slot the number of slots |
+| Start | Zero slots with no `k`, the size, a new run, the magic word, and for a keeping run zero slots with the `k` |
+| Declare | Any drops that it needs, the record, the slot's start and size, an odd generation, and for a new slot the number of slots |
 | Change one value | The value, the sequence number plus 2, the backup |
 | Change several | An odd sequence number, the values, an even sequence number, the backups |
 | Retire | An even generation |
+| Retire, in a keeping run | A drop if one too many would be kept, and then the same generation with the top bit set |
+| Drop a kept group | An even generation, with the top bit clear |
+
+So one word says whether a group is live, kept or dropped. A kept group stays in its slot, and nothing in its record changes.
 
 src/protocol.stet says exactly which stores are allowed, and has the proofs' own copy of these offsets. A change to the format has to be made there too.

@@ -16,9 +16,13 @@ pub const run_at = 16
 pub const slot_count_at = 24
 pub const header_size = 32
 
+// A run that keeps retired groups adds this to its count of slots. It's set after the run's number
+// and cleared before the next, so it can't be taken for another run's.
+pub const keeping_tag: u64 = 'k' << 56
+
 // A slot of the directory, from its start. The directory never shrinks, so no value or name can
 // ever be mistaken for a generation.
-pub const generation_at = 0
+pub const state_at = 0
 pub const record_start_at = 8
 pub const record_size_at = 16
 pub const slot_size = 24
@@ -46,8 +50,17 @@ pub spec fn are_apart(start: Int, size: Int, other_start: Int, other_size: Int) 
   start + size <= other_start or other_start + other_size <= start
 }
 
-// A slot's generation goes up by one when a group moves in, and again when that group is retired.
+// A slot's state is its generation, plus this while its group is retired but kept.
+pub const kept_mark: u64 = 1 << 63
+
+pub type Generation = u64 where it < kept_mark
+
+pub fn generation_in(state: u64) -> Generation { state % kept_mark }
+pub fn is_kept(state: u64) -> Bool { state >= kept_mark }
+
+// A slot's generation goes up by one when a group moves in, and again when that group is dropped.
 pub fn is_occupied(generation: u64) -> Bool { generation % 2 == 1 }
+pub fn next_generation(state: u64) -> Generation { generation_in(state) + 1 }
 
 // A group's sequence number goes up with each update, and is odd while several values are changing.
 pub fn is_mid_update(sequence: u64) -> Bool { sequence % 2 == 1 }

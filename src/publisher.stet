@@ -42,27 +42,27 @@ Refusal is Shown {
 pub unique type Publisher<M: Memory + Owned> {
   pub readonly memory: M,
   run: u64,
+  keep: Size,
   space: Space,
   slots: List<Slot> = [],
   vacant_slots: List<Size> = [],
+  kept_slots: Deque<Size> = Deque(),  // In the order that their groups were retired.
   names: Set<Text> = Set(),
 }
-  // Live records are inside the block, and overlap neither each other nor the directory.
+  // Live and kept records are inside the block, and overlap neither each other nor the directory.
   claim layout.slot_at(@slots.size) <= @space.gap_start and @space.is_aligned()
   claim every slot in @slots {
-    if is_occupied(slot.generation) { @space.is_taken(slot.record, slot.size) }
+    if is_occupied(slot.state) { @space.is_taken(slot.record, slot.size) }
   }
   claim every i, a in @slots {
     every j, b in @slots {
-      if i != j and is_occupied(a.generation) and is_occupied(b.generation) {
+      if i != j and is_occupied(a.state) and is_occupied(b.state) {
         are_apart(a.record, a.size, b.record, b.size)
       }
     }
   }
   // A slot is only given to one group at a time.
-  claim every slot in @vacant_slots {
-    slot < @slots.size and not is_occupied(@slots[slot].generation)
-  }
+  claim every slot in @vacant_slots { slot < @slots.size and not is_occupied(@slots[slot].state) }
   claim every j in 0..@vacant_slots.size {
     every i in 0..j { @vacant_slots[i] != @vacant_slots[j] }
   }
@@ -94,7 +94,9 @@ spec fn Publisher.has_retired(self, id: GroupId) -> Bool {
     if result and owner.id == id { not @is_live(owner) }
   }
 
-  @slots.get(id.slot) is some(slot) and slot.generation > id.generation
+  @slots.get(id.slot) is some(slot)
+    and (layout.generation_in(slot.state) > id.generation
+      or slot.state == id.generation + layout.kept_mark)
 }
 
 spec fn Publisher.changes(self) -> Int {
@@ -103,7 +105,7 @@ spec fn Publisher.changes(self) -> Int {
 
 // The publisher's own copy of a slot, which it checks each handle against. What an update reads
 // comes first, so that it's more often in one cache line.
-data Slot { generation: u64, fingerprint: u64, record: Size, field_count: Size, size: Size }
+data Slot { state: u64, fingerprint: u64, record: Size, field_count: Size, size: Size }
   where record % word_size == 0, size % word_size == 0, layout.description_at(field_count) < size
 
 // Which group a handle is for. An id isn't enough, since two publishers that start at the same time
@@ -123,7 +125,10 @@ pub type Group {
 
 // Starts an empty directory in the memory, whatever that held before. Pass the current time, from
 // which monitors tell this run of the server from an earlier one. Two blocks need different times.
-pub fn Publisher.new(take memory: M, started: Moment) -> Publisher<M> fails Refusal {
+//
+// Up to `keep` retired groups stay in the block, so that monitors can give each a final reading.
+pub fn Publisher.new(take memory: M, started: Moment, keep: Size = 0) -> Publisher<M>
+    fails Refusal {
   claim if succeeds and M.is_watched { result.memory.now().slots == 0 }
 
   // A run that wrapped could come back. Whatever the clock says, that takes about 2^63 restarts.
@@ -144,7 +149,8 @@ pub fn Publisher.new(take memory: M, started: Moment) -> Publisher<M> fails Refu
   block.store(layout.block_size_at, u64(size))
   block.store(layout.run_at, run)
   block.store(layout.magic_at, layout.magic)
-  Publisher { memory: block, run, space: Space(layout.header_size, size) }
+  if keep > 0 { block.store(layout.slot_count_at, layout.keeping_tag) }
+  Publisher { memory: block, run, keep, space: Space(layout.header_size, size) }
 }
 
 // A run that takes over a block gets a new number even if the clock has stood still or gone back.
@@ -155,7 +161,8 @@ fn next_run(memory: any Memory, started: Moment) -> u64 {
   if is_takeover and previous >= from_clock { previous +% 1 } else { from_clock }
 }
 
-// Publishes a new group, whose values all start at zero.
+// Publishes a new group, whose values all start at zero. If it doesn't fit, kept groups are dropped
+// until it does.
 pub fn Publisher.declare(edit self, name: Str, fields: [Field]) -> Group fails Refusal {
   spec before = (old @memory).now()
 
@@ -179,28 +186,30 @@ pub fn Publisher.declare(edit self, name: Str, fields: [Field]) -> Group fails R
 
   encoded = description.encode(name, fields)
   size = layout.description_at(fields.size) + encoded.size
+  record = @find_room(size)
   needs_new_slot = @vacant_slots.is_empty()
-  record = @space.reserve(size, if needs_new_slot { layout.slot_size } else { 0 }) else fail :full
   slot = @vacant_slots.pop() else @slots.size
   job: ProofOnly<Job> = proof_only(Job { before: @memory.now(), slot, start: record, size })
   proof if M.is_watched { start_job(job, @run, @slots, @space.end) }
   write_record(edit @memory, record, size, fields.size, encoded, job)
 
   slot_at = layout.slot_at(slot)
-  generation = if needs_new_slot { 1 } else { @slots[slot].generation + 1 }
+  generation = if needs_new_slot { 1 } else { layout.next_generation(@slots[slot].state) }
   @memory.store(slot_at + layout.record_start_at, u64(record))
   @memory.store(slot_at + layout.record_size_at, u64(size))
 
   // A monitor finds the group from here on, or for a new slot, once the count includes it.
-  @memory.store(slot_at + layout.generation_at, generation)
-  if needs_new_slot { @memory.store(layout.slot_count_at, u64(slot + 1)) }
+  @memory.store(slot_at + layout.state_at, generation)
+  if needs_new_slot {
+    @memory.store(layout.slot_count_at, count_word(slot + 1, @keep))
+  }
 
   proof if M.is_watched {
     protocol.bytes_describe(@memory.now(), slot, encoded, name, fields)
   }
 
   fingerprint = xxh.xxh64(encoded)
-  entry = Slot { generation, fingerprint, record, size, field_count: fields.size }
+  entry = Slot { state: generation, fingerprint, record, size, field_count: fields.size }
   if needs_new_slot { @slots.push(entry) } else { @slots[slot] = entry }
   @names.add(name)
   proof if M.is_watched {
@@ -210,8 +219,28 @@ pub fn Publisher.declare(edit self, name: Str, fields: [Field]) -> Group fails R
   Group { id: GroupId { run: @run, slot, generation }, name, fingerprint, record, cells }
 }
 
-// Withdraws a group, and frees its slot, its room and its name. Its handles are refused from now
-// on.
+fn count_word(slots: Size, keep: Size) -> u64 {
+  u64(slots) + if keep > 0 { layout.keeping_tag } else { 0 }
+}
+
+// Reserves room for a record, and for a new slot unless one is vacant.
+fn Publisher.find_room(edit self, size: Size) -> Size fails Refusal {
+  directory_growth = if @vacant_slots.is_empty() { layout.slot_size } else { 0 }
+  if @space.reserve(size, directory_growth) is some(record) { return record }
+  if @kept_slots.is_empty() { fail :full }
+
+  needed = @space.releases_needed(size, @kept_slots.size, n => {
+    slot = @slots[@kept_slots[n]]
+    (slot.record, slot.size)
+  }) else fail :full
+
+  // If there's room for the record already, it's a slot that's needed.
+  for _ in 0..max(needed, 1) { @drop_oldest() }
+  @space.reserve(size, 0) else panic("enough kept groups have been dropped")
+}
+
+// Withdraws a group and frees its name. Its handles are refused from now on. Its slot and its room
+// are freed too, or if the publisher keeps retired groups, once it has been dropped.
 pub fn Publisher.retire(edit self, group: Group) fails Refusal {
   spec before = (old @memory).now()
 
@@ -230,15 +259,37 @@ pub fn Publisher.retire(edit self, group: Group) fails Refusal {
 
   if not @is_live(group.owner()) { fail :retired }
 
-  spec job = @job_for(group.owner())
+  if @keep == 0 {
+    @vacate(group.id.slot)
+  } else {
+    if @kept_slots.size == @keep { @drop_oldest() }
+    @mark_kept(group.id.slot)
+  }
+
+  @names.swap_remove(group.name)
+}
+
+fn Publisher.mark_kept(edit self, index: Size) {
+  edit slot = @slots[index]
+  slot.state += layout.kept_mark
+  @memory.store(layout.slot_at(index) + layout.state_at, slot.state)
+  @kept_slots.push_back(index)
+}
+
+fn Publisher.drop_oldest(edit self) {
+  @vacate(@kept_slots.pop_front() else panic("a group is kept"))
+}
+
+// Frees a slot, and the room of the group that's in it.
+fn Publisher.vacate(edit self, index: Size) {
+  spec job = @job_for(index)
   proof if M.is_watched { start_job(job, @run, @slots, @space.end) }
 
-  edit slot = @slots[group.id.slot]
-  slot.generation += 1
-  @memory.store(layout.slot_at(group.id.slot) + layout.generation_at, slot.generation)
-  @vacant_slots.push(group.id.slot)
+  edit slot = @slots[index]
+  slot.state = layout.next_generation(slot.state)
+  @memory.store(layout.slot_at(index) + layout.state_at, slot.state)
+  @vacant_slots.push(index)
   @space.release(slot.record, slot.size)
-  @names.swap_remove(group.name)
   proof if M.is_watched {
     end_job(job, @memory.now(), @run, old @slots, @slots, @space.end)
   }
@@ -251,7 +302,7 @@ fn Group.owner(self) -> Owner {
 inline fn Publisher.is_live(self, owner: Owner) -> Bool {
   owner.id.run == @run
     and @slots.get(owner.id.slot) is some(slot)
-    and slot.generation == owner.id.generation
+    and slot.state == owner.id.generation
     and slot.fingerprint == owner.fingerprint
     and slot.record == owner.record
 }

@@ -191,3 +191,84 @@ test "a refusal says what was wrong" {
   expect "{Refusal.name_in_use("web")}" == "there's already a group named web"
   expect "{Refusal.no_such_field(:gauge, "hits")}" == "the group has no gauge named hits"
 }
+
+fn keeping_publisher(size: Size, keep: Size) -> Publisher<Block> {
+  Publisher.new(Block(size), Moment.from_ms(1), keep)
+}
+
+// What the block says is in each slot.
+fn slot_states(stats: Publisher<Block>) -> List<Str> {
+  List.filled_by(stats.slots.size, slot => {
+    state = stats.memory.load(32 + 24 * slot)
+    if state % 2 == 0 { "vacant" } else if state >= 1 << 63 { "kept" } else { "live" }
+  })
+}
+
+test "the layout of a keeping block, worked by hand" {
+  var stats = keeping_publisher(120, 1)
+  group = stats.declare("web", [hits])
+  stats.apply(group.counter("hits").add(7))
+  stats.retire(group)
+  header = concat(["statblk1", words([120, 1000]), "\u{1}\0\0\0\0\0\0k"])
+  slot = words([(1 << 63) + 1, 64, 56])
+  record = concat([words([56, 1, 2, 7, 7]), "web\0chits\0\0\0\0\0\0\0"])
+  expect stats.memory.bytes == concat([header, slot, words([0]), record])
+}
+
+test "a kept group's name is free, and its handles are refused" {
+  var stats = keeping_publisher(512, 2)
+  kept = stats.declare("web", [hits])
+  stats.retire(kept)
+  before = copy stats.memory.bytes
+  expect stats.apply(kept.counter("hits").add(1)) fails :retired
+  expect stats.apply_all([kept.counter("hits").add(1)]) fails :retired
+  expect stats.retire(kept) fails :retired
+  expect stats.memory.bytes == before
+  _ = stats.declare("web", [hits])
+  expect slot_states(stats) == ["kept", "live"]
+}
+
+test "one too many drops the group that was retired longest ago" {
+  var stats = keeping_publisher(512, 2)
+  groups = ["a", "b", "c", "d"].map(name => stats.declare(name, []))
+  for which in [2, 0] { stats.retire(groups[which]) }
+  expect slot_states(stats) == ["kept", "live", "kept", "live"]
+  stats.retire(groups[3])
+  expect slot_states(stats) == ["kept", "live", "vacant", "kept"]
+}
+
+// Four records of 64 bytes fill the block, and all but the third are kept.
+fn full_publisher() -> Publisher<Block> {
+  var stats = keeping_publisher(32 + 4 * (24 + 64), Size.max_items())
+  groups = ["a", "b", "c", "d"].map(letter => stats.declare(letter.repeat(39), []))
+  for which in [1, 3, 0] { stats.retire(groups[which]) }
+  stats
+}
+
+test "a declaration drops kept groups, oldest first, until it fits" {
+  var stats = full_publisher()
+  if each(true, false) {
+    _ = stats.declare("x".repeat(39), [])
+    expect slot_states(stats) == ["kept", "live", "live", "kept"]
+  } else {
+    _ = stats.declare("x".repeat(each(40, 103)), [])
+    expect slot_states(stats) == ["live", "vacant", "live", "vacant"]
+  }
+}
+
+test "a refused declaration drops no kept group" {
+  var stats = full_publisher()
+  before = copy stats.memory.bytes
+  expect stats.declare("x".repeat(104), []) fails :full
+  expect stats.declare("c".repeat(39), []) fails :name_in_use(_)
+  expect stats.declare("x", [hits, hits]) fails :duplicate_field("hits")
+  expect stats.declare("x\0", []) fails :zero_byte("x\0")
+  expect stats.memory.bytes == before
+}
+
+test "a kept group is dropped for its slot, if there's only room for the record" {
+  var stats = keeping_publisher(32 + 24 + 32 + 32, 1)
+  stats.retire(stats.declare("a", []))
+  _ = stats.declare("b", [])
+  expect slot_states(stats) == ["live"]
+}

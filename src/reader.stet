@@ -98,7 +98,7 @@ pub inline fn read_generation<E>(
   load: fn(Int) -> u64 fails E,
   edit view: ProofOnly<View>,
 ) -> u64 fails E {
-  fetch(layout.slot_at(slot) + layout.generation_at, load, edit view)
+  fetch(layout.slot_at(slot) + layout.state_at, load, edit view)
 }
 
 // If this is true, all that was loaded since the generation was first seen belongs to that group.

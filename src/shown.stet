@@ -22,7 +22,7 @@ spec fn is_in_step(now: Snapshot, run: u64, slots: [Slot], size: Int) -> Bool {
 }
 
 spec fn Slot.is_shown(self, now: Snapshot, index: Int) -> Bool {
-  now.generation(index) == @generation
+  now.generation(index) == @state
     and (not now.is_live(index)
       or (now.record(index) == @record
         and now.record_size(index) == @size
@@ -35,7 +35,7 @@ proof fn start_job(job: Job, run: u64, slots: [Slot], size: Int) {
   require is_in_step(job.before, run, slots, size), 0 <= job.slot <= slots.size
   require job.directory_end() <= job.start <= job.start + job.size <= size
   require every index, slot in slots {
-    if index != job.slot and is_occupied(slot.generation) {
+    if index != job.slot and is_occupied(slot.state) {
       job.directory_end() <= slot.record and are_apart(job.start, job.size, slot.record, slot.size)
     }
   }
@@ -82,9 +82,9 @@ spec fn is_updating(job: Job, now: Snapshot) -> Bool {
     and now.description_at(job.slot) <= job.start + job.size
 }
 
-spec fn Publisher.job_for(self, owner: Owner) -> Job {
-  size = if @slots.get(owner.id.slot) is some(slot) { slot.size } else { 0 }
-  Job { before: @memory.now(), slot: owner.id.slot, start: owner.record, size }
+spec fn Publisher.job_for(self, index: Int) -> Job {
+  (start, size) = if @slots.get(index) is some(slot) { (slot.record, slot.size) } else { (0, 0) }
+  Job { before: @memory.now(), slot: index, start, size }
 }
 
 spec fn are_for(changes: [Change], job: Job) -> Bool {

@@ -65,7 +65,7 @@ pub inline fn Publisher.apply(edit self, change: Change) fails Refusal {
   }
 
   if not @has_target(change.target) { fail :retired }
-  spec job = @job_for(change.target.owner)
+  spec job = @job_for(change.target.owner.id.slot)
   proof if M.is_watched { start_job(job, @run, @slots, @space.end) }
 
   (record, cell) = (change.target.owner.record, change.target.cell())
@@ -102,7 +102,7 @@ pub inline fn Publisher.apply_all(edit self, changes: [Change]) fails Refusal {
   field_count = @slots[owner.id.slot].field_count
   if changes.any(change => change.target.field >= field_count) { fail :retired }
 
-  job: ProofOnly<Job> = proof_only(@job_for(owner))
+  job: ProofOnly<Job> = proof_only(@job_for(owner.id.slot))
   proof if M.is_watched { start_job(job, @run, @slots, @space.end) }
   is_made = write_update(edit @memory, owner.record, changes, job)
   proof if M.is_watched {
