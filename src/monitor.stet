@@ -134,7 +134,7 @@ fn Monitor.forget_retired<E>(
     is_live = id.run == header.run
       and slot < header.slot_count
       and record.size <= @allowance
-      and reader.is_still_live(id, load, edit @view)
+      and reader.is_still_there(id, load, edit @view)
     if is_live { @allowance -= record.size } else { @forget(slot, visit) }
   }
 }
@@ -160,54 +160,88 @@ inline fn Monitor.try_slot<E>(
     time_only_moves_on(old @view, reached, slot)
   }
 
-  is_known = @groups[slot] is some(known) and known.id == id and known.record.fits_in(block_size)
-  if not is_known {
+  if not @knows(id, block_size) {
     @forget(slot, visit)
     if not layout.is_occupied(id.generation) { return true }
 
-    var found: Known? = none
-    if reader.find_record(id, block_size, load, edit @view) is some(record) {
-      if record.size > @allowance {
-        visit(:retry(slot))  // Another attempt would have no more allowance.
-        return true
-      }
-
-      @allowance -= record.size
-      spec located = @view
-      found = describe(id, record, load, edit @view)
-      proof {
-        look_back(reached, located, id)
-        look_back(located, @view, id)
-      }
+    match @learn(id, block_size, load, visit) {
+      :known => {}
+      :changed => return false
+      :reported => return true
     }
-
-    spec described = @view
-    prove described.follows(reached)
-    prove if described.is_sound() { described.has_reached(id) } by {
-      look_back(reached, described, id)
-    }
-
-    if not reader.is_still_live(id, load, edit @view) { return false }
-    known = found else {
-      visit(:damaged(slot))
-      return true
-    }
-
-    proof if @view.is_sound() {
-      prove described.is_sound()
-      prove described.now().has(id)
-      prove known.is_right(described)
-    }
-
-    @remember(known, block_size, load, visit)
   }
 
+  @deliver(slot, load, now, visit)
+}
+
+inline fn Monitor.knows(self, id: GroupId, block_size: Size) -> Bool {
+  @groups[id.slot] is some(known) and known.id == id and known.record.fits_in(block_size)
+}
+
+// A group is now known, or its slot changed meanwhile, or the caller has been told why it isn't.
+type Learned = known | changed | reported
+
+// Reads the place and description of a group that's new to its slot.
+fn Monitor.learn<E>(
+  edit self,
+  id: GroupId,
+  block_size: Size,
+  load: fn(Int) -> u64 fails E,
+  visit: fn(Event) fails E,
+) -> Learned fails E {
+  spec reached = @view
+  var found: Known? = none
+  if reader.find_record(id, block_size, load, edit @view) is some(record) {
+    if record.size > @allowance {
+      visit(:retry(id.slot))  // Another attempt would have no more allowance.
+      return :reported
+    }
+
+    @allowance -= record.size
+    spec located = @view
+    found = describe(id, record, load, edit @view)
+    proof {
+      look_back(reached, located, id)
+      look_back(located, @view, id)
+    }
+  }
+
+  spec described = @view
+  prove described.follows(reached)
+  prove if described.is_sound() { described.has_reached(id) } by {
+    look_back(reached, described, id)
+  }
+
+  if not reader.is_still_there(id, load, edit @view) { return :changed }
+  known = found else {
+    visit(:damaged(id.slot))
+    return :reported
+  }
+
+  proof if @view.is_sound() {
+    prove described.is_sound()
+    prove described.now().has(id)
+    prove known.is_right(described)
+  }
+
+  @remember(known, block_size, load, visit)
+  :known
+}
+
+// Gives a reading of a slot's known group, or returns false if the server got in the way.
+inline fn Monitor.deliver<E>(
+  edit self,
+  slot: Size,
+  load: fn(Int) -> u64 fails E,
+  now: MonotonicTime,
+  visit: fn(Event) fails E,
+) -> Bool fails E {
   edit known = @groups[slot] else panic("the slot's group was just found or remembered")
+  id = known.id
   @scratch.grow_to(known.record.field_count, 0)
   edit words = @scratch[..known.record.field_count]
-  prove known.id == id and (not @view.is_sound() or known.is_right(@view))
+  prove not @view.is_sound() or known.is_right(@view)
   start = @view
-  proof look_back(reached, start, id)
   if not reader.read_values(id, known.record, edit words, load, edit @view) { return false }
 
   elapsed = known.read_at.map(earlier => now - earlier)
@@ -262,7 +296,7 @@ fn Monitor.remember<E>(
   if @slots_by_name.get(known.description.name) is some(slot) {
     is_live = @groups[slot] is some(Known { id, .. })
       and layout.slot_at(slot + 1) <= block_size
-      and reader.is_still_live(id, load, edit @view)
+      and reader.is_still_there(id, load, edit @view)
     if not is_live { @forget(slot, visit) }
   }
 

@@ -103,7 +103,7 @@ pub inline fn read_generation<E>(
 
 // If this is true, all that was loaded since the generation was first seen belongs to that group.
 // The run comes last, because a restarted server gives out the same generations again.
-pub inline fn is_still_live<E>(
+pub inline fn is_still_there<E>(
   id: GroupId,
   load: fn(Int) -> u64 fails E,
   edit view: ProofOnly<View>,
@@ -244,8 +244,8 @@ pub inline fn read_values<E>(
   spec last = view
   if fetch(record.start + layout.sequence_at, load, edit view) != sequence { return false }
   spec checked = view
-  is_live = is_still_live(id, load, edit view)
-  proof if is_live and is_known and view.is_sound() {
+  is_there = is_still_there(id, load, edit view)
+  proof if is_there and is_known and view.is_sound() {
     look_back(old view, first, id)
     look_back(first, last, id)
     look_back(last, checked, id)
@@ -253,7 +253,7 @@ pub inline fn read_values<E>(
     prove first.now().has_values(id.slot, words) or last.now().has_values(id.slot, words)
   }
 
-  is_live
+  is_there
 }
 
 // The values are the first snapshot's, or else one has changed since, and they're the latest's.
