@@ -56,7 +56,7 @@ pub const kept_mark: u64 = 1 << 63
 pub type Generation = u64 where it < kept_mark
 
 pub fn generation_in(state: u64) -> Generation { state % kept_mark }
-pub fn is_kept(state: u64) -> Bool { state >= kept_mark }
+pub fn is_kept(state: u64) -> Bool { state >= kept_mark and is_occupied(state) }
 
 // A slot's generation goes up by one when a group moves in, and again when that group is dropped.
 pub fn is_occupied(generation: u64) -> Bool { generation % 2 == 1 }

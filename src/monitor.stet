@@ -2,14 +2,15 @@
 // the block, and the server never waits for it.
 import ./description { Description }
 import ./layout { GroupId }
+import ./ledger { Ledger }
 import ./reader { Header, Record, Unreadable }
 import ./reading { Reading }
 import ./view { View, look_back, time_only_moves_on }
 
 pub type Event =
   | reading(Reading)
-  // A group that had been read is gone. This comes before any reading of its slot's or its name's
-  // next owner.
+  // A group that had been read is gone. This follows its final reading, if it has one. If it was
+  // read while it was live, this comes before any reading of its slot's or its name's next owner.
   | retired(GroupId, Str)
   // This slot couldn't be read because the server was changing it. Poll again.
   | retry(Size)
@@ -23,9 +24,10 @@ pub type Monitor {
   groups: List<Known?> = [],  // By slot.
   slots_by_name: Map<Text, Size> = Map(),
   scratch: List<u64> = [],
+  ledger: Ledger? = none,  // Only while the block's run keeps retired groups.
 
   // How many more bytes of records this poll may take in, since a forged directory could lead to
-  // one large record many times. It starts at two blocks' worth: one for the live records, which
+  // one large record many times. It starts at two blocks' worth: one for the true records, which
   // never overlap, and one so that a damaged slot can't use up their share.
   allowance: Int = 0,
 
@@ -97,8 +99,18 @@ pub fn Monitor.poll_live<E>(
 ) fails Unreadable | E {
   header = reader.read_header(block_size, load, edit @view)
   spec counted = @view
-  @forget_retired(header, block_size, load, visit)
+  @follow_run(header)
+  @forget_retired(header, block_size, load, now, visit)
   @groups.grow_to(header.slot_count, none)
+
+  // Kept groups come first, since a live one may have the same name.
+  if header.is_keeping {
+    for slot in 0..header.slot_count {
+      invariant @view.follows(counted)
+
+      @account_for(header.run, slot, block_size, load, now, visit)
+    }
+  }
 
   for slot in 0..header.slot_count {
     invariant @view.follows(counted)
@@ -118,12 +130,22 @@ pub fn Monitor.poll_live<E>(
   }
 }
 
-// Forgets the groups that are gone, and takes the others' records out of a new allowance.
+// Keeps a ledger for just as long as one keeping run lasts.
+fn Monitor.follow_run(edit self, header: Header) {
+  if @ledger is some(ledger) and (ledger.run != header.run or not header.is_keeping) {
+    @ledger = none
+  }
+
+  if header.is_keeping and @ledger is none { @ledger = Ledger(header.run) }
+}
+
+// Forgets the groups that aren't live, and takes the others' records out of a new allowance.
 fn Monitor.forget_retired<E>(
   edit self,
   header: Header,
   block_size: Size,
   load: fn(Int) -> u64 fails E,
+  now: MonotonicTime,
   visit: fn(Event) fails E,
 ) fails E {
   claim @view.follows(old @view)
@@ -134,8 +156,70 @@ fn Monitor.forget_retired<E>(
     is_live = id.run == header.run
       and slot < header.slot_count
       and record.size <= @allowance
-      and reader.is_still_there(id, load, edit @view)
+      and @check_on(slot, block_size, load, now, visit)
     if is_live { @allowance -= record.size } else { @forget(slot, visit) }
+  }
+}
+
+// Returns whether a slot's known group is still live. If it isn't, it's forgotten, after its final
+// reading if that's due.
+inline fn Monitor.check_on<E>(
+  edit self,
+  slot: Size,
+  block_size: Size,
+  load: fn(Int) -> u64 fails E,
+  now: MonotonicTime,
+  visit: fn(Event) fails E,
+) -> Bool fails E {
+  Known { id, record, .. } = @groups[slot] else return false
+  if layout.slot_at(slot + 1) <= block_size {
+    state = if @ledger is none { id.generation } else { reader.read_state(slot, load, edit @view) }
+    if not @is_kept(state) {
+      if reader.is_still_there(id, load, edit @view) { return true }
+    } else if @is_final_due(slot, state)
+        and layout.generation_in(state) == id.generation
+        and record.fits_in(block_size) {
+      // A kept group never changes, so this only fails if it has been dropped.
+      is_read = @deliver(slot, is_final: true, load, now, visit)
+      if is_read and edit @ledger is some(ledger) { ledger.note(slot, state, is_final: true) }
+    }
+  }
+
+  @forget(slot, visit)
+  false
+}
+
+inline fn Monitor.is_kept(self, state: u64) -> Bool {
+  @ledger is not none and layout.is_kept(state)
+}
+
+fn Monitor.is_final_due(self, slot: Size, state: u64) -> Bool {
+  layout.is_kept(state) and @ledger is some(ledger) and not ledger.has_final(slot, state)
+}
+
+// Gives a slot's kept group its final reading, if that's due, and brings the ledger up to date.
+fn Monitor.account_for<E>(
+  edit self,
+  run: u64,
+  slot: Size,
+  block_size: Size,
+  load: fn(Int) -> u64 fails E,
+  now: MonotonicTime,
+  visit: fn(Event) fails E,
+) fails E {
+  var state = reader.read_state(slot, load, edit @view)
+  if @is_final_due(slot, state) {
+    id = GroupId { run, slot, generation: layout.generation_in(state) }
+    if @knows(id, block_size) or @learn(id, block_size, load, now, visit) is :known {
+      _ = @check_on(slot, block_size, load, now, visit)
+    }
+
+    // The group may have been dropped before it could be read.
+    state = reader.read_state(slot, load, edit @view)
+  }
+
+  if reader.read_run(load, edit @view) == run and edit @ledger is some(ledger) {
+    ledger.note(slot, state)
   }
 }
 
@@ -154,41 +238,48 @@ inline fn Monitor.try_slot<E>(
   claim before reader.will_load(at) { 0 <= at <= block_size - 8 and at % 8 == 0 }
   claim @view.follows(old @view)
 
-  id = GroupId { run, slot, generation: reader.read_generation(slot, load, edit @view) }
+  state = reader.read_state(slot, load, edit @view)
+  if @is_kept(state) { return true }  // If it has only just been retired, the next poll reads it.
+
+  id = GroupId { run, slot, generation: layout.generation_in(state) }
   spec reached = @view
   prove if reached.is_sound() { reached.has_reached(id) } by {
     time_only_moves_on(old @view, reached, slot)
   }
 
   if not @knows(id, block_size) {
-    @forget(slot, visit)
-    if not layout.is_occupied(id.generation) { return true }
-
-    match @learn(id, block_size, load, visit) {
+    match @learn(id, block_size, load, now, visit) {
       :known => {}
       :changed => return false
-      :reported => return true
+      :vacant | :reported => return true
     }
   }
 
-  @deliver(slot, load, now, visit)
+  @deliver(slot, is_final: false, load, now, visit)
 }
 
 inline fn Monitor.knows(self, id: GroupId, block_size: Size) -> Bool {
   @groups[id.slot] is some(known) and known.id == id and known.record.fits_in(block_size)
 }
 
-// A group is now known, or its slot changed meanwhile, or the caller has been told why it isn't.
-type Learned = known | changed | reported
+type Learned =
+  | known
+  | vacant
+  | changed   // The server got in the way.
+  | reported  // The caller has been told why the slot can't be read.
 
-// Reads the place and description of a group that's new to its slot.
+// Forgets a slot's earlier group, and reads the place and description of the one that has this id.
 fn Monitor.learn<E>(
   edit self,
   id: GroupId,
   block_size: Size,
   load: fn(Int) -> u64 fails E,
+  now: MonotonicTime,
   visit: fn(Event) fails E,
 ) -> Learned fails E {
+  @forget(id.slot, visit)
+  if not layout.is_occupied(id.generation) { return :vacant }
+
   spec reached = @view
   var found: Known? = none
   if reader.find_record(id, block_size, load, edit @view) is some(record) {
@@ -224,7 +315,7 @@ fn Monitor.learn<E>(
     prove known.is_right(described)
   }
 
-  @remember(known, block_size, load, visit)
+  @remember(known, block_size, load, now, visit)
   :known
 }
 
@@ -232,6 +323,7 @@ fn Monitor.learn<E>(
 inline fn Monitor.deliver<E>(
   edit self,
   slot: Size,
+  is_final: Bool,
   load: fn(Int) -> u64 fails E,
   now: MonotonicTime,
   visit: fn(Event) fails E,
@@ -245,7 +337,9 @@ inline fn Monitor.deliver<E>(
   if not reader.read_values(id, known.record, edit words, load, edit @view) { return false }
 
   elapsed = known.read_at.map(earlier => now - earlier)
-  visit(:reading(Reading(id, known.description, words, known.words, elapsed, start, @view)))
+  visit(
+    :reading(Reading(id, known.description, words, known.words, elapsed, is_final, start, @view))
+  )
   known.words.copy_from(words)
   known.read_at = now
   prove if @view.is_sound() { known.is_right(@view) }
@@ -285,22 +379,18 @@ fn Monitor.remember<E>(
   take known: Known,
   block_size: Size,
   load: fn(Int) -> u64 fails E,
+  now: MonotonicTime,
   visit: fn(Event) fails E,
 ) fails E {
   proved require if @view.is_sound() { known.is_right(@view) }
   claim @view.follows(old @view)
   claim if succeeds { identical(@groups.get(known.id.slot), some(some(known))) }
 
-  // A group that was seen with this name earlier is gone, unless the block is damaged. Nothing then
-  // says which of the two is right, so both are read.
-  if @slots_by_name.get(known.description.name) is some(slot) {
-    is_live = @groups[slot] is some(Known { id, .. })
-      and layout.slot_at(slot + 1) <= block_size
-      and reader.is_still_there(id, load, edit @view)
-    if not is_live { @forget(slot, visit) }
-  }
-
-  @slots_by_name[known.description.name] = known.id.slot
+  // A live group that was seen with this name earlier has been retired, unless this one is kept or
+  // the block is damaged. Nothing then says which of the two is right, so both are read.
+  is_name_taken = @slots_by_name.get(known.description.name) is some(slot)
+    and @check_on(slot, block_size, load, now, visit)
+  if not is_name_taken { @slots_by_name[known.description.name] = known.id.slot }
   @groups[known.id.slot] = known
 }
 
@@ -309,6 +399,9 @@ fn Monitor.forget<E>(edit self, slot: Size, visit: fn(Event) fails E) fails E {
 
   known = @groups[slot] else return
   if known.read_at is not none { visit(:retired(known.id, known.description.name)) }
-  @slots_by_name.swap_remove(known.description.name)
+  if @slots_by_name.get(known.description.name) == slot {
+    @slots_by_name.swap_remove(known.description.name)
+  }
+
   @groups[slot] = none
 }

@@ -21,7 +21,7 @@ Unreadable is Shown {
   }
 }
 
-pub data Header { run: u64, slot_count: Size }
+pub data Header { run: u64, slot_count: Size, is_keeping: Bool = false }
 
 // The room that a group takes in the block.
 pub data Record { start: Size, size: Size, field_count: Size }
@@ -76,7 +76,9 @@ pub fn read_header<E>(
   run = read_run(load, edit view)
   spec at_run = view
   if fetch(layout.block_size_at, load, edit view) > u64(block_size) { fail Unreadable.truncated }
-  slot_count = fetch(layout.slot_count_at, load, edit view)
+  count_word = fetch(layout.slot_count_at, load, edit view)
+  is_tagged = count_word >> 56 == layout.keeping_tag >> 56
+  slot_count = if is_tagged { count_word - layout.keeping_tag } else { count_word }
   if slot_count > u64((block_size - layout.header_size) / layout.slot_size) {
     fail Unreadable.bad_slot_count
   }
@@ -86,14 +88,16 @@ pub fn read_header<E>(
     time_only_moves_on(at_run, view, 0)
   }
 
-  Header { run, slot_count: Int(slot_count) }
+  // The tag could be a later run's.
+  is_keeping = is_tagged and read_run(load, edit view) == run
+  Header { run, slot_count: Int(slot_count), is_keeping }
 }
 
 pub inline fn read_run<E>(load: fn(Int) -> u64 fails E, edit view: ProofOnly<View>) -> u64 fails E {
   fetch(layout.run_at, load, edit view)
 }
 
-pub inline fn read_generation<E>(
+pub inline fn read_state<E>(
   slot: Size,
   load: fn(Int) -> u64 fails E,
   edit view: ProofOnly<View>,
@@ -101,6 +105,8 @@ pub inline fn read_generation<E>(
   fetch(layout.slot_at(slot) + layout.state_at, load, edit view)
 }
 
+// Whether a group is still live or kept.
+//
 // If this is true, all that was loaded since the generation was first seen belongs to that group.
 // The run comes last, because a restarted server gives out the same generations again.
 pub inline fn is_still_there<E>(
@@ -117,7 +123,7 @@ pub inline fn is_still_there<E>(
     (old view).now().has(id)
   }
 
-  if read_generation(id.slot, load, edit view) != id.generation { return false }
+  if layout.generation_in(read_state(id.slot, load, edit view)) != id.generation { return false }
   spec at_generation = view
   run = read_run(load, edit view)
   proof {

@@ -26,6 +26,9 @@ pub type Reading {
   // The time since this monitor last read this group, or none if it never has.
   pub readonly elapsed: Duration?,
 
+  // Whether the group has been retired, so that these are its last values.
+  pub readonly is_final: Bool,
+
   // For proofs, where the monitor was before and after it loaded the values.
   start: ProofOnly<View>,
   end: ProofOnly<View>,
@@ -45,6 +48,7 @@ internal fn Reading.new(
   words: [u64],
   earlier_words: [u64],
   elapsed: Duration?,
+  is_final: Bool,
   start: ProofOnly<View>,
   end: ProofOnly<View>,
 ) -> Reading {
@@ -62,6 +66,7 @@ internal fn Reading.new(
     words,
     earlier_words,
     elapsed,
+    is_final,
     start,
     end,
   }
