@@ -37,6 +37,7 @@ fn print_event(event: Event) {
     :retired(id, name) => Console.print("  slot {id.slot}  {name} has gone")
     :retry(slot) => Console.print("  slot {slot}  kept changing, so try again")
     :damaged(slot) => Console.print("  slot {slot}  is damaged")
+    :missed(count) => Console.print("  {count} more have gone without a final reading")
   }
 }
 

@@ -16,6 +16,8 @@ pub type Event =
   | retry(Size)
   // This slot holds something that no publisher writes. The other slots are still read.
   | damaged(Size)
+  // This many more retired groups were dropped before they could be given a final reading.
+  | missed(Int)
 
 pub type Attempts = Int where it >= 1
 
@@ -110,6 +112,8 @@ pub fn Monitor.poll_live<E>(
 
       @account_for(header.run, slot, block_size, load, now, visit)
     }
+
+    @report_missed(visit)
   }
 
   for slot in 0..header.slot_count {
@@ -220,6 +224,13 @@ fn Monitor.account_for<E>(
 
   if reader.read_run(load, edit @view) == run and edit @ledger is some(ledger) {
     ledger.note(slot, state)
+  }
+}
+
+fn Monitor.report_missed<E>(edit self, visit: fn(Event) fails E) fails E {
+  if edit @ledger is some(ledger) and ledger.missed > 0 {
+    visit(:missed(ledger.missed))
+    ledger.clear_missed()
   }
 }
 

@@ -20,6 +20,7 @@ fn summary(event: Event) -> Text {
     :retired(_, name) => "retired {name}"
     :retry(slot) => "retry {slot}"
     :damaged(slot) => "damaged {slot}"
+    :missed(count) => "missed {count}"
   }
 }
 

@@ -23,6 +23,7 @@ fn poll(edit monitor: Monitor, block: [u8]) -> List<Text> {
     :retired(_, name) => "retired {name}"
     :retry(slot) => "retry {slot}"
     :damaged(slot) => "damaged {slot}"
+    :missed(count) => "missed {count}"
   }))
 
   events

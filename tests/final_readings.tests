@@ -1,5 +1,8 @@
 // Worked cases of a publisher that keeps retired groups.
-import statblock { Block, Event, Field, Group, GroupId, Memory, Monitor, Publisher }
+import random
+import statblock {
+  Block, Event, Field, Group, GroupId, Memory, Monitor, Publisher, Recording, Replay,
+}
 
 const hits = Field { name: "hits", kind: :counter }
 
@@ -29,6 +32,7 @@ fn summary(event: Event) -> Text {
     :retired(_, name) => "retired {name[..1]}"
     :retry(slot) => "retry {slot}"
     :damaged(slot) => "damaged {slot}"
+    :missed(count) => "missed {count}"
   }
 }
 
@@ -84,5 +88,108 @@ test "a final reading comes first even if the name's next owner has an earlier s
   stats.retire(declare(edit stats, "x"))
   stats.retire(declare(edit stats, "a", 7))
   expect declare(edit stats, "a", 2).id.slot == 0
-  expect first_poll(stats.memory) == ["final a 7", "retired a", "a 2"]
+  expect first_poll(stats.memory) == ["final a 7", "retired a", "missed 1", "a 2"]
+}
+
+test "groups that are dropped unread are counted once, by each monitor" {
+  var stats = keeping(2), monitor = Monitor(), newcomer = Monitor()
+  groups = ["a", "b", "c", "d", "e"].map(name => declare(edit stats, name))
+  _ = poll(edit monitor, stats.memory)
+  for n, group in groups { stats.apply(group.counter("hits").add(u64(n + 1))) }
+  for which in [2, 0, 4, 1, 3] { stats.retire(groups[which]) }
+  expect poll(edit monitor, stats.memory) == [
+    "retired a",
+    "final b 2 up 2",
+    "retired b",
+    "retired c",
+    "final d 4 up 4",
+    "retired d",
+    "retired e",
+    "missed 3",
+  ]
+
+  expect poll(edit newcomer, stats.memory)
+    == ["final b 2", "retired b", "final d 4", "retired d", "missed 3"]
+  stats.retire(declare(edit stats, "f"))
+  expect poll(edit monitor, stats.memory) == ["final f 0", "retired f"]
+  expect poll(edit newcomer, stats.memory) == ["final f 0", "retired f"]
+}
+
+test "a group that's dropped for its room is missed, and a refusal drops none" {
+  var stats = keeping(4, size: 4096)
+  for group in ["x", "y"].map(name => declare(edit stats, name.repeat(1500))) {
+    stats.retire(group)
+  }
+
+  expect stats.declare("w".repeat(5000), [hits]) fails :full
+  expect first_poll(stats.memory) == ["final x 0", "retired x", "final y 0", "retired y"]
+  _ = declare(edit stats, "z".repeat(1500))
+  expect first_poll(stats.memory) == ["final y 0", "retired y", "missed 1", "z 0"]
+}
+
+test "wherever the server stops in a retirement, each group is live, kept or dropped" {
+  var stats = Publisher.new(Recording(64 * 1024), Moment.epoch(), keep: 1)
+  stats.retire(declare(edit stats, "k", 6))
+  a = stats.declare("a", [
+    hits,
+    Field { name: "open", kind: :gauge },
+    Field { name: "load", kind: :float },
+  ])
+
+  var replay = Replay(stats.memory), polls = List<List<Text>>()
+  stats.apply_all([a.counter("hits").add(4), a.gauge("open").set(-2), a.float("load").set(0.5)])
+  stats.retire(a)
+  while replay.position < stats.memory.stores.size {
+    replay.advance(stats.memory, 1)
+    polls.push(first_poll(replay.block))
+  }
+
+  polls.dedup()
+  expect polls == [
+    ["final k 6", "retired k", "a 0 0 0"],
+    ["final k 6", "retired k", "a 4 -2 0.5"],
+    ["missed 1", "a 4 -2 0.5"],
+    ["final a 4 -2 0.5", "retired a", "missed 1"],
+  ]
+}
+
+// Serves 2,000 requests on 200 sites and replaces 10 of them, before each of 1,000 polls. Returns
+// the requests that the monitor accounted for.
+fn serve_changing_sites(keep: Size, finals_each_poll: Size, missed_each_poll: Size) -> i128 {
+  var stats = keeping(keep, size: 1 << 20), monitor = Monitor(), rng = random.new(1)
+  var sites = List.filled_by(200, n => declare(edit stats, "site-{n}")), total = i128(0)
+  var counters = sites.map(site => site.counter("hits"))
+  for round in 0..1000 {
+    for n in 0..10 {
+      for _ in 0..200 { stats.apply(counters[rng.below(200)].add(1)) }
+      leaving = rng.below(200)
+      stats.retire(sites[leaving])
+      sites[leaving] = declare(edit stats, "site-{round}-{n}")
+      counters[leaving] = sites[leaving].counter("hits")
+    }
+
+    var live = 0, finals = 0, missed = 0
+    monitor.poll(stats.memory.bytes, Clock.monotonic(), event => match event {
+      :reading(site) => {
+        if (site.difference(0) else site.value(0)) is :whole(more) { total += more }
+        if site.is_final { finals += 1 } else { live += 1 }
+      }
+      :missed(count) => missed += count
+      :retired(_, _) => {}
+      else => panic("unexpected: {summary(event)}")
+    })
+
+    expect (live, finals, missed) == (200, finals_each_poll, missed_each_poll)
+  }
+
+  total
+}
+
+test "every request is accounted for, if enough retired sites are kept" {
+  expect serve_changing_sites(keep: 10, finals_each_poll: 10, missed_each_poll: 0) == 2_000_000
+}
+
+test "if too few are kept the rest are missed, and if none are then nothing is said" {
+  expect serve_changing_sites(keep: 4, finals_each_poll: 4, missed_each_poll: 6) < 2_000_000
+  expect serve_changing_sites(keep: 0, finals_each_poll: 0, missed_each_poll: 0) < 2_000_000
 }
