@@ -38,6 +38,7 @@ fn print_event(event: Event) {
     :retry(slot) => Console.print("  slot {slot}  kept changing, so try again")
     :damaged(slot) => Console.print("  slot {slot}  is damaged")
     :missed(count) => Console.print("  {count} more have gone without a final reading")
+    :restarted => Console.print("  the server has restarted")
   }
 }
 

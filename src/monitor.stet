@@ -18,6 +18,9 @@ pub type Event =
   | damaged(Size)
   // This many more retired groups were dropped before they could be given a final reading.
   | missed(Int)
+  // A run that kept retired groups is over, and what it lost can't be counted. This comes before
+  // any reading of the next run.
+  | restarted
 
 pub type Attempts = Int where it >= 1
 
@@ -101,7 +104,7 @@ pub fn Monitor.poll_live<E>(
 ) fails Unreadable | E {
   header = reader.read_header(block_size, load, edit @view)
   spec counted = @view
-  @follow_run(header)
+  @follow_run(header, visit)
   @forget_retired(header, block_size, load, now, visit)
   @groups.grow_to(header.slot_count, none)
 
@@ -134,9 +137,11 @@ pub fn Monitor.poll_live<E>(
   }
 }
 
-// Keeps a ledger for just as long as one keeping run lasts.
-fn Monitor.follow_run(edit self, header: Header) {
+// Keeps a ledger for just as long as one keeping run lasts. A run only loses its tag as it ends.
+fn Monitor.follow_run<E>(edit self, header: Header, visit: fn(Event) fails E) fails E {
   if @ledger is some(ledger) and (ledger.run != header.run or not header.is_keeping) {
+    @report_missed(visit)
+    visit(:restarted)
     @ledger = none
   }
 

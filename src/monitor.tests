@@ -21,6 +21,7 @@ fn summary(event: Event) -> Text {
     :retry(slot) => "retry {slot}"
     :damaged(slot) => "damaged {slot}"
     :missed(count) => "missed {count}"
+    :restarted => "restarted"
   }
 }
 

@@ -24,6 +24,7 @@ fn poll(edit monitor: Monitor, block: [u8]) -> List<Text> {
     :retry(slot) => "retry {slot}"
     :damaged(slot) => "damaged {slot}"
     :missed(count) => "missed {count}"
+    :restarted => "restarted"
   }))
 
   events

@@ -33,6 +33,7 @@ fn summary(event: Event) -> Text {
     :retry(slot) => "retry {slot}"
     :damaged(slot) => "damaged {slot}"
     :missed(count) => "missed {count}"
+    :restarted => "restarted"
   }
 }
 
@@ -192,4 +193,75 @@ test "every request is accounted for, if enough retired sites are kept" {
 test "if too few are kept the rest are missed, and if none are then nothing is said" {
   expect serve_changing_sites(keep: 4, finals_each_poll: 4, missed_each_poll: 6) < 2_000_000
   expect serve_changing_sites(keep: 0, finals_each_poll: 0, missed_each_poll: 0) < 2_000_000
+}
+
+test "a restart keeps nothing, and the monitor is told of it once" {
+  var earlier = keeping(4), monitor = Monitor()
+  a = declare(edit earlier, "a", 5)
+  _ = poll(edit monitor, earlier.memory)
+  earlier.apply(a.counter("hits").add(3))
+  earlier.retire(a)
+  var stats = Publisher.new(earlier.memory, Moment.epoch(), keep: each(4, 0))
+  _ = declare(edit stats, "a", 1)
+  expect poll(edit monitor, stats.memory) == ["restarted", "retired a", "a 1"]
+  expect poll(edit monitor, stats.memory) == ["a 1 up 0"]
+  expect first_poll(stats.memory) == ["a 1"]
+}
+
+test "a restart is only told to a monitor that has polled a keeping run, even an empty one" {
+  var stats = keeping(0), monitor = Monitor(), told = List<Bool>()
+  _ = poll(edit monitor, stats.memory)
+  for keep in [1, 1, 0, 0] {
+    stats = Publisher.new(stats.memory, Moment.epoch(), keep)
+    told.push(poll(edit monitor, stats.memory) == ["restarted"])
+  }
+
+  expect told == [false, true, true, false]
+}
+
+data Undelivered {}
+
+// Polls with a caller that fails to take one of the events, and returns those that it took.
+fn poll_until(edit monitor: Monitor, block: Block, failing_at: Size) -> List<Text> {
+  var events = List<Text>()
+  monitor.poll(block.bytes, Clock.monotonic(), event => {
+    if events.size == failing_at { fail Undelivered {} }
+    events.push(summary(event))
+  }) catch Undelivered {} {}
+
+  events
+}
+
+test "an event that the caller fails to take isn't lost, and none that it took is repeated" {
+  var stats = keeping(2), monitor = Monitor()
+  groups = ["a", "b"].map(name => declare(edit stats, name, 1))
+  _ = poll(edit monitor, stats.memory)
+  for group in groups + [declare(edit stats, "c", 3)] { stats.retire(group) }
+  var events = poll_until(edit monitor, stats.memory, each(0..7))
+  events += poll_until(edit monitor, stats.memory, each(0..7))
+  expect events + poll(edit monitor, stats.memory)
+    == ["retired a", "final b 1 up 0", "retired b", "final c 3", "retired c", "missed 1"]
+}
+
+test "a group that's dropped is missed only if the caller failed to take its final reading" {
+  var stats = keeping(1), monitor = Monitor()
+  stats.retire(declare(edit stats, "a", 1))
+  taken = poll_until(edit monitor, stats.memory, each(0, 1))
+  stats.retire(declare(edit stats, "b", 2))
+  expect taken + poll(edit monitor, stats.memory)
+    == if taken.is_empty() {
+      ["final b 2", "retired b", "missed 1"]
+    } else {
+      ["final a 1", "retired a", "final b 2", "retired b"]
+    }
+}
+
+test "a restart loses no event that the caller failed to take" {
+  var earlier = keeping(1), monitor = Monitor()
+  for name in ["a", "b"] { earlier.retire(declare(edit earlier, name)) }
+  expect poll_until(edit monitor, earlier.memory, 2) == ["final b 0", "retired b"]
+  var stats = Publisher.new(earlier.memory, Moment.epoch(), keep: 1)
+  stats.retire(declare(edit stats, "c"))
+  expect poll_until(edit monitor, stats.memory, each(0..5)) + poll(edit monitor, stats.memory)
+    == ["missed 1", "restarted", "final c 0", "retired c"]
 }

@@ -189,7 +189,7 @@ pub fn Observer.poll(edit self, server: Server, start: Size, load: fn(Int) -> (u
       }
       :retry(slot) => retried.push(slot)
       :damaged(slot) => panic("slot {slot} isn't damaged")
-      :missed(_) => panic("this server keeps nothing")
+      :missed(_) | :restarted => panic("this server keeps nothing")
     },
   )
 

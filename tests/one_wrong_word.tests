@@ -36,7 +36,7 @@ fn poll(edit monitor: Monitor, block: [u8]) -> Map<GroupId, List<Text>> {
       said.get_or_insert(group.id, []).push("{group.name} {group.value(field)} {growth}")
     }
     :retired(id, _) => said.get_or_insert(id, []).push("retired")
-    :retry(_) | :damaged(_) | :missed(_) => {}
+    :retry(_) | :damaged(_) | :missed(_) | :restarted => {}
   })
 
   said
