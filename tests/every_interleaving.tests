@@ -22,7 +22,7 @@ fn take_step(edit server: Server, step: Step) {
     :retire => server.retire(newest)
     :declare_alike => server.declare("a", 2)
     :declare_different => server.declare("other.example", 1)
-    :restart => server.restart()
+    :restart => server.restart(server.keep())
   }
 }
 
@@ -140,4 +140,69 @@ test "a name moves to a later slot" {
   for which in [1, 0] { server.retire(which) }
   steps: List<Step> = [:retire, :declare_different, :declare_alike]
   expect explore_steps(server, steps, has_read_before: each(true, false), attempts: 1) > 0
+}
+
+// It starts with one group kept. In the smaller block, a third record only fits once one is
+// dropped.
+fn keeping_server(size: Size) -> Server {
+  var server = Server(size, keep: 1)
+  server.declare("a", 2)
+  take_step(edit server, :update_both)
+  take_step(edit server, :retire)
+  server
+}
+
+// Updates of one value are left out, since keeping doesn't change them.
+const keeping_steps: List<Step> = [
+  :update_both,
+  :retire,
+  :declare_alike,
+  :declare_different,
+  :restart,
+]
+
+test "any four steps of a server that keeps a retired group" {
+  (size, has_read_before) = (each(512, 256), each(true, false))
+  (first, second) = (each(keeping_steps), each(keeping_steps))
+  for third in keeping_steps {
+    for fourth in keeping_steps {
+      for already_over in 0..=4 {
+        steps = [first, second, third, fourth]
+        _ = explore_steps(keeping_server(size), steps, has_read_before, attempts: 1, already_over)
+      }
+    }
+  }
+}
+
+test "any three steps of a server that keeps a retired group, with no limit on attempts" {
+  steps = [each(keeping_steps), each(keeping_steps), each(keeping_steps)]
+  server = keeping_server(each(512, 256))
+  _ = explore_steps(server, steps, each(true, false), attempts: Int.max_value())
+}
+
+test "a kept group's slot and room are reused during a new monitor's poll" {
+  var server = Server(64 * 1024, keep: 1), start = Replay(server.stats.memory)
+  for which, (name, amount) in [("a", 9), ("b", 100), ("c", 200)] {
+    server.declare(name, 1)
+    server.next_amount = amount
+    server.update(which, [0])
+    if name != "c" { server.retire(which) }
+    if name == "a" { start = Replay(server.stats.memory) }
+  }
+
+  _ = explore(server, start, Observer(each(1, 4)))
+}
+
+test "a restart during a poll changes whether retired groups are kept" {
+  var server = Server(512, keep: each(0, 1)), observer = Observer(1)
+  server.declare("a", 1)
+  if each(true, false) { observer.poll_stopped(server, Replay(server.stats.memory)) }
+  server.retire(0)
+  start = Replay(server.stats.memory)
+  server.restart(each(0, 1))
+  for step in [Step.declare_alike, :retire, :declare_alike, :retire] {
+    take_step(edit server, step)
+  }
+
+  _ = explore(server, start, observer)
 }

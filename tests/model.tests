@@ -6,21 +6,42 @@ import statblock { Change, Field, Group, GroupId, Monitor, Publisher, Reading, R
 // that began and ended them.
 data State { values: List<Int>, after: Size, before: Size? = none }
 
+// When a call began and ended.
+data Call { start: Size, end: Size }
+
+fn has_begun(call: Call?, time: Size) -> Bool { call is some(made) and made.start < time }
+fn has_ended(call: Call?, time: Size) -> Bool { call is some(made) and made.end <= time }
+
+data Run { keep: Size, started: Size, ended_by: Call? = none }
+
 // A group, from its declaration on. It can surely be seen from `declared` until `ending`.
 type Life {
+  run: Size,
   group: Group,
   fields: List<Field>,
   states: List<State>,
   declared: Size,
   ending: Size? = none,
   room: (Int, Int),
+  kept_by: Call? = none,
+  dropped_by: Call? = none,
 }
 
-pub type Server { pub stats: Publisher<Recording>, lives: List<Life> = [], next_amount: Int = 1 }
-
-pub fn Server.new(size: Size) -> Server {
-  Server { stats: Publisher.new(Recording(size), Moment.epoch()) }
+pub type Server {
+  pub stats: Publisher<Recording>,
+  runs: List<Run>,
+  lives: List<Life> = [],
+  kept: List<Int> = [],  // Positions among the lives, from the one that was retired longest ago.
+  pub next_amount: Int = 1,
 }
+
+pub fn Server.new(size: Size, keep: Size = 0) -> Server {
+  stats = Publisher.new(Recording(size), Moment.epoch(), keep)
+  Server { runs: [Run { keep, started: stats.memory.stores.size }], stats }
+}
+
+fn Server.run(self) -> Size { @runs.size - 1 }
+pub fn Server.keep(self) -> Size { @runs[@run()].keep }
 
 pub fn Server.now(self) -> Size { @stats.memory.stores.size }
 pub fn Server.ever_declared(self) -> Size { @lives.size }
@@ -40,16 +61,50 @@ pub fn Server.declare(edit self, name: Str, field_count: Size) {
 
   start = @now()
   is_taken = @live().any(i => @lives[i].group.name == name)
+  text_size = name.size + 1 + fields.sum(field => 3 + field.name.size + field.unit.size)
+  size = 24 + 16 * field_count + text_size.round_up(8)
+  drops = List.filled_by(@kept.size + 1, n => n).first_where(n => @fits(size, @live() + @kept[n..]))
   group = @stats.declare(name, fields) catch refusal {
     expect refusal == if is_taken { :name_in_use(name) } else { :full }
+    expect is_taken or drops is none
     expect @now() == start
     return
   }
 
   expect not is_taken and @lives.all(life => life.group.id != group.id)
+  @drop(drops else panic("{name} shouldn't have fitted"), start)
   state = State { values: List.filled(field_count, 0), after: start }
-  @lives.push(Life { group, fields, states: [state], declared: @now(), room: @room_of(group) })
+  @lives.push(Life {
+    run: @run(),
+    group,
+    fields,
+    states: [state],
+    declared: @now(),
+    room: @room_of(group),
+  })
+
   @expect_others_untouched(@lives.size - 1, start)
+}
+
+// Whether there would be a slot and room for a record, if only these groups were in the block.
+fn Server.fits(self, size: Size, present: [Int]) -> Bool {
+  slots =
+    @lives.map(life => if life.run == @run() { life.group.id.slot + 1 } else { 0 }).max() else 0
+  var free_from = 32 + 24 * max(slots, present.size + 1)
+  rooms = present.map(which => @lives[which].room).sorted()
+  if rooms.any(room => room.0 < free_from) { return false }
+  for (record, record_size) in rooms {
+    if record - free_from >= size { return true }
+    free_from = record + record_size
+  }
+
+  @stats.memory.block.bytes.size - free_from >= size
+}
+
+fn Server.drop(edit self, count: Size, start: Size) {
+  for _ in 0..count {
+    @lives[@kept.remove(0)].dropped_by = Call { start, end: @now() }
+  }
 }
 
 pub fn Server.retire(edit self, which: Size) {
@@ -61,12 +116,21 @@ pub fn Server.retire(edit self, which: Size) {
 
   @stats.retire(@lives[which].group)
   @end(which, start)
+  if @keep() > 0 {
+    @lives[which].kept_by = Call { start, end: @now() }
+    @kept.push(which)
+    if @kept.size > @keep() { @drop(1, start) }
+  }
+
   @expect_others_untouched(which, start)
 }
 
-pub fn Server.restart(edit self) {
+pub fn Server.restart(edit self, keep: Size) {
   start = @now()
-  @stats = Publisher.new(@stats.memory, Moment.epoch())
+  @stats = Publisher.new(@stats.memory, Moment.epoch(), keep)
+  @runs[@run()].ended_by = Call { start, end: @now() }
+  @runs.push(Run { keep, started: @now() })
+  @kept.clear()
   for which in @live() { @end(which, start) }
 }
 
@@ -115,9 +179,9 @@ fn Server.room_of(self, group: Group) -> (Int, Int) {
   (Int(slot.load_le64(8)), Int(slot.load_le64(16)))
 }
 
-// No live group has moved, and the stores since `start` were to no record but this group's.
+// No live or kept group has moved, and the stores since `start` were to no record but this group's.
 fn Server.expect_others_untouched(self, which: Size, start: Size) {
-  for other in @live() {
+  for other in @live() + @kept {
     (record, size) = @lives[other].room
     expect @room_of(@lives[other].group) == (record, size)
     if other == which { continue }
@@ -154,6 +218,7 @@ pub type Observer {
   seen: Map<GroupId, Seen> = Map(),
   clock: MonotonicTime,  // Each poll is a second after the one before.
   pub readonly retries: Size = 0,
+  ends: Ends = Ends {},
 }
 
 pub fn Observer.new(attempts: Int) -> Observer {
@@ -163,7 +228,7 @@ pub fn Observer.new(attempts: Int) -> Observer {
 // Polls once, starting at some time. `load` returns a word, and the time at which it was loaded.
 pub fn Observer.poll(edit self, server: Server, start: Size, load: fn(Int) -> (u64, Size)) {
   var end = start, readings = List<(GroupId, List<Int>)>()
-  var retried = List<Size>(), retired = List<GroupId>(), idle_loads = 0
+  var retried = List<Size>(), told = List<Told>(), idle_loads = 0
   size = server.stats.memory.block.bytes.size
   @clock += 1s
   @monitor.poll_live(
@@ -181,17 +246,23 @@ pub fn Observer.poll(edit self, server: Server, start: Size, load: fn(Int) -> (u
     @clock,
     event => match event {
       :reading(reading) => {
-        readings.push((reading.id, note_reading(edit @seen, server, reading, @clock)))
+        values = note_reading(edit @seen, server, reading, @clock)
+        if not reading.is_final { readings.push((reading.id, values)) }
+        told.push(if reading.is_final { :final(reading.id, values) } else { :live(reading.id) })
       }
       :retired(id, name) => {
         expect @seen.swap_remove(id)?.name == name
-        retired.push(id)
+        told.push(:retired(id))
       }
       :retry(slot) => retried.push(slot)
       :damaged(slot) => panic("slot {slot} isn't damaged")
-      :missed(_) | :restarted => panic("this server keeps nothing")
+      :missed(count) => told.push(:missed(count))
+      :restarted => told.push(:restarted)
     },
   )
+
+  @ends.check_events(server, told, start, end)
+  @ends.check_count(server, start, end)
 
   // Each reading is of one completed update, which was the latest at some time during the poll.
   for (id, values) in readings {
@@ -209,13 +280,85 @@ pub fn Observer.poll(edit self, server: Server, start: Size, load: fn(Int) -> (u
         == 1
     }
 
-    if retired.has(id) { expect is_ending }
+    if told.has(:retired(id)) { expect is_ending }
     if life.states.all(state => state.is_over_by(start)) { expect not @seen.has(id) }
   }
 
   // A server that stands still is never the cause of a retry.
   if start == end { expect retried == [] }
   @retries += retried.size
+}
+
+type Told = live(GroupId) | final(GroupId, List<Int>) | retired(GroupId) | missed(Int) | restarted
+
+// What a monitor has been told of the ends of groups, and of runs that kept them.
+type Ends {
+  finals: Set<GroupId> = Set(),
+  missed: Int = 0,  // Since the last restart that it was told of.
+  ever_missed: Int = 0,
+  following: Size? = none,  // A keeping run that it has surely polled, until it's told that's over.
+  first_untold: Size = 0,   // The first run whose end it could still be told of.
+}
+
+fn Ends.check_events(edit self, server: Server, told: [Told], start: Size, end: Size) {
+  for n, event in told {
+    match event {
+      :live(id) => @expect_readable(server, id)
+      :final(id, values) => {
+        @expect_readable(server, id)
+        life = server.life_of(id)
+        expect has_begun(life.kept_by, end) and values == life.states.last()?.values
+        expect not has_ended(life.dropped_by, start)
+        expect not has_ended(server.runs[life.run].ended_by, start)
+        expect told.get(n + 1) == :retired(id)
+        expect not has_ended(life.kept_by, start)
+          or not told[..n].any(earlier => earlier is :live(_))
+        @finals.add(id)
+      }
+      :retired(id) => {
+        // A kept group that can still be read isn't retired without that.
+        life = server.life_of(id)
+        expect server.runs[life.run].keep == 0
+          or @finals.has(id)
+          or has_begun(life.dropped_by, end)
+          or has_begun(server.runs[life.run].ended_by, end)
+      }
+      :missed(count) => {
+        expect count > 0
+        expect told.get(n + 1) == :restarted or not told[n + 1..].any(later => later is :missed(_))
+        @missed += count
+        @ever_missed += count
+      }
+      :restarted => {
+        skipped = server.runs[@first_untold..].find_where(run => run.keep > 0)
+          else panic("it has polled no keeping run since it was last told")
+        expect has_begun(server.runs[@first_untold + skipped].ended_by, end)
+        @first_untold += skipped + 1
+        @following = none
+        @missed = 0
+      }
+    }
+  }
+}
+
+// No reading comes after a final one, or before the monitor is told that a keeping run is over.
+fn Ends.expect_readable(self, server: Server, id: GroupId) {
+  expect not @finals.has(id)
+  if @following is some(run) { expect server.life_of(id).run == run }
+}
+
+fn Ends.check_count(edit self, server: Server, start: Size, end: Size) {
+  unread = server.lives.filter(life => not @finals.has(life.group.id))
+  expect @ever_missed <= unread.count(life => has_begun(life.dropped_by, end))
+
+  // Unless the server restarts, each group that was retired earlier has been read or counted.
+  run = server.runs.find_where(run => run.started <= start and not has_begun(run.ended_by, end))
+    else return
+  expect (@following else run) == run
+  expect @missed >= unread.count(life => life.run == run and has_ended(life.kept_by, start))
+  expect @missed <= unread.count(life => life.run == run and has_begun(life.dropped_by, end))
+  if server.runs[run].keep > 0 { @following = run }
+  @first_untold = run
 }
 
 fn State.is_over_by(self, time: Size) -> Bool { @before is some(before) and before <= time }
@@ -229,8 +372,11 @@ fn note_reading(
 ) -> List<Int> {
   life = server.life_of(reading.id)
   expect reading.name == life.group.name and reading.fields == life.fields
+
+  // A slot's or a name's earlier owner has been reported as retired. A later one needn't have been.
   expect seen.all((id, other) => {
-    id == reading.id or (id.slot != reading.id.slot and other.name != reading.name)
+    is_later = reading.is_final and server.life_of(id).declared > life.declared
+    id == reading.id or (id.slot != reading.id.slot and (other.name != reading.name or is_later))
   })
 
   expect reading.elapsed == seen.get(reading.id).map(earlier => now - earlier.at)

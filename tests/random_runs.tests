@@ -5,7 +5,12 @@ import ./model { Observer, Server }
 
 const names: List<Text> = ["a", "b", "c", "shop.example", "a.much.longer.name.example"]
 
-fn take_step(edit server: Server, edit rng: Rng) {
+// A server that keeps retired groups may keep another number of them after a restart, or none.
+fn choose_keep(edit rng: Rng, may_keep: Bool) -> Size {
+  if may_keep { [0, 1, 2, 3, 100][rng.below(5)] } else { 0 }
+}
+
+fn take_step(edit server: Server, edit rng: Rng, may_keep: Bool) {
   live = server.live()
   roll = rng.below(100)
   if roll < 25 or live.is_empty() {
@@ -22,7 +27,7 @@ fn take_step(edit server: Server, edit rng: Rng) {
 
   match roll {
     25..=42 => server.retire(which)
-    43..=44 => server.restart()
+    43..=44 => server.restart(choose_keep(edit rng, may_keep))
     45..=49 => server.overflow(which)
     else => server.update(which, List.filled_by(1 + rng.below(3), _ => rng.below(4)))
   }
@@ -30,9 +35,10 @@ fn take_step(edit server: Server, edit rng: Rng) {
 
 // Returns a server that has finished its run, and a replay from the start of that.
 fn random_run(edit rng: Rng, steps: Size) -> (Server, Replay) {
-  var server = Server(480)
+  may_keep = each(false, true)
+  var server = Server(480, choose_keep(edit rng, may_keep))
   replay = Replay(server.stats.memory)
-  for _ in 0..steps { take_step(edit server, edit rng) }
+  for _ in 0..steps { take_step(edit server, edit rng, may_keep) }
   (server, replay)
 }
 
