@@ -18,7 +18,7 @@ fn poll(edit monitor: Monitor, block: [u8]) -> List<Text> {
   monitor.poll(block, Clock.monotonic(), event => events.push(match event {
     :reading(group) => {
       for field in 0..group.fields.size { _ = (group.value(field), group.difference(field)) }
-      "read {group.name}"
+      "{if group.is_final { "final" } else { "read" }} {group.name}"
     }
     :retired(_, name) => "retired {name}"
     :retry(slot) => "retry {slot}"
@@ -117,5 +117,55 @@ test "the records that a monitor already knows count against what a forged direc
   block.store_le64(24, 4)
   for _ in 0..2 {
     expect poll(edit monitor, block) == ["read {name}", "read {name}", "read {name}", "retry 3"]
+  }
+}
+
+// Groups a and b are kept.
+fn keeping_publisher() -> Publisher<Block> {
+  var stats = Publisher.new(Block(512), Moment.epoch(), keep: 2)
+  for name in ["a", "b"] { stats.retire(stats.declare(name, fields)) }
+  stats
+}
+
+test "a damaged kept group is reported by each poll, until it's mended or dropped" {
+  var stats = keeping_publisher(), monitor = Monitor()
+  var block = copy stats.memory.bytes
+  block.store_le64(40, 8)
+  expect poll(edit monitor, block) == ["damaged 0", "final b", "retired b"]
+  expect poll(edit monitor, block) == ["damaged 0"]
+  if each(true, false) {
+    expect poll(edit monitor, stats.memory.bytes) == ["final a", "retired a"]
+  } else {
+    stats.retire(stats.declare("c", fields))
+    expect poll(edit monitor, stats.memory.bytes) == ["final c", "retired c", "missed 1"]
+  }
+}
+
+test "a generation that was wrong doesn't hide the final readings of its slot's later groups" {
+  var stats = keeping_publisher(), monitor = Monitor()
+  var block = copy stats.memory.bytes
+  block.store_le64(32, each(4, 1000, (1 << 63) + 5, u64.max_value()))
+  _ = poll(edit monitor, block)
+  for name in ["c", "d"] { stats.retire(stats.declare(name, fields)) }
+  events = poll(edit monitor, stats.memory.bytes)
+  expect events.filter(event => event.starts_with("final")) == ["final d", "final c"]
+}
+
+test "wrong generations can't make the count of misses overflow" {
+  var block = copy keeping_publisher().memory.bytes, monitor = Monitor()
+  for slot in 0..4 { block.store_le64(32 + 24 * slot, (1 << 63) - 2) }
+  block[24] = 4
+  expect poll(edit monitor, block) == ["missed {Int.max_value()}"]
+}
+
+test "no flipped bit makes a block that keeps nothing seem to keep something" {
+  (good, at) = (sample_block(), each(0..320))
+  for bit in 0..8 {
+    var block = copy good, monitor = Monitor()
+    block[at] ^= 1 << bit
+    for bytes in [good, block, good] {
+      events = poll(edit monitor, bytes) catch _ { continue }
+      expect not events.any(event => ["final", "missed", "restarted"].has(event.cut(' ').0))
+    }
   }
 }

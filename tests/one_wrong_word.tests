@@ -5,11 +5,15 @@ import statblock { Block, Field, Group, GroupId, Monitor, Publisher }
 const block_size = 640
 
 // Groups come in a few sizes, so that what a vacant slot last led to often fits a live record.
-fn used_block(edit rng: Rng) -> (List<u8>, List<Group>) {
-  var stats = Publisher.new(Block(block_size), Moment.epoch()), live = List<Group>()
+// Returns the publisher, its live groups and its retired ones.
+fn used_block(edit rng: Rng, keep: Size = 0) -> (Publisher<Block>, List<Group>, List<Group>) {
+  var stats = Publisher.new(Block(block_size), Moment.epoch(), keep)
+  var live = List<Group>(), retired = List<Group>()
   for n in 0..20 {
     if live.size > 0 and rng.chance(0.4) {
-      stats.retire(live.swap_remove(rng.below(live.size)))
+      group = live.swap_remove(rng.below(live.size))
+      stats.retire(group)
+      retired.push(group)
       continue
     }
 
@@ -19,7 +23,7 @@ fn used_block(edit rng: Rng) -> (List<u8>, List<Group>) {
     live.push(group)
   }
 
-  (stats.memory.bytes, live)
+  (stats, live, retired)
 }
 
 fn is_part_of(at: Size, group: Group, block: [u8]) -> Bool {
@@ -34,6 +38,7 @@ fn poll(edit monitor: Monitor, block: [u8]) -> Map<GroupId, List<Text>> {
     :reading(group) => for field in 0..group.fields.size {
       growth = if group.difference(field) is some(more) { "+{more}" } else { "new" }
       said.get_or_insert(group.id, []).push("{group.name} {group.value(field)} {growth}")
+      if group.is_final { said[group.id].push("final") }
     }
     :retired(id, _) => said.get_or_insert(id, []).push("retired")
     :retry(_) | :damaged(_) | :missed(_) | :restarted => {}
@@ -44,7 +49,8 @@ fn poll(edit monitor: Monitor, block: [u8]) -> Map<GroupId, List<Text>> {
 
 test "one wrong word past the header changes nothing that's said of the other groups" (seed: u32) {
   var rng = random.new(seed)
-  (good, live) = used_block(edit rng)
+  (stats, live, _) = used_block(edit rng, keep: each(0, 2))
+  good = stats.memory.bytes
   words = List.filled_by(block_size / 8, i => good.load_le64(8 * i))
   for at in 32..block_size by 8 {
     others = live.filter(group => not is_part_of(at, group, good))
@@ -60,6 +66,39 @@ test "one wrong word past the header changes nothing that's said of the other gr
         }
 
         has_read = true
+      }
+    }
+  }
+}
+
+test "one wrong word past the header neither hides nor repeats another's final reading" (
+  seed: u32,
+) {
+  var rng = random.new(seed), follower = Monitor()
+  var (stats, live, retired) = used_block(edit rng, keep: 3)
+  _ = poll(edit follower, stats.memory.bytes)
+  leaving = live.first_items(2)
+  for group in leaving { stats.retire(group) }
+
+  good = stats.memory.bytes
+  words = List.filled_by(block_size / 8, i => good.load_le64(8 * i))
+  kept = (retired + leaving).filter(group => {
+    good.load_le64(32 + 24 * group.id.slot) == group.id.generation + (1 << 63)
+  })
+
+  for at in 32..block_size by 8 {
+    for word in [words[at / 8] ^ 1, words[at / 8] ^ (1 << 63), words[rng.below(words.size)]] {
+      is_following = rng.chance(0.5)
+      var block = copy good, monitor = if is_following { copy follower } else { Monitor() }
+      block.store_le64(at, word)
+      polls = [block, block, good].map(bytes => poll(edit monitor, bytes))
+      for group in kept.filter(group => not is_part_of(at, group, good)) {
+        growth = if is_following { "+0" } else { "new" }
+        is_due = not is_following or leaving.any(other => other.id == group.id)
+        reading = "{group.name} {1000 + group.id.slot} {growth}"
+        expect (polls[0].get(group.id) else [])
+          == if is_due { [reading, "final", "retired"] } else { [] }
+        expect not polls[1].has(group.id) and not polls[2].has(group.id)
       }
     }
   }
