@@ -1,5 +1,6 @@
-// Times the server's and the monitor's calls, with as many sites as its argument says, and checks
-// that the monitor's differences add up to what was served.
+// Times the server's and the monitor's calls, with as many live and kept sites as its arguments
+// say, and checks that the monitor accounts for what was served and for the sites that were
+// retired.
 import random
 import statblock { Block, Counter, Field, Gauge, Group, Monitor, Publisher }
 
@@ -21,26 +22,36 @@ fn timed<E>(what: Str, count: Int, work: fn() fails E) fails E {
   Console.print("{nanoseconds.to_fixed(1).pad_start(8)} ns  {what}")
 }
 
-// Polls, and returns the number of groups that were read and the new requests among them.
-fn poll(edit monitor: Monitor, block: [u8]) -> (Int, i128) {
-  var groups = 0, requests = i128(0)
-  monitor.poll(block, Clock.monotonic(), event => if event is :reading(site) {
-    groups += 1
-    if site.difference(0) is some(:whole(more)) { requests += more }
+// The groups that a poll read live, those that it read finally or missed, and their new requests.
+data Totals { live: Int = 0, ended: Int = 0, requests: i128 = 0 }
+
+fn poll(edit monitor: Monitor, block: [u8]) -> Totals {
+  var totals = Totals {}
+  monitor.poll(block, Clock.monotonic(), event => match event {
+    :reading(site) => {
+      if site.is_final { totals.ended += 1 } else { totals.live += 1 }
+      if site.difference(0) is some(:whole(more)) { totals.requests += more }
+    }
+    :missed(count) => totals.ended += count
+    else => {}
   })
 
-  (groups, requests)
+  totals
 }
 
 fn main() -> u8 {
-  if Env.args() is [arg] and arg.to_int() is some(count) and count > 0 { return run(count) }
-  Log.line("usage: bench SITES")
+  match Env.args().map(arg => Size.of(try arg.to_int())) {
+    [some(count)] if count > 0 => return run(count, 0)
+    [some(count), some(keep)] if count > 0 => return run(count, keep)
+    else => Log.line("usage: bench SITES [KEEP]")
+  }
+
   2
 }
 
-fn run(count: Size) -> u8 {
-  var stats = Publisher.new(Block(4096 + 256 * count), Clock.now()), monitor = Monitor()
-  var groups = List<Group>(), rng = random.new(1), seen = (0, i128(0))
+fn run(count: Size, keep: Size) -> u8 {
+  var stats = Publisher.new(Block(4096 + 256 * count), Clock.now(), keep), monitor = Monitor()
+  var groups = List<Group>(), rng = random.new(1), seen = Totals {}
   timed("to declare a site", count, () => {
     for n in 0..count { groups.push(stats.declare("site-{n}.example", site_fields)) }
   })
@@ -66,7 +77,7 @@ fn run(count: Size) -> u8 {
   })
 
   timed("for each site in a later poll", count, () => seen = poll(edit monitor, stats.memory.bytes))
-  is_counted = seen == (count, 2 * updates)
+  is_counted = seen == Totals { live: count, requests: 2 * updates }
 
   // These names have many lengths, so holes are split and merged.
   timed("to retire a site and declare another", count, () => {
@@ -76,7 +87,8 @@ fn run(count: Size) -> u8 {
     }
   })
 
-  if is_counted and poll(edit monitor, stats.memory.bytes) == (count, 0) { return 0 }
+  expected = Totals { live: count, ended: if keep > 0 { count } else { 0 } }
+  if is_counted and poll(edit monitor, stats.memory.bytes) == expected { return 0 }
   Log.line("the monitor's totals are wrong")
   1
 }

@@ -5,3 +5,6 @@ folder=$(mktemp -d)
 trap 'rm -r "$folder"' EXIT
 stet build bench/main.stet -o "$folder/bench"
 "$folder/bench" 100000
+
+# The block can't hold this many kept sites, so declarations drop them.
+"$folder/bench" 100000 100000

@@ -9,8 +9,8 @@ const live_sites = 100
 const memory_limit = 1 << 20
 
 // Replaces every site between one poll and the next, and returns how many were reported as retired.
-fn replace_sites() -> Int {
-  var stats = Publisher.new(Block(64 * 1024), Moment.epoch()), monitor = Monitor()
+fn replace_sites(keep: Size) -> Int {
+  var stats = Publisher.new(Block(64 * 1024), Moment.epoch(), keep), monitor = Monitor()
   var groups = List<Group>(), retired = 0
   for first in 0..=sites by live_sites {
     while groups.pop() is some(group) { stats.retire(group) }
@@ -27,8 +27,15 @@ fn replace_sites() -> Int {
 }
 
 fn main() -> u8 {
-  retired = tasks.isolated(limits: tasks.Limits { memory: memory_limit }, () => replace_sites())
-  if retired == sites { return 0 }
-  Log.line("{retired} of {sites} sites were reported as retired")
-  1
+  // With half of each round's sites kept, the others are missed.
+  for keep in [0, live_sites / 2] {
+    retired =
+      tasks.isolated(limits: tasks.Limits { memory: memory_limit }, () => replace_sites(keep))
+    if retired != sites {
+      Log.line("{retired} of {sites} sites were reported as retired")
+      return 1
+    }
+  }
+
+  0
 }
