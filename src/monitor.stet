@@ -1,5 +1,6 @@
 // The monitor's side, which follows a block's groups from one poll to the next. It never writes to
 // the block, and the server never waits for it.
+import hint
 import ./description { Description }
 import ./layout { GroupId }
 import ./ledger { Ledger }
@@ -180,26 +181,36 @@ inline fn Monitor.check_on<E>(
   now: MonotonicTime,
   visit: fn(Event) fails E,
 ) -> Bool fails E {
-  Known { id, record, .. } = @groups[slot] else return false
-  if layout.slot_at(slot + 1) <= block_size {
-    state = if @ledger is none { id.generation } else { reader.read_state(slot, load, edit @view) }
-    if not @is_kept(state) {
-      if reader.is_still_there(id, load, edit @view) { return true }
-    } else if @is_final_due(slot, state)
-        and layout.generation_in(state) == id.generation
-        and record.fits_in(block_size) {
-      // A kept group never changes, so this only fails if it has been dropped.
-      is_read = @deliver(slot, is_final: true, load, now, visit)
-      if is_read and edit @ledger is some(ledger) { ledger.note(slot, state, is_final: true) }
-    }
-  }
-
-  @forget(slot, visit)
-  false
+  is_live = @groups[slot] is some(Known { id, .. })
+    and layout.slot_at(slot + 1) <= block_size
+    and (@ledger is none or not @finish_if_kept(slot, block_size, load, now, visit))
+    and reader.is_still_there(id, load, edit @view)
+  if not is_live { @forget(slot, visit) }
+  is_live
 }
 
-inline fn Monitor.is_kept(self, state: u64) -> Bool {
-  @ledger is not none and layout.is_kept(state)
+// Returns whether a slot holds a kept group. If that's the known one, it gets its final reading,
+// unless it has had that already.
+fn Monitor.finish_if_kept<E>(
+  edit self,
+  slot: Size,
+  block_size: Size,
+  load: fn(Int) -> u64 fails E,
+  now: MonotonicTime,
+  visit: fn(Event) fails E,
+) -> Bool fails E {
+  state = reader.read_state(slot, load, edit @view)
+  is_due = @is_final_due(slot, state)
+    and @groups[slot] is some(Known { id, record, .. })
+    and id.generation == layout.generation_in(state)
+    and record.fits_in(block_size)
+
+  // A kept group never changes, so the reading only fails if it has been dropped.
+  if is_due and @deliver(slot, is_final: true, load, now, visit) and edit @ledger is some(ledger) {
+    ledger.note(slot, state, is_final: true)
+  }
+
+  layout.is_kept(state)
 }
 
 fn Monitor.is_final_due(self, slot: Size, state: u64) -> Bool {
@@ -219,7 +230,7 @@ fn Monitor.account_for<E>(
   var state = reader.read_state(slot, load, edit @view)
   if @is_final_due(slot, state) {
     id = GroupId { run, slot, generation: layout.generation_in(state) }
-    if @knows(id, block_size) or @learn(id, block_size, load, now, visit) is :known {
+    if @learn(id, block_size, load, now, visit) is :known {
       _ = @check_on(slot, block_size, load, now, visit)
     }
 
@@ -255,15 +266,20 @@ inline fn Monitor.try_slot<E>(
   claim @view.follows(old @view)
 
   state = reader.read_state(slot, load, edit @view)
-  if @is_kept(state) { return true }  // If it has only just been retired, the next poll reads it.
 
-  id = GroupId { run, slot, generation: layout.generation_in(state) }
-  spec reached = @view
-  prove if reached.is_sound() { reached.has_reached(id) } by {
-    time_only_moves_on(old @view, reached, slot)
-  }
+  // Nearly always, the state is just the generation of a live group that's known.
+  if not @knows(GroupId { run, slot, generation: state }, block_size) {
+    hint.cold_path()
 
-  if not @knows(id, block_size) {
+    // If the group has only just been retired, the next poll reads it.
+    if layout.is_kept(state) and @ledger is not none { return true }
+
+    id = GroupId { run, slot, generation: layout.generation_in(state) }
+    spec reached = @view
+    prove if reached.is_sound() { reached.has_reached(id) } by {
+      time_only_moves_on(old @view, reached, slot)
+    }
+
     match @learn(id, block_size, load, now, visit) {
       :known => {}
       :changed => return false
@@ -284,7 +300,7 @@ type Learned =
   | changed   // The server got in the way.
   | reported  // The caller has been told why the slot can't be read.
 
-// Forgets a slot's earlier group, and reads the place and description of the one that has this id.
+// Reads the place and description of a group, unless it's known, in place of its slot's last one.
 fn Monitor.learn<E>(
   edit self,
   id: GroupId,
@@ -293,6 +309,7 @@ fn Monitor.learn<E>(
   now: MonotonicTime,
   visit: fn(Event) fails E,
 ) -> Learned fails E {
+  if @knows(id, block_size) { return :known }
   @forget(id.slot, visit)
   if not layout.is_occupied(id.generation) { return :vacant }
 
