@@ -21,7 +21,7 @@ pub spec fn Job.is_clear(self) -> Bool {
 
 pub spec fn Job.is_clear_of(self, other: Int) -> Bool {
   (record, size) = (@before.record(other), @before.record_size(other))
-  not @before.is_live(other)
+  not @before.is_occupied(other)
     or (@directory_end() <= record
       and @before.description_at(other) <= record + size
       and are_apart(@start, @size, record, size)
@@ -29,7 +29,7 @@ pub spec fn Job.is_clear_of(self, other: Int) -> Bool {
 }
 
 // Whether the job is clear, and has kept to its own bytes and the count of slots so far.
-pub spec fn Job.is_kept(self, now: Snapshot) -> Bool {
+pub spec fn Job.is_obeyed(self, now: Snapshot) -> Bool {
   opaque
 
   claim if result {
@@ -59,17 +59,17 @@ pub spec fn is_at_rest(now: Snapshot, slot: Int) -> Bool {
 }
 
 pub proof fn only_its_own_slot_can_object(job: Job, now: Snapshot, at: Int, word: u64) {
-  require job.is_kept(now), job.may_write(at), now.has_word(at)
+  require job.is_obeyed(now), job.may_write(at), now.has_word(at)
   require job.slot >= now.slots or now.slot_allows(job.slot, at, word)
 
-  about job.is_kept(now), now.allows(at, word)
+  about job.is_obeyed(now), now.allows(at, word)
   claim now.allows(at, word)
 }
 
 pub proof fn only_its_own_slot_can_change(job: Job, now: Snapshot, at: Int, word: u64) {
-  require job.is_kept(now), job.may_write(at) or (at == 24 and word == job.slot + 1)
+  require job.is_obeyed(now), job.may_write(at) or (at == 24 and word == job.slot + 1)
 
-  about job.is_kept(now), now.after(at, word)
-  claim job.is_kept(now.after(at, word))
+  about job.is_obeyed(now), now.after(at, word)
+  claim job.is_obeyed(now.after(at, word))
   claim if now.shows_same_in(now.after(at, word), job.slot) { now.shows_same(now.after(at, word)) }
 }

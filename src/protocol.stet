@@ -37,13 +37,16 @@ pub spec fn Snapshot.sequence(self, slot: Int) -> Int { @word(@record(slot) + 16
 
 pub spec fn Snapshot.cell(self, slot: Int, field: Int) -> Int { @record(slot) + 24 + 16 * field }
 
-pub spec fn Snapshot.is_live(self, slot: Int) -> Bool {
+pub spec fn Snapshot.is_occupied(self, slot: Int) -> Bool {
   0 <= slot < @slots and @generation(slot) % 2 == 1
 }
 
 // Whether this very group is live.
 pub spec fn Snapshot.has(self, id: GroupId) -> Bool {
-  @is_started() and @run() == id.run and @is_live(id.slot) and @generation(id.slot) == id.generation
+  @is_started()
+    and @run() == id.run
+    and @is_occupied(id.slot)
+    and @generation(id.slot) == id.generation
 }
 
 // What the block shows for a field: its value, or its backup while several values are changing.
@@ -57,8 +60,8 @@ pub spec fn Snapshot.has_values(self, slot: Int, values: [u64]) -> Bool {
 
 // Whether a slot shows the same group with the same values in both, or is vacant in both.
 pub spec fn Snapshot.shows_same_in(self, other: Snapshot, slot: Int) -> Bool {
-  if not @is_live(slot) { return not other.is_live(slot) }
-  other.is_live(slot)
+  if not @is_occupied(slot) { return not other.is_occupied(slot) }
+  other.is_occupied(slot)
     and other.run() == @run()
     and other.generation(slot) == @generation(slot)
     and other.record(slot) == @record(slot)
@@ -152,7 +155,7 @@ pub spec fn Snapshot.allows(self, at: Int, word: u64) -> Bool {
 
 pub spec fn Snapshot.slot_allows(self, slot: Int, at: Int, word: u64) -> Bool {
   (at != 32 + 24 * slot or word == @generation(slot) + 1)
-    and (not @is_live(slot) or @group_allows(slot, at, word))
+    and (not @is_occupied(slot) or @group_allows(slot, at, word))
 }
 
 pub spec fn Snapshot.group_allows(self, slot: Int, at: Int, word: u64) -> Bool {
@@ -212,7 +215,7 @@ pub spec fn History.never_wraps(self) -> Bool {
 
 spec fn Snapshot.is_below_top(self) -> Bool {
   (not @is_started() or not is_at_top(@run()))
-    and every slot in 0..@slots { not @is_live(slot) or not is_at_top(@sequence(slot)) }
+    and every slot in 0..@slots { not @is_occupied(slot) or not is_at_top(@sequence(slot)) }
 }
 
 pub spec fn History.at(self, time: Int) -> Snapshot {
@@ -273,7 +276,7 @@ pub spec fn Snapshot.leads_to(self, later: Snapshot, slot: Int) -> Bool {
     return later.generation(slot) > @generation(slot)
   }
 
-  not @is_live(slot) or @group_leads_to(later, slot)
+  not @is_occupied(slot) or @group_leads_to(later, slot)
 }
 
 pub proof fn later_snapshots_follow(history: History, time: Int, later: Int, slot: Int) {

@@ -168,7 +168,7 @@ pub fn Publisher.declare(edit self, name: Str, fields: [Field]) -> Group fails R
 
   claim if succeeds { @is_live(result.owner()) }
   claim if succeeds and M.is_watched {
-    not before.is_live(result.id.slot)
+    not before.is_occupied(result.id.slot)
       and @memory.now().has(result.id)
       and @memory.now().describes(result.id.slot, name, fields)
       and every field in 0..fields.size { @memory.now().value(result.id.slot, field) == 0 }
@@ -253,7 +253,7 @@ pub fn Publisher.retire(edit self, group: Group) fails Refusal {
 
   claim if succeeds and M.is_watched {
     before.has(group.id)
-      and not @memory.now().is_live(group.id.slot)
+      and not @memory.now().is_occupied(group.id.slot)
       and before.shows_same_except(@memory.now(), group.id.slot)
   }
 

@@ -23,7 +23,7 @@ spec fn is_in_step(now: Snapshot, run: u64, slots: [Slot], size: Int) -> Bool {
 
 spec fn Slot.is_shown(self, now: Snapshot, index: Int) -> Bool {
   now.generation(index) == @state
-    and (not now.is_live(index)
+    and (not now.is_occupied(index)
       or (now.record(index) == @record
         and now.record_size(index) == @size
         and now.field_count(index) == @field_count
@@ -40,12 +40,12 @@ proof fn start_job(job: Job, run: u64, slots: [Slot], size: Int) {
     }
   }
 
-  claim job.is_kept(job.before)
+  claim job.is_obeyed(job.before)
   claim if job.slot < slots.size { slots[job.slot].is_shown(job.before, job.slot) }
 }
 
 proof fn end_job(job: Job, now: Snapshot, run: u64, earlier: [Slot], slots: [Slot], size: Int) {
-  require is_in_step(job.before, run, earlier, size), job.is_kept(now)
+  require is_in_step(job.before, run, earlier, size), job.is_obeyed(now)
   require slots.size == max(earlier.size, job.slot + 1),
     now.slots == slots.size,
     now.word(24) == slots.size
@@ -56,7 +56,7 @@ proof fn end_job(job: Job, now: Snapshot, run: u64, earlier: [Slot], slots: [Slo
 
 // Whether the job has left the directory as it was.
 spec fn keeps_directory(job: Job, now: Snapshot) -> Bool {
-  job.is_kept(now)
+  job.is_obeyed(now)
     and now.slots == job.before.slots
     and now.word(24) == job.before.word(24)
     and now.generation(job.slot) == job.before.generation(job.slot)
@@ -65,7 +65,7 @@ spec fn keeps_directory(job: Job, now: Snapshot) -> Bool {
 // A new record has been written up to some offset, and no monitor can see it yet.
 spec fn is_drafting(job: Job, now: Snapshot, field_count: Int, until: Int) -> Bool {
   keeps_directory(job, now)
-    and not now.is_live(job.slot)
+    and not now.is_occupied(job.slot)
     and now.changes == job.before.changes
     and (until == job.start or now.word(job.start + 8) == field_count)
     and every at in job.start + 16..until by 8 { now.word(at) == 0 }
@@ -74,7 +74,7 @@ spec fn is_drafting(job: Job, now: Snapshot, field_count: Int, until: Int) -> Bo
 // The job is to update a live group, whose place it has left as it was.
 spec fn is_updating(job: Job, now: Snapshot) -> Bool {
   keeps_directory(job, now)
-    and now.is_live(job.slot)
+    and now.is_occupied(job.slot)
     and job.start % 8 == 0
     and now.record(job.slot) == job.start
     and now.record_size(job.slot) == job.size
