@@ -67,7 +67,8 @@ pub proof fn only_its_own_slot_can_object(job: Job, now: Snapshot, at: Int, word
 }
 
 pub proof fn only_its_own_slot_can_change(job: Job, now: Snapshot, at: Int, word: u64) {
-  require job.is_obeyed(now), job.may_write(at) or (at == 24 and word == job.slot + 1)
+  require job.is_obeyed(now),
+    job.may_write(at) or (at == 24 and protocol.count_in(word) == job.slot + 1)
 
   about job.is_obeyed(now), now.after(at, word)
   claim job.is_obeyed(now.after(at, word))

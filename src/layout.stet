@@ -60,7 +60,6 @@ pub fn is_kept(state: u64) -> Bool { state >= kept_mark and is_occupied(state) }
 
 // A slot's generation goes up by one when a group moves in, and again when that group is dropped.
 pub fn is_occupied(generation: u64) -> Bool { generation % 2 == 1 }
-pub fn next_generation(state: u64) -> Generation { generation_in(state) + 1 }
 
 // A group's sequence number goes up with each update, and is odd while several values are changing.
 pub fn is_mid_update(sequence: u64) -> Bool { sequence % 2 == 1 }

@@ -14,6 +14,21 @@ pub type Ledger {
 // A slot's state when it was last noted, and whether the group that it kept has been read.
 data Tally { state: u64 = 0, has_final: Bool = false }
 
+spec fn Ledger.tally(self, slot: Int) -> Tally { @tallies.get(slot) else Tally {} }
+
+// How many of the slot's groups have been read or counted: all that were dropped, and maybe one
+// more.
+spec fn Tally.accounted(self) -> Int {
+  @state % (1 << 63) / 2 + if @has_final { 1 } else { 0 }
+}
+
+// Whether an undamaged slot could have this state next, with a final reading only if that's due.
+spec fn Tally.may_lead_to(self, state: u64, is_final: Bool) -> Bool {
+  is_later = state % (1 << 63) > @state % (1 << 63)
+  if not @has_final { return is_later or state % (1 << 63) == @state % (1 << 63) }
+  @state % 2 == 1 and (is_later or (state == @state and not is_final))
+}
+
 pub fn Ledger.new(run: u64) -> Ledger { Ledger { run } }
 
 // Whether the group that's kept in a slot with this state has had its final reading.
@@ -23,6 +38,18 @@ pub fn Ledger.has_final(self, slot: Size, state: u64) -> Bool {
 
 // Notes a state that a slot has had in this run, and whether its final reading has just been given.
 pub fn Ledger.note(edit self, slot: Size, state: u64, is_final: Bool = false) {
+  spec before = (old self).tally(slot)
+
+  // Each of a slot's groups is accounted for just once, by a final reading or else as a miss.
+  claim if before.may_lead_to(state, is_final) and @missed < Int.max_value() {
+    @missed + (if is_final { 1 } else { 0 })
+        == old @missed + @tally(slot).accounted() - before.accounted()
+      and @missed >= old @missed
+  }
+
+  claim @tally(slot).state == state and (not is_final or @has_final(slot, state))
+  claim every other: Size { other == slot or @tally(other) == (old self).tally(other) }
+
   @tallies.grow_to(slot + 1, Tally {})
   edit tally = @tallies[slot]
   dropped = dropped_by(state) - dropped_by(tally.state)

@@ -39,12 +39,9 @@ pub type Monitor {
 
   view: ProofOnly<View>,  // For proofs, where its loads have got to in the block's history.
 }
-  claim if @view.is_sound() {
-    every group in @groups {
-      if group is some(known) { known.is_right(@view) }
-    }
-  }
-  claim every _, slot in @slots_by_name { slot < @groups.size }
+  claim if @view.is_sound() { are_right(@groups, @view) }
+  // A name is only remembered for as long as its group is, so there's at most one for each slot.
+  claim are_names_of(@slots_by_name, @groups)
   claim every slot, group in @groups {
     if group is some(known) { known.id.slot == slot }
   }
@@ -66,6 +63,7 @@ spec fn Known.is_right(self, view: View) -> Bool {
   opaque
 
   layout.is_occupied(@id.generation)
+    and (not view.is_sound() or view.has_reached(@id))
     and @record.belongs_to(view.history, @id)
     and view.history.has_declared(@id, @description.name, @description.fields)
     and (@read_at is none or view.history.has_shown(@id, @words, 0, view.time))
@@ -74,6 +72,25 @@ spec fn Known.is_right(self, view: View) -> Bool {
 proof fn what_was_right_stays_right(known: Known, earlier: View, later: View) {
   about known.is_right(earlier), later.follows(earlier)
   claim if known.is_right(earlier) and later.follows(earlier) { known.is_right(later) }
+
+  look_back(earlier, later, known.id)
+}
+
+spec fn are_right(groups: [Known?], view: View) -> Bool {
+  every group in groups {
+    if group is some(known) { known.is_right(view) }
+  }
+}
+
+spec fn are_names_of(slots_by_name: Map<Text, Size>, groups: [Known?]) -> Bool {
+  every name, slot in slots_by_name {
+    groups.get(slot) is some(some(known)) and known.description.name == name
+  }
+}
+
+proof fn all_stay_right(groups: [Known?], earlier: View, later: View) {
+  require later.follows(earlier), not earlier.is_sound() or are_right(groups, earlier)
+  claim if later.is_sound() { are_right(groups, later) }
 }
 
 // A poll tries each group up to `attempts` times before it asks for a retry.
@@ -112,8 +129,9 @@ pub fn Monitor.poll_live<E>(
   // Kept groups come first, since a live one may have the same name.
   if header.is_keeping {
     for slot in 0..header.slot_count {
-      invariant @view.follows(counted)
+      invariant @view.follows(counted) and @groups.size >= header.slot_count
 
+      proof time_only_moves_on(counted, @view, slot)
       @account_for(header.run, slot, block_size, load, now, visit)
     }
 
@@ -121,11 +139,11 @@ pub fn Monitor.poll_live<E>(
   }
 
   for slot in 0..header.slot_count {
-    invariant @view.follows(counted)
+    invariant @view.follows(counted) and @groups.size >= header.slot_count
 
     var is_done = false
     for _ in 0..@attempts {
-      invariant @view.follows(counted)
+      invariant @view.follows(counted) and @groups.size >= header.slot_count
 
       proof time_only_moves_on(counted, @view, slot)
       is_done = @try_slot(header.run, slot, block_size, load, now, visit)
@@ -140,6 +158,8 @@ pub fn Monitor.poll_live<E>(
 
 // Keeps a ledger for just as long as one keeping run lasts. A run only loses its tag as it ends.
 fn Monitor.follow_run<E>(edit self, header: Header, visit: fn(Event) fails E) fails E {
+  claim identical(@view, old @view)
+
   if @ledger is some(ledger) and (ledger.run != header.run or not header.is_keeping) {
     @report_missed(visit)
     visit(:restarted)
@@ -181,6 +201,8 @@ inline fn Monitor.check_on<E>(
   now: MonotonicTime,
   visit: fn(Event) fails E,
 ) -> Bool fails E {
+  claim @view.follows(old @view) and @groups.size == old @groups.size
+
   is_live = @groups[slot] is some(Known { id, .. })
     and layout.slot_at(slot + 1) <= block_size
     and (@ledger is none or not @finish_if_kept(slot, block_size, load, now, visit))
@@ -199,6 +221,10 @@ fn Monitor.finish_if_kept<E>(
   now: MonotonicTime,
   visit: fn(Event) fails E,
 ) -> Bool fails E {
+  proved require layout.slot_at(slot + 1) <= block_size
+  claim before reader.will_load(at) { 0 <= at <= block_size - 8 and at % 8 == 0 }
+  claim @view.follows(old @view) and @groups.size == old @groups.size
+
   state = reader.read_state(slot, load, edit @view)
   is_due = @is_final_due(slot, state)
     and @groups[slot] is some(Known { id, record, .. })
@@ -227,9 +253,15 @@ fn Monitor.account_for<E>(
   now: MonotonicTime,
   visit: fn(Event) fails E,
 ) fails E {
+  proved require if @view.is_sound() { @view.has_counted(run, slot + 1) }
+  proved require layout.slot_at(slot + 1) <= block_size
+  claim before reader.will_load(at) { 0 <= at <= block_size - 8 and at % 8 == 0 }
+  claim @view.follows(old @view) and @groups.size == old @groups.size
+
   var state = reader.read_state(slot, load, edit @view)
   if @is_final_due(slot, state) {
     id = GroupId { run, slot, generation: layout.generation_in(state) }
+    proof time_only_moves_on(old @view, @view, slot)
     if @learn(id, block_size, load, now, visit) is :known {
       _ = @check_on(slot, block_size, load, now, visit)
     }
@@ -263,7 +295,7 @@ inline fn Monitor.try_slot<E>(
   proved require if @view.is_sound() { @view.has_counted(run, slot + 1) }
   proved require layout.slot_at(slot + 1) <= block_size
   claim before reader.will_load(at) { 0 <= at <= block_size - 8 and at % 8 == 0 }
-  claim @view.follows(old @view)
+  claim @view.follows(old @view) and @groups.size == old @groups.size
 
   state = reader.read_state(slot, load, edit @view)
 
@@ -309,47 +341,33 @@ fn Monitor.learn<E>(
   now: MonotonicTime,
   visit: fn(Event) fails E,
 ) -> Learned fails E {
+  proved require if @view.is_sound() { @view.has_reached(id) }
+  proved require layout.slot_at(id.slot + 1) <= block_size
+  claim before reader.will_load(at) { 0 <= at <= block_size - 8 and at % 8 == 0 }
+  claim @view.follows(old @view) and @groups.size == old @groups.size
+  claim if succeeds and result is :known { @knows(id, block_size) }
+
   if @knows(id, block_size) { return :known }
   @forget(id.slot, visit)
   if not layout.is_occupied(id.generation) { return :vacant }
 
   spec reached = @view
-  var found: Known? = none
-  if reader.find_record(id, block_size, load, edit @view) is some(record) {
-    if record.size > @allowance {
-      visit(:retry(id.slot))  // Another attempt would have no more allowance.
-      return :reported
+  found = discover(id, block_size, edit @allowance, load, edit @view)
+  proof all_stay_right(@groups, reached, @view)
+  prove are_names_of(@slots_by_name, @groups)
+  match take found {
+    :group(known) => {
+      @remember(known, block_size, load, now, visit)
+      prove if @view.is_sound() { are_right(@groups, @view) }
+      prove are_names_of(@slots_by_name, @groups)
+      return :known
     }
-
-    @allowance -= record.size
-    spec located = @view
-    found = describe(id, record, load, edit @view)
-    proof {
-      look_back(reached, located, id)
-      look_back(located, @view, id)
-    }
+    :changed => return :changed
+    :too_large => visit(:retry(id.slot))  // Another attempt would have no more allowance.
+    :damaged => visit(:damaged(id.slot))
   }
 
-  spec described = @view
-  prove described.follows(reached)
-  prove if described.is_sound() { described.has_reached(id) } by {
-    look_back(reached, described, id)
-  }
-
-  if not reader.is_still_there(id, load, edit @view) { return :changed }
-  known = found else {
-    visit(:damaged(id.slot))
-    return :reported
-  }
-
-  proof if @view.is_sound() {
-    prove described.is_sound()
-    prove described.now().has(id)
-    prove known.is_right(described)
-  }
-
-  @remember(known, block_size, load, now, visit)
-  :known
+  :reported
 }
 
 // Gives a reading of a slot's known group, or returns false if the server got in the way.
@@ -361,6 +379,12 @@ inline fn Monitor.deliver<E>(
   now: MonotonicTime,
   visit: fn(Event) fails E,
 ) -> Bool fails E {
+  proved require if is_final and @view.is_sound() and @groups.get(slot) is some(some(known)) {
+    not @view.now().has(known.id) or @view.now().is_kept(slot)
+  }
+
+  claim @view.follows(old @view) and @groups.size == old @groups.size
+
   edit known = @groups[slot] else panic("the slot's group was just found or remembered")
   id = known.id
   @scratch.grow_to(known.record.field_count, 0)
@@ -369,6 +393,7 @@ inline fn Monitor.deliver<E>(
   start = @view
   if not reader.read_values(id, known.record, edit words, load, edit @view) { return false }
 
+  proof if is_final and @view.is_sound() { reader.kept_values_are_last(id, words, start, @view) }
   elapsed = known.read_at.map(earlier => now - earlier)
   visit(
     :reading(Reading(id, known.description, words, known.words, elapsed, is_final, start, @view))
@@ -377,6 +402,56 @@ inline fn Monitor.deliver<E>(
   known.read_at = now
   prove if @view.is_sound() { known.is_right(@view) }
   true
+}
+
+type Discovery = group(Known) | changed | too_large | damaged
+
+// Reads a group's place and description, and takes its record out of the allowance.
+fn discover<E>(
+  id: GroupId,
+  block_size: Size,
+  edit allowance: Int,
+  load: fn(Int) -> u64 fails E,
+  edit view: ProofOnly<View>,
+) -> Discovery fails E {
+  proved require layout.is_occupied(id.generation) and layout.slot_at(id.slot + 1) <= block_size
+  proved require if view.is_sound() { view.has_reached(id) }
+  claim before reader.will_load(at) { 0 <= at <= block_size - 8 and at % 8 == 0 }
+  claim view.follows(old view)
+  claim if succeeds and result is :group(known) {
+    known.id == id
+      and known.record.fits_in(block_size)
+      and (not view.is_sound() or known.is_right(view))
+  }
+
+  spec reached = view
+  var found: Known? = none
+  if reader.find_record(id, block_size, load, edit view) is some(record) {
+    if record.size > allowance { return :too_large }
+    allowance -= record.size
+    spec located = view
+    found = describe(id, record, load, edit view)
+    proof {
+      look_back(reached, located, id)
+      look_back(located, view, id)
+    }
+  }
+
+  spec described = view
+  prove described.follows(reached)
+  prove if described.is_sound() { described.has_reached(id) } by {
+    look_back(reached, described, id)
+  }
+
+  if not reader.is_still_there(id, load, edit view) { return :changed }
+  known = found else return :damaged
+  proof if view.is_sound() {
+    prove described.is_sound()
+    prove described.now().has(id)
+    prove known.is_right(described)
+  }
+
+  :group(known)
 }
 
 fn describe<E>(
@@ -401,6 +476,7 @@ fn describe<E>(
   known = Known { id, record, description, words: List.filled(record.field_count, u64(0)) }
   proof if view.is_within(old view, id) and record.is_of((old view).now(), id.slot) {
     reader.record_stays(record, view, id)
+    look_back(old view, view, id)
     prove view.history.has_declared(id, known.description.name, known.description.fields)
   }
 
@@ -416,7 +492,10 @@ fn Monitor.remember<E>(
   visit: fn(Event) fails E,
 ) fails E {
   proved require if @view.is_sound() { known.is_right(@view) }
-  claim @view.follows(old @view)
+  proved require @groups.get(known.id.slot) is some(none)
+  claim @view.follows(old @view) and @groups.size == old @groups.size
+  claim if @view.is_sound() { are_right(@groups, @view) }
+  claim are_names_of(@slots_by_name, @groups)
   claim if succeeds { identical(@groups.get(known.id.slot), some(some(known))) }
 
   // A live group that was seen with this name earlier has been retired, unless this one is kept or
@@ -424,6 +503,7 @@ fn Monitor.remember<E>(
   is_name_taken = @slots_by_name.get(known.description.name) is some(slot)
     and @check_on(slot, block_size, load, now, visit)
   if not is_name_taken { @slots_by_name[known.description.name] = known.id.slot }
+  prove if @view.is_sound() { known.is_right(@view) and are_right(@groups, @view) }
   @groups[known.id.slot] = known
 }
 

@@ -29,7 +29,18 @@ pub spec fn Snapshot.has_word(self, at: Int) -> Bool { 0 <= at <= @words.size - 
 pub spec fn Snapshot.is_started(self) -> Bool { @word(0) == 0x316b_6c62_7461_7473 }
 pub spec fn Snapshot.run(self) -> Int { @word(16) }
 
-pub spec fn Snapshot.generation(self, slot: Int) -> Int { @word(32 + 24 * slot) }
+pub spec fn Snapshot.count(self) -> Int { count_in(@word(24)) }
+
+pub spec fn count_in(word: Int) -> Int {
+  if 0x6b << 56 <= word < 0x6c << 56 { word - (0x6b << 56) } else { word }
+}
+
+pub spec fn Snapshot.state(self, slot: Int) -> Int { @word(32 + 24 * slot) }
+
+pub spec fn Snapshot.generation(self, slot: Int) -> Int {
+  if @state(slot) >= 1 << 63 { @state(slot) - (1 << 63) } else { @state(slot) }
+}
+
 pub spec fn Snapshot.record(self, slot: Int) -> Int { @word(40 + 24 * slot) }
 pub spec fn Snapshot.record_size(self, slot: Int) -> Int { @word(48 + 24 * slot) }
 pub spec fn Snapshot.field_count(self, slot: Int) -> Int { @word(@record(slot) + 8) }
@@ -41,7 +52,15 @@ pub spec fn Snapshot.is_occupied(self, slot: Int) -> Bool {
   0 <= slot < @slots and @generation(slot) % 2 == 1
 }
 
-// Whether this very group is live.
+pub spec fn Snapshot.is_kept(self, slot: Int) -> Bool {
+  @is_occupied(slot) and @state(slot) >= 1 << 63
+}
+
+pub spec fn Snapshot.is_live(self, slot: Int) -> Bool {
+  @is_occupied(slot) and @state(slot) < 1 << 63
+}
+
+// Whether this very group is live or kept.
 pub spec fn Snapshot.has(self, id: GroupId) -> Bool {
   @is_started()
     and @run() == id.run
@@ -58,10 +77,10 @@ pub spec fn Snapshot.has_values(self, slot: Int, values: [u64]) -> Bool {
   every field, value in values { @value(slot, field) == value }
 }
 
-// Whether a slot shows the same group with the same values in both, or is vacant in both.
+// Whether a slot shows the same live group with the same values in both, or has none in either.
 pub spec fn Snapshot.shows_same_in(self, other: Snapshot, slot: Int) -> Bool {
-  if not @is_occupied(slot) { return not other.is_occupied(slot) }
-  other.is_occupied(slot)
+  if not @is_live(slot) { return not other.is_live(slot) }
+  other.is_live(slot)
     and other.run() == @run()
     and other.generation(slot) == @generation(slot)
     and other.record(slot) == @record(slot)
@@ -79,6 +98,13 @@ pub spec fn Snapshot.shows_same_except(self, other: Snapshot, changed: Int) -> B
   opaque
 
   every slot in 0..max(@slots, other.slots) { slot == changed or @shows_same_in(other, slot) }
+}
+
+pub proof fn shows_same_adds_up(first: Snapshot, second: Snapshot, third: Snapshot, changed: Int) {
+  require first.shows_same(second)
+  claim first.shows_same_in(second, changed)
+  claim if second.shows_same(third) { first.shows_same(third) }
+  claim if second.shows_same_except(third, changed) { first.shows_same_except(third, changed) }
 }
 
 // Whether these bytes are at this offset.
@@ -117,13 +143,14 @@ pub spec fn Snapshot.after(self, at: Int, word: u64) -> Snapshot {
 
   claim result.words.size == @words.size
   claim if 0 <= at < @words.size { result.words == @words.with_item_at(at, word) }
-  claim result.slots == if at == 16 { 0 } else if at == 24 { max(@slots, word) } else { @slots }
+  claim result.slots
+    == if at == 16 { 0 } else if at == 24 { max(@slots, count_in(word)) } else { @slots }
   claim result.last_at == if at < 32 { @last_at } else { at }
   claim result.changes == @changes + if @shows_same(result) { 0 } else { 1 }
 
   next = Snapshot {
     words: if 0 <= at < @words.size { @words.with_item_at(at, word) } else { @words },
-    slots: if at == 16 { 0 } else if at == 24 { max(@slots, word) } else { @slots },
+    slots: if at == 16 { 0 } else if at == 24 { max(@slots, count_in(word)) } else { @slots },
     last_at: if at < 32 { @last_at } else { at },
   }
 
@@ -154,13 +181,20 @@ pub spec fn Snapshot.allows(self, at: Int, word: u64) -> Bool {
 }
 
 pub spec fn Snapshot.slot_allows(self, slot: Int, at: Int, word: u64) -> Bool {
-  (at != 32 + 24 * slot or word == @generation(slot) + 1)
+  (at != 32 + 24 * slot or @may_take_state(slot, word))
     and (not @is_occupied(slot) or @group_allows(slot, at, word))
 }
 
+// A slot goes on to its next generation, or its live group becomes a kept one.
+pub spec fn Snapshot.may_take_state(self, slot: Int, state: Int) -> Bool {
+  if state < 1 << 63 { return state == @generation(slot) + 1 }
+  @is_live(slot) and state == @state(slot) + (1 << 63)
+}
+
 pub spec fn Snapshot.group_allows(self, slot: Int, at: Int, word: u64) -> Bool {
-  // A live group never moves.
+  // A group never moves, and once it's kept it's never updated.
   if at == 40 + 24 * slot or at == 48 + 24 * slot { return false }
+  if @is_kept(slot) and (at == @record(slot) + 16 or @is_in_cells(slot, at)) { return false }
   if at == @record(slot) + 16 { return goes_up(@sequence(slot), word) }
 
   // Only one value may change under an even sequence number, and no backup under an odd one.
@@ -198,7 +232,7 @@ pub spec fn History.is_lawful(self) -> Bool {
   opaque
 
   @snapshots.size > 0
-    and @snapshots[0].word(24) <= @snapshots[0].slots
+    and @snapshots[0].count() <= @snapshots[0].slots
     and every time in 1..@snapshots.size { @snapshots[time - 1].may_become(@snapshots[time]) }
 }
 
@@ -222,7 +256,7 @@ pub spec fn History.at(self, time: Int) -> Snapshot {
   if 0 <= time < @snapshots.size { @snapshots[time] } else { Snapshot {} }
 }
 
-// Whether a group was live with this name and these fields.
+// Whether a group was in the block with this name and these fields.
 pub spec fn History.has_declared(self, id: GroupId, name: [u8], fields: [Field]) -> Bool {
   opaque
 
@@ -234,6 +268,15 @@ pub spec fn History.has_declared(self, id: GroupId, name: [u8], fields: [Field])
 // Whether a group had all of these values at once, at some time in a range.
 pub spec fn History.has_shown(self, id: GroupId, values: [u64], from: Int, to: Int) -> Bool {
   any time in from..=to { @at(time).has(id) and @at(time).has_values(id.slot, values) }
+}
+
+// Whether a group was kept, with these values.
+pub spec fn History.has_kept(self, id: GroupId, values: [u64]) -> Bool {
+  opaque
+
+  any time in 0..@snapshots.size {
+    @at(time).has(id) and @at(time).is_kept(id.slot) and @at(time).has_values(id.slot, values)
+  }
 }
 
 pub spec fn History.latest(self) -> Snapshot { @at(@snapshots.size - 1) }
@@ -251,7 +294,7 @@ pub spec fn Snapshot.has_same_record(self, other: Snapshot, slot: Int) -> Bool {
 
 // What a later snapshot of the same group has to look like.
 pub spec fn Snapshot.group_leads_to(self, later: Snapshot, slot: Int) -> Bool {
-  if not @has_same_record(later, slot) { return false }
+  if not @has_same_record(later, slot) or later.state(slot) < @state(slot) { return false }
   if @record(slot) < 32 { return true }
   if later.sequence(slot) != @sequence(slot) { return later.sequence(slot) > @sequence(slot) }
 
@@ -304,18 +347,45 @@ proof fn one_more_store(first: Snapshot, before: Snapshot, at: Int, word: u64, s
 pub proof fn count_is_within_slots(history: History, time: Int) {
   require history.is_lawful(), 0 <= time < history.snapshots.size
   decreases time
-  claim history.at(time).word(24) <= history.at(time).slots
+  claim history.at(time).count() <= history.at(time).slots
 
   if time > 0 { count_is_within_slots(history, time - 1) }
 }
 
-// A live group never moves, and its description never changes.
+// A live or kept group never moves, and its description never changes.
 pub proof fn a_live_group_never_moves(history: History, id: GroupId, time: Int, other_time: Int) {
   require history.is_lawful(), history.never_wraps()
   require history.at(time).has(id), history.at(other_time).has(id)
   claim history.at(time).has_same_record(history.at(other_time), id.slot)
 
   later_snapshots_follow(history, min(time, other_time), max(time, other_time), id.slot)
+}
+
+// Once a group is kept, it's never live again and its values never change. So they're its last.
+pub proof fn a_kept_group_never_changes(history: History, id: GroupId, time: Int, later: Int) {
+  require history.is_lawful(), history.never_wraps(), time <= later
+  require history.at(time).has(id), history.at(time).is_kept(id.slot), history.at(later).has(id)
+  require history.at(time).record(id.slot) >= 32
+  decreases later - time
+  claim history.at(later).is_kept(id.slot)
+  claim every field in 0..history.at(time).field_count(id.slot) {
+    history.at(later).value(id.slot, field) == history.at(time).value(id.slot, field)
+  }
+
+  if time < later {
+    an_id_is_never_reused(history, id, time, later - 1, later)
+    a_kept_group_never_changes(history, id, time, later - 1)
+    a_live_group_never_moves(history, id, time, later - 1)
+    (before, next) = (history.at(later - 1), history.at(later))
+    prove before.may_become(next)
+    prove every at: Int, word: u64 {
+      if before.allows(at, word) and next == before.after(at, word) {
+        next.is_kept(id.slot) and every field in 0..before.field_count(id.slot) {
+          next.value(id.slot, field) == before.value(id.slot, field)
+        }
+      }
+    }
+  }
 }
 
 // Once a group has gone, its id never comes back, even if its slot is reused or the server

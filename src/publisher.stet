@@ -66,6 +66,14 @@ pub unique type Publisher<M: Memory + Owned> {
   claim every j in 0..@vacant_slots.size {
     every i in 0..j { @vacant_slots[i] != @vacant_slots[j] }
   }
+  // No more groups are kept than were asked for, and each is waiting to be dropped just once.
+  claim @kept_slots.size <= @keep
+  claim every i in 0..@kept_slots.size {
+    @kept_slots[i] < @slots.size and layout.is_kept(@slots[@kept_slots[i]].state)
+  }
+  claim every j in 0..@kept_slots.size {
+    every i in 0..j { @kept_slots[i] != @kept_slots[j] }
+  }
   claim every pub method { @size() == (old self).size() }
   // A group's handles work until it's retired, and never after that.
   claim every pub method except [retire] {
@@ -80,8 +88,8 @@ pub unique type Publisher<M: Memory + Owned> {
   }
   // Between calls, the block has exactly these slots, and no update is under way.
   claim if M.is_watched { is_in_step(@memory.now(), @run, @slots, @space.end) }
-  // At most one of a call's stores changes what the block shows, and none does if it's refused. So
-  // wherever the server stops, the block shows what it did before the call, or will after it.
+  // At most one of a call's stores changes the live groups, and none does if it's refused. So
+  // wherever the server stops, they're as they were before the call, or will be after it.
   claim every pub method {
     @changes() <= (old self).changes() + if fails { 0 } else { 1 }
   }
@@ -94,9 +102,45 @@ spec fn Publisher.has_retired(self, id: GroupId) -> Bool {
     if result and owner.id == id { not @is_live(owner) }
   }
 
-  @slots.get(id.slot) is some(slot)
-    and (layout.generation_in(slot.state) > id.generation
-      or slot.state == id.generation + layout.kept_mark)
+  @slots.get(id.slot) is some(slot) and progress(slot.state) > 2 * id.generation
+}
+
+// This goes up with each change of a slot's state. Being kept is halfway to the next generation.
+spec fn progress(state: Int) -> Int {
+  if state >= layout.kept_mark { 2 * (state - layout.kept_mark) + 1 } else { 2 * state }
+}
+
+// Whether some of the oldest kept groups have been dropped, and nothing else has happened.
+spec fn Publisher.has_only_dropped(self, earlier: Publisher<M>) -> Bool {
+  dropped = earlier.kept_slots.size - @kept_slots.size
+  @is_same_run(earlier)
+    and @changes() == earlier.changes()
+    and (not M.is_watched or earlier.memory.now().shows_same(@memory.now()))
+    and dropped >= 0
+    and (every i in 0..@kept_slots.size { @kept_slots[i] == earlier.kept_slots[dropped + i] })
+    and every index, slot in earlier.slots {
+      @slots[index] == slot
+        or (slot.state >= layout.kept_mark
+          and @slots[index].state < layout.kept_mark
+          and progress(@slots[index].state) > progress(slot.state))
+    }
+}
+
+// Whether one slot has been given this state, and nothing else has happened to any group.
+spec fn Publisher.has_set_state(self, earlier: Publisher<M>, index: Int, state: Int) -> Bool {
+  @is_same_run(earlier)
+    and @changes() <= earlier.changes() + 1
+    and (not M.is_watched or earlier.memory.now().shows_same_except(@memory.now(), index))
+    and every other, slot in earlier.slots {
+      if other == index { @slots[other].state == state } else { @slots[other] == slot }
+    }
+}
+
+spec fn Publisher.is_same_run(self, earlier: Publisher<M>) -> Bool {
+  @run == earlier.run
+    and @keep == earlier.keep
+    and @size() == earlier.size()
+    and @slots.size == earlier.slots.size
 }
 
 spec fn Publisher.changes(self) -> Int {
@@ -111,7 +155,7 @@ data Slot { state: u64, fingerprint: u64, record: Size, field_count: Size, size:
 // Which group a handle is for. An id isn't enough, since two publishers that start at the same time
 // give out the same ids. The fingerprint is a hash of the group's name and fields.
 type Owner { id: GroupId, fingerprint: u64, record: Size }
-  claim is_occupied(@id.generation)
+  claim is_occupied(@id.generation) and @id.generation < layout.kept_mark
 
 // A handle to some values that are read together.
 pub type Group {
@@ -121,7 +165,7 @@ pub type Group {
   record: Size,
   cells: Map<Text, (Kind, Size)>,  // Each field's kind and position, by its name.
 }
-  claim is_occupied(@id.generation)
+  claim is_occupied(@id.generation) and @id.generation < layout.kept_mark
 
 // Starts an empty directory in the memory, whatever that held before. Pass the current time, from
 // which monitors tell this run of the server from an earlier one. Two blocks need different times.
@@ -168,8 +212,9 @@ pub fn Publisher.declare(edit self, name: Str, fields: [Field]) -> Group fails R
 
   claim if succeeds { @is_live(result.owner()) }
   claim if succeeds and M.is_watched {
-    not before.is_occupied(result.id.slot)
+    not before.is_live(result.id.slot)
       and @memory.now().has(result.id)
+      and @memory.now().is_live(result.id.slot)
       and @memory.now().describes(result.id.slot, name, fields)
       and every field in 0..fields.size { @memory.now().value(result.id.slot, field) == 0 }
   }
@@ -187,6 +232,7 @@ pub fn Publisher.declare(edit self, name: Str, fields: [Field]) -> Group fails R
   encoded = description.encode(name, fields)
   size = layout.description_at(fields.size) + encoded.size
   record = @find_room(size)
+  spec earlier_slots = @slots
   needs_new_slot = @vacant_slots.is_empty()
   slot = @vacant_slots.pop() else @slots.size
   job: ProofOnly<Job> = proof_only(Job { before: @memory.now(), slot, start: record, size })
@@ -194,7 +240,7 @@ pub fn Publisher.declare(edit self, name: Str, fields: [Field]) -> Group fails R
   write_record(edit @memory, record, size, fields.size, encoded, job)
 
   slot_at = layout.slot_at(slot)
-  generation = if needs_new_slot { 1 } else { layout.next_generation(@slots[slot].state) }
+  generation = if needs_new_slot { 1 } else { next_generation(@slots[slot].state) }
   @memory.store(slot_at + layout.record_start_at, u64(record))
   @memory.store(slot_at + layout.record_size_at, u64(size))
 
@@ -213,11 +259,14 @@ pub fn Publisher.declare(edit self, name: Str, fields: [Field]) -> Group fails R
   if needs_new_slot { @slots.push(entry) } else { @slots[slot] = entry }
   @names.add(name)
   proof if M.is_watched {
-    end_job(job, @memory.now(), @run, old @slots, @slots, @space.end)
+    end_job(job, @memory.now(), @run, earlier_slots, @slots, @space.end)
+    protocol.shows_same_adds_up(before, job.before, @memory.now(), slot)
   }
 
   Group { id: GroupId { run: @run, slot, generation }, name, fingerprint, record, cells }
 }
+
+fn next_generation(state: u64) -> layout.Generation { layout.generation_in(state) + 1 }
 
 fn count_word(slots: Size, keep: Size) -> u64 {
   u64(slots) + if keep > 0 { layout.keeping_tag } else { 0 }
@@ -225,6 +274,18 @@ fn count_word(slots: Size, keep: Size) -> u64 {
 
 // Reserves room for a record, and for a new slot unless one is vacant.
 fn Publisher.find_room(edit self, size: Size) -> Size fails Refusal {
+  proved require size > 0 and size % word_size == 0
+  claim @has_only_dropped(old self)
+  claim if fails { identical(self, old self) }
+  claim if succeeds {
+    result % word_size == 0
+      and @space.is_taken(result, size)
+      and (@vacant_slots.size > 0 or layout.slot_at(@slots.size + 1) <= @space.gap_start)
+      and every slot in @slots {
+        not is_occupied(slot.state) or are_apart(result, size, slot.record, slot.size)
+      }
+  }
+
   directory_growth = if @vacant_slots.is_empty() { layout.slot_size } else { 0 }
   if @space.reserve(size, directory_growth) is some(record) { return record }
   if @kept_slots.is_empty() { fail :full }
@@ -235,7 +296,17 @@ fn Publisher.find_room(edit self, size: Size) -> Size fails Refusal {
   }) else fail :full
 
   // If there's room for the record already, it's a slot that's needed.
-  for _ in 0..max(needed, 1) { @drop_oldest() }
+  for done in 0..max(needed, 1) {
+    invariant @has_only_dropped(old self)
+    invariant @kept_slots.size == old @kept_slots.size - done and @vacant_slots.size >= done
+
+    spec earlier = @memory.now()
+    @drop_oldest()
+    proof if M.is_watched {
+      protocol.shows_same_adds_up((old @memory).now(), earlier, @memory.now(), 0)
+    }
+  }
+
   @space.reserve(size, 0) else panic("enough kept groups have been dropped")
 }
 
@@ -253,7 +324,8 @@ pub fn Publisher.retire(edit self, group: Group) fails Refusal {
 
   claim if succeeds and M.is_watched {
     before.has(group.id)
-      and not @memory.now().is_occupied(group.id.slot)
+      and before.is_live(group.id.slot)
+      and not @memory.now().is_live(group.id.slot)
       and before.shows_same_except(@memory.now(), group.id.slot)
   }
 
@@ -263,30 +335,68 @@ pub fn Publisher.retire(edit self, group: Group) fails Refusal {
     @vacate(group.id.slot)
   } else {
     if @kept_slots.size == @keep { @drop_oldest() }
+    spec earlier = @memory.now()
     @mark_kept(group.id.slot)
+    proof if M.is_watched {
+      protocol.shows_same_adds_up(before, earlier, @memory.now(), group.id.slot)
+    }
   }
 
   @names.swap_remove(group.name)
 }
 
 fn Publisher.mark_kept(edit self, index: Size) {
-  edit slot = @slots[index]
-  slot.state += layout.kept_mark
-  @memory.store(layout.slot_at(index) + layout.state_at, slot.state)
-  @kept_slots.push_back(index)
-}
+  spec before = (old @memory).now()
 
-fn Publisher.drop_oldest(edit self) {
-  @vacate(@kept_slots.pop_front() else panic("a group is kept"))
-}
+  proved require @kept_slots.size < @keep and index < @slots.size
+  proved require is_occupied(@slots[index].state) and @slots[index].state < layout.kept_mark
+  claim @has_set_state(old self, index, old @slots[index].state + layout.kept_mark)
+  claim @kept_slots.size == old @kept_slots.size + 1 and @kept_slots[@kept_slots.size - 1] == index
+  claim every i in 0..old @kept_slots.size { @kept_slots[i] == (old @kept_slots)[i] }
+  claim if M.is_watched {
+    every field in 0..before.field_count(index) {
+      @memory.now().value(index, field) == before.value(index, field)
+    }
+  }
 
-// Frees a slot, and the room of the group that's in it.
-fn Publisher.vacate(edit self, index: Size) {
   spec job = @job_for(index)
   proof if M.is_watched { start_job(job, @run, @slots, @space.end) }
 
   edit slot = @slots[index]
-  slot.state = layout.next_generation(slot.state)
+  slot.state += layout.kept_mark
+  @memory.store(layout.slot_at(index) + layout.state_at, slot.state)
+  @kept_slots.push_back(index)
+  proof if M.is_watched {
+    end_job(job, @memory.now(), @run, old @slots, @slots, @space.end)
+  }
+}
+
+fn Publisher.drop_oldest(edit self) {
+  proved require @kept_slots.size > 0
+  claim @has_only_dropped(old self)
+  claim @kept_slots.size == old @kept_slots.size - 1 and @vacant_slots.size > old @vacant_slots.size
+
+  oldest = @kept_slots[0]
+  @kept_slots.pop_front()
+  prove every i in 0..@kept_slots.size { @kept_slots[i] == (old @kept_slots)[i + 1] }
+  @vacate(oldest)
+}
+
+// Frees a slot, and the room of the group that's in it.
+fn Publisher.vacate(edit self, index: Size) {
+  proved require index < @slots.size and is_occupied(@slots[index].state)
+  proved require every i in 0..@kept_slots.size { @kept_slots[i] != index }
+  claim @has_set_state(old self, index, layout.generation_in(old @slots[index].state) + 1)
+  claim identical(@kept_slots, old @kept_slots) and @vacant_slots.size > old @vacant_slots.size
+  claim if M.is_watched and layout.is_kept(old @slots[index].state) {
+    @changes() == (old self).changes() and (old @memory).now().shows_same(@memory.now())
+  }
+
+  spec job = @job_for(index)
+  proof if M.is_watched { start_job(job, @run, @slots, @space.end) }
+
+  edit slot = @slots[index]
+  slot.state = next_generation(slot.state)
   @memory.store(layout.slot_at(index) + layout.state_at, slot.state)
   @vacant_slots.push(index)
   @space.release(slot.record, slot.size)

@@ -39,7 +39,7 @@ pub spec fn Record.is_of(self, now: Snapshot, slot: Int) -> Bool {
     and @field_count == now.field_count(slot)
 }
 
-// Whether this is a group's record for as long as that's live.
+// Whether this is a group's record for as long as that's there.
 pub spec fn Record.belongs_to(self, history: History, id: GroupId) -> Bool {
   every time in 0..history.snapshots.size {
     not history.at(time).has(id) or @is_of(history.at(time), id.slot)
@@ -89,7 +89,9 @@ pub fn read_header<E>(
   }
 
   // The tag could be a later run's.
+  spec at_count = view
   is_keeping = is_tagged and read_run(load, edit view) == run
+  proof time_only_moves_on(at_count, view, 0)
   Header { run, slot_count: Int(slot_count), is_keeping }
 }
 
@@ -283,6 +285,20 @@ proof fn one_more_value(
     values.size < first.field_count(slot)
   require are_from_one_moment(values, first, earlier, slot), value == now.value(slot, values.size)
   claim are_from_one_moment(values + [value], first, now, slot)
+}
+
+// What a group shows from when it's kept are the values that it was kept with.
+pub proof fn kept_values_are_last(id: GroupId, values: [u64], start: View, end: View) {
+  require end.is_sound(), end.follows(start), start.has_reached(id)
+  require not start.now().has(id) or start.now().is_kept(id.slot)
+  require end.history.has_shown(id, values, start.time, end.time)
+  claim end.history.has_kept(id, values)
+
+  prove every time in start.time..=end.time {
+    if end.history.at(time).has(id) { end.history.at(time).is_kept(id.slot) }
+  } by {
+    protocol.later_snapshots_follow(end.history, start.time, time, id.slot)
+  }
 }
 
 pub proof fn record_stays(record: Record, view: View, id: GroupId) {

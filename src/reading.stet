@@ -41,6 +41,8 @@ pub type Reading {
   claim if @end.is_sound() and @elapsed is not none {
     @end.history.has_shown(@id, @earlier_words, 0, @start.time)
   }
+  // A final reading has the values that the group was kept with, which are its last.
+  claim if @end.is_sound() and @is_final { @end.history.has_kept(@id, @words) }
 
 internal fn Reading.new(
   id: GroupId,
@@ -57,6 +59,7 @@ internal fn Reading.new(
     end.history.has_declared(id, description.name, description.fields)
       and end.history.has_shown(id, words, start.time, end.time)
       and (elapsed is none or end.history.has_shown(id, earlier_words, 0, start.time))
+      and (not is_final or end.history.has_kept(id, words))
   }
 
   Reading {

@@ -10,19 +10,19 @@ spec fn is_in_step(now: Snapshot, run: u64, slots: [Slot], size: Int) -> Bool {
       and now.run() == run
       and size <= now.words.size
       and now.slots == slots.size
-      and now.word(24) == slots.size
+      and now.count() == slots.size
   }
 
   now.is_started()
     and now.run() == run
     and size <= now.words.size
     and now.slots == slots.size
-    and now.word(24) == slots.size
+    and now.count() == slots.size
     and every index, slot in slots { slot.is_shown(now, index) }
 }
 
 spec fn Slot.is_shown(self, now: Snapshot, index: Int) -> Bool {
-  now.generation(index) == @state
+  now.state(index) == @state
     and (not now.is_occupied(index)
       or (now.record(index) == @record
         and now.record_size(index) == @size
@@ -48,7 +48,7 @@ proof fn end_job(job: Job, now: Snapshot, run: u64, earlier: [Slot], slots: [Slo
   require is_in_step(job.before, run, earlier, size), job.is_obeyed(now)
   require slots.size == max(earlier.size, job.slot + 1),
     now.slots == slots.size,
-    now.word(24) == slots.size
+    now.count() == slots.size
   require every index, slot in earlier { index == job.slot or slots[index] == slot }
   require slots[job.slot].is_shown(now, job.slot)
   claim is_in_step(now, run, slots, size) and job.before.shows_same_except(now, job.slot)
@@ -59,7 +59,7 @@ spec fn keeps_directory(job: Job, now: Snapshot) -> Bool {
   job.is_obeyed(now)
     and now.slots == job.before.slots
     and now.word(24) == job.before.word(24)
-    and now.generation(job.slot) == job.before.generation(job.slot)
+    and now.state(job.slot) == job.before.state(job.slot)
 }
 
 // A new record has been written up to some offset, and no monitor can see it yet.
@@ -74,7 +74,7 @@ spec fn is_drafting(job: Job, now: Snapshot, field_count: Int, until: Int) -> Bo
 // The job is to update a live group, whose place it has left as it was.
 spec fn is_updating(job: Job, now: Snapshot) -> Bool {
   keeps_directory(job, now)
-    and now.is_occupied(job.slot)
+    and now.is_live(job.slot)
     and job.start % 8 == 0
     and now.record(job.slot) == job.start
     and now.record_size(job.slot) == job.size

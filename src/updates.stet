@@ -216,6 +216,7 @@ inline fn copy_within_cells<M: Memory>(
 spec fn shows_update(before: Snapshot, now: Snapshot, id: GroupId, changes: [Change]) -> Bool {
   before.has(id)
     and now.has(id)
+    and now.is_live(id.slot)
     and before.shows_same_except(now, id.slot)
     and has_made(before, now, id.slot, changes)
 }

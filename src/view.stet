@@ -47,25 +47,25 @@ pub spec fn View.has_counted(self, run: Int, slots: Int) -> Bool {
   @now().is_started() and (@now().run() > run or (@now().run() == run and @now().slots >= slots))
 }
 
-// Whether a group is live or gone, and not still to come.
+// Whether a group is there or gone, and not still to come.
 pub spec fn View.has_reached(self, id: GroupId) -> Bool {
   @has_counted(id.run, id.slot + 1)
     and (@now().run() > id.run or @now().generation(id.slot) >= id.generation)
 }
 
-// Whether a group had been reached by some earlier time, and is still live.
+// Whether a group had been reached by some earlier time, and is still there.
 pub spec fn View.is_within(self, earlier: View, id: GroupId) -> Bool {
   @is_sound() and earlier.has_reached(id) and @now().has(id)
 }
 
-// Whether a group is still live, with the sequence number that it had earlier.
+// Whether a group is still there, with the sequence number that it had earlier.
 pub spec fn View.is_undisturbed(self, earlier: View, id: GroupId) -> Bool {
   @is_sound() and @now().has(id) and @now().sequence(id.slot) == earlier.now().sequence(id.slot)
 }
 
 pub proof fn time_only_moves_on(earlier: View, later: View, slot: Int) {
   claim if later.follows(earlier) and later.is_sound() {
-    earlier.now().leads_to(later.now(), slot) and later.now().word(24) <= later.now().slots
+    earlier.now().leads_to(later.now(), slot) and later.now().count() <= later.now().slots
   }
 
   if later.follows(earlier) and later.is_sound() {
@@ -74,7 +74,7 @@ pub proof fn time_only_moves_on(earlier: View, later: View, slot: Int) {
   }
 }
 
-// A group that had been reached, and is live now, has been live all along.
+// A group that had been reached, and is there now, has been there all along.
 pub proof fn look_back(earlier: View, later: View, id: GroupId) {
   about later.follows(earlier), earlier.has_reached(id)
   claim if later.follows(earlier) and later.is_sound() and earlier.has_reached(id) {

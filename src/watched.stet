@@ -19,7 +19,7 @@ pub fn WatchedBlock.new(take block: Block) -> WatchedBlock {
 spec fn snapshot_of(bytes: [u8]) -> Snapshot {
   words = range_list(0, bytes.size)
     .map(at => if 0 <= at <= bytes.size - 8 { bytes.load_le64(at) } else { 0 })
-  Snapshot { words, slots: words.get(24) else 0 }
+  Snapshot { words, slots: protocol.count_in(words.get(24) else 0) }
 }
 
 pub WatchedBlock is Memory {
