@@ -56,11 +56,11 @@ fn make_call<M: Memory + Owned>(edit stats: Publisher<M>, call: Call) {
 }
 
 // Whatever a publisher is asked to do, it only uses aligned words inside its memory.
-pub fn publish_to_any_memory(size: Size, started: Moment, calls: [Call]) {
+pub fn publish_to_any_memory(size: Size, started: Moment, keep: Size, calls: [Call]) {
   claim before AnyWords.load(at) { 0 <= at <= size - 8 and at % 8 == 0 }
   claim before AnyWords.store(at, _) { 0 <= at <= size - 8 and at % 8 == 0 }
 
-  var stats = Publisher.new(AnyMemory { length: size }, started)
+  var stats = Publisher.new(AnyMemory { length: size }, started, keep)
   for call in calls {
     invariant stats.size() <= size
 
@@ -73,9 +73,10 @@ pub fn publish_to_any_memory(size: Size, started: Moment, calls: [Call]) {
 pub fn publish_to_a_block(
   take block: WatchedBlock,
   started: Moment,
+  keep: Size,
   calls: [Call],
 ) -> WatchedBlock {
-  var stats = Publisher.new(block, started)
+  var stats = Publisher.new(block, started, keep)
   for call in calls { make_call(edit stats, call) }
   stats.memory
 }

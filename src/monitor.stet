@@ -83,6 +83,8 @@ spec fn are_right(groups: [Known?], view: View) -> Bool {
 }
 
 spec fn are_names_of(slots_by_name: Map<Text, Size>, groups: [Known?]) -> Bool {
+  opaque
+
   every name, slot in slots_by_name {
     groups.get(slot) is some(some(known)) and known.description.name == name
   }

@@ -74,7 +74,7 @@ pub unique type Publisher<M: Memory + Owned> {
   claim every j in 0..@kept_slots.size {
     every i in 0..j { @kept_slots[i] != @kept_slots[j] }
   }
-  claim every pub method { @size() == (old self).size() }
+  claim every pub method { @size() == (old self).size() and @keep == old @keep }
   // A group's handles work until it's retired, and never after that.
   claim every pub method except [retire] {
     every owner: Owner {
@@ -84,6 +84,12 @@ pub unique type Publisher<M: Memory + Owned> {
   claim every pub method {
     every id: GroupId {
       if (old self).has_retired(id) { @has_retired(id) }
+    }
+  }
+  // A refused call drops no kept group.
+  claim every pub method {
+    if fails {
+      identical(@slots, old @slots) and identical(@kept_slots, old @kept_slots)
     }
   }
   // Between calls, the block has exactly these slots, and no update is under way.
@@ -110,14 +116,21 @@ spec fn progress(state: Int) -> Int {
   if state >= layout.kept_mark { 2 * (state - layout.kept_mark) + 1 } else { 2 * state }
 }
 
+// Whether its first few kept groups are the newest of those that were kept earlier.
+spec fn Publisher.still_keeps(self, earlier: Publisher<M>, count: Int) -> Bool {
+  dropped = earlier.kept_slots.size - count
+  dropped >= 0 and every i in 0..count {
+    @kept_slots[i] == earlier.kept_slots[dropped + i]
+      and @slots[@kept_slots[i]] == earlier.slots[@kept_slots[i]]
+  }
+}
+
 // Whether some of the oldest kept groups have been dropped, and nothing else has happened.
 spec fn Publisher.has_only_dropped(self, earlier: Publisher<M>) -> Bool {
-  dropped = earlier.kept_slots.size - @kept_slots.size
   @is_same_run(earlier)
     and @changes() == earlier.changes()
     and (not M.is_watched or earlier.memory.now().shows_same(@memory.now()))
-    and dropped >= 0
-    and (every i in 0..@kept_slots.size { @kept_slots[i] == earlier.kept_slots[dropped + i] })
+    and @still_keeps(earlier, @kept_slots.size)
     and every index, slot in earlier.slots {
       @slots[index] == slot
         or (slot.state >= layout.kept_mark
@@ -174,6 +187,7 @@ pub type Group {
 pub fn Publisher.new(take memory: M, started: Moment, keep: Size = 0) -> Publisher<M>
     fails Refusal {
   claim if succeeds and M.is_watched { result.memory.now().slots == 0 }
+  claim if succeeds { result.keep == keep }
 
   // A run that wrapped could come back. Whatever the clock says, that takes about 2^63 restarts.
   claim if succeeds and M.is_watched {
@@ -221,6 +235,9 @@ pub fn Publisher.declare(edit self, name: Str, fields: [Field]) -> Group fails R
 
   claim if succeeds and M.is_watched { before.shows_same_except(@memory.now(), result.id.slot) }
 
+  // Any kept groups that it drops are the oldest.
+  claim @still_keeps(old self, @kept_slots.size)
+
   if description.find_unwritable(name, fields) is some(text) { fail :zero_byte(text) }
   if @names.has(name) { fail :name_in_use(name) }
 
@@ -232,6 +249,7 @@ pub fn Publisher.declare(edit self, name: Str, fields: [Field]) -> Group fails R
   encoded = description.encode(name, fields)
   size = layout.description_at(fields.size) + encoded.size
   record = @find_room(size)
+  prove record % word_size == 0
   spec earlier_slots = @slots
   needs_new_slot = @vacant_slots.is_empty()
   slot = @vacant_slots.pop() else @slots.size
@@ -298,6 +316,7 @@ fn Publisher.find_room(edit self, size: Size) -> Size fails Refusal {
   // If there's room for the record already, it's a slot that's needed.
   for done in 0..max(needed, 1) {
     invariant @has_only_dropped(old self)
+    invariant layout.slot_at(@slots.size) <= @size() and @size() == (old self).size()
     invariant @kept_slots.size == old @kept_slots.size - done and @vacant_slots.size >= done
 
     spec earlier = @memory.now()
@@ -328,6 +347,23 @@ pub fn Publisher.retire(edit self, group: Group) fails Refusal {
       and not @memory.now().is_live(group.id.slot)
       and before.shows_same_except(@memory.now(), group.id.slot)
   }
+
+  // It's kept with its last values, and only the oldest is dropped, if there'd be one too many.
+  claim if succeeds { @kept_slots.size == min(old @kept_slots.size + 1, @keep) }
+  claim if succeeds and @keep > 0 {
+    @kept_slots[@kept_slots.size - 1] == group.id.slot
+      and @still_keeps(old self, @kept_slots.size - 1)
+  }
+
+  claim if succeeds and M.is_watched and @keep > 0 {
+    @memory.now().has(group.id)
+      and @memory.now().is_kept(group.id.slot)
+      and every field in 0..before.field_count(group.id.slot) {
+        @memory.now().value(group.id.slot, field) == before.value(group.id.slot, field)
+      }
+  }
+
+  claim if succeeds and M.is_watched and @keep == 0 { not @memory.now().is_occupied(group.id.slot) }
 
   if not @is_live(group.owner()) { fail :retired }
 
@@ -395,6 +431,7 @@ fn Publisher.vacate(edit self, index: Size) {
   spec job = @job_for(index)
   proof if M.is_watched { start_job(job, @run, @slots, @space.end) }
 
+  prove layout.slot_at(index + 1) <= @size()
   edit slot = @slots[index]
   slot.state = next_generation(slot.state)
   @memory.store(layout.slot_at(index) + layout.state_at, slot.state)
