@@ -355,13 +355,18 @@ fn Monitor.learn<E>(
 
   spec reached = @view
   found = discover(id, block_size, edit @allowance, load, edit @view)
-  proof all_stay_right(@groups, reached, @view)
+  proof all_stay_right(@groups, reached, @view)  // Its loads have moved the view on.
   prove are_names_of(@slots_by_name, @groups)
   match take found {
     :group(known) => {
       @remember(known, block_size, load, now, visit)
-      prove if @view.is_sound() { are_right(@groups, @view) }
-      prove are_names_of(@slots_by_name, @groups)
+
+      // These keep the proof short, since each user's closures have it searched for again.
+      proof {
+        prove if @view.is_sound() { are_right(@groups, @view) }
+        prove are_names_of(@slots_by_name, @groups)
+      }
+
       return :known
     }
     :changed => return :changed
