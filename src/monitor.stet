@@ -72,8 +72,6 @@ spec fn Known.is_right(self, view: View) -> Bool {
 proof fn what_was_right_stays_right(known: Known, earlier: View, later: View) {
   about known.is_right(earlier), later.follows(earlier)
   claim if known.is_right(earlier) and later.follows(earlier) { known.is_right(later) }
-
-  look_back(earlier, later, known.id)
 }
 
 spec fn are_right(groups: [Known?], view: View) -> Bool {
@@ -431,33 +429,15 @@ fn discover<E>(
       and (not view.is_sound() or known.is_right(view))
   }
 
-  spec reached = view
   var found: Known? = none
   if reader.find_record(id, block_size, load, edit view) is some(record) {
     if record.size > allowance { return :too_large }
     allowance -= record.size
-    spec located = view
     found = describe(id, record, load, edit view)
-    proof {
-      look_back(reached, located, id)
-      look_back(located, view, id)
-    }
-  }
-
-  spec described = view
-  prove described.follows(reached)
-  prove if described.is_sound() { described.has_reached(id) } by {
-    look_back(reached, described, id)
   }
 
   if not reader.is_still_there(id, load, edit view) { return :changed }
   known = found else return :damaged
-  proof if view.is_sound() {
-    prove described.is_sound()
-    prove described.now().has(id)
-    prove known.is_right(described)
-  }
-
   :group(known)
 }
 
@@ -483,8 +463,6 @@ fn describe<E>(
   known = Known { id, record, description, words: List.filled(record.field_count, u64(0)) }
   proof if view.is_within(old view, id) and record.is_of((old view).now(), id.slot) {
     reader.record_stays(record, view, id)
-    look_back(old view, view, id)
-    prove view.history.has_declared(id, known.description.name, known.description.fields)
   }
 
   known

@@ -249,7 +249,7 @@ pub fn Publisher.declare(edit self, name: Str, fields: [Field]) -> Group fails R
   encoded = description.encode(name, fields)
   size = layout.description_at(fields.size) + encoded.size
   record = @find_room(size)
-  prove record % word_size == 0
+  prove record % word_size == 0  // So each store to the record is aligned.
   spec earlier_slots = @slots
   needs_new_slot = @vacant_slots.is_empty()
   slot = @vacant_slots.pop() else @slots.size
@@ -316,6 +316,8 @@ fn Publisher.find_room(edit self, size: Size) -> Size fails Refusal {
   // If there's room for the record already, it's a slot that's needed.
   for done in 0..max(needed, 1) {
     invariant @has_only_dropped(old self)
+
+    // The directory stays inside the memory.
     invariant layout.slot_at(@slots.size) <= @size() and @size() == (old self).size()
     invariant @kept_slots.size == old @kept_slots.size - done and @vacant_slots.size >= done
 
@@ -431,7 +433,7 @@ fn Publisher.vacate(edit self, index: Size) {
   spec job = @job_for(index)
   proof if M.is_watched { start_job(job, @run, @slots, @space.end) }
 
-  prove layout.slot_at(index + 1) <= @size()
+  prove layout.slot_at(index + 1) <= @size()  // So the store is inside the memory.
   edit slot = @slots[index]
   slot.state = next_generation(slot.state)
   @memory.store(layout.slot_at(index) + layout.state_at, slot.state)
