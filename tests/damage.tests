@@ -169,3 +169,15 @@ test "no flipped bit makes a block that keeps nothing seem to keep something" {
     }
   }
 }
+
+test "a vacant slot that looked kept doesn't hide the final reading of its next group" {
+  var stats = keeping_publisher(), monitor = Monitor()
+  stats.retire(stats.declare("c", fields))
+  var block = copy stats.memory.bytes
+  block.store_le64(32, (1 << 63) + 3)
+  _ = poll(edit monitor, block)
+  d = stats.declare("d", fields)
+  expect poll(edit monitor, stats.memory.bytes) == ["read d"]
+  stats.retire(d)
+  expect poll(edit monitor, stats.memory.bytes) == ["final d", "retired d"]
+}

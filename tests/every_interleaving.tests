@@ -206,3 +206,23 @@ test "a restart during a poll changes whether retired groups are kept" {
 
   _ = explore(server, start, observer)
 }
+
+// The first owner may then get its final reading while the second is known.
+test "a name has a new owner during each of two polls" {
+  var server = Server(1024, keep: 2), observer = Observer(1)
+  for n in 0..5 { server.declare("{n}", 0) }
+  for which in 0..5 { server.retire(which) }
+  observer.poll_stopped(server, Replay(server.stats.memory))
+  server.declare("a", 1)
+  for _ in 0..2 {
+    var replay = Replay(server.stats.memory), loads_before = each(0..60)
+    for step in [Step.retire, :declare_alike] { take_step(edit server, step) }
+    observer.poll(server, replay.position, at => {
+      if loads_before == 0 { replay.advance(server.stats.memory, server.now()) }
+      loads_before -= 1
+      (replay.load(at), replay.position)
+    })
+  }
+
+  observer.poll_stopped(server, Replay(server.stats.memory))
+}

@@ -265,3 +265,26 @@ test "a restart loses no event that the caller failed to take" {
   expect poll_until(edit monitor, stats.memory, each(0..5)) + poll(edit monitor, stats.memory)
     == ["missed 1", "restarted", "final c 0", "retired c"]
 }
+
+test "a block that's sized as README.md says keeps all that it's asked to" {
+  (live, keep) = (200, 50)
+  var stats = keeping(keep, size: 32 + (live + keep) * (56 + 19 + "site-0000".size + "hits".size))
+  var sites = List.filled_by(live, n => declare(edit stats, "site-{n.zero_pad(4)}"))
+  for n in live..1000 {
+    stats.retire(sites[n % live])
+    sites[n % live] = declare(edit stats, "site-{n.zero_pad(4)}")
+  }
+
+  expect first_poll(stats.memory).count(event => event == "final s 0") == keep
+}
+
+test "wherever a restart stops, the monitor is told of it then and not again" {
+  var earlier = Publisher.new(Recording(512), Moment.epoch(), keep: 1), monitor = Monitor()
+  _ = declare(edit earlier, "a")
+  var replay = Replay(earlier.memory)
+  _ = poll(edit monitor, replay.block)
+  stats = Publisher.new(earlier.memory, Moment.epoch(), keep: each(0, 1))
+  replay.advance(stats.memory, each(1..=5))
+  expect poll(edit monitor, replay.block) == ["restarted", "retired a"]
+  expect poll(edit monitor, stats.memory.block) == []
+}
