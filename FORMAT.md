@@ -30,13 +30,20 @@ The description is the group's name, and then each field's kind, name and unit. 
 ## Reading
 Use atomic acquire loads, in this order. Until the last step has passed, anything may be garbage, so check each offset before you follow it.
 
-1. Load the magic word, the run and then the number of slots.
-2. Load a slot's generation, and skip the slot if that's even.
+1. Load the magic word, the run and then the number of slots. If that has the `k`, load the run again, and start over if it has changed.
+2. Load a slot's state, and skip the slot if its generation is even. Ignore the top bit unless the run is a keeping one.
 3. Load its record's place and description. You can keep these for as long as the run and the generation stay the same.
 4. Load the sequence number. If it's even, load the values, and if it's odd, the backups.
 5. Load the sequence number, then the generation, and then the run. If any has changed, try again, from step 1 if it's the run.
 
-A group is identified by its run, slot and generation together.
+A group is identified by its run, slot and generation together. Being kept changes none of them, so step 5 compares generations without the top bit.
+
+## Reading a keeping block
+It has the same layout and sizes as any other, and a kept group takes the same slot and record as it did while it was live. README.md says how to size one.
+
+- A reading is final if the state in step 2 had its top bit set. Read the kept groups first, and each of them once.
+- Half of a slot's generation, rounded down, is how many groups have been dropped from it in this run. Those that you gave no final reading were missed. Check the run after you load the state, and load it again if a kept group couldn't be read.
+- The run is over once its number has changed or its `k` has gone.
 
 ## Writing
 The server uses atomic release stores, and may stop after any of them.

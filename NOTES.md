@@ -35,7 +35,8 @@ None. The owner has settled the earlier ones, as the limits at the end say.
 - Unless the server restarts, a poll gives the final reading or counts the miss of every group that was retired before it began, and does so before it reads a live group. A group that's retired during a poll may be left to the next.
 - Final readings come in no particular order. But the end of a group that was read while it was live is always reported before any reading of its name's next owner.
 - A monitor that has polled a keeping run is told once of its restart, before any reading of the new run, whether or not that one keeps groups. Several restarts between two polls are told as one.
-- A kept group that's damaged is reported as damaged by each poll, and is missed if it's dropped unread.
+- A kept group whose record can't be found or decoded is reported as damaged by each poll, and is missed if it's dropped unread. If damage makes the count of misses overflow, it stops at the largest Int.
+- In a block that keeps nothing, the top bit of a slot's generation is ignored. Only damage can set it.
 
 ## Limits that the owner has chosen
 - **The package shares no memory itself.** It reaches no file or mapping, and writes and reads the block a word at a time through memory that its caller supplies.

@@ -30,6 +30,8 @@ fn main() {
       :retired(_, name) => Console.print("{name} has gone")
       :retry(slot) => Console.print("slot {slot} was busy")
       :damaged(slot) => Console.print("slot {slot} is damaged")
+      :missed(count) => Console.print("{count} went without a final reading")
+      :restarted => Console.print("the server has restarted")
     })
   }
 
@@ -47,20 +49,34 @@ demo/main.stet goes further, with a simulated monitor that reads during updates,
 
 | Call | What it does |
 |-|-|
-| `Publisher.new(memory, started)` | Starts an empty block. Pass the current time, which tells this run from earlier ones. |
-| `declare(name, fields)` | Publishes a group of values that are read together. It fails with `:full` if there's no room. |
+| `Publisher.new(memory, started, keep = 0)` | Starts an empty block. Pass the current time, which tells this run from earlier ones, and how many retired groups to keep. |
+| `declare(name, fields)` | Publishes a group of values that are read together. It fails with `:full` if there's no room, even with every kept group dropped. |
 | `group.counter(name)`, `gauge`, `float` | Returns a handle that has cached a value's offset. |
 | `counter.add(n)`, `gauge.add(n)`, `gauge.set(n)`, `float.set(x)` | Describes a change, for one of the next two calls. |
 | `apply(change)` | Makes one change. |
 | `apply_all(changes)` | Makes changes to one group, of which a monitor sees all or none. |
-| `retire(group)` | Frees a group's slot, room and name. Its handles then fail with `:retired`. |
+| `retire(group)` | Frees a group's name, and its slot and room unless it's kept. Its handles then fail with `:retired`. |
 | `monitor.poll(bytes, now, visit)` | Reads a block that isn't changing. |
 | `monitor.poll_live(size, load, now, visit)` | Reads a block that may be changing, a word at a time. |
 | `reading.value(i)`, `difference(i)`, `elapsed` | A field's value, and its change and the time since the group's last reading. `find(name)` gives `i`. |
+| `reading.is_final` | Whether the group has been retired, so that these are its last values. |
 
 **Give each block its own monitor, and its own start time.** The time is all that tells two blocks apart, and two calls of `Clock.now()` in a row often give the same one. If two blocks share it, a monitor that's moved from one to the other can show a site's values under another's name, and each publisher takes the other's handles to a group that's the very same in both. Any other publisher's handle fails with `:retired`. A restart on the same bytes is safe, whatever the clock says.
 
 To size a block, allow 32 bytes for its header, and for each group 56 bytes, 19 for each field, and the bytes of its names and units. Leave some to spare, since the directory can't grow once a block has filled, until the groups next to it are retired.
+
+## Final readings
+By default, what a site counts after its last reading is lost when it retires. With `Publisher.new(memory, Clock.now(), keep: 10)`, the last ten retired groups stay in the block, and a poll can also give these events:
+
+| Event | When |
+|-|-|
+| `:reading(site)` with `site.is_final` | Once for each kept group, even one that the monitor never saw alive, and then `:retired`. It has differences if the monitor has read the group before. |
+| `:missed(count)` | That many more groups were dropped before their final reading. A new monitor counts from the start of the server's run. |
+| `:restarted` | Once, when a run that kept groups is over. Its kept groups are gone, and what that lost can't be counted. |
+
+To bill from a counter, add up `difference(i)` for each reading, or `value(i)` where there's none. Tell groups apart by `id`, since the final reading of one that was never seen alive can come after a reading of its name's next owner.
+
+Keep at least as many groups as may retire between two polls of your slowest monitor. A kept group takes just the room that it did while it was live, so size the block as above for the most live groups plus `keep`. In a smaller or a fragmented block, a declaration drops kept groups early, oldest first, and monitors may miss them. A monitor from before this feature refuses a keeping block with `:bad_slot_count`.
 
 ## Sharing the block
 The package does no input or output, so where the bytes live is up to you.
@@ -79,11 +95,16 @@ These are the best of several runs of bench/main.stet, on a `Block` with four va
 | Polling, for each site that's been seen before | 40 ns | 60 ns |
 | Retiring a site and declaring another | 0.9 µs | 3 µs |
 
+Keeping groups doesn't change the time for an update, or for retiring and declaring, however many are kept. It adds about 10 ns to a poll for each slot. A declaration that's refused as full looks at every kept group.
+
 ## What's proved
 The publisher is proved to make only the stores that src/protocol.stet allows. The monitor is proved against every history of such stores, with its loads at any times, so that covers restarts and a server that stops at any store. Together they give the spec's three rules.
 - **A value is never attributed to another group.** A reading has the name, fields, kinds and units that its id was declared with, and that group's values. An id never comes back, even if its slot is reused or the server restarts. A difference is from values that the same group had earlier.
-- **A group's values are from one completed update.** The block showed all of a reading's values at one moment during the read. At most one store of a `declare`, a `retire` or an update changes what the block shows, and none does if the call is refused. An update makes its changes in order, to the fields that its handles point at, and every other group stays as it was.
-- **A live counter never moves.** A live group's record keeps its place, its size and its description.
+- **A group's values are from one completed update.** The block showed all of a reading's values at one moment during the read. At most one store of a `declare`, a `retire` or an update changes the live groups that the block shows, and none does if the call is refused. An update makes its changes in order, to the fields that its handles point at, and every other live group stays as it was.
+- **A live counter never moves.** A live or kept group's record keeps its place, its size and its description.
+
+They also give the rule for final readings.
+- **A final reading has exactly its group's name and last values,** even if its slot or room is reused during the poll. A publisher that keeps groups retires one with the values that it had. From then on it's never live again and its values never change, and a reading is only marked as final if it has those values.
 
 Those proofs assume three things, and stop there.
 - The memory keeps what's stored in it, as `Block` is proved to, and a monitor sees whole words in the order that they were stored. Nothing checks that of your own `Memory` or `load`.
@@ -91,8 +112,10 @@ Those proofs assume three things, and stop there.
 - No run or sequence number comes within 2 of 2^64. From a fresh block, that would take about 2^63 updates of one group, or as many restarts.
 
 These need none of those assumptions.
-- Live records overlap neither each other nor the directory, and a publisher only gives its `Memory` aligned offsets inside it. That holds for any calls with any handles, even if the memory returns wrong words.
+- Live and kept records overlap neither each other nor the directory, and a publisher only gives its `Memory` aligned offsets inside it. That holds for any calls with any handles, even if the memory returns wrong words.
 - A group is live from when it's declared until it's retired, and never after. An update with live handles to one group can only be refused for a gauge's overflow, and any other update is always refused.
+- A retirement drops a kept group only if there would be one too many. It's always the oldest that are dropped, and a refused call drops none.
+- A monitor remembers at most one name for each slot.
 - Whatever words a block gives, `poll_live` doesn't panic, and only asks for aligned words inside the block. Nor does asking a reading for its fields' values and differences panic. (Running out of memory isn't covered.)
 - The subtraction behind a difference is exact, for a counter that wraps and for a gauge anywhere in its range.
 - Updating a `Block` doesn't allocate.
@@ -100,15 +123,20 @@ These need none of those assumptions.
 `stet prove` in a program that uses the package proves some of these again, for that program's own `Memory` and closures. That takes about 20 seconds the first time, and asks nothing of you.
 
 ## What's only tested
-The proofs say that a reading is right, and not that one arrives. The first three of these are compared with a model, for every way that a poll can overlap any four of eight kinds of step on a small block, some of which may be over before it begins, and in long random runs.
+The proofs say that a reading is right, and not that one arrives. The first six of these are compared with a model, for every way that a poll can overlap any four of eight kinds of step on a small block (five kinds on a keeping one), some of which may be over before it begins, and in long random runs.
 - Each poll gives a reading or a retry for every live group, and a retry only if the server is writing. So every live group can be read, whichever store the server stops at.
 - Each retirement is reported once, neither early nor late, and a publisher's block is never called damaged.
 - A difference and its `elapsed` are from the group's very last reading that was delivered.
+- Each retired group of a keeping run gets exactly one final reading, or is counted once as missed. The arithmetic of that count is proved, but that a poll feeds it every slot's true state is only tested.
+- A poll accounts for each group that was retired before it began, before it reads any live one.
+- A monitor is told of the end of a keeping run once, before any reading of the next.
+- An event that the caller fails to take isn't lost, and none that it took is repeated.
+- A monitor's memory doesn't grow as sites come and go. With or without keeping, 2,000,000 of them pass through a publisher and a monitor in 1 MiB.
 - A poll ends soon after the server stops writing, however many attempts it's allowed.
-- One wrong word past the header changes nothing that's reported of the groups that it's no part of.
+- One wrong word past the header changes nothing that's reported of the groups that it's no part of, though it may spoil the count of misses.
 - A handle points at the field that was asked for by name and kind, and its `add` or `set` describes that change. `value(i)` and `difference(i)` read that field's words as its kind.
 - Another publisher's handle doesn't pass for a live one. If the two started at the same time, that rests on a 64-bit hash.
-- Exactly when a declaration is refused, or a gauge overflows, and that live groups have different names.
+- Exactly when a declaration is refused, how many kept groups it drops, when a gauge overflows, and that live groups have different names.
 - Freed room is merged and reused, and a publisher doesn't panic.
 
 Each update checks at run time that its group is still live. There's no checksum, so damage to a value, a name or the directory can go unnoticed.
