@@ -114,7 +114,7 @@ Those proofs assume three things, and stop there.
 These need none of those assumptions.
 - Live and kept records overlap neither each other nor the directory, and a publisher only gives its `Memory` aligned offsets inside it. That holds for any calls with any handles, even if the memory returns wrong words.
 - A group is live from when it's declared until it's retired, and never after. An update with live handles to one group can only be refused for a gauge's overflow, and any other update is always refused.
-- A retirement drops a kept group only if there would be one too many. It's always the oldest that are dropped, and a refused call drops none.
+- A retirement drops a kept group only if there would be one too many. It's always the oldest that are dropped, and an update or a refused call drops none.
 - A monitor remembers at most one name for each slot.
 - Whatever words a block gives, `poll_live` doesn't panic, and only asks for aligned words inside the block. Nor does asking a reading for its fields' values and differences panic. (Running out of memory isn't covered.)
 - The subtraction behind a difference is exact, for a counter that wraps and for a gauge anywhere in its range.
@@ -131,7 +131,7 @@ The proofs say that a reading is right, and not that one arrives. The first six 
 - A poll accounts for each group that was retired before it began, before it reads any live one.
 - A monitor is told of the end of a keeping run once, before any reading of the next.
 - An event that the caller fails to take isn't lost, and none that it took is repeated.
-- A monitor's memory doesn't grow as sites come and go. With or without keeping, 2,000,000 of them pass through a publisher and a monitor in 1 MiB.
+- A monitor's memory doesn't grow as sites come and go. With or without keeping, 2,000,000 of them pass through a publisher and a monitor under a memory limit of 1 MiB.
 - A poll ends soon after the server stops writing, however many attempts it's allowed.
 - One wrong word past the header changes nothing that's reported of the groups that it's no part of, though it may spoil the count of misses.
 - A handle points at the field that was asked for by name and kind, and its `add` or `set` describes that change. `value(i)` and `difference(i)` read that field's words as its kind.

@@ -86,7 +86,10 @@ pub unique type Publisher<M: Memory + Owned> {
       if (old self).has_retired(id) { @has_retired(id) }
     }
   }
-  // A refused call drops no kept group.
+  // Neither an update nor a refused call drops a kept group.
+  claim every pub method except [declare, retire] {
+    identical(@slots, old @slots) and identical(@kept_slots, old @kept_slots)
+  }
   claim every pub method {
     if fails {
       identical(@slots, old @slots) and identical(@kept_slots, old @kept_slots)
