@@ -1,6 +1,5 @@
 // The monitor's side, which follows a block's groups from one poll to the next. It never writes to
 // the block, and the server never waits for it.
-import hint
 import ./description { Description }
 import ./layout { GroupId }
 import ./ledger { Ledger }
@@ -301,8 +300,6 @@ inline fn Monitor.try_slot<E>(
 
   // Nearly always, the state is just the generation of a live group that's known.
   if not @knows(GroupId { run, slot, generation: state }, block_size) {
-    hint.cold_path()
-
     // If the group has only just been retired, the next poll reads it.
     if layout.is_kept(state) and @ledger is not none { return true }
 
