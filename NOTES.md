@@ -1,7 +1,7 @@
 # Notes
 
 ## Open questions about the spec
-None. The owner has settled the earlier ones, as the limits at the end say.
+**Should a monitor's first reading in a keeping run show a clearing?** The ticket says that every reading does. But operators bill by rule 11, and if a site counts 6, is cleared and counts 2 before a monitor first reads it, a first value of 2 would leave 6 unbilled. So the rule wins: in that one reading, `value(i)` is 8, as if the group had never been cleared, and `since_cleared(i)` is 2. In every other reading, both are as the ticket says. If you'd rather that `value(i)` always showed a clearing, billing would have to start from a separate total, and rule 11 and every billing monitor would have to change.
 
 ## What must always hold
 1. I never see one site's numbers under another site's name, even when a slot is reused, the server restarts or a handle is given to the wrong publisher. (A monitor relies on different blocks having different start times. See the limits.)
@@ -16,11 +16,16 @@ None. The owner has settled the earlier ones, as the limits at the end say.
 10. Within a run that keeps retired groups, my monitor gets exactly one final reading of each, or counts it once as missed: never both, and never neither.
 11. A final reading has exactly that group's name and last values, even if its slot or room is reused during the poll. So a counter's first value and its differences add up to all that it counted.
 12. My monitor's memory doesn't grow with the number of sites that have come and gone.
+13. I see all of a group's counters cleared or none of them, wherever the server stops.
+14. Clearing changes no gauge and no other group, and the group's handles still work.
 
 ## Other rules
 - Live groups have different names, and so do a group's fields. A name or a unit may be any text without a zero byte, even an empty one, and a group may have no fields.
 - A group's fields are fixed when it's declared, and start at zero. To change them, retire it and declare it again, which makes it a new group with no earlier reading.
 - A counter wraps at 2^64. An update that would take a gauge outside 64 signed bits is refused whole.
+- Only a group that was declared with `is_clearable` can be cleared. Any other live group is refused as `:not_clearable`, even one with no counters. A retired group or another publisher's is refused as `:retired`, clearable or not.
+- Clearing takes nothing from a difference, by rule 5. A counter that's read as 5, gains 10, is cleared and gains 3 is next read as 3, up 13. No event tells of a clearing.
+- If the publisher keeps no retired groups, what was cleared before a monitor's first reading of a group is never reported to that monitor. If it keeps some, that's part of the first value, by rule 11.
 - An update can't span two groups, and a poll reads different groups at different moments.
 - Since nothing moves, a block can be full while it has enough free bytes in separate pieces. A slot's 24 bytes stay in the directory until the server restarts.
 - A poll tries a live group four times, or as often as `Monitor(attempts)` says, before it asks for a retry. It asks for one at once if the server has restarted since the poll began, or rather than take in more than two blocks' worth of records.
