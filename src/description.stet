@@ -1,7 +1,8 @@
 // What a group says about itself: its name, and each field's name, kind and unit.
 //
 // In the block, that's the group's name, and then for each field a letter for its kind, its name
-// and its unit. Each text is UTF-8 and ends with a zero byte, and more zeros fill the last word.
+// and its unit. Each text is UTF-8 and ends with a zero byte, and more zeros fill the last word. A
+// group that can be cleared has one more letter, just after its name.
 
 // A monitor decodes bytes that it didn't write.
 must not panic
@@ -14,7 +15,18 @@ pub table Kind | letter: u8 {
 }
 
 pub data Field { name: Text, kind: Kind, unit: Text = "" }
-pub data Description { name: Text, fields: List<Field> }
+pub data Description { name: Text, fields: List<Field>, is_clearable: Bool = false }
+
+// It's no kind's letter, so a monitor that doesn't know of clearing won't misread such a group.
+const clearable_letter: u8 = 'z'
+
+// How many fields a group's record has. If it can be cleared, its own are followed by as many
+// hidden ones. Those are their bases: the values that they had when it was last cleared.
+pub fn stored_count(own_count: Size, is_clearable: Bool) -> Int {
+  if is_clearable { 2 * own_count } else { own_count }
+}
+
+pub fn Description.field_count(self) -> Int { stored_count(@fields.size, @is_clearable) }
 
 // Returns the first text that can't be encoded, because a zero byte would end it early.
 pub fn find_unwritable(name: Str, fields: [Field]) -> Str? {
@@ -29,12 +41,13 @@ pub fn find_unwritable(name: Str, fields: [Field]) -> Str? {
   none
 }
 
-pub fn encode(name: Str, fields: [Field]) -> List<u8> {
+pub fn encode(name: Str, fields: [Field], is_clearable: Bool = false) -> List<u8> {
   claim result.size > 0 and result.size % 8 == 0
   claim if is_writable(name, fields) { spells(result, name, fields) }
 
   var bytes = List<u8>()
   put_text(edit bytes, name)
+  if is_clearable { bytes.push(clearable_letter) }
   for done, field in fields {
     invariant bytes == text_bytes(name) + fields_bytes(fields[..done])
 
@@ -47,14 +60,20 @@ pub fn encode(name: Str, fields: [Field]) -> List<u8> {
   bytes
 }
 
-// Returns none if the bytes aren't a description of exactly that many fields.
+// Returns none if the bytes aren't the description of a record with exactly that many fields.
 pub fn decode(bytes: [u8], field_count: Size) -> Description? {
-  claim if result is some(found) { found.fields.size == field_count }
+  claim if result is some(found) {
+    stored_count(found.fields.size, found.is_clearable) == field_count
+  }
+
   claim if result is some(found) { spells(bytes, found.name, found.fields) }
 
   (name, after_name) = try cut_text(bytes)
-  var rest = after_name, fields = List<Field>()
-  for _ in 0..field_count {
+  is_clearable = after_name.first() == clearable_letter
+  if is_clearable and field_count % 2 == 1 { return none }
+
+  var rest = if is_clearable { after_name[1..] } else { after_name }, fields = List<Field>()
+  for _ in 0..if is_clearable { field_count / 2 } else { field_count } {
     invariant bytes == text_bytes(name) + fields_bytes(fields) + rest and is_writable(name, fields)
 
     letter = try rest.first()
@@ -66,7 +85,7 @@ pub fn decode(bytes: [u8], field_count: Size) -> Description? {
   }
 
   if rest.any(byte => byte != 0) { return none }
-  Description { name, fields }
+  Description { name, fields, is_clearable }
 }
 
 fn put_text(edit bytes: List<u8>, text: Str) {

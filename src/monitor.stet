@@ -55,7 +55,7 @@ type Known {
   // two owners of a slot.
   words: List<u64>,
   read_at: MonotonicTime? = none,
-} where words.size == record.field_count, description.fields.size == record.field_count
+} where words.size == record.field_count, description.field_count() == record.field_count
 
 // Whether all that's remembered of a group is true of that very group.
 spec fn Known.is_right(self, view: View) -> Bool {

@@ -223,8 +223,9 @@ fn next_run(memory: any Memory, started: Moment) -> u64 {
 }
 
 // Publishes a new group, whose values all start at zero. If it doesn't fit, kept groups are dropped
-// until it does.
-pub fn Publisher.declare(edit self, name: Str, fields: [Field]) -> Group fails Refusal {
+// until it does. A group that can be cleared takes more room.
+pub fn Publisher.declare(edit self, name: Str, fields: [Field], is_clearable: Bool = false) -> Group
+    fails Refusal {
   spec before = (old @memory).now()
 
   claim if succeeds { @is_live(result.owner()) }
@@ -249,8 +250,9 @@ pub fn Publisher.declare(edit self, name: Str, fields: [Field]) -> Group fails R
     if cells.put(field.name, (field.kind, index)) is not none { fail :duplicate_field(field.name) }
   }
 
-  encoded = description.encode(name, fields)
-  size = layout.description_at(fields.size) + encoded.size
+  encoded = description.encode(name, fields, is_clearable)
+  field_count = description.stored_count(fields.size, is_clearable)
+  size = layout.description_at(field_count) + encoded.size
   record = @find_room(size)
   prove record % word_size == 0  // So each store to the record is aligned.
   spec earlier_slots = @slots
@@ -258,7 +260,7 @@ pub fn Publisher.declare(edit self, name: Str, fields: [Field]) -> Group fails R
   slot = @vacant_slots.pop() else @slots.size
   job: ProofOnly<Job> = proof_only(Job { before: @memory.now(), slot, start: record, size })
   proof if M.is_watched { start_job(job, @run, @slots, @space.end) }
-  write_record(edit @memory, record, size, fields.size, encoded, job)
+  write_record(edit @memory, record, size, field_count, encoded, job)
 
   slot_at = layout.slot_at(slot)
   generation = if needs_new_slot { 1 } else { next_generation(@slots[slot].state) }
@@ -276,7 +278,7 @@ pub fn Publisher.declare(edit self, name: Str, fields: [Field]) -> Group fails R
   }
 
   fingerprint = xxh.xxh64(encoded)
-  entry = Slot { state: generation, fingerprint, record, size, field_count: fields.size }
+  entry = Slot { state: generation, fingerprint, record, size, field_count }
   if needs_new_slot { @slots.push(entry) } else { @slots[slot] = entry }
   @names.add(name)
   proof if M.is_watched {

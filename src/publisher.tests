@@ -272,3 +272,13 @@ test "a kept group is dropped for its slot, if there's only room for the record"
   _ = stats.declare("b", [])
   expect slot_states(stats) == ["live"]
 }
+
+test "the layout of a group that can be cleared, worked by hand" {
+  var stats = new_publisher(128), short = new_publisher(127)
+  expect short.declare("web", [hits], is_clearable: true) fails :full
+  group = stats.declare("web", [hits], is_clearable: true)
+  stats.apply(group.counter("hits").add(7))
+  header = concat(["statblk1", words([128, 1000, 1])])
+  record = concat([words([72, 2, 2, 7, 7, 0, 0]), "web\0zchits\0\0\0\0\0\0"])
+  expect stats.memory.bytes == concat([header, words([1, 56, 72]), record])
+}

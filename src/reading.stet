@@ -1,5 +1,5 @@
 // What a monitor is given for a group: its values, and how they've changed since it last read them.
-import ./description { Description, Field, Kind }
+import ./description { Description, Field, Kind, stored_count }
 import ./layout { GroupId }
 import ./view { View }
 
@@ -20,6 +20,9 @@ pub type Reading {
   pub readonly id: GroupId,
   pub readonly name: Str,
   pub readonly fields: [Field],
+  is_clearable: Bool,
+
+  // A word for each field, and then each field's base if the group can be cleared.
   words: [u64],
   earlier_words: [u64],
 
@@ -32,7 +35,7 @@ pub type Reading {
   // For proofs, where the monitor was before and after it loaded the values.
   start: ProofOnly<View>,
   end: ProofOnly<View>,
-} where words.size == fields.size, earlier_words.size == fields.size
+} where words.size == stored_count(fields.size, is_clearable), earlier_words.size == words.size
   // The name and fields are this group's, and not those of its slot's or its room's other owners.
   claim if @end.is_sound() { @end.history.has_declared(@id, @name, @fields) }
   // The group had all of these values at one moment while they were being loaded.
@@ -54,7 +57,7 @@ internal fn Reading.new(
   start: ProofOnly<View>,
   end: ProofOnly<View>,
 ) -> Reading {
-  require words.size == description.fields.size, earlier_words.size == words.size
+  require words.size == description.field_count(), earlier_words.size == words.size
   proved require if end.is_sound() {
     end.history.has_declared(id, description.name, description.fields)
       and end.history.has_shown(id, words, start.time, end.time)
@@ -66,6 +69,7 @@ internal fn Reading.new(
     id,
     name: description.name,
     fields: description.fields,
+    is_clearable: description.is_clearable,
     words,
     earlier_words,
     elapsed,
