@@ -397,8 +397,13 @@ inline fn Monitor.deliver<E>(
 
   proof if is_final and @view.is_sound() { reader.kept_values_are_last(id, words, start, @view) }
   elapsed = known.read_at.map(earlier => now - earlier)
+  is_keeping = @ledger is not none
   visit(
-    :reading(Reading(id, known.description, words, known.words, elapsed, is_final, start, @view))
+    :reading(
+      Reading(
+        id, known.description, words, known.words, elapsed, is_final, is_keeping, start, @view,
+      )
+    )
   )
   known.words.copy_from(words)
   known.read_at = now

@@ -1,8 +1,8 @@
-// The server's side, which declares, updates and retires groups.
+// The server's side, which declares, updates, clears and retires groups.
 //
 // A monitor may read between any two stores, and the server may stop there for good. So the order
 // of the stores in this module matters.
-part updates, shown
+part updates, clearing, shown
 
 import xxh
 import ./description { Field, Kind }
@@ -22,6 +22,7 @@ pub type Refusal =
   | retired  // Or the handle is another publisher's.
   | mixed_groups
   | gauge_overflow
+  | not_clearable
 
 Refusal is Shown {
   fn text(self) -> Text {
@@ -34,6 +35,7 @@ Refusal is Shown {
       :retired => "the group has been retired, or is another publisher's"
       :mixed_groups => "an update has changes to more than one group"
       :gauge_overflow => "a gauge would go outside the range of 64 bits"
+      :not_clearable => "the group wasn't declared as one that can be cleared"
     }
   }
 }
@@ -169,7 +171,7 @@ data Slot { state: u64, fingerprint: u64, record: Size, field_count: Size, size:
   where record % word_size == 0, size % word_size == 0, layout.description_at(field_count) < size
 
 // Which group a handle is for. An id isn't enough, since two publishers that start at the same time
-// give out the same ids. The fingerprint is a hash of the group's name and fields.
+// give out the same ids. The fingerprint is a hash of the group's description.
 type Owner { id: GroupId, fingerprint: u64, record: Size }
   claim is_occupied(@id.generation) and @id.generation < layout.kept_mark
 
@@ -177,6 +179,7 @@ type Owner { id: GroupId, fingerprint: u64, record: Size }
 pub type Group {
   pub readonly id: GroupId,
   pub readonly name: Text,
+  is_clearable: Bool,
   fingerprint: u64,
   record: Size,
   cells: Map<Text, (Kind, Size)>,  // Each field's kind and position, by its name.
@@ -286,7 +289,8 @@ pub fn Publisher.declare(edit self, name: Str, fields: [Field], is_clearable: Bo
     protocol.shows_same_adds_up(before, job.before, @memory.now(), slot)
   }
 
-  Group { id: GroupId { run: @run, slot, generation }, name, fingerprint, record, cells }
+  id = GroupId { run: @run, slot, generation }
+  Group { id, name, is_clearable, fingerprint, record, cells }
 }
 
 fn next_generation(state: u64) -> layout.Generation { layout.generation_in(state) + 1 }

@@ -174,6 +174,7 @@ test "two publishers that start at the same time refuse each other's handles" {
   expect second.apply_all([stray]) fails :retired
   expect second.apply_all([ours.gauge("open").add(1), stray]) fails :mixed_groups
   expect second.retire(theirs) fails :retired
+  expect second.clear(theirs) fails :retired
   expect second.memory.bytes == before
 }
 
@@ -190,6 +191,7 @@ test "another publisher's handle is refused if its slot or its record is beyond 
 test "a refusal says what was wrong" {
   expect "{Refusal.name_in_use("web")}" == "there's already a group named web"
   expect "{Refusal.no_such_field(:gauge, "hits")}" == "the group has no gauge named hits"
+  expect "{Refusal.not_clearable}" == "the group wasn't declared as one that can be cleared"
 }
 
 fn keeping_publisher(size: Size, keep: Size) -> Publisher<Block> {
@@ -281,4 +283,7 @@ test "the layout of a group that can be cleared, worked by hand" {
   header = concat(["statblk1", words([128, 1000, 1])])
   record = concat([words([72, 2, 2, 7, 7, 0, 0]), "web\0zchits\0\0\0\0\0\0"])
   expect stats.memory.bytes == concat([header, words([1, 56, 72]), record])
+  stats.clear(group)
+  stats.apply(group.counter("hits").add(2))
+  expect stats.memory.bytes[56..112] == words([72, 2, 6, 9, 9, 7, 7])
 }

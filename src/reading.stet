@@ -32,6 +32,9 @@ pub type Reading {
   // Whether the group has been retired, so that these are its last values.
   pub readonly is_final: Bool,
 
+  // Whether the run keeps retired groups, so that its counters can be billed from.
+  is_keeping: Bool,
+
   // For proofs, where the monitor was before and after it loaded the values.
   start: ProofOnly<View>,
   end: ProofOnly<View>,
@@ -54,6 +57,7 @@ internal fn Reading.new(
   earlier_words: [u64],
   elapsed: Duration?,
   is_final: Bool,
+  is_keeping: Bool,
   start: ProofOnly<View>,
   end: ProofOnly<View>,
 ) -> Reading {
@@ -74,6 +78,7 @@ internal fn Reading.new(
     earlier_words,
     elapsed,
     is_final,
+    is_keeping,
     start,
     end,
   }
@@ -82,14 +87,29 @@ internal fn Reading.new(
 // Returns the position of the field that has this name.
 pub fn Reading.find(self, name: Str) -> Int? { @fields.find_where(field => field.name == name) }
 
+// Returns a gauge's level, or what has been added to a counter since it was last cleared.
+//
+// But in a run that keeps retired groups, a counter's first value and its differences have to add
+// up to all that it counted. So there, a monitor's first reading of a group leaves out no cleared
+// count.
 pub fn Reading.value(self, field: Size) -> Number {
   require field < @fields.size
 
-  value_of(@fields[field].kind, @words[field])
+  if @is_keeping and @elapsed is none { return value_of(@fields[field].kind, @words[field]) }
+  @since_cleared(field)
+}
+
+// The same as `value`, but with no exception for a first reading.
+pub fn Reading.since_cleared(self, field: Size) -> Number {
+  require field < @fields.size
+
+  base = if @is_clearable { @words[@fields.size + field] } else { 0 }
+  value_since(@fields[field].kind, base, @words[field])
 }
 
 // Returns how much a value has changed since this monitor last read this group. It's none the first
-// time, since the monitor can't tell over how long the value built up.
+// time, since the monitor can't tell over how long the value built up. For a counter, it's all that
+// was added in between, even if some of that has been cleared.
 pub fn Reading.difference(self, field: Size) -> Number? {
   require field < @fields.size
 
@@ -103,6 +123,11 @@ fn value_of(kind: Kind, word: u64) -> Number {
     :gauge => :whole(Int.wrap(word))
     :float => :real(F64.from_bits(word))
   }
+}
+
+// Only a counter can be cleared.
+fn value_since(kind: Kind, base: u64, word: u64) -> Number {
+  value_of(kind, if kind is :counter { word -% base } else { word })
 }
 
 fn difference_of(kind: Kind, earlier: u64, later: u64) -> Number {
