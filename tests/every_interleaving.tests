@@ -226,3 +226,29 @@ test "a name has a new owner during each of two polls" {
 
   observer.poll_stopped(server, Replay(server.stats.memory))
 }
+
+type ClearingStep = clear | update_one | update_all | retire | declare_again
+
+// The group has two counters, so that a reading could show one of them cleared and not the other.
+fn take_clearing_step(edit server: Server, step: ClearingStep) {
+  newest = server.ever_declared() - 1
+  match step {
+    :clear => server.clear(newest)
+    :update_one => server.update(newest, [0])
+    :update_all => server.update(newest, [0, 1, 2])
+    :retire => server.retire(newest)
+    :declare_again => server.declare("a", 3, is_clearable: true)
+  }
+}
+
+test "any three steps of a server that clears a group" {
+  steps = [each(ClearingStep.all), each(ClearingStep.all), each(ClearingStep.all)]
+  var server = Server(512, keep: each(0, 1)), observer = Observer(1)
+  for step in [ClearingStep.declare_again, :update_all] { take_clearing_step(edit server, step) }
+  if each(true, false) { observer.poll_stopped(server, Replay(server.stats.memory)) }
+  already_over = each(0..3)
+  for step in steps[..already_over] { take_clearing_step(edit server, step) }
+  start = Replay(server.stats.memory)
+  for step in steps[already_over..] { take_clearing_step(edit server, step) }
+  _ = explore(server, start, observer)
+}

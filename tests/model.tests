@@ -3,8 +3,8 @@
 import statblock { Change, Field, Group, GroupId, Monitor, Publisher, Reading, Recording, Replay }
 
 // Some values, and the times between which a monitor may see them, which includes both of the calls
-// that began and ended them.
-data State { values: List<Int>, after: Size, before: Size? = none }
+// that began and ended them. The totals are what the values would be if nothing had been cleared.
+data State { values: List<Int>, totals: List<Int>, after: Size, before: Size? = none }
 
 // When a call began and ended.
 data Call { start: Size, end: Size }
@@ -19,6 +19,7 @@ type Life {
   run: Size,
   group: Group,
   fields: List<Field>,
+  is_clearable: Bool,
   states: List<State>,
   declared: Size,
   ending: Size? = none,
@@ -52,7 +53,7 @@ pub fn Server.live(self) -> List<Int> {
 }
 
 // Counters and gauges alternate, and their units differ from one group to the next.
-pub fn Server.declare(edit self, name: Str, field_count: Size) {
+pub fn Server.declare(edit self, name: Str, field_count: Size, is_clearable: Bool = false) {
   fields = List.filled_by(field_count, i => Field {
     name: "{i}",
     kind: if i % 2 == 0 { :counter } else { :gauge },
@@ -62,9 +63,14 @@ pub fn Server.declare(edit self, name: Str, field_count: Size) {
   start = @now()
   is_taken = @live().any(i => @lives[i].group.name == name)
   text_size = name.size + 1 + fields.sum(field => 3 + field.name.size + field.unit.size)
-  size = 24 + 16 * field_count + text_size.round_up(8)
+  size = if is_clearable {
+    24 + 32 * field_count + (text_size + 1).round_up(8)
+  } else {
+    24 + 16 * field_count + text_size.round_up(8)
+  }
+
   drops = List.filled_by(@kept.size + 1, n => n).first_where(n => @fits(size, @live() + @kept[n..]))
-  group = @stats.declare(name, fields) catch refusal {
+  group = @stats.declare(name, fields, is_clearable) catch refusal {
     expect refusal == if is_taken { :name_in_use(name) } else { :full }
     expect is_taken or drops is none
     expect @now() == start
@@ -73,11 +79,13 @@ pub fn Server.declare(edit self, name: Str, field_count: Size) {
 
   expect not is_taken and @lives.all(life => life.group.id != group.id)
   @drop(drops else panic("{name} shouldn't have fitted"), start)
-  state = State { values: List.filled(field_count, 0), after: start }
+  zeros = List.filled(field_count, 0)
+  state = State { values: zeros, totals: zeros, after: start }
   @lives.push(Life {
     run: @run(),
     group,
     fields,
+    is_clearable,
     states: [state],
     declared: @now(),
     room: @room_of(group),
@@ -138,9 +146,11 @@ pub fn Server.restart(edit self, keep: Size) {
 // Every other time, a gauge is set to its new level instead.
 pub fn Server.update(edit self, which: Size, fields: [Int]) {
   start = @now()
-  var values = copy @latest(which).values, changes = List<Change>()
+  var values = copy @latest(which).values, totals = copy @latest(which).totals
+  var changes = List<Change>()
   for field in fields.filter(field => field < values.size) {
     values[field] += @next_amount
+    totals[field] += @next_amount
     changes.push(
       if field % 2 == 1 and @next_amount % 2 == 1 {
         @lives[which].group.gauge("{field}").set(values[field])
@@ -161,9 +171,29 @@ pub fn Server.update(edit self, which: Size, fields: [Int]) {
   }
 
   if changes is [only] { @stats.apply(only) } else { @stats.apply_all(changes) }
+  @change_to(which, State { values, totals, after: start })
+}
+
+pub fn Server.clear(edit self, which: Size) {
+  start = @now()
+  is_live = @lives[which].ending is none
+  @stats.clear(@lives[which].group) catch refusal {
+    expect not (is_live and @lives[which].is_clearable)
+    expect refusal == if is_live { :not_clearable } else { :retired }
+    expect @now() == start
+    return
+  }
+
+  expect is_live and @lives[which].is_clearable
+  var values = copy @latest(which).values
+  for counter in 0..values.size by 2 { values[counter] = 0 }
+  @change_to(which, State { values, totals: @latest(which).totals, after: start })
+}
+
+fn Server.change_to(edit self, which: Size, state: State) {
   @latest(which).before = @now()
-  @lives[which].states.push(State { values, after: start })
-  @expect_others_untouched(which, start)
+  @lives[which].states.push(state)
+  @expect_others_untouched(which, state.after)
 }
 
 // An update that's refused after it has begun, none of which may ever be seen.
@@ -211,7 +241,8 @@ fn Server.life_of(self, id: GroupId) -> read Life {
   @lives.first_where(life => life.group.id == id) else panic("{id} was never declared")
 }
 
-data Seen { name: Text, values: List<Int>, at: MonotonicTime }
+// A group's last reading, as the states that it could be of. Clearing can make two look alike.
+data Seen { name: Text, states: List<State>, at: MonotonicTime }
 
 pub type Observer {
   monitor: Monitor,
@@ -227,7 +258,7 @@ pub fn Observer.new(attempts: Int) -> Observer {
 
 // Polls once, starting at some time. `load` returns a word, and the time at which it was loaded.
 pub fn Observer.poll(edit self, server: Server, start: Size, load: fn(Int) -> (u64, Size)) {
-  var end = start, readings = List<(GroupId, List<Int>)>()
+  var end = start, readings = List<(GroupId, List<State>)>()
   var retried = List<Size>(), told = List<Told>(), idle_loads = 0
   size = server.stats.memory.block.bytes.size
   @clock += 1s
@@ -246,9 +277,9 @@ pub fn Observer.poll(edit self, server: Server, start: Size, load: fn(Int) -> (u
     @clock,
     event => match event {
       :reading(reading) => {
-        values = note_reading(edit @seen, server, reading, @clock)
-        if not reading.is_final { readings.push((reading.id, values)) }
-        told.push(if reading.is_final { :final(reading.id, values) } else { :live(reading.id) })
+        states = note_reading(edit @seen, server, reading, @clock)
+        if not reading.is_final { readings.push((reading.id, states)) }
+        told.push(if reading.is_final { :final(reading.id, states) } else { :live(reading.id) })
       }
       :retired(id, name) => {
         expect @seen.swap_remove(id)?.name == name
@@ -265,10 +296,8 @@ pub fn Observer.poll(edit self, server: Server, start: Size, load: fn(Int) -> (u
   @ends.check_count(server, start, end)
 
   // Each reading is of one completed update, which was the latest at some time during the poll.
-  for (id, values) in readings {
-    expect server.life_of(id).states.any(state => {
-      state.values == values and state.after < end and not state.is_over_by(start)
-    })
+  for (_, states) in readings {
+    expect states.any(state => state.after < end and not state.is_over_by(start))
   }
 
   // Nothing is left out, and nothing is called retired too early or too late.
@@ -289,7 +318,7 @@ pub fn Observer.poll(edit self, server: Server, start: Size, load: fn(Int) -> (u
   @retries += retried.size
 }
 
-type Told = live(GroupId) | final(GroupId, List<Int>) | retired(GroupId) | missed(Int) | restarted
+type Told = live(GroupId) | final(GroupId, List<State>) | retired(GroupId) | missed(Int) | restarted
 
 // What a monitor has been told of the ends of groups, and of runs that kept them.
 type Ends {
@@ -304,10 +333,10 @@ fn Ends.check_events(edit self, server: Server, told: [Told], start: Size, end: 
   for n, event in told {
     match event {
       :live(id) => @expect_readable(server, id)
-      :final(id, values) => {
+      :final(id, states) => {
         @expect_readable(server, id)
         life = server.life_of(id)
-        expect has_begun(life.kept_by, end) and values == life.states.last()?.values
+        expect has_begun(life.kept_by, end) and states.last() == life.states.last()
         expect not has_ended(life.dropped_by, start)
         expect not has_ended(server.runs[life.run].ended_by, start)
         expect told.get(n + 1) == :retired(id)
@@ -363,13 +392,13 @@ fn Ends.check_count(edit self, server: Server, start: Size, end: Size) {
 
 fn State.is_over_by(self, time: Size) -> Bool { @before is some(before) and before <= time }
 
-// Checks a reading's labels and differences, and returns its values.
+// Checks a reading's labels, and returns the states that have its values and its differences.
 fn note_reading(
   edit seen: Map<GroupId, Seen>,
   server: Server,
   reading: Reading,
   now: MonotonicTime,
-) -> List<Int> {
+) -> List<State> {
   life = server.life_of(reading.id)
   expect reading.name == life.group.name and reading.fields == life.fields
 
@@ -381,19 +410,34 @@ fn note_reading(
 
   expect reading.elapsed == seen.get(reading.id).map(earlier => now - earlier.at)
 
-  var values = List<Int>()
-  for field in 0..life.fields.size {
-    :whole(value) = reading.value(field) else panic("the model has no floats")
-    values.push(Int(value))
-    if seen.get(reading.id) is some(earlier) {
-      expect reading.difference(field) == :whole(value - earlier.values[field])
-    } else {
-      expect reading.difference(field) is none
+  // A keeping run's first values are what a bill starts from.
+  starts_bill = server.runs[life.run].keep > 0 and not seen.has(reading.id)
+  states = life.states.filter(state => {
+    shows(reading, state, starts_bill) and has_differences(reading, state, seen.get(reading.id))
+  })
+
+  expect not states.is_empty()
+  seen[reading.id] = Seen { name: reading.name, states, at: now }
+  states
+}
+
+fn shows(reading: Reading, state: State, starts_bill: Bool) -> Bool {
+  for field, value in state.values {
+    if reading.since_cleared(field) != :whole(value) { return false }
+    if reading.value(field) != :whole(if starts_bill { state.totals[field] } else { value }) {
+      return false
     }
   }
 
-  seen[reading.id] = Seen { name: reading.name, values, at: now }
-  values
+  true
+}
+
+fn has_differences(reading: Reading, state: State, earlier: read Seen?) -> Bool {
+  fields = List.filled_by(state.totals.size, field => field)
+  last = earlier else return fields.all(field => reading.difference(field) is none)
+  last.states.any(from => fields.all(field => {
+    reading.difference(field) == :whole(state.totals[field] - from.totals[field])
+  }))
 }
 
 // Polls a server that has stopped where the replay is.

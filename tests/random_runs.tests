@@ -10,11 +10,11 @@ fn choose_keep(edit rng: Rng, may_keep: Bool) -> Size {
   if may_keep { [0, 1, 2, 3, 100][rng.below(5)] } else { 0 }
 }
 
-fn take_step(edit server: Server, edit rng: Rng, may_keep: Bool) {
+fn take_step(edit server: Server, edit rng: Rng, may_keep: Bool, may_clear: Bool) {
   live = server.live()
   roll = rng.below(100)
   if roll < 25 or live.is_empty() {
-    server.declare(names[rng.below(names.size)], rng.below(5))
+    server.declare(names[rng.below(names.size)], rng.below(5), may_clear and rng.chance(0.7))
     return
   }
 
@@ -29,16 +29,17 @@ fn take_step(edit server: Server, edit rng: Rng, may_keep: Bool) {
     25..=42 => server.retire(which)
     43..=44 => server.restart(choose_keep(edit rng, may_keep))
     45..=49 => server.overflow(which)
+    50..=64 if may_clear => server.clear(which)
     else => server.update(which, List.filled_by(1 + rng.below(3), _ => rng.below(4)))
   }
 }
 
 // Returns a server that has finished its run, and a replay from the start of that.
 fn random_run(edit rng: Rng, steps: Size) -> (Server, Replay) {
-  may_keep = each(false, true)
+  (may_keep, may_clear) = (each(false, true), each(false, true))
   var server = Server(480, choose_keep(edit rng, may_keep))
   replay = Replay(server.stats.memory)
-  for _ in 0..steps { take_step(edit server, edit rng, may_keep) }
+  for _ in 0..steps { take_step(edit server, edit rng, may_keep, may_clear) }
   (server, replay)
 }
 
