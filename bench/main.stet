@@ -88,7 +88,32 @@ fn run(count: Size, keep: Size) -> u8 {
   })
 
   expected = Totals { live: count, ended: if keep > 0 { count } else { 0 } }
-  if is_counted and poll(edit monitor, stats.memory.bytes) == expected { return 0 }
+  is_accounted = poll(edit monitor, stats.memory.bytes) == expected
+  if is_counted and is_accounted and run_clearing(count, keep, picks) { return 0 }
   Log.line("the monitor's totals are wrong")
   1
+}
+
+// Returns whether the monitor's differences have every request, though each was cleared at once.
+fn run_clearing(count: Size, keep: Size, picks: [u32]) -> Bool {
+  var stats = Publisher.new(Block(4096 + 320 * count), Clock.now(), keep), monitor = Monitor()
+  var groups = List<Group>(), seen = Totals {}
+  for n in 0..count {
+    groups.push(stats.declare("site-{n}.example", site_fields, is_clearable: true))
+  }
+
+  _ = poll(edit monitor, stats.memory.bytes)
+  requests = groups.map(group => group.counter("requests"))
+  timed("to add to a counter and clear its site", picks.size, () => {
+    for pick in picks {
+      stats.apply(requests[pick].add(1))
+      stats.clear(groups[pick])
+    }
+  })
+
+  timed("for each clearable site in a later poll", count, () => {
+    seen = poll(edit monitor, stats.memory.bytes)
+  })
+
+  seen == Totals { live: count, requests: picks.size }
 }

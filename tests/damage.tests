@@ -6,9 +6,9 @@ const fields: List<Field> = [
   Field { name: "load", kind: :float, unit: "%" },
 ]
 
-fn sample_block() -> List<u8> {
+fn sample_block(is_clearable: Bool = false) -> List<u8> {
   var stats = Publisher.new(Block(320), Moment.epoch())
-  for name in ["a", "b"] { _ = stats.declare(name, fields) }
+  for name in ["a", "b"] { _ = stats.declare(name, fields, is_clearable) }
   stats.memory.bytes
 }
 
@@ -57,7 +57,7 @@ test "a name that's damaged into another group's doesn't retire that group" {
 }
 
 test "no single wrong word makes the monitor panic, or hides a group that it's no part of" {
-  good = sample_block()
+  good = sample_block(is_clearable: each(false, true))
   wrong_words = List.filled_by(330, n => u64(n)) + [1 << 55, 1 << 56, 1 << 63, u64.max_value()]
   at = 8 * each(0..40)
   record_of_b = Int(good.load_le64(64))
@@ -73,7 +73,7 @@ test "no single wrong word makes the monitor panic, or hides a group that it's n
 }
 
 test "many wrong bytes and a missing end cause no panic" (edits: List<(u16, u8)>, missing: u8) {
-  var block = sample_block(), monitor = Monitor()
+  var block = sample_block(is_clearable: each(false, true)), monitor = Monitor()
   for (at, byte) in edits {
     block[Int(at) % block.size] = byte
     _ = poll(edit monitor, block) catch _ { continue }
