@@ -43,13 +43,13 @@ pub fn find_unwritable(name: Str, fields: [Field]) -> Str? {
 
 pub fn encode(name: Str, fields: [Field], is_clearable: Bool = false) -> List<u8> {
   claim result.size > 0 and result.size % 8 == 0
-  claim if is_writable(name, fields) { spells(result, name, fields) }
+  claim if is_writable(name, fields) { spells(result, name, fields, is_clearable) }
 
   var bytes = List<u8>()
   put_text(edit bytes, name)
   if is_clearable { bytes.push(clearable_letter) }
   for done, field in fields {
-    invariant bytes == text_bytes(name) + fields_bytes(fields[..done])
+    invariant bytes == heading_bytes(name, is_clearable) + fields_bytes(fields[..done])
 
     bytes.push(field.kind.letter)
     put_text(edit bytes, field.name)
@@ -66,7 +66,7 @@ pub fn decode(bytes: [u8], field_count: Size) -> Description? {
     stored_count(found.fields.size, found.is_clearable) == field_count
   }
 
-  claim if result is some(found) { spells(bytes, found.name, found.fields) }
+  claim if result is some(found) { spells(bytes, found.name, found.fields, found.is_clearable) }
 
   (name, after_name) = try cut_text(bytes)
   is_clearable = after_name.first() == clearable_letter
@@ -74,7 +74,8 @@ pub fn decode(bytes: [u8], field_count: Size) -> Description? {
 
   var rest = if is_clearable { after_name[1..] } else { after_name }, fields = List<Field>()
   for _ in 0..if is_clearable { field_count / 2 } else { field_count } {
-    invariant bytes == text_bytes(name) + fields_bytes(fields) + rest and is_writable(name, fields)
+    invariant bytes == heading_bytes(name, is_clearable) + fields_bytes(fields) + rest
+    invariant is_writable(name, fields)
 
     letter = try rest.first()
     kind = try Kind.all.first_where(kind => kind.letter == letter)
@@ -101,15 +102,20 @@ fn cut_text(bytes: [u8]) -> (Str, [u8])? {
   (try text.utf8(), try rest)
 }
 
-// Whether some bytes start with the description of this name and these fields.
-pub spec fn spells(bytes: [u8], name: [u8], fields: [Field]) -> Bool {
+// Whether some bytes start with this description.
+pub spec fn spells(bytes: [u8], name: [u8], fields: [Field], is_clearable: Bool) -> Bool {
   opaque
 
-  is_writable(name, fields) and (text_bytes(name) + fields_bytes(fields)).is_prefix_of(bytes)
+  is_writable(name, fields)
+    and (heading_bytes(name, is_clearable) + fields_bytes(fields)).is_prefix_of(bytes)
 }
 
 pub spec fn is_writable(name: [u8], fields: [Field]) -> Bool {
   not name.has(0) and every field in fields { not field.name.has(0) and not field.unit.has(0) }
+}
+
+spec fn heading_bytes(name: [u8], is_clearable: Bool) -> [u8] {
+  if is_clearable { text_bytes(name) + ['z'] } else { text_bytes(name) }
 }
 
 spec fn text_bytes(text: [u8]) -> [u8] { text + [0] }
@@ -124,15 +130,28 @@ pub proof fn bytes_spell_one_description(
   bytes: [u8],
   name: [u8],
   fields: [Field],
+  is_clearable: Bool,
   other_name: [u8],
   other_fields: [Field],
+  is_other_clearable: Bool,
 ) {
-  require spells(bytes, name, fields), spells(bytes, other_name, other_fields)
-  require fields.size == other_fields.size
+  require spells(bytes, name, fields, is_clearable),
+    spells(bytes, other_name, other_fields, is_other_clearable)
+  require fields.size * (if is_clearable { 2 } else { 1 })
+    == other_fields.size * (if is_other_clearable { 2 } else { 1 })
   claim name == other_name and fields == other_fields
+  claim is_clearable == is_other_clearable or fields.size == 0
 
   same_text(bytes, name, other_name)
-  same_fields(bytes[name.size + 1..], fields, other_fields)
+  if fields.size > 0 {
+    // No kind has that letter.
+    prove fields_bytes(fields) == field_bytes(fields[0]) + fields_bytes(fields[1..])
+    prove fields_bytes(other_fields)
+      == field_bytes(other_fields[0]) + fields_bytes(other_fields[1..])
+    prove is_clearable == (bytes[name.size + 1] == 'z')
+    prove is_other_clearable == (bytes[name.size + 1] == 'z')
+    same_fields(bytes[heading_bytes(name, is_clearable).size..], fields, other_fields)
+  }
 }
 
 proof fn same_text(bytes: [u8], a: [u8], b: [u8]) {

@@ -64,7 +64,9 @@ spec fn Known.is_right(self, view: View) -> Bool {
   layout.is_occupied(@id.generation)
     and (not view.is_sound() or view.has_reached(@id))
     and @record.belongs_to(view.history, @id)
-    and view.history.has_declared(@id, @description.name, @description.fields)
+    and view.history.has_declared(
+      @id, @description.name, @description.fields, @description.is_clearable,
+    )
     and (@read_at is none or view.history.has_shown(@id, @words, 0, view.time))
 }
 

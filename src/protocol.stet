@@ -112,15 +112,26 @@ pub spec fn Snapshot.holds(self, at: Int, bytes: [u8]) -> Bool {
   every i in 0..bytes.size - 7 by 8 { @word(at + i) == bytes.load_le64(i) }
 }
 
-// Whether a slot's record has this name and these fields.
-pub spec fn Snapshot.describes(self, slot: Int, name: [u8], fields: [Field]) -> Bool {
+// Whether a slot's record has this name and these fields, and their bases if it can be cleared.
+pub spec fn Snapshot.describes(
+  self,
+  slot: Int,
+  name: [u8],
+  fields: [Field],
+  is_clearable: Bool,
+) -> Bool {
   opaque
 
   any bytes: List<u8> {
     @has_description(slot, bytes)
-      and @field_count(slot) == fields.size
-      and spells(bytes, name, fields)
+      and @field_count(slot) == with_bases(fields, is_clearable)
+      and spells(bytes, name, fields, is_clearable)
   }
+}
+
+// To the protocol, a base is a field like any other, and clearing is an update of the bases.
+pub spec fn with_bases(fields: [Field], is_clearable: Bool) -> Int {
+  if is_clearable { 2 * fields.size } else { fields.size }
 }
 
 pub spec fn Snapshot.has_description(self, slot: Int, bytes: [u8]) -> Bool {
@@ -130,12 +141,19 @@ pub spec fn Snapshot.has_description(self, slot: Int, bytes: [u8]) -> Bool {
     and @holds(@description_at(slot), bytes)
 }
 
-pub proof fn bytes_describe(now: Snapshot, slot: Int, bytes: [u8], name: [u8], fields: [Field]) {
+pub proof fn bytes_describe(
+  now: Snapshot,
+  slot: Int,
+  bytes: [u8],
+  name: [u8],
+  fields: [Field],
+  is_clearable: Bool,
+) {
   require now.has_description(slot, bytes),
-    now.field_count(slot) == fields.size,
-    spells(bytes, name, fields)
+    now.field_count(slot) == with_bases(fields, is_clearable),
+    spells(bytes, name, fields, is_clearable)
   require bytes.size <= 1 << 48
-  claim now.describes(slot, name, fields)
+  claim now.describes(slot, name, fields, is_clearable)
 }
 
 pub spec fn Snapshot.after(self, at: Int, word: u64) -> Snapshot {
@@ -257,11 +275,17 @@ pub spec fn History.at(self, time: Int) -> Snapshot {
 }
 
 // Whether a group was in the block with this name and these fields.
-pub spec fn History.has_declared(self, id: GroupId, name: [u8], fields: [Field]) -> Bool {
+pub spec fn History.has_declared(
+  self,
+  id: GroupId,
+  name: [u8],
+  fields: [Field],
+  is_clearable: Bool,
+) -> Bool {
   opaque
 
   any time in 0..@snapshots.size {
-    @at(time).has(id) and @at(time).describes(id.slot, name, fields)
+    @at(time).has(id) and @at(time).describes(id.slot, name, fields, is_clearable)
   }
 }
 
@@ -405,27 +429,34 @@ pub proof fn an_id_is_never_reused(
   later_snapshots_follow(history, time, last, id.slot)
 }
 
-// An id only ever stands for one name and one list of fields.
+// An id only ever stands for one name and one list of fields, which all have bases or don't.
 pub proof fn an_id_has_one_description(
   history: History,
   id: GroupId,
   name: [u8],
   fields: [Field],
+  is_clearable: Bool,
   other_name: [u8],
   other_fields: [Field],
+  is_other_clearable: Bool,
 ) {
   require history.is_lawful(), history.never_wraps()
-  require history.has_declared(id, name, fields), history.has_declared(id, other_name, other_fields)
-  claim name == other_name and fields == other_fields
+  require history.has_declared(id, name, fields, is_clearable),
+    history.has_declared(id, other_name, other_fields, is_other_clearable)
+  claim name == other_name
+    and fields == other_fields
+    and (is_clearable == is_other_clearable or fields.size == 0)
 
   prove every time in 0..history.snapshots.size {
     every other_time in 0..history.snapshots.size {
       (now, other) = (history.at(time), history.at(other_time))
       if now.has(id)
-          and now.describes(id.slot, name, fields)
+          and now.describes(id.slot, name, fields, is_clearable)
           and other.has(id)
-          and other.describes(id.slot, other_name, other_fields) {
-        name == other_name and fields == other_fields
+          and other.describes(id.slot, other_name, other_fields, is_other_clearable) {
+        name == other_name
+          and fields == other_fields
+          and (is_clearable == is_other_clearable or fields.size == 0)
       }
     }
   } by {
@@ -437,8 +468,10 @@ pub proof fn an_id_has_one_description(
         id.slot,
         name,
         fields,
+        is_clearable,
         other_name,
         other_fields,
+        is_other_clearable,
       )
     }
   }
@@ -450,25 +483,34 @@ proof fn same_description(
   slot: Int,
   name: [u8],
   fields: [Field],
+  is_clearable: Bool,
   other_name: [u8],
   other_fields: [Field],
+  is_other_clearable: Bool,
 ) {
   require now.has_same_record(other, slot)
-  claim if now.describes(slot, name, fields) and other.describes(slot, other_name, other_fields) {
-    name == other_name and fields == other_fields
+  claim if now.describes(slot, name, fields, is_clearable)
+      and other.describes(slot, other_name, other_fields, is_other_clearable) {
+    name == other_name
+      and fields == other_fields
+      and (is_clearable == is_other_clearable or fields.size == 0)
   }
 
   prove every a: List<u8>, b: List<u8> {
     if now.has_description(slot, a)
         and other.has_description(slot, b)
-        and spells(a, name, fields)
-        and spells(b, other_name, other_fields)
-        and fields.size == other_fields.size {
-      name == other_name and fields == other_fields
+        and spells(a, name, fields, is_clearable)
+        and spells(b, other_name, other_fields, is_other_clearable)
+        and with_bases(fields, is_clearable) == with_bases(other_fields, is_other_clearable) {
+      name == other_name
+        and fields == other_fields
+        and (is_clearable == is_other_clearable or fields.size == 0)
     }
   } by {
     same_bytes(a, b)
-    description.bytes_spell_one_description(a, name, fields, other_name, other_fields)
+    description.bytes_spell_one_description(
+      a, name, fields, is_clearable, other_name, other_fields, is_other_clearable,
+    )
   }
 }
 

@@ -231,13 +231,18 @@ pub fn Publisher.declare(edit self, name: Str, fields: [Field], is_clearable: Bo
     fails Refusal {
   spec before = (old @memory).now()
 
-  claim if succeeds { @is_live(result.owner()) }
+  claim if succeeds {
+    @is_live(result.owner()) and result.is_clearable == is_clearable
+  }
+
   claim if succeeds and M.is_watched {
     not before.is_live(result.id.slot)
       and @memory.now().has(result.id)
       and @memory.now().is_live(result.id.slot)
-      and @memory.now().describes(result.id.slot, name, fields)
-      and every field in 0..fields.size { @memory.now().value(result.id.slot, field) == 0 }
+      and @memory.now().describes(result.id.slot, name, fields, is_clearable)
+      and every field in 0..protocol.with_bases(fields, is_clearable) {
+        @memory.now().value(result.id.slot, field) == 0
+      }
   }
 
   claim if succeeds and M.is_watched { before.shows_same_except(@memory.now(), result.id.slot) }
@@ -277,7 +282,7 @@ pub fn Publisher.declare(edit self, name: Str, fields: [Field], is_clearable: Bo
   }
 
   proof if M.is_watched {
-    protocol.bytes_describe(@memory.now(), slot, encoded, name, fields)
+    protocol.bytes_describe(@memory.now(), slot, encoded, name, fields, is_clearable)
   }
 
   fingerprint = xxh.xxh64(encoded)

@@ -171,7 +171,7 @@ pub fn read_description<E>(
 
   claim view.follows(old view)
   claim if succeeds and result is some(found) and view.is_within(old view, id) and is_its_record {
-    view.now().describes(id.slot, found.name, found.fields)
+    view.now().describes(id.slot, found.name, found.fields, found.is_clearable)
   }
 
   offset = layout.description_at(record.field_count)
@@ -206,7 +206,14 @@ pub fn read_description<E>(
 
   found = try description.decode(bytes, record.field_count)
   proof if view.is_within(old view, id) and is_its_record {
-    protocol.bytes_describe(view.now(), id.slot, bytes, found.name, found.fields)
+    protocol.bytes_describe(
+      view.now(),
+      id.slot,
+      bytes,
+      found.name,
+      found.fields,
+      found.is_clearable,
+    )
   }
 
   found

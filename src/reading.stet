@@ -40,7 +40,9 @@ pub type Reading {
   end: ProofOnly<View>,
 } where words.size == stored_count(fields.size, is_clearable), earlier_words.size == words.size
   // The name and fields are this group's, and not those of its slot's or its room's other owners.
-  claim if @end.is_sound() { @end.history.has_declared(@id, @name, @fields) }
+  claim if @end.is_sound() {
+    @end.history.has_declared(@id, @name, @fields, @is_clearable)
+  }
   // The group had all of these values at one moment while they were being loaded.
   claim if @end.is_sound() { @end.history.has_shown(@id, @words, @start.time, @end.time) }
   // A difference is from values that the same group had before that.
@@ -63,7 +65,7 @@ internal fn Reading.new(
 ) -> Reading {
   require words.size == description.field_count(), earlier_words.size == words.size
   proved require if end.is_sound() {
-    end.history.has_declared(id, description.name, description.fields)
+    end.history.has_declared(id, description.name, description.fields, description.is_clearable)
       and end.history.has_shown(id, words, start.time, end.time)
       and (elapsed is none or end.history.has_shown(id, earlier_words, 0, start.time))
       and (not is_final or end.history.has_kept(id, words))
