@@ -21,7 +21,9 @@ pub fn poll_any_block(edit monitor: Monitor, size: Size, now: MonotonicTime) -> 
 
   var last: List<Number?> = []
   monitor.poll_live(size, at => AnyBlock.load(at), now, event => if event is :reading(group) {
-    for field in 0..group.fields.size { last = [group.value(field), group.difference(field)] }
+    for field in 0..group.fields.size {
+      last = [group.value(field), group.since_cleared(field), group.difference(field)]
+    }
   })
 
   last
@@ -42,15 +44,21 @@ AnyMemory is Memory {
 }
 
 // A call of a publisher. Its handles may be live, retired or another publisher's.
-pub type Call = declare(Text, List<Field>) | retire(Group) | apply(Change) | apply_all(List<Change>)
+pub type Call =
+  | declare(Text, List<Field>, Bool)
+  | retire(Group)
+  | apply(Change)
+  | apply_all(List<Change>)
+  | clear(Group)
 
 fn make_call<M: Memory + Owned>(edit stats: Publisher<M>, call: Call) {
   _ = {
     match call {
-      :declare(name, fields) => _ = stats.declare(name, fields)
+      :declare(name, fields, is_clearable) => _ = stats.declare(name, fields, is_clearable)
       :retire(group) => stats.retire(group)
       :apply(change) => stats.apply(change)
       :apply_all(changes) => stats.apply_all(changes)
+      :clear(group) => stats.clear(group)
     }
   } catch _ {}
 }
@@ -82,9 +90,15 @@ pub fn publish_to_a_block(
 }
 
 // This can't be claimed of the methods themselves, since another kind of memory may allocate.
-pub fn update_a_block(edit stats: Publisher<Block>, single: Change, several: [Change]) {
+pub fn update_a_block(
+  edit stats: Publisher<Block>,
+  single: Change,
+  several: [Change],
+  group: Group,
+) {
   claim never allocates
 
   stats.apply(single)
   stats.apply_all(several)
+  stats.clear(group)
 }

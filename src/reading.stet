@@ -153,3 +153,32 @@ pub proof fn gauge_difference_is_exact(from: Int, to: Int) {
   claim value_of(:gauge, u64.wrap(to)) is :whole(n) and n == to
   claim difference_of(:gauge, u64.wrap(from), u64.wrap(to)) is :whole(n) and n == to - from
 }
+
+// After a clearing, a counter is what has been added to it since, even if its total wraps.
+pub proof fn cleared_counter_is_exact(reading: Reading, field: Size, added: u64) {
+  require reading.is_clearable, field < reading.fields.size, reading.fields[field].kind is :counter
+  require reading.words[field] == reading.words[reading.fields.size + field] +% added
+  claim reading.since_cleared(field) is :whole(n) and n == added
+  claim if reading.elapsed is not none or not reading.is_keeping {
+    reading.value(field) is :whole(n) and n == added
+  }
+}
+
+// Whatever its base is, a gauge or a float gauge is at the level that it was given.
+pub proof fn clearing_changes_no_gauge(reading: Reading, field: Size) {
+  require field < reading.fields.size, reading.fields[field].kind is not :counter
+
+  spec level = value_of(reading.fields[field].kind, reading.words[field])
+  claim identical(reading.value(field), level) and identical(reading.since_cleared(field), level)
+}
+
+// No clearing takes anything off a bill. In a keeping run, what a reading is billed for brings the
+// bill up to the counter's total, whatever its base is.
+pub proof fn clearing_changes_no_bill(reading: Reading, field: Size) {
+  require reading.is_keeping, field < reading.fields.size, reading.fields[field].kind is :counter
+
+  spec billed = if reading.elapsed is none { 0 } else { reading.earlier_words[field] }
+  claim (reading.difference(field) else reading.value(field)) is :whole(n)
+    and 0 <= n < 1 << 64
+    and (billed + n) % (1 << 64) == reading.words[field]
+}
