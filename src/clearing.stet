@@ -54,7 +54,7 @@ fn write_bases<M: Memory>(edit memory: M, record: Size, own_count: Size, job: Pr
       and has_cleared(job.before, memory.now(), job.slot)
   }
 
-  // Monitors read the backups while the sequence number is odd.
+  // Monitors read the backups while the sequence number is odd, so they see none of these stores.
   advance_sequence(edit memory, record, 1)
   for field in 0..own_count {
     invariant if M.is_watched { is_writing_bases(job, memory.now(), layout.value_at, field) }
@@ -67,6 +67,7 @@ fn write_bases<M: Memory>(edit memory: M, record: Size, own_count: Size, job: Pr
     memory.store(record + layout.cell_at(own_count + field) + layout.value_at, total)
   }
 
+  // This store shows every new base at once, and leaves the backups free to catch up.
   advance_sequence(edit memory, record, 1)
   for field in 0..own_count {
     invariant if M.is_watched { is_writing_bases(job, memory.now(), layout.backup_at, field) }

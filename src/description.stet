@@ -72,10 +72,10 @@ pub fn decode(bytes: [u8], field_count: Size) -> Description? {
   is_clearable = after_name.first() == clearable_letter
   if is_clearable and field_count % 2 == 1 { return none }
 
+  own_count = if is_clearable { field_count / 2 } else { field_count }
   var rest = if is_clearable { after_name[1..] } else { after_name }, fields = List<Field>()
-  for _ in 0..if is_clearable { field_count / 2 } else { field_count } {
+  for _ in 0..own_count {
     invariant bytes == heading_bytes(name, is_clearable) + fields_bytes(fields) + rest
-    invariant is_writable(name, fields)
 
     letter = try rest.first()
     kind = try Kind.all.first_where(kind => kind.letter == letter)
@@ -144,12 +144,11 @@ pub proof fn bytes_spell_one_description(
 
   same_text(bytes, name, other_name)
   if fields.size > 0 {
-    // No kind has that letter.
+    // No kind has the letter z, so the byte after the name says whether the group can be cleared.
     prove fields_bytes(fields) == field_bytes(fields[0]) + fields_bytes(fields[1..])
     prove fields_bytes(other_fields)
       == field_bytes(other_fields[0]) + fields_bytes(other_fields[1..])
     prove is_clearable == (bytes[name.size + 1] == 'z')
-    prove is_other_clearable == (bytes[name.size + 1] == 'z')
     same_fields(bytes[heading_bytes(name, is_clearable).size..], fields, other_fields)
   }
 }
