@@ -27,6 +27,8 @@ This is enough to write a monitor in another language. Offsets and sizes are in 
 
 The description is the group's name, and then each field's kind, name and unit. A text is UTF-8 and ends with a zero byte. A kind is one letter: `c` for an unsigned counter, `g` for a signed gauge, or `f` for an IEEE 754 double. Zeros fill the last word.
 
+A group that can be cleared has the letter `z` between its name's zero byte and its first field. Its n is twice the number of fields that it describes. The others are hidden: field n/2 + i is the base of field i, which is the value that field i had when the group was last cleared, or zero if it never was.
+
 ## Reading
 Use atomic acquire loads, in this order. Until the last step has passed, anything may be garbage, so check each offset before you follow it.
 
@@ -45,6 +47,13 @@ It has the same layout and sizes as any other, and a kept group takes the same s
 - Half of a slot's generation, rounded down, is how many groups have been dropped from it in this run. Those that you gave no final reading were missed. Check the run after you load the state, and load it again if a kept group couldn't be read.
 - The run is over once its number has changed or its `k` has gone.
 
+## Reading a group that can be cleared
+Load all n values together, as for any group. Clearing never changes a counter's own value, which is its total since it was declared.
+
+- Show a counter as its total minus its base, modulo 2^64. Ignore the base of a gauge or a float gauge.
+- Take differences between totals, so that they include what was cleared.
+- In a keeping run, start a bill from the first total that you read.
+
 ## Writing
 The server uses atomic release stores, and may stop after any of them.
 
@@ -54,6 +63,7 @@ The server uses atomic release stores, and may stop after any of them.
 | Declare | Any drops that it needs, the record, the slot's start and size, an odd generation, and for a new slot the number of slots |
 | Change one value | The value, the sequence number plus 2, the backup |
 | Change several | An odd sequence number, the values, an even sequence number, the backups |
+| Clear | The same as changing several, for every base |
 | Retire | An even generation |
 | Retire, in a keeping run | A drop if one too many would be kept, and then the same generation with the top bit set |
 | Drop a kept group | An even generation, with the top bit clear |

@@ -46,7 +46,7 @@
 ## Limits that the owner has chosen
 - **The package shares no memory itself.** It reaches no file or mapping, and writes and reads the block a word at a time through memory that its caller supplies.
 - **A block has one writer.** The spec's "writers" are the parts of one server, which take turns at one publisher. Threads need a lock around it, or a block each.
-- **There's no random run number,** so two blocks with the same start time can't be told apart. Short of damage, that's the one known way to break rule 1. A monitor that goes from one to the other shows the second's values under the first's names, with a false difference. That takes one monitor on two blocks, or a restart on a new block with a clock that's stuck or reset. Each publisher also takes the other's handles to a twin group, with the same name, fields, id and place, so the value goes to the right name in the wrong block. Two publishers that are made one after the other with `Clock.now()` usually get the same time.
+- **There's no random run number,** so two blocks with the same start time can't be told apart. Short of damage, that's the one known way to break rule 1. A monitor that goes from one to the other shows the second's values under the first's names, with a false difference. That takes one monitor on two blocks, or a restart on a new block with a clock that's stuck or reset. Each publisher also takes the other's handles to a twin group, with the same name, fields, id and place, so the value or the clearing goes to the right name in the wrong block. Two publishers that are made one after the other with `Clock.now()` usually get the same time.
 - **No room is reserved for the directory,** and it can't grow past a live record. So a block that has once filled can hold no more groups than it did then, until the records next to the directory are freed. A 64 KiB block that filled with 9 large groups and 48 small ones took only 10 more small ones after the large ones left, where a fresh block takes 818.
 - **A busy group has no guarantee of being read.** It gets a retry for as long as its updates come faster than a monitor can load all of its values. Smaller groups or more attempts help.
 - **The caller chooses the block's size,** and names and groups are limited only by the room in it.

@@ -50,20 +50,22 @@ demo/main.stet goes further, with a simulated monitor that reads during updates,
 | Call | What it does |
 |-|-|
 | `Publisher.new(memory, started, keep = 0)` | Starts an empty block. Pass the current time, which tells this run from earlier ones, and how many retired groups to keep. |
-| `declare(name, fields)` | Publishes a group of values that are read together. It fails with `:full` if there's no room, even with every kept group dropped. |
+| `declare(name, fields, is_clearable = false)` | Publishes a group of values that are read together. It fails with `:full` if there's no room, even with every kept group dropped. |
 | `group.counter(name)`, `gauge`, `float` | Returns a handle that has cached a value's offset. |
 | `counter.add(n)`, `gauge.add(n)`, `gauge.set(n)`, `float.set(x)` | Describes a change, for one of the next two calls. |
 | `apply(change)` | Makes one change. |
 | `apply_all(changes)` | Makes changes to one group, of which a monitor sees all or none. |
+| `clear(group)` | Starts a clearable group's counters again from zero, as one update. |
 | `retire(group)` | Frees a group's name, and its slot and room unless it's kept. Its handles then fail with `:retired`. |
 | `monitor.poll(bytes, now, visit)` | Reads a block that isn't changing. |
 | `monitor.poll_live(size, load, now, visit)` | Reads a block that may be changing, a word at a time. |
 | `reading.value(i)`, `difference(i)`, `elapsed` | A field's value, and its change and the time since the group's last reading. `find(name)` gives `i`. |
+| `reading.since_cleared(i)` | The same as `value(i)`, but for the one exception under Clearing. |
 | `reading.is_final` | Whether the group has been retired, so that these are its last values. |
 
 **Give each block its own monitor, and its own start time.** The time is all that tells two blocks apart, and two calls of `Clock.now()` in a row often give the same one. If two blocks share it, a monitor that's moved from one to the other can show a site's values under another's name, and each publisher takes the other's handles to a group that's the very same in both. Any other publisher's handle fails with `:retired`. A restart on the same bytes is safe, whatever the clock says.
 
-To size a block, allow 32 bytes for its header, and for each group 56 bytes, 19 for each field, and the bytes of its names and units. Leave some to spare, since the directory can't grow once a block has filled, until the groups next to it are retired.
+To size a block, allow 32 bytes for its header, and for each group 56 bytes, 19 for each field, and the bytes of its names and units. A group that can be cleared takes 57 bytes, and 35 for each field, in place of 56 and 19. Leave some to spare, since the directory can't grow once a block has filled, until the groups next to it are retired.
 
 ## Final readings
 By default, what a site counts after its last reading is lost when it retires. With `Publisher.new(memory, Clock.now(), keep: 10)`, the last ten retired groups stay in the block, and a poll can also give these events:
@@ -77,6 +79,17 @@ By default, what a site counts after its last reading is lost when it retires. W
 To bill from a counter, add up `difference(i)` for each reading, or `value(i)` where there's none. Tell groups apart by `id`, since the final reading of one that was never seen alive can come after a reading of its name's next owner.
 
 Keep at least as many groups as may retire between two polls of your slowest monitor. A kept group takes just the room that it did while it was live, so size the block as above for the most live groups plus `keep`. In a smaller or a fragmented block, a declaration drops kept groups early, oldest first, and monitors may miss them. A monitor from before this feature refuses a keeping block with `:bad_slot_count`.
+
+## Clearing
+Declare a group with `stats.declare(name, fields, is_clearable: true)`, and `stats.clear(group)` starts its counters again from zero, as often as you like. A monitor sees all of them cleared or none. It's still the same group, so its id, its handles and its gauges stay as they were, and no event tells of the clearing. Any other live group is refused with `:not_clearable`, and a retired one or another publisher's with `:retired`.
+
+Clearing takes nothing off a rate or a bill:
+- **A difference is all that was added,** even if some of that has been cleared. A counter that's read as 5, gains 10, is cleared and gains 3 is next read as 3, up 13.
+- **If the publisher keeps retired groups, a monitor's first `value(i)` of a group includes what was cleared,** since a bill starts from it. A counter that gains 6, is cleared and gains 2 is first read as 8, and from then on as 2. `since_cleared(i)` is 2 every time, so use that for a display, above all one that only polls once.
+
+If the publisher keeps none, `value(i)` always shows a clearing, so a monitor never learns what was cleared before it first read the group.
+
+Update your monitors first. One from before this feature reports each clearable group as `:damaged`, and reads the others as usual.
 
 ## Sharing the block
 The package does no input or output, so where the bytes live is up to you.
@@ -92,6 +105,7 @@ These are the best of several runs of bench/main.stet, on a `Block` with four va
 |-|-:|-:|
 | Adding to one counter | 4 ns | 60 ns |
 | Changing three values together | 16 ns | 130 ns |
+| Adding to one counter and clearing its site | 14 ns | 260 ns |
 | Polling, for each site that's been seen before | 40 ns | 60 ns |
 | Retiring a site and declaring another | 0.9 µs | 3 µs |
 
@@ -106,6 +120,10 @@ The publisher is proved to make only the stores that src/protocol.stet allows. T
 They also give the rule for final readings.
 - **A final reading has exactly its group's name and last values,** even if its slot or room is reused during the poll. A publisher that keeps groups retires one with the values that it had. From then on it's never live again and its values never change, and a reading is only marked as final if it has those values.
 
+And they give the rules for clearing.
+- **A group's counters are all cleared or none is, wherever the server stops.** Each field of a clearable group has a hidden base. Clearing is one update, which sets every base to its field's value and changes no field's own value and no other live group. The group keeps its id, and its handles stay live.
+- **A cleared counter reads as how far it has come from its base,** even if it wraps, except in the first `value(i)` of a keeping run. A gauge's or a float gauge's reading doesn't depend on its base.
+
 Those proofs assume three things, and stop there.
 - The memory keeps what's stored in it, as `Block` is proved to, and a monitor sees whole words in the order that they were stored. Nothing checks that of your own `Memory` or `load`.
 - Only one publisher at a time writes to the block, and nothing else does. The monitor follows that one block, and not a new one that replaces it.
@@ -114,27 +132,30 @@ Those proofs assume three things, and stop there.
 These need none of those assumptions.
 - Live and kept records overlap neither each other nor the directory, and a publisher only gives its `Memory` aligned offsets inside it. That holds for any calls with any handles, even if the memory returns wrong words.
 - A group is live from when it's declared until it's retired, and never after. An update with live handles to one group can only be refused for a gauge's overflow, and any other update is always refused.
+- Clearing succeeds just if the handle is live and is from a clearable declaration. Otherwise it's refused for the reason given above, and changes nothing.
+- In a reading that's marked as a keeping run's, a counter's difference, or else its value, brings a bill up to the counter's total, modulo 2^64, whatever has been cleared. That the monitor marks the right readings is only tested.
 - A retirement drops a kept group only if there would be one too many. It's always the oldest that are dropped, and an update or a refused call drops none.
 - A monitor remembers at most one name for each slot.
 - Whatever words a block gives, `poll_live` doesn't panic, and only asks for aligned words inside the block. Nor does asking a reading for its fields' values and differences panic. (Running out of memory isn't covered.)
 - The subtraction behind a difference is exact, for a counter that wraps and for a gauge anywhere in its range.
-- Updating a `Block` doesn't allocate.
+- Updating a `Block`, or clearing a group in one, doesn't allocate.
 
 `stet prove` in a program that uses the package proves some of these again, for that program's own `Memory` and closures. That takes about 20 seconds the first time, and asks nothing of you.
 
 ## What's only tested
-The proofs say that a reading is right, and not that one arrives. The first six of these are compared with a model, for every way that a poll can overlap any four of eight kinds of step on a small block (five kinds on a keeping one), some of which may be over before it begins, and in long random runs.
+The proofs say that a reading is right, and not that one arrives. The first six of these are compared with a model, for every way that a poll can overlap any four of eight kinds of step on a small block (five kinds on a keeping one, and any three of five for a clearable group), some of which may be over before it begins, and in long random runs.
 - Each poll gives a reading or a retry for every live group, and a retry only if the server is writing. So every live group can be read, whichever store the server stops at.
 - Each retirement is reported once, neither early nor late, and a publisher's block is never called damaged.
 - A difference and its `elapsed` are from the group's very last reading that was delivered.
 - Each retired group of a keeping run gets exactly one final reading, or is counted once as missed. The arithmetic of that count is proved, but that a poll feeds it every slot's true state is only tested.
 - A poll accounts for each group that was retired before it began, before it reads any live one.
 - A monitor is told of the end of a keeping run once, before any reading of the next.
+- Over a whole run with clearings, each reading shows what was added since the latest, and its differences and a keeping run's first values leave out nothing. This is compared with the same model.
 - An event that the caller fails to take isn't lost, and none that it took is repeated.
 - A monitor's memory doesn't grow as sites come and go. With or without keeping, 2,000,000 of them pass through a publisher and a monitor under a memory limit of 1 MiB.
 - A poll ends soon after the server stops writing, however many attempts it's allowed.
 - One wrong word past the header changes nothing that's reported of the groups that it's no part of, though it may spoil the count of misses.
-- A handle points at the field that was asked for by name and kind, and its `add` or `set` describes that change. `value(i)` and `difference(i)` read that field's words as its kind.
+- A handle points at the field that was asked for by name and kind, and never at a base, and its `add` or `set` describes that change. `value(i)` and `difference(i)` read that field's words as its kind.
 - Another publisher's handle doesn't pass for a live one. If the two started at the same time, that rests on a 64-bit hash.
 - Exactly when a declaration is refused, how many kept groups it drops, when a gauge overflows, and that live groups have different names.
 - Freed room is merged and reused, and a publisher doesn't panic.
