@@ -120,24 +120,27 @@ The publisher is proved to make only the stores that src/protocol.stet allows. T
 They also give the rule for final readings.
 - **A final reading has exactly its group's name and last values,** even if its slot or room is reused during the poll. A publisher that keeps groups retires one with the values that it had. From then on it's never live again and its values never change, and a reading is only marked as final if it has those values.
 
-And they give the rules for clearing.
-- **A group's counters are all cleared or none is, wherever the server stops.** Each field of a clearable group has a hidden base. Clearing is one update, which sets every base to its field's value and changes no field's own value and no other live group. The group keeps its id, and its handles stay live.
-- **A cleared counter reads as how far it has come from its base,** even if it wraps, except in the first `value(i)` of a keeping run. A gauge's or a float gauge's reading doesn't depend on its base.
+And they give the rules for clearing. A counter's total never goes back: clearing saves it as the counter's hidden *base*.
+- **A group's counters are all cleared or none is, wherever the server stops.** One update saves all of their bases.
+- **Clearing changes no total, no gauge's level and no other group.** The group keeps its id, and its handles still work.
+- **`since_cleared(i)` is what a counter has gained since its base,** even if it wraps. So is `value(i)`, except in a monitor's first reading of a group whose publisher keeps retired groups.
+- **If the publisher keeps retired groups, clearing takes nothing off a bill.** A counter's first `value(i)` is its whole total, and a difference is between two totals, modulo 2^64.
 
-Those proofs assume three things, and stop there.
+For `value(i)` and for bills, just the arithmetic is proved. It's only tested that a monitor knows which reading is its first and whether the publisher keeps retired groups, and that it takes each difference from the reading just before.
+
+The rules above rest on three assumptions.
 - The memory keeps what's stored in it, as `Block` is proved to, and a monitor sees whole words in the order that they were stored. Nothing checks that of your own `Memory` or `load`.
 - Only one publisher at a time writes to the block, and nothing else does. The monitor follows that one block, and not a new one that replaces it.
 - No run or sequence number comes within 2 of 2^64. From a fresh block, that would take about 2^63 updates of one group, or as many restarts.
 
-These need none of those assumptions.
+The following are proved without those assumptions.
 - Live and kept records overlap neither each other nor the directory, and a publisher only gives its `Memory` aligned offsets inside it. That holds for any calls with any handles, even if the memory returns wrong words.
-- A group is live from when it's declared until it's retired, and never after. An update with live handles to one group can only be refused for a gauge's overflow, and any other update is always refused.
-- Clearing succeeds just if the handle is live and is from a clearable declaration. Otherwise it's refused for the reason given above, and changes nothing.
-- In a reading that's marked as a keeping run's, a counter's difference, or else its value, brings a bill up to the counter's total, modulo 2^64, whatever has been cleared. That the monitor marks the right readings is only tested.
+- A group is live from when it's declared until it's retired, and never after. An update to one live group can only be refused for a gauge's overflow. One that has a retired group's handle, or mixes groups, is always refused.
+- A live group that was declared as clearable can always be cleared. Any other live group is refused with `:not_clearable`, and a retired one with `:retired`, and nothing changes then.
 - A retirement drops a kept group only if there would be one too many. It's always the oldest that are dropped, and an update or a refused call drops none.
 - A monitor remembers at most one name for each slot.
 - Whatever words a block gives, `poll_live` doesn't panic, and only asks for aligned words inside the block. Nor does asking a reading for its fields' values and differences panic. (Running out of memory isn't covered.)
-- The subtraction behind a difference is exact, for a counter that wraps and for a gauge anywhere in its range.
+- The subtraction behind a difference is exact, for a gauge anywhere in its range, and for a counter that gains less than 2^64 between readings, even if it wraps.
 - Updating a `Block`, or clearing a group in one, doesn't allocate.
 
 `stet prove` in a program that uses the package proves some of these again, for that program's own `Memory` and closures. That takes about 20 seconds the first time, and asks nothing of you.
