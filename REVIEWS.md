@@ -1,5 +1,36 @@
 # Reviews
 
+## 2027-01-09, at 667df2a
+**Two bugs were found, and neither is fixed.** Each takes one flipped bit in a slot's state, which a monitor polls once. It's then wrong about another site, though the block is sound again and a new monitor reads it correctly. No bug was found in an undamaged block.
+
+### Bugs
+Both use a 64 KiB block in a caller's own `Memory`, so that a bit can be flipped between calls. Each group has one counter, and one monitor makes all the polls. The word at 32 is slot 0's state.
+
+1. **A new site's numbers are shown and billed under its slot's former owner, for as long as it lives.**
+   - **Input:** Keep none. Declare a, add 5, poll, retire a, and poll. Flip bit 0 of the word at 32, from 2 to 3, and poll. Declare b, add 900, and poll twice. Retire b, and poll.
+   - **Right answer:** b as 900 with no difference, then as 900, up 0, and then b's retirement. SPEC.md says that a monitor never attributes a reused slot's value to its former owner. Damage doesn't excuse it: by NOTES.md's rule 7, one wrong word doesn't affect what's told of the other groups, and b didn't exist while the word was wrong.
+   - **What it did:** "a: 900, up 895", then "a: 900, up 0", and then a's retirement. It never named b, and reported no damage.
+   - If b is named `a-much-longer-name.example`, it shows a as 8101238474430899565.
+   - It happens when groups are kept, too. Keep 1, and make slot 0 vacant by declaring a and x and retiring both. After the same flip, b's 900 ends up in a final reading of a.
+   - It also happens from a live slot. Keep none, declare a at 5 and x at 1, poll, flip bit 1 of the word at 32, and poll. Retire a and x, and declare y at 1 and b at 900. The monitor shows "a: 1, up 18446744073709551612", and never b.
+2. **A later site's final reading is lost, so it's never billed.**
+   - **Input:** Keep 2. Declare a, add 5, retire it, and poll. Flip bit 1 of the word at 32, and poll. Then declare and retire x, y and b in turn, with 900 added to b, and poll twice.
+   - **Right answer:** Final readings of y and of b, which is 900, since both are still kept and undamaged. Rule 7 lets a wrong word spoil the count of misses, but not another group's reading, and rule 10 gives each kept group one.
+   - **What it did:** It gave y's final reading and retirement, and 1 missed, which is right for x. Neither poll said anything of b.
+
+### What was tried
+I read the code that runs, though not all of the proofs, and tried what the last review hadn't, from callers that aren't committed.
+- **Damage, after which the server goes on:** every bit past the header of a 512-byte block, keeping 0 or 1. Only the two lowest bits of a slot's state affected later sites there.
+- **Real processes on a shared mapping,** on x86-64, in blocks of 2,504 bytes to 8 GiB that keep 0 to 50,000 groups. Up to 633,229 sites came, were cleared and went under two monitors. No reading was torn or misnamed, final readings and misses added up to the retirements, and with no misses the bill was exactly the 12,661,734 requests.
+- **A server that was killed and restarted** 3,180 times with a stuck clock. Both monitors were told of each restart, and no reading was wrong.
+- **A monitor in Python that follows FORMAT.md,** beside the first two. Its readings and counts were right too.
+- **Three threads at one locked publisher,** with a monitor on a fourth. All 300,000 requests were billed.
+- **The versions from before keeping and before clearing,** as monitors of today's blocks and as their publishers. They behave as README.md says.
+- Gauges from end to end, infinite and NaN floats, and a `visit` that waits, saves a file or polls again. The package's claims were proved again in four callers.
+
+### For the owner
+- **A hung server that wakes after its replacement has started corrupts the new run, with no warning.** The old publisher has a at 5, and a new one on the same memory declares b at 2. The old one adds 100 to a, and the monitor shows "b: 102, up 100". When the old one retires a, the monitor reports that b has gone. README.md assumes one publisher at a time, but it also says that a restart on the same bytes is safe, and replacing a hung server is a likely use. Should the old publisher be refused, or should README.md say to kill it first?
+
 ## 2027-01-09, at 563cbd7
 **No bug was found.** The cases under "For the owner" were all seen, but each is either documented or something that an owner could have wanted.
 
