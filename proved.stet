@@ -76,6 +76,16 @@ pub fn publish_to_any_memory(size: Size, started: Moment, keep: Size, calls: [Ca
   }
 }
 
+// Another publisher may have started on the memory since the last call, with a run of its own. So
+// no call stores anything until it has seen that the block still has this publisher's run.
+pub fn call_on_shared_memory(edit stats: Publisher<AnyMemory>, call: Call) {
+  claim before AnyWords.store(_, _) {
+    any AnyWords.load(at) returned word { at == 16 and (old stats).has_run(word) }
+  }
+
+  make_call(edit stats, call)
+}
+
 // Any calls keep to the protocol, on a block that holds anything, such as what an earlier server
 // left when it stopped in the middle of a call. WatchedBlock's own claim says so.
 pub fn publish_to_a_block(

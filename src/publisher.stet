@@ -108,6 +108,8 @@ pub unique type Publisher<M: Memory + Owned> {
 // How many bytes of its memory the publisher uses.
 pub spec fn Publisher.size(self) -> Int { @space.end }
 
+pub spec fn Publisher.has_run(self, run: u64) -> Bool { @run == run }
+
 spec fn Publisher.has_retired(self, id: GroupId) -> Bool {
   claim every owner: Owner {
     if result and owner.id == id { not @is_live(owner) }
