@@ -55,7 +55,7 @@ Load all n values together, as for any group. Clearing never changes a counter's
 - In a keeping run, start a bill from the first total that you read.
 
 ## Writing
-The server uses atomic release stores, and may stop after any of them.
+The server uses atomic release stores, and may stop after any of them. Before anything but a start, it loads the run, and stores nothing if that's no longer its own.
 
 | To | It stores, in order |
 |-|-|

@@ -18,6 +18,7 @@
 12. My monitor's memory doesn't grow with the number of sites that have come and gone.
 13. I see all of a group's counters cleared or none of them, wherever the server stops.
 14. Clearing changes no gauge and no other group, and the group's handles still work.
+15. A call that a publisher begins after it has been replaced changes nothing in the block.
 
 ## Other rules
 - Live groups have different names, and so do a group's fields. A name or a unit may be any text without a zero byte, even an empty one, and a group may have no fields.
@@ -32,7 +33,7 @@
 - A group that has been read, and is no longer live when a poll begins, is reported as retired by that poll, whatever else has to be retried.
 - If the publisher keeps no retired groups, what happens to a group between its last reading and its retirement is never reported, and nor is a group that comes and goes between two polls.
 - If damage gives two live groups the same name, both are read, each under its own id.
-- A publisher that's started on a used block retires all that was in it, and keeps none of it.
+- A publisher that's started on a used block retires all that was in it, and keeps none of it. The earlier one is replaced from the moment that the new run number is stored, and then even its update with no changes is refused.
 - When one too many would be kept, the group that was retired longest ago is dropped, just before the new one is kept.
 - A declaration that doesn't fit drops kept groups, oldest first, until it does. It's refused as full only if it wouldn't fit with all of them dropped.
 - A final reading is followed by the report of that group's retirement. A group that's missed is only reported as retired if the monitor had read it.
@@ -45,7 +46,7 @@
 
 ## Limits that the owner has chosen
 - **The package shares no memory itself.** It reaches no file or mapping, and writes and reads the block a word at a time through memory that its caller supplies.
-- **A block has one writer.** The spec's "writers" are the parts of one server, which take turns at one publisher. Threads need a lock around it, or a block each.
+- **A block has one writer at a time.** The spec's "writers" are the parts of one server, which take turns at one publisher. Threads need a lock around it, or a block each.
 - **There's no random run number,** so two blocks with the same start time can't be told apart. Short of damage, that's the one known way to break rule 1. A monitor that goes from one to the other shows the second's values under the first's names, with a false difference. That takes one monitor on two blocks, or a restart on a new block with a clock that's stuck or reset. Each publisher also takes the other's handles to a twin group, with the same name, fields, id and place, so the value or the clearing goes to the right name in the wrong block. Two publishers that are made one after the other with `Clock.now()` usually get the same time.
 - **No room is reserved for the directory,** and it can't grow past a live record. So a block that has once filled can hold no more groups than it did then, until the records next to the directory are freed. A 64 KiB block that filled with 9 large groups and 48 small ones took only 10 more small ones after the large ones left, where a fresh block takes 818.
 - **A busy group has no guarantee of being read.** It gets a retry for as long as its updates come faster than a monitor can load all of its values. Smaller groups or more attempts help.

@@ -49,7 +49,7 @@ demo/main.stet goes further, with a simulated monitor that reads during updates,
 
 | Call | What it does |
 |-|-|
-| `Publisher.new(memory, started, keep = 0)` | Starts an empty block. Pass the current time, which tells this run from earlier ones, and how many retired groups to keep. |
+| `Publisher.new(memory, started, keep = 0)` | Starts an empty block, and replaces any publisher that had it. Pass the current time, which tells this run from earlier ones, and how many retired groups to keep. |
 | `declare(name, fields, is_clearable = false)` | Publishes a group of values that are read together. It fails with `:full` if there's no room, even with every kept group dropped. |
 | `group.counter(name)`, `gauge`, `float` | Returns a handle that has cached a value's offset. |
 | `counter.add(n)`, `gauge.add(n)`, `gauge.set(n)`, `float.set(x)` | Describes a change, for one of the next two calls. |
@@ -63,9 +63,15 @@ demo/main.stet goes further, with a simulated monitor that reads during updates,
 | `reading.since_cleared(i)` | The same as `value(i)`, but for the one exception under Clearing. |
 | `reading.is_final` | Whether the group has been retired, so that these are its last values. |
 
-**Give each block its own monitor, and its own start time.** The time is all that tells two blocks apart, and two calls of `Clock.now()` in a row often give the same one. If two blocks share it, a monitor that's moved from one to the other can show a site's values under another's name, and each publisher takes the other's handles to a group that's the very same in both. Any other publisher's handle fails with `:retired`. A restart on the same bytes is safe, whatever the clock says.
+**Give each block its own monitor, and its own start time.** The time is all that tells two blocks apart, and two calls of `Clock.now()` in a row often give the same one. If two blocks share it, a monitor that's moved from one to the other can show a site's values under another's name, and each publisher takes the other's handles to a group that's the very same in both. Any other publisher's handle fails with `:retired`. A restart on the same bytes is told apart, whatever the clock says.
 
 To size a block, allow 32 bytes for its header, and for each group 56 bytes, 19 for each field, and the bytes of its names and units. A group that can be cleared takes 57 bytes, and 35 for each field, in place of 56 and 19. Leave some to spare, since the directory can't grow once a block has filled, until the groups next to it are retired.
+
+## Replacing a hung server
+Once a new publisher has started on a block, an earlier one's `declare`, `apply`, `apply_all`, `clear` and `retire` all fail with `:replaced`, before any other reason, and store nothing. Each of them begins by loading the block's run number, so there are limits:
+- **A call that was already under way may still finish,** and its stores can spoil the new run's sites. So can a call that begins while `Publisher.new` is still running. If you can, stop the old server first.
+- **Damage to the header may look like a replacement.** A publisher is refused for as long as the run number is wrong. Damage can also hide a replacement, if the two publishers have the same start time.
+- A publisher from before this feature doesn't check.
 
 ## Final readings
 By default, what a site counts after its last reading is lost when it retires. With `Publisher.new(memory, Clock.now(), keep: 10)`, the last ten retired groups stay in the block, and a poll can also give these events:
@@ -94,7 +100,7 @@ Update your monitors first. One from before this feature reports each clearable 
 ## Sharing the block
 The package does no input or output, so where the bytes live is up to you.
 - **To simulate a monitor,** give the publisher a `Recording`, and poll a `Replay` of it, which you can advance between any two loads.
-- **For a monitor in another process,** give the publisher your own `Memory`, whose `store` is an atomic release store to a shared mapping, and give `poll_live` an atomic acquire load from it. Stet needs a foreign module for those, and none comes with this package. Don't poll a plain copy of a running server's block, since it can hold half of an update.
+- **For a monitor in another process,** give the publisher your own `Memory`, whose `store` is an atomic release store to a shared mapping and whose `load` is an atomic acquire load from it, and give `poll_live` such a load too. Stet needs a foreign module for those, and none comes with this package. Don't poll a plain copy of a running server's block, since it can hold half of an update.
 
 FORMAT.md has the layout, and the order of loads and stores.
 
@@ -135,6 +141,7 @@ The rules above rest on three assumptions.
 
 The following are proved without those assumptions.
 - Live and kept records overlap neither each other nor the directory, and a publisher only gives its `Memory` aligned offsets inside it. That holds for any calls with any handles, even if the memory returns wrong words.
+- A call stores nothing until it has loaded its own publisher's run number from the block, and it's refused as `:replaced` just when it finds another. The next two rules are about calls that find their own.
 - A group is live from when it's declared until it's retired, and never after. An update to one live group can only be refused for a gauge's overflow. One that has a retired group's handle, or mixes groups, is always refused.
 - A live group that was declared as clearable can always be cleared. Any other live group is refused with `:not_clearable`, and a retired one with `:retired`, and nothing changes then.
 - A retirement drops a kept group only if there would be one too many. It's always the oldest that are dropped, and an update or a refused call drops none.
@@ -159,8 +166,9 @@ The proofs say that a reading is right, and not that one arrives. The first six 
 - A poll ends soon after the server stops writing, however many attempts it's allowed.
 - One wrong word past the header changes nothing that's reported of the groups that it's no part of, though it may spoil the count of misses.
 - A handle points at the field that was asked for by name and kind, and never at a base, and its `add` or `set` describes that change. `value(i)` and `difference(i)` read that field's words as its kind.
+- A replaced publisher finds another run number than its own, whatever the clock says and however many have started since.
 - Another publisher's handle doesn't pass for a live one. If the two started at the same time, that rests on a 64-bit hash.
 - Exactly when a declaration is refused, how many kept groups it drops, when a gauge overflows, and that live groups have different names.
 - Freed room is merged and reused, and a publisher doesn't panic.
 
-Each update checks at run time that its group is still live. There's no checksum, so damage to a value, a name or the directory can go unnoticed.
+Each update checks at run time that its publisher hasn't been replaced, and that its group is still live. There's no checksum, so damage to a value, a name or the directory can go unnoticed.

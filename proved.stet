@@ -52,15 +52,13 @@ pub type Call =
   | clear(Group)
 
 fn make_call<M: Memory + Owned>(edit stats: Publisher<M>, call: Call) {
-  _ = {
-    match call {
-      :declare(name, fields, is_clearable) => _ = stats.declare(name, fields, is_clearable)
-      :retire(group) => stats.retire(group)
-      :apply(change) => stats.apply(change)
-      :apply_all(changes) => stats.apply_all(changes)
-      :clear(group) => stats.clear(group)
-    }
-  } catch _ {}
+  match call {
+    :declare(name, fields, is_clearable) => _ = stats.declare(name, fields, is_clearable)
+    :retire(group) => stats.retire(group)
+    :apply(change) => stats.apply(change)
+    :apply_all(changes) => stats.apply_all(changes)
+    :clear(group) => stats.clear(group)
+  }
 }
 
 // Whatever a publisher is asked to do, it only uses aligned words inside its memory.
@@ -72,18 +70,23 @@ pub fn publish_to_any_memory(size: Size, started: Moment, keep: Size, calls: [Ca
   for call in calls {
     invariant stats.size() <= size
 
-    make_call(edit stats, call)
+    make_call(edit stats, call) catch _ {}
   }
 }
 
 // Another publisher may have started on the memory since the last call, with a run of its own. So
 // no call stores anything until it has seen that the block still has this publisher's run.
-pub fn call_on_shared_memory(edit stats: Publisher<AnyMemory>, call: Call) {
-  claim before AnyWords.store(_, _) {
-    any AnyWords.load(at) returned word { at == 16 and (old stats).has_run(word) }
-  }
+pub fn call_on_shared_memory(take stats: Publisher<AnyMemory>, call: Call) {
+  claim before AnyWords.store(_, _) { has_seen_own_run(stats) }
+  claim (fails :replaced) == not has_seen_own_run(stats)
+  claim AnyWords.load(16) called
 
-  make_call(edit stats, call)
+  var publisher = take stats
+  make_call(edit publisher, call)
+}
+
+spec fn has_seen_own_run(stats: Publisher<AnyMemory>) -> Bool {
+  any AnyWords.load(at) returned word { at == 16 and stats.has_run(word) }
 }
 
 // Any calls keep to the protocol, on a block that holds anything, such as what an earlier server
@@ -95,7 +98,10 @@ pub fn publish_to_a_block(
   calls: [Call],
 ) -> WatchedBlock {
   var stats = Publisher.new(block, started, keep)
-  for call in calls { make_call(edit stats, call) }
+  for call in calls {
+    make_call(edit stats, call) catch _ {}
+  }
+
   stats.memory
 }
 

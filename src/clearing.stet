@@ -9,13 +9,14 @@ part of publisher
 pub fn Publisher.clear(edit self, group: Group) fails Refusal {
   spec before = (old @memory).now()
 
-  claim if not (old self).is_live(group.owner()) {
-    fails :retired
-  } else if group.is_clearable {
-    succeeds
-  } else {
-    fails :not_clearable
-  }
+  claim fails :replaced
+    or if not (old self).is_live(group.owner()) {
+      fails :retired
+    } else if group.is_clearable {
+      succeeds
+    } else {
+      fails :not_clearable
+    }
 
   claim if fails { identical(self, old self) }
   claim if succeeds and M.is_watched {
@@ -26,6 +27,7 @@ pub fn Publisher.clear(edit self, group: Group) fails Refusal {
       and has_cleared(before, @memory.now(), group.id.slot)
   }
 
+  @check_not_replaced()
   if not @is_live(group.owner()) { fail :retired }
   if not group.is_clearable { fail :not_clearable }
 

@@ -4,7 +4,8 @@ import ./protocol { Snapshot }
 // Every offset that's passed in is a multiple of 8, and its word is inside the memory.
 //
 // If a monitor reads this memory from another thread or process, each store has to be an atomic
-// release store, so that the monitor sees whole words, in the order that they were stored.
+// release store, so that the monitor sees whole words, in the order that they were stored. If
+// another publisher may start on it, each load has to be atomic too, so that this one sees that.
 pub trait Memory {
   size(self) -> Size
     claim if Self.is_watched { result == @now().words.size }

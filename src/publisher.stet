@@ -23,6 +23,7 @@ pub type Refusal =
   | mixed_groups
   | gauge_overflow
   | not_clearable
+  | replaced  // Another publisher has started on the block.
 
 Refusal is Shown {
   fn text(self) -> Text {
@@ -36,6 +37,7 @@ Refusal is Shown {
       :mixed_groups => "an update has changes to more than one group"
       :gauge_overflow => "a gauge would go outside the range of 64 bits"
       :not_clearable => "the group wasn't declared as one that can be cleared"
+      :replaced => "the publisher has been replaced by another on the same block"
     }
   }
 }
@@ -97,6 +99,8 @@ pub unique type Publisher<M: Memory + Owned> {
       identical(@slots, old @slots) and identical(@kept_slots, old @kept_slots)
     }
   }
+  // A publisher that has the block to itself is never refused as replaced.
+  claim every pub method { not (@is_alone() and fails :replaced) }
   // Between calls, the block has exactly these slots, and no update is under way.
   claim if M.is_watched { is_in_step(@memory.now(), @run, @slots, @space.end) }
   // At most one of a call's stores changes the live groups, and none does if it's refused. So
@@ -163,6 +167,9 @@ spec fn Publisher.is_same_run(self, earlier: Publisher<M>) -> Bool {
     and @slots.size == earlier.slots.size
 }
 
+// Nothing else writes to watched memory.
+spec fn Publisher.is_alone(self) -> Bool { M.is_watched }
+
 spec fn Publisher.changes(self) -> Int {
   if M.is_watched { @memory.now().changes } else { 0 }
 }
@@ -190,6 +197,7 @@ pub type Group {
 
 // Starts an empty directory in the memory, whatever that held before. Pass the current time, from
 // which monitors tell this run of the server from an earlier one. Two blocks need different times.
+// Any earlier publisher's later calls on this memory are refused.
 //
 // Up to `keep` retired groups stay in the block, so that monitors can give each a final reading.
 pub fn Publisher.new(take memory: M, started: Moment, keep: Size = 0) -> Publisher<M>
@@ -227,6 +235,11 @@ fn next_run(memory: any Memory, started: Moment) -> u64 {
   if is_takeover and previous >= from_clock { previous +% 1 } else { from_clock }
 }
 
+// Every call begins with this, since its offsets mean nothing in a later run's block.
+inline fn Publisher.check_not_replaced(self) fails Refusal {
+  if @memory.load(layout.run_at) != @run { fail :replaced }
+}
+
 // Publishes a new group, whose values all start at zero. If it doesn't fit, kept groups are dropped
 // until it does. A group that can be cleared takes more room.
 pub fn Publisher.declare(edit self, name: Str, fields: [Field], is_clearable: Bool = false) -> Group
@@ -252,6 +265,7 @@ pub fn Publisher.declare(edit self, name: Str, fields: [Field], is_clearable: Bo
   // Any kept groups that it drops are the oldest.
   claim @still_keeps(old self, @kept_slots.size)
 
+  @check_not_replaced()
   if description.find_unwritable(name, fields) is some(text) { fail :zero_byte(text) }
   if @names.has(name) { fail :name_in_use(name) }
 
@@ -310,7 +324,7 @@ fn count_word(slots: Size, keep: Size) -> u64 {
 fn Publisher.find_room(edit self, size: Size) -> Size fails Refusal {
   proved require size > 0 and size % word_size == 0
   claim @has_only_dropped(old self)
-  claim if fails { identical(self, old self) }
+  claim if fails { fails :full and identical(self, old self) }
   claim if succeeds {
     result % word_size == 0
       and @space.is_taken(result, size)
@@ -352,8 +366,8 @@ fn Publisher.find_room(edit self, size: Size) -> Size fails Refusal {
 pub fn Publisher.retire(edit self, group: Group) fails Refusal {
   spec before = (old @memory).now()
 
-  claim succeeds == (old self).is_live(group.owner())
-  claim not @is_live(group.owner())
+  claim fails :replaced or succeeds == (old self).is_live(group.owner())
+  claim fails :replaced or not @is_live(group.owner())
   claim if succeeds { @has_retired(group.id) }
   claim every other: Owner {
     if (old self).is_live(other) and other != group.owner() { @is_live(other) }
@@ -383,6 +397,7 @@ pub fn Publisher.retire(edit self, group: Group) fails Refusal {
 
   claim if succeeds and M.is_watched and @keep == 0 { not @memory.now().is_occupied(group.id.slot) }
 
+  @check_not_replaced()
   if not @is_live(group.owner()) { fail :retired }
 
   if @keep == 0 {

@@ -192,6 +192,7 @@ test "a refusal says what was wrong" {
   expect "{Refusal.name_in_use("web")}" == "there's already a group named web"
   expect "{Refusal.no_such_field(:gauge, "hits")}" == "the group has no gauge named hits"
   expect "{Refusal.not_clearable}" == "the group wasn't declared as one that can be cleared"
+  expect "{Refusal.replaced}" == "the publisher has been replaced by another on the same block"
 }
 
 fn keeping_publisher(size: Size, keep: Size) -> Publisher<Block> {

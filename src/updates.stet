@@ -55,15 +55,16 @@ pub fn FloatGauge.set(self, level: F64) -> Change {
 pub inline fn Publisher.apply(edit self, change: Change) fails Refusal {
   spec before = (old @memory).now()
 
-  claim (fails :retired) == not (old self).has_target(change.target)
+  claim fails :replaced or (fails :retired) == not (old self).has_target(change.target)
   claim if fails {
-    fails :retired or (fails :gauge_overflow and change.operation is :adjust(_))
+    fails :replaced or fails :retired or (fails :gauge_overflow and change.operation is :adjust(_))
   }
 
   claim if succeeds and M.is_watched {
     shows_update(before, @memory.now(), change.target.owner.id, [change])
   }
 
+  @check_not_replaced()
   if not @has_target(change.target) { fail :retired }
   spec job = @job_for(change.target.owner.id.slot)
   proof if M.is_watched { start_job(job, @run, @slots, @space.end) }
@@ -85,9 +86,11 @@ pub inline fn Publisher.apply(edit self, change: Change) fails Refusal {
 pub inline fn Publisher.apply_all(edit self, changes: [Change]) fails Refusal {
   spec before = (old @memory).now()
 
-  // Live handles to one group are only refused if a gauge overflows.
+  // Live handles to one group are only refused if a gauge overflows, or the publisher is replaced.
   claim if (old self).has_targets(changes) {
-    succeeds or (fails :gauge_overflow and changes.any(change => change.operation is :adjust(_)))
+    succeeds
+      or fails :replaced
+      or (fails :gauge_overflow and changes.any(change => change.operation is :adjust(_)))
   } else {
     fails
   }
@@ -96,6 +99,7 @@ pub inline fn Publisher.apply_all(edit self, changes: [Change]) fails Refusal {
     shows_update(before, @memory.now(), changes[0].target.owner.id, changes)
   }
 
+  @check_not_replaced()
   owner = (changes.first() else return).target.owner
   if changes.any(change => change.target.owner != owner) { fail :mixed_groups }
   if not @is_live(owner) { fail :retired }

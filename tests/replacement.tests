@@ -1,18 +1,18 @@
 // A server that wakes up after another has started on its block.
 import statblock { Group, Monitor, Publisher }
-import ./mapping { FakeMapping, Mapped, Mapping, declare, hits, poll, start }
+import ./mapping { FakeMapping, Mapped, Mapping, declare, hits, mapping_size, poll, start }
 
 with Mapping = FakeMapping {}
 
 fn expect_refused(edit stats: Publisher<Mapped>, group: Group) {
-  before = copy Mapping.block.bytes
+  before = Mapping.stores
   counter = group.counter("hits")
-  expect stats.apply(counter.add(100)) fails _
-  expect stats.apply_all([counter.add(1), counter.add(2)]) fails _
-  expect stats.clear(group) fails _
-  expect stats.retire(group) fails _
-  expect stats.declare("c", [hits]) fails _
-  expect Mapping.block.bytes == before
+  expect stats.apply(counter.add(100)) fails :replaced
+  expect stats.apply_all([counter.add(1), counter.add(2)]) fails :replaced
+  expect stats.clear(group) fails :replaced
+  expect stats.retire(group) fails :replaced
+  expect stats.declare("c", [hits]) fails :replaced
+  expect Mapping.stores == before
 }
 
 test "a publisher that has been replaced is refused, and its replacement carries on" {
@@ -29,4 +29,26 @@ test "a publisher that has been replaced is refused, and its replacement carries
   _ = start()
   expect_refused(edit first, a)
   expect_refused(edit second, b)
+}
+
+test "being replaced comes before any other reason, and before an update of nothing" {
+  var first = start()
+  (gone, live) = (declare(edit first, "gone"), declare(edit first, "live"))
+  first.retire(gone)
+  var second = start()
+  theirs = declare(edit second, "theirs")
+  for group in [gone, live, theirs] { expect_refused(edit first, group) }
+  expect first.apply_all([]) fails :replaced
+  expect first.apply_all([live, theirs].map(group => group.counter("hits").add(1))) fails :replaced
+  expect first.declare(each("live", "\0", "x".repeat(mapping_size)), []) fails :replaced
+}
+
+test "a publisher is replaced whatever the clock says, and however often" {
+  var publishers = List<Publisher<Mapped>>()
+  for _ in 0..3 {
+    var latest = Publisher.new(Mapped {}, Moment.from_ms(each(-1, 0, 1, 2)))
+    a = declare(edit latest, "a", is_clearable: true)
+    for edit earlier in publishers { expect_refused(edit earlier, a) }
+    publishers.push(latest)
+  }
 }
