@@ -1,4 +1,5 @@
-import statblock { Block, Field, Monitor, Publisher }
+import random { Rng }
+import statblock { Block, Field, Group, Monitor, Publisher }
 
 const requests = Field { name: "requests", kind: :counter }
 
@@ -15,12 +16,21 @@ fn Operator.restart(edit self) {
   @billed = json.decode<Billed>(@saved)
 }
 
-fn Operator.poll(edit self, block: Block) {
-  @monitor.poll(block.bytes, Clock.monotonic(), event => if event is :reading(site) {
-    @bills.get_or_insert(site.name, 0) += @billed.charge(site)
+fn add(edit totals: Map<Text, u64>, name: Str, amount: u64) {
+  edit total = totals.get_or_insert(name, 0)
+  total = total +% amount
+}
+
+fn Operator.poll_live(edit self, size: Size, load: fn(Int) -> u64) {
+  @monitor.poll_live(size, load, Clock.monotonic(), event => if event is :reading(site) {
+    add(edit @bills, site.name, @billed.charge(site))
   })
 
   @saved = json.encode(@billed)
+}
+
+fn Operator.poll(edit self, block: Block) {
+  @poll_live(block.bytes.size, at => block.bytes.load_le64(at))
 }
 
 test "a monitor that's restarted doesn't bill again" {
@@ -43,4 +53,86 @@ test "a monitor that's restarted doesn't bill again" {
   stats.apply(stats.declare("a", [requests]).counter("requests").add(4))
   operator.poll(stats.memory)
   expect operator.bills["a"] == 15
+}
+
+const keep = 3
+const names: List<Text> = ["a", "b", "c", "d"]
+
+// It retires no more sites than it keeps until they've been billed, so none is missed.
+type Server {
+  stats: Publisher<Block> = Publisher.new(Block(2048), Moment.epoch(), keep),
+  live: List<Group> = [],
+  served: Map<Text, u64> = Map(),
+  unbilled_sites: Size = 0,
+}
+
+fn Server.take_step(edit self, edit rng: Rng) {
+  name = names[rng.below(names.size)]
+  which = @live.find_where(site => site.name == name) else {
+    fields = [Field { name: "open", kind: :gauge }, requests][rng.below(2)..]
+    @live.push(@stats.declare(name, fields, is_clearable: true))
+    add(edit @served, name, 0)
+    return
+  }
+
+  match rng.below(4) {
+    0 => @stats.clear(@live[which])
+    1 if @unbilled_sites < keep => {
+      @stats.retire(@live.swap_remove(which))
+      @unbilled_sites += 1
+    }
+    else => {
+      amount = [u64(1), 7, 900, u64.max_value() / 3][rng.below(4)]
+      @stats.apply(@live[which].counter("requests").add(amount))
+      add(edit @served, name, amount)
+    }
+  }
+}
+
+test "each request is charged once, whenever the monitor is restarted" (seed: u32) {
+  var rng = random.new(seed), server = Server {}, operator = Operator {}
+  for _ in 0..60 {
+    for _ in 0..rng.below(8) { server.take_step(edit rng) }
+    if rng.chance(0.3) { operator.restart() }
+
+    // The server goes on during this poll, and the monitor may die before anything is saved.
+    (before, retired) = (copy operator, server.unbilled_sites)
+    operator.poll_live(2048, at => {
+      if rng.chance(0.02) {
+        server.take_step(edit rng) catch _ { panic("the call was valid") }
+      }
+
+      server.stats.memory.bytes.load_le64(at)
+    })
+
+    if rng.chance(0.2) {
+      operator = before
+      operator.restart()
+      continue
+    }
+
+    server.unbilled_sites -= retired
+    if rng.chance(0.3) {
+      operator.poll(server.stats.memory)
+      expect operator.bills == server.served
+
+      // The next run gives out the same slots and generations.
+      if rng.chance(0.3) {
+        server.stats = Publisher.new(server.stats.memory, Moment.epoch(), keep)
+        server.live.clear()
+      }
+    }
+  }
+
+  operator.poll(server.stats.memory)
+  expect operator.bills == server.served
+}
+
+test "what has to be saved doesn't grow as sites come and go" {
+  var stats = Publisher.new(Block(2048), Moment.epoch(), keep), operator = Operator {}
+  for n in 0..1000 {
+    stats.retire(stats.declare("site-{n}", [requests]))
+    operator.poll(stats.memory)
+    expect operator.saved.size < 200 * (keep + 1)
+  }
 }
