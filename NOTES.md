@@ -1,7 +1,7 @@
 # Notes
 
 ## Open questions about the spec
-**Should a monitor's first reading in a keeping run show a clearing?** The ticket says that every reading does. But operators bill by rule 11, and if a site counts 6, is cleared and counts 2 before a monitor first reads it, a first value of 2 would leave 6 unbilled. So the rule wins: in that one reading, `value(i)` is 8, as if the group had never been cleared, and `since_cleared(i)` is 2. In every other reading, both are as the ticket says. If you'd rather that `value(i)` always showed a clearing, billing would have to start from a separate total, and rule 11 and every billing monitor would have to change.
+None.
 
 ## What must always hold
 1. I never see one site's numbers under another site's name, even when a slot is reused, the server restarts or a handle is given to the wrong publisher. (A monitor relies on different blocks having different start times. See the limits.)
@@ -19,6 +19,7 @@
 13. I see all of a group's counters cleared or none of them, wherever the server stops.
 14. Clearing changes no gauge and no other group, and the group's handles still work.
 15. A call that a publisher begins after it has been replaced changes nothing in the block.
+16. In a keeping run with no misses, README.md's billing charges each request once, however often my monitor restarts. What it saves doesn't grow with the number of sites that have come and gone.
 
 ## Other rules
 - Live groups have different names, and so do a group's fields. A name or a unit may be any text without a zero byte, even an empty one, and a group may have no fields.
@@ -26,7 +27,8 @@
 - A counter wraps at 2^64. An update that would take a gauge outside 64 signed bits is refused whole.
 - Only a group that was declared with `is_clearable` can be cleared. Any other live group is refused as `:not_clearable`, even one with no counters. A retired group or another publisher's is refused as `:retired`, clearable or not.
 - Clearing takes nothing from a difference, by rule 5. A counter that's read as 5, gains 10, is cleared and gains 3 is next read as 3, up 13. No event tells of a clearing.
-- If the publisher keeps no retired groups, what was cleared before a monitor's first reading of a group is never reported to that monitor. If it keeps some, that's part of the first value, by rule 11.
+- If the publisher keeps no retired groups, what was cleared before a monitor's first reading of a group is never reported to that monitor.
+- If it keeps some, a monitor's first `value(i)` of a group includes what was cleared, by rule 11, and `since_cleared(i)` doesn't. The owner has settled this.
 - An update can't span two groups, and a poll reads different groups at different moments.
 - Since nothing moves, a block can be full while it has enough free bytes in separate pieces. A slot's 24 bytes stay in the directory until the server restarts.
 - A poll tries a live group four times, or as often as `Monitor(attempts)` says, before it asks for a retry. It asks for one at once if the server has restarted since the poll began, or rather than take in more than two blocks' worth of records.

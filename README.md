@@ -82,9 +82,50 @@ By default, what a site counts after its last reading is lost when it retires. W
 | `:missed(count)` | That many more groups were dropped before their final reading. A new monitor counts from the start of the server's run. |
 | `:restarted` | Once, when a run that kept groups is over. Its kept groups are gone, and what that lost can't be counted. |
 
-To bill from a counter, add up `difference(i)` for each reading, or `value(i)` where there's none. Tell groups apart by `id`, since the final reading of one that was never seen alive can come after a reading of its name's next owner.
+Tell groups apart by `id`, since the final reading of one that was never seen alive can come after a reading of its name's next owner.
 
 Keep at least as many groups as may retire between two polls of your slowest monitor. A kept group takes just the room that it did while it was live, so size the block as above for the most live groups plus `keep`. In a smaller or a fragmented block, a declaration drops kept groups early, oldest first, and monitors may miss them. A monitor from before this feature refuses a keeping block with `:bad_slot_count`.
+
+## Billing
+In a run that keeps retired groups, a counter's first `value(i)` and its differences add up to all that it counted. But a new monitor is given every live and kept group afresh, final readings included, so you have to remember what you've billed. Copy this example, which is demo/billing.stet:
+
+```stet
+// Bills from a counter, and survives the monitor's restarts. The publisher has to keep retired
+// groups, or a first value would leave out what was cleared.
+import json { Json }
+import local/statblock { Field, GroupId, Reading }
+
+// All that has to be saved: a mark for each slot, which that slot's next group replaces.
+pub data Billed is Json { counter: Text, marks: Map<Size, Mark> = Map() }
+
+// An id alone won't do, since damage can show a false group under a later one's id.
+pub data Mark { id: GroupId, name: Text, fields: List<Field>, total: u64 }
+
+// Call this with every reading, and add what it returns to that site's bill.
+pub fn Billed.charge(edit self, site: Reading) -> u64 {
+  field = site.fields.find_where(one => one.name == @counter and one.kind is :counter) else return 0
+  number = site.difference(field) else site.value(field)
+  :whole(count) = number else panic("a counter is a whole number")
+
+  var billed = u64(0)
+  if @marks.get(site.id.slot) is some(mark) and mark.id == site.id {
+    if mark.name == site.name and mark.fields == site.fields { billed = mark.total }
+  }
+
+  // A monitor's first value is the whole total, some of which an earlier monitor may have billed.
+  total = if site.elapsed is none { u64(count) } else { billed +% u64(count) }
+  @marks[site.id.slot] = Mark { id: site.id, name: site.name, fields: site.fields, total }
+  total -% billed
+}
+```
+
+Start with `Billed { counter: "requests" }`, and use one for each counter and block that you bill from.
+- **Save the `Billed` and its charges together,** in one transaction or one file, such as after each poll. `json.encode` writes it. It has an id, a name, the fields and a total for each slot, so it grows with the most groups that the block has held at once, and not with how many have come and gone.
+- **When the monitor restarts, or a save fails,** go back to what was last saved, with a new `Monitor`.
+
+Each request is then charged once, so long as no group is dropped before its final reading has been saved. So keep enough groups to cover the time that your monitor is down. A new monitor's `:missed` counts from the start of the server's run, and so includes groups that you had billed in full. A restart of the server loses whatever hadn't been read.
+
+Don't bill this way if the publisher keeps none. After a clearing, a new monitor's first value would be too low, and would be charged as if the counter had wrapped.
 
 ## Clearing
 Declare a group with `stats.declare(name, fields, is_clearable: true)`, and `stats.clear(group)` starts its counters again from zero, as often as you like. A monitor sees all of them cleared or none. It's still the same group, so its id, its handles and its gauges stay as they were, and no event tells of the clearing. Any other live group is refused with `:not_clearable`, and a retired one or another publisher's with `:retired`.
@@ -161,6 +202,7 @@ The proofs say that a reading is right, and not that one arrives. The first six 
 - A poll accounts for each group that was retired before it began, before it reads any live one.
 - A monitor is told of the end of a keeping run once, before any reading of the next.
 - Over a whole run with clearings, each reading shows what was added since the latest, and its differences and a keeping run's first values leave out nothing. This is compared with the same model.
+- The example under Billing charges each request once in a keeping run with no misses, however often the monitor restarts, and what it saves doesn't grow as sites come and go.
 - An event that the caller fails to take isn't lost, and none that it took is repeated.
 - A monitor's memory doesn't grow as sites come and go. With or without keeping, 2,000,000 of them pass through a publisher and a monitor under a memory limit of 1 MiB.
 - A poll ends soon after the server stops writing, however many attempts it's allowed.

@@ -136,3 +136,10 @@ test "what has to be saved doesn't grow as sites come and go" {
     expect operator.saved.size < 200 * (keep + 1)
   }
 }
+
+const readme: [u8] = embed "../README.md"
+const example: [u8] = embed "billing.stet"
+
+test "README.md has this very code" {
+  expect readme.contains(example.utf8_lossy().replace("import statblock", "import local/statblock"))
+}
