@@ -34,9 +34,11 @@ Use atomic acquire loads, in this order. Until the last step has passed, anythin
 
 1. Load the magic word, the run and then the number of slots. If that has the `k`, load the run again, and start over if it has changed.
 2. Load a slot's state, and skip the slot if its generation is even. Ignore the top bit unless the run is a keeping one.
-3. Load its record's place and description. You can keep these for as long as the run and the generation stay the same.
+3. Load its record's place and description. In an undamaged block, these stay the same for as long as the run and the generation do.
 4. Load the sequence number. If it's even, load the values, and if it's odd, the backups.
 5. Load the sequence number, then the generation, and then the run. If any has changed, try again, from step 1 if it's the run.
+
+One wrong state can show a slot's old record under the generation that a later group is then given. So if you keep what step 3 loaded, compare it with the block each time, between the first two loads of step 5. If another record is there, it's a new group.
 
 A group is identified by its run, slot and generation together. Being kept changes none of them, so step 5 compares generations without the top bit.
 

@@ -45,17 +45,22 @@ pub type Monitor {
     if group is some(known) { known.id.slot == slot }
   }
 
-// A group's place and description can't change while it's live, so they're only read once.
+// A group's place and description can't change while it's live, so they're only decoded once. Each
+// reading compares them with the block, in case it was damage that gave them this id.
 type Known {
   id: GroupId,
   record: Record,
   description: Description,
+  encoded: List<u8>,
 
   // The last reading that was delivered. It's dropped with the group, so a difference never spans
   // two owners of a slot.
   words: List<u64>,
   read_at: MonotonicTime? = none,
-} where words.size == record.field_count, description.field_count() == record.field_count
+}
+  where words.size == record.field_count,
+    description.field_count() == record.field_count,
+    encoded.size == record.description_size()
 
 // Whether all that's remembered of a group is true of that very group.
 spec fn Known.is_right(self, view: View) -> Bool {
@@ -170,7 +175,7 @@ fn Monitor.follow_run<E>(edit self, header: Header, visit: fn(Event) fails E) fa
   if header.is_keeping and @ledger is none { @ledger = Ledger(header.run) }
 }
 
-// Forgets the groups that aren't live, and takes the others' records out of a new allowance.
+// Forgets the groups that have ended, and takes the others' records out of a new allowance.
 fn Monitor.forget_retired<E>(
   edit self,
   header: Header,
@@ -184,16 +189,16 @@ fn Monitor.forget_retired<E>(
   @allowance = 2 * block_size
   for slot in 0..@groups.size {
     Known { id, record, .. } = @groups[slot] else continue
-    is_live = id.run == header.run
+    is_there = id.run == header.run
       and slot < header.slot_count
       and record.size <= @allowance
       and @check_on(slot, block_size, load, now, visit)
-    if is_live { @allowance -= record.size } else { @forget(slot, visit) }
+    if is_there { @allowance -= record.size } else { @forget(slot, visit) }
   }
 }
 
-// Returns whether a slot's known group is still live. If it isn't, it's forgotten, after its final
-// reading if that's due.
+// Gives a slot's known group its final reading if that's due, and returns whether it's still live
+// or waiting for one. If it isn't, it's forgotten.
 inline fn Monitor.check_on<E>(
   edit self,
   slot: Size,
@@ -204,16 +209,16 @@ inline fn Monitor.check_on<E>(
 ) -> Bool fails E {
   claim @view.follows(old @view) and @groups.size == old @groups.size
 
-  is_live = @groups[slot] is some(Known { id, .. })
+  is_there = @groups[slot] is some(Known { id, .. })
     and layout.slot_at(slot + 1) <= block_size
     and (@ledger is none or not @finish_if_kept(slot, block_size, load, now, visit))
     and reader.is_still_there(id, load, edit @view)
-  if not is_live { @forget(slot, visit) }
-  is_live
+  if not is_there { @forget(slot, visit) }
+  is_there
 }
 
-// Returns whether a slot holds a kept group. If that's the known one, it gets its final reading,
-// unless it has had that already.
+// Returns whether a slot holds a kept group that has had its final reading. If the known group is
+// due one, it gets that first.
 fn Monitor.finish_if_kept<E>(
   edit self,
   slot: Size,
@@ -232,12 +237,12 @@ fn Monitor.finish_if_kept<E>(
     and id.generation == layout.generation_in(state)
     and record.fits_in(block_size)
 
-  // A kept group never changes, so the reading only fails if it has been dropped.
+  // A kept group never changes, so the reading only fails if it has been dropped or is damaged.
   if is_due and @deliver(slot, is_final: true, load, now, visit) and edit @ledger is some(ledger) {
     ledger.note(slot, state, is_final: true)
   }
 
-  layout.is_kept(state)
+  layout.is_kept(state) and not @is_final_due(slot, state)
 }
 
 fn Monitor.is_final_due(self, slot: Size, state: u64) -> Bool {
@@ -300,25 +305,20 @@ inline fn Monitor.try_slot<E>(
 
   state = reader.read_state(slot, load, edit @view)
 
-  // Nearly always, the state is just the generation of a live group that's known.
-  if not @knows(GroupId { run, slot, generation: state }, block_size) {
-    // If the group has only just been retired, the next poll reads it.
-    if layout.is_kept(state) and @ledger is not none { return true }
+  // If the group has only just been retired, the next poll reads it.
+  if layout.is_kept(state) and @ledger is not none { return true }
 
-    id = GroupId { run, slot, generation: layout.generation_in(state) }
-    spec reached = @view
-    prove if reached.is_sound() { reached.has_reached(id) } by {
-      time_only_moves_on(old @view, reached, slot)
-    }
-
-    match @learn(id, block_size, load, now, visit) {
-      :known => {}
-      :changed => return false
-      :vacant | :reported => return true
-    }
+  id = GroupId { run, slot, generation: layout.generation_in(state) }
+  spec reached = @view
+  prove if reached.is_sound() { reached.has_reached(id) } by {
+    time_only_moves_on(old @view, reached, slot)
   }
 
-  @deliver(slot, is_final: false, load, now, visit)
+  match @learn(id, block_size, load, now, visit) {
+    :known => @deliver(slot, is_final: false, load, now, visit)
+    :changed => false
+    :vacant | :reported => true
+  }
 }
 
 inline fn Monitor.knows(self, id: GroupId, block_size: Size) -> Bool {
@@ -346,8 +346,16 @@ fn Monitor.learn<E>(
   claim @view.follows(old @view) and @groups.size == old @groups.size
   claim if succeeds and result is :known { @knows(id, block_size) }
 
-  if @knows(id, block_size) { return :known }
-  @forget(id.slot, visit)
+  if @knows(id, block_size) and @groups[id.slot] is some(known) {
+    if reader.has_record(id.slot, known.record, known.encoded, load, edit @view) { return :known }
+
+    // It may be the record that's damaged. So the known group stays until another has been found,
+    // which can have its share of the allowance.
+    @allowance += known.record.size
+  } else {
+    @forget(id.slot, visit)
+  }
+
   if not layout.is_occupied(id.generation) { return :vacant }
 
   spec reached = @view
@@ -356,6 +364,7 @@ fn Monitor.learn<E>(
   prove are_names_of(@slots_by_name, @groups)
   match take found {
     :group(known) => {
+      @forget(id.slot, visit)
       @remember(known, block_size, load, now, visit)
 
       // These keep the proof short, since each user's closures have it searched for again.
@@ -395,7 +404,9 @@ inline fn Monitor.deliver<E>(
   edit words = @scratch[..known.record.field_count]
   prove not @view.is_sound() or known.is_right(@view)
   start = @view
-  if not reader.read_values(id, known.record, edit words, load, edit @view) { return false }
+  if not reader.read_values(id, known.record, known.encoded, edit words, load, edit @view) {
+    return false
+  }
 
   proof if is_final and @view.is_sound() { reader.kept_values_are_last(id, words, start, @view) }
   elapsed = known.read_at.map(earlier => now - earlier)
@@ -463,8 +474,8 @@ fn describe<E>(
     known.is_right(view)
   }
 
-  description = try reader.read_description(id, record, load, edit view)
-  known = Known { id, record, description, words: List.filled(record.field_count, u64(0)) }
+  (description, encoded) = try reader.read_description(id, record, load, edit view)
+  known = Known { id, record, description, encoded, words: List.filled(record.field_count, u64(0)) }
   proof if view.is_within(old view, id) and record.is_of((old view).now(), id.slot) {
     reader.record_stays(record, view, id)
   }

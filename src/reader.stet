@@ -31,6 +31,7 @@ pub data Record { start: Size, size: Size, field_count: Size }
     start >= layout.header_size
 
 pub fn Record.fits_in(self, block_size: Size) -> Bool { @start + @size <= block_size }
+pub fn Record.description_size(self) -> Size { @size - layout.description_at(@field_count) }
 
 // Whether this is where a snapshot has a slot's record.
 pub spec fn Record.is_of(self, now: Snapshot, slot: Int) -> Bool {
@@ -161,21 +162,26 @@ pub fn find_record<E>(
   Record { start, size, field_count }
 }
 
+// Returns the description, and the bytes that it was decoded from.
 pub fn read_description<E>(
   id: GroupId,
   record: Record,
   load: fn(Int) -> u64 fails E,
   edit view: ProofOnly<View>,
-) -> Description? fails E {
+) -> (Description, List<u8>)? fails E {
   spec is_its_record = record.is_of((old view).now(), id.slot)
 
   claim view.follows(old view)
-  claim if succeeds and result is some(found) and view.is_within(old view, id) and is_its_record {
+  claim if succeeds and result is some((_, encoded)) { encoded.size == record.description_size() }
+  claim if succeeds
+      and result is some((found, _))
+      and view.is_within(old view, id)
+      and is_its_record {
     view.now().describes(id.slot, found.name, found.fields, found.is_clearable)
   }
 
   offset = layout.description_at(record.field_count)
-  var bytes = List.filled(record.size - offset, u8(0))
+  var bytes = List.filled(record.description_size(), u8(0))
   for at in 0..bytes.size by word_size {
     invariant view.follows(old view)
     invariant if view.is_within(old view, id) and is_its_record {
@@ -216,7 +222,35 @@ pub fn read_description<E>(
     )
   }
 
-  found
+  (found, bytes)
+}
+
+// Whether a slot still leads to this record, with this description. In an undamaged block, it does
+// for as long as its group is there. But a wrong state can give an old record a later group's id.
+pub inline fn has_record<E>(
+  slot: Size,
+  record: Record,
+  encoded: [u8],
+  load: fn(Int) -> u64 fails E,
+  edit view: ProofOnly<View>,
+) -> Bool fails E {
+  require encoded.size == record.description_size()
+  claim view.follows(old view)
+
+  slot_at = layout.slot_at(slot)
+  is_in_place = fetch(slot_at + layout.record_start_at, load, edit view) == u64(record.start)
+    and fetch(slot_at + layout.record_size_at, load, edit view) == u64(record.size)
+    and fetch(record.start + layout.field_count_at, load, edit view) == u64(record.field_count)
+  if not is_in_place { return false }
+
+  description_at = record.start + layout.description_at(record.field_count)
+  for at in 0..encoded.size by word_size {
+    invariant view.follows(old view)
+
+    if fetch(description_at + at, load, edit view) != encoded.load_le64(at) { return false }
+  }
+
+  true
 }
 
 // Fills `words` from the group's last completed update, or returns false if it can't be sure of
@@ -224,6 +258,7 @@ pub fn read_description<E>(
 pub inline fn read_values<E>(
   id: GroupId,
   record: Record,
+  encoded: [u8],
   edit words: [u64],
   load: fn(Int) -> u64 fails E,
   edit view: ProofOnly<View>,
@@ -232,7 +267,7 @@ pub inline fn read_values<E>(
     and layout.is_occupied(id.generation)
     and record.belongs_to((old view).history, id)
 
-  require words.size == record.field_count
+  require words.size == record.field_count, encoded.size == record.description_size()
   claim view.follows(old view)
   claim if succeeds and result and view.is_sound() and is_known {
     view.history.has_shown(id, words, (old view).time, view.time)
@@ -259,11 +294,16 @@ pub inline fn read_values<E>(
   spec last = view
   if fetch(record.start + layout.sequence_at, load, edit view) != sequence { return false }
   spec checked = view
+
+  // This comes after the values, since a group may have moved in just before they were loaded.
+  if not has_record(id.slot, record, encoded, load, edit view) { return false }
+  spec compared = view
   is_there = is_still_there(id, load, edit view)
   proof if is_there and is_known and view.is_sound() {
     look_back(old view, first, id)
     look_back(first, last, id)
     look_back(last, checked, id)
+    look_back(checked, compared, id)
     prove record.is_of(first.now(), id.slot)
     prove first.now().has_values(id.slot, words) or last.now().has_values(id.slot, words)
   }

@@ -33,12 +33,13 @@ fn record_of(bytes: [u8]) -> Record? {
 
 fn description_in(bytes: [u8]) -> Description? {
   var view = any_view()
-  read_description(web, web_record, at => bytes.load_le64(at), edit view)
+  read_description(web, web_record, at => bytes.load_le64(at), edit view).map(found => found.0)
 }
 
 fn hits_in(bytes: [u8]) -> u64? {
   var words = [u64(0)], view = any_view()
-  is_read = read_values(web, web_record, edit words, at => bytes.load_le64(at), edit view)
+  encoded = description.encode("web", [hits])
+  is_read = read_values(web, web_record, encoded, edit words, at => bytes.load_le64(at), edit view)
   if is_read { words[0] } else { none }
 }
 

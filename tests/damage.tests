@@ -1,5 +1,5 @@
 // Blocks that no publisher wrote.
-import statblock { Block, Field, Monitor, Publisher }
+import statblock { Block, Field, Monitor, Number, Publisher }
 
 const fields: List<Field> = [
   Field { name: "hits", kind: :counter },
@@ -180,4 +180,41 @@ test "a vacant slot that looked kept doesn't hide the final reading of its next 
   expect poll(edit monitor, stats.memory.bytes) == ["read d"]
   stats.retire(d)
   expect poll(edit monitor, stats.memory.bytes) == ["final d", "retired d"]
+}
+
+fn with_flip(good: [u8], at: Size, bit: u8) -> List<u8> {
+  var block = copy good
+  block[at] ^= 1 << bit
+  block
+}
+
+test "a known group that's damaged for a while keeps its difference and its one final reading" {
+  var stats = Publisher.new(Block(512), Moment.epoch(), keep: 1), monitor = Monitor()
+  a = stats.declare("a", fields)
+  _ = poll(edit monitor, stats.memory.bytes)
+  stats.apply(a.counter("hits").add(3))
+  is_retired = each(false, true)
+  if is_retired { stats.retire(a) }
+  var differences = List<Number?>()
+  at = each(40, 48, 511)
+  expect poll(edit monitor, with_flip(stats.memory.bytes, at, 3)) == ["damaged 0"]
+  if not is_retired { stats.retire(a) }
+  monitor.poll(stats.memory.bytes, Clock.monotonic(), event => if event is :reading(group) {
+    differences.push(group.difference(0))
+  })
+
+  expect differences == [:whole(3)]
+  _ = poll(edit monitor, with_flip(stats.memory.bytes, at, 3))
+  expect poll(edit monitor, stats.memory.bytes) == []
+}
+
+test "a false group that's known doesn't hide the group that takes its room" {
+  var stats = Publisher.new(Block(1024), Moment.epoch()), monitor = Monitor()
+  gone = [stats.declare("y".repeat(800), []), stats.declare("small", [])]
+  for group in gone { stats.retire(group) }
+  _ = poll(edit monitor, with_flip(stats.memory.bytes, 32, 0))
+  name = "x".repeat(each(700, 800))
+  _ = stats.declare(name, [])
+  block = with_flip(stats.memory.bytes, 32, 0)
+  for _ in 0..2 { expect poll(edit monitor, block).last() == "read {name}" }
 }
