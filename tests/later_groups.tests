@@ -55,6 +55,20 @@ test "a vacant slot that looked occupied doesn't misname its next group's final 
   expect poll_after_damage(edit monitor) == ["final b 900", "retired b"]
 }
 
+test "a kept group that had a later generation doesn't take that group's final reading" {
+  var stats = start(keep: 2), monitor = Monitor(each(1, 4))
+  stats.retire(declare(edit stats, "a", 5))
+  _ = poll(edit monitor)
+  flip(1)
+  _ = poll(edit monitor)
+  for (name, amount) in [("x", u64(0)), ("y", 0), ("b", 900)] {
+    stats.retire(declare(edit stats, name, amount))
+  }
+
+  expect poll_after_damage(edit monitor) == ["final b 900", "retired b", "final y 0", "retired y"]
+  expect poll(edit monitor) == []
+}
+
 // A live or kept site, and what the monitor was last told of it.
 type Site { group: Group, field: Field, total: u64 = 0, last_read: u64? = none }
 
