@@ -70,7 +70,7 @@ test "a kept group that had a later generation doesn't take that group's final r
 }
 
 // A live or kept site, and what the monitor was last told of it.
-type Site { group: Group, field: Field, total: u64 = 0, last_read: u64? = none }
+type Site { group: Group, field: Field, total: u64 = 0, last_read: u64? = none, finals: Size = 0 }
 
 type World {
   stats: Publisher<Mapped>,
@@ -129,7 +129,8 @@ fn World.take_step(edit self, edit rng: Rng) {
   }
 }
 
-// Each reading is of the site that's really there, and no live site is left out.
+// Each reading is of the site that's really there. No live site is left out, and each kept one has
+// had exactly one final reading.
 fn World.poll(edit self) {
   var read_live = List<Size>()
   @monitor.poll_live(mapping_size, at => Mapping.load(at), Clock.monotonic(), event => match event {
@@ -141,13 +142,14 @@ fn World.poll(edit self) {
       expect reading.value(0) == :whole(site.total)
       expect reading.difference(0) == site.last_read.map(last => Number.whole(site.total - last))
       site.last_read = site.total
-      if not reading.is_final { read_live.push(reading.id.slot) }
+      if reading.is_final { site.finals += 1 } else { read_live.push(reading.id.slot) }
     }
     :retry(slot) | :damaged(slot) => expect slot == @wrong_slot
     :retired(_, _) | :missed(_) => {}
     :restarted => panic("the server hasn't restarted")
   })
 
+  for site in @kept { expect site.group.id.slot == @wrong_slot or site.finals == 1 }
   expect read_live
     == @live.map(site => site.group.id.slot).filter(slot => slot != @wrong_slot).sorted()
 }
