@@ -45,7 +45,7 @@ A group is identified by its run, slot and generation together. Being kept chang
 ## Reading a keeping block
 It has the same layout and sizes as any other, and a kept group takes the same slot and record as it did while it was live. README.md says how to size one.
 
-- A reading is final if the state in step 2 had its top bit set. Read the kept groups first, and each of them once.
+- A reading is final if the state in step 2 had its top bit set. Read the kept groups first, and each of them once. Go on comparing a kept group's record after that, since another under the same generation is a new group.
 - Half of a slot's generation, rounded down, is how many groups have been dropped from it in this run. Those that you gave no final reading were missed. Check the run after you load the state, and load it again if a kept group couldn't be read.
 - The run is over once its number has changed or its `k` has gone.
 

@@ -1,8 +1,7 @@
 // A monitor's account of the groups that have been retired in a run that keeps them.
 //
 // A slot's generation says how many groups have been dropped from it, and those that had no final
-// reading were missed. Each slot has an account of its own, so that a wrong word in one can't hide
-// or repeat the final reading of a group in another.
+// reading were missed.
 import ./layout
 
 pub type Ledger {
@@ -31,11 +30,6 @@ spec fn Tally.may_lead_to(self, state: u64, is_final: Bool) -> Bool {
 
 pub fn Ledger.new(run: u64) -> Ledger { Ledger { run } }
 
-// Whether the group that's kept in a slot with this state has had its final reading.
-pub fn Ledger.has_final(self, slot: Size, state: u64) -> Bool {
-  @tallies.get(slot) == Tally { state, has_final: true }
-}
-
 // Notes a state that a slot has had in this run, and whether its final reading has just been given.
 pub fn Ledger.note(edit self, slot: Size, state: u64, is_final: Bool = false) {
   spec before = (old self).tally(slot)
@@ -47,7 +41,7 @@ pub fn Ledger.note(edit self, slot: Size, state: u64, is_final: Bool = false) {
       and @missed >= old @missed
   }
 
-  claim @tally(slot).state == state and (not is_final or @has_final(slot, state))
+  claim @tally(slot).state == state and (not is_final or @tally(slot).has_final)
   claim every other: Size { other == slot or @tally(other) == (old self).tally(other) }
 
   @tallies.grow_to(slot + 1, Tally {})

@@ -57,6 +57,9 @@ type Known {
   // two owners of a slot.
   words: List<u64>,
   read_at: MonotonicTime? = none,
+
+  // It has had its final reading, and is only known so that a later group can be told from it.
+  is_finished: Bool = false,
 }
   where words.size == record.field_count,
     description.field_count() == record.field_count,
@@ -175,7 +178,7 @@ fn Monitor.follow_run<E>(edit self, header: Header, visit: fn(Event) fails E) fa
   if header.is_keeping and @ledger is none { @ledger = Ledger(header.run) }
 }
 
-// Forgets the groups that have ended, and takes the others' records out of a new allowance.
+// Forgets the groups that have gone, and takes the others' records out of a new allowance.
 fn Monitor.forget_retired<E>(
   edit self,
   header: Header,
@@ -188,9 +191,11 @@ fn Monitor.forget_retired<E>(
 
   @allowance = 2 * block_size
   for slot in 0..@groups.size {
-    Known { id, record, .. } = @groups[slot] else continue
+    Known { id, record, is_finished, .. } = @groups[slot] else continue
+
+    // A damaged count of slots mustn't bring a final reading back.
     is_there = id.run == header.run
-      and slot < header.slot_count
+      and (slot < header.slot_count or (is_finished and header.is_keeping))
       and record.size <= @allowance
       and @check_on(slot, block_size, load, now, visit)
     if is_there { @allowance -= record.size } else { @forget(slot, visit) }
@@ -198,7 +203,7 @@ fn Monitor.forget_retired<E>(
 }
 
 // Gives a slot's known group its final reading if that's due, and returns whether it's still live
-// or waiting for one. If it isn't, it's forgotten.
+// or kept. If it isn't, it's forgotten.
 inline fn Monitor.check_on<E>(
   edit self,
   slot: Size,
@@ -209,16 +214,17 @@ inline fn Monitor.check_on<E>(
 ) -> Bool fails E {
   claim @view.follows(old @view) and @groups.size == old @groups.size
 
-  is_there = @groups[slot] is some(Known { id, .. })
-    and layout.slot_at(slot + 1) <= block_size
-    and (@ledger is none or not @finish_if_kept(slot, block_size, load, now, visit))
+  is_in_block = layout.slot_at(slot + 1) <= block_size
+  if is_in_block and @ledger is not none { @finish_if_kept(slot, block_size, load, now, visit) }
+  is_there = is_in_block
+    and @groups[slot] is some(Known { id, .. })
     and reader.is_still_there(id, load, edit @view)
   if not is_there { @forget(slot, visit) }
   is_there
 }
 
-// Returns whether a slot holds a kept group that has had its final reading. If the known group is
-// due one, it gets that first.
+// Gives a slot's known group its final reading and reports its retirement, if it's kept and that
+// hasn't been done.
 fn Monitor.finish_if_kept<E>(
   edit self,
   slot: Size,
@@ -226,27 +232,29 @@ fn Monitor.finish_if_kept<E>(
   load: fn(Int) -> u64 fails E,
   now: MonotonicTime,
   visit: fn(Event) fails E,
-) -> Bool fails E {
+) fails E {
   proved require layout.slot_at(slot + 1) <= block_size
   claim before reader.will_load(at) { 0 <= at <= block_size - 8 and at % 8 == 0 }
   claim @view.follows(old @view) and @groups.size == old @groups.size
 
+  Known { id, record, is_finished, .. } = @groups[slot] else return
   state = reader.read_state(slot, load, edit @view)
-  is_due = @is_final_due(slot, state)
-    and @groups[slot] is some(Known { id, record, .. })
-    and id.generation == layout.generation_in(state)
-    and record.fits_in(block_size)
-
-  // A kept group never changes, so the reading only fails if it has been dropped or is damaged.
-  if is_due and @deliver(slot, is_final: true, load, now, visit) and edit @ledger is some(ledger) {
-    ledger.note(slot, state, is_final: true)
+  if not layout.is_kept(state) or layout.generation_in(state) != id.generation {
+    // No group is live again after its final reading, so whatever is here now is another.
+    if is_finished { @forget(slot, visit) }
+    return
   }
 
-  layout.is_kept(state) and not @is_final_due(slot, state)
-}
+  if not is_finished {
+    // A kept group never changes, so the reading only fails if it has been dropped or is damaged.
+    if not record.fits_in(block_size) or not @deliver(slot, is_final: true, load, now, visit) {
+      return
+    }
 
-fn Monitor.is_final_due(self, slot: Size, state: u64) -> Bool {
-  layout.is_kept(state) and @ledger is some(ledger) and not ledger.has_final(slot, state)
+    if edit @ledger is some(ledger) { ledger.note(slot, state, is_final: true) }
+  }
+
+  @report_retired(slot, visit)
 }
 
 // Gives a slot's kept group its final reading, if that's due, and brings the ledger up to date.
@@ -265,7 +273,7 @@ fn Monitor.account_for<E>(
   claim @view.follows(old @view) and @groups.size == old @groups.size
 
   var state = reader.read_state(slot, load, edit @view)
-  if @is_final_due(slot, state) {
+  if layout.is_kept(state) {
     id = GroupId { run, slot, generation: layout.generation_in(state) }
     proof time_only_moves_on(old @view, @view, slot)
     if @learn(id, block_size, load, now, visit) is :known {
@@ -420,6 +428,7 @@ inline fn Monitor.deliver<E>(
   )
   known.words.copy_from(words)
   known.read_at = now
+  known.is_finished = is_final
   prove if @view.is_sound() { known.is_right(@view) }
   true
 }
@@ -500,21 +509,34 @@ fn Monitor.remember<E>(
 
   // A live group that was seen with this name earlier has been retired, unless this one is kept or
   // the block is damaged. Nothing then says which of the two is right, so both are read.
-  is_name_taken = @slots_by_name.get(known.description.name) is some(slot)
-    and @check_on(slot, block_size, load, now, visit)
-  if not is_name_taken { @slots_by_name[known.description.name] = known.id.slot }
+  if @slots_by_name.get(known.description.name) is some(slot) {
+    _ = @check_on(slot, block_size, load, now, visit)
+  }
+
+  if not @slots_by_name.has(known.description.name) {
+    @slots_by_name[known.description.name] = known.id.slot
+  }
+
   prove if @view.is_sound() { known.is_right(@view) and are_right(@groups, @view) }
   @groups[known.id.slot] = known
+}
+
+// Tells the caller that a slot's group has ended, if it has been read, and frees its name. Doing so
+// again does nothing.
+fn Monitor.report_retired<E>(edit self, slot: Size, visit: fn(Event) fails E) fails E {
+  claim identical(@view, old @view) and @groups.size == old @groups.size
+
+  edit known = @groups[slot] else return
+  if known.read_at is not none { visit(:retired(known.id, known.description.name)) }
+  known.read_at = none
+  if @slots_by_name.get(known.description.name) == slot {
+    @slots_by_name.swap_remove(known.description.name)
+  }
 }
 
 fn Monitor.forget<E>(edit self, slot: Size, visit: fn(Event) fails E) fails E {
   claim identical(@view, old @view)
 
-  known = @groups[slot] else return
-  if known.read_at is not none { visit(:retired(known.id, known.description.name)) }
-  if @slots_by_name.get(known.description.name) == slot {
-    @slots_by_name.swap_remove(known.description.name)
-  }
-
+  @report_retired(slot, visit)
   @groups[slot] = none
 }

@@ -218,3 +218,10 @@ test "a false group that's known doesn't hide the group that takes its room" {
   block = with_flip(stats.memory.bytes, 32, 0)
   for _ in 0..2 { expect poll(edit monitor, block).last() == "read {name}" }
 }
+
+test "a count of slots that's too low for a while repeats no final reading" {
+  var monitor = Monitor()
+  good = keeping_publisher().memory.bytes
+  _ = poll(edit monitor, good)
+  for block in [with_flip(good, 24, 1), good] { expect poll(edit monitor, block) == [] }
+}
