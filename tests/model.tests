@@ -259,6 +259,7 @@ pub fn Observer.new(attempts: Int) -> Observer {
 // Polls once, starting at some time. `load` returns a word, and the time at which it was loaded.
 pub fn Observer.poll(edit self, server: Server, start: Size, load: fn(Int) -> (u64, Size)) {
   var end = start, readings = List<(GroupId, List<State>)>()
+  var read_groups = Set<GroupId>()
   var retried = List<Size>(), told = List<Told>(), idle_loads = 0
   size = server.stats.memory.block.bytes.size
   @clock += 1s
@@ -277,6 +278,9 @@ pub fn Observer.poll(edit self, server: Server, start: Size, load: fn(Int) -> (u
     @clock,
     event => match event {
       :reading(reading) => {
+        // A poll has only one time, so a second reading of a group would have no time for a rate.
+        expect not read_groups.has(reading.id) and reading.elapsed != 0s
+        read_groups.add(reading.id)
         states = note_reading(edit @seen, server, reading, @clock)
         if not reading.is_final { readings.push((reading.id, states)) }
         told.push(if reading.is_final { :final(reading.id, states) } else { :live(reading.id) })
