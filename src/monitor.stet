@@ -12,7 +12,8 @@ pub type Event =
   // A group that had been read is gone. This follows its final reading, if it has one. If it was
   // read while it was live, this comes before any reading of its slot's or its name's next owner.
   | retired(GroupId, Str)
-  // This slot couldn't be read because the server was changing it. Poll again.
+  // This slot couldn't be read because the server was changing it, or because its name's last owner
+  // is waiting for its final reading. Poll again.
   | retry(Size)
   // This slot holds something that no publisher writes. The other slots are still read.
   | damaged(Size)
@@ -30,6 +31,8 @@ pub type Monitor {
   slots_by_name: Map<Text, Size> = Map(),
   scratch: List<u64> = [],
   ledger: Ledger? = none,  // Only while the block's run keeps retired groups.
+  // The time can't tell polls apart, since the caller's clock may stand still.
+  poll_number: u64 = 0,
 
   // How many more bytes of records this poll may take in, since a forged directory could lead to
   // one large record many times. It starts at two blocks' worth: one for the true records, which
@@ -57,6 +60,7 @@ type Known {
   // two owners of a slot.
   words: List<u64>,
   read_at: MonotonicTime? = none,
+  read_in_poll: u64? = none,
 
   // It has had its final reading, and is only known so that a later group can be told from it.
   is_finished: Bool = false,
@@ -129,6 +133,7 @@ pub fn Monitor.poll_live<E>(
   now: MonotonicTime,
   visit: fn(Event) fails E,
 ) fails Unreadable | E {
+  @poll_number = @poll_number +% 1
   header = reader.read_header(block_size, load, edit @view)
   spec counted = @view
   @follow_run(header, visit)
@@ -197,13 +202,18 @@ fn Monitor.forget_retired<E>(
     is_there = id.run == header.run
       and (slot < header.slot_count or (is_finished and header.is_keeping))
       and record.size <= @allowance
-      and @check_on(slot, block_size, load, now, visit)
+      and @check_on(slot, block_size, load, now, visit) is not :gone
     if is_there { @allowance -= record.size } else { @forget(slot, visit) }
   }
 }
 
-// Gives a slot's known group its final reading if that's due, and returns whether it's still live
-// or kept. If it isn't, it's forgotten.
+type Standing =
+  | there  // It's live or kept.
+  // It's kept, but this poll has read it already, so its final reading is the next one's.
+  | waiting
+  | gone
+
+// Gives a slot's known group its final reading if that's due, and forgets it if it has gone.
 inline fn Monitor.check_on<E>(
   edit self,
   slot: Size,
@@ -211,20 +221,24 @@ inline fn Monitor.check_on<E>(
   load: fn(Int) -> u64 fails E,
   now: MonotonicTime,
   visit: fn(Event) fails E,
-) -> Bool fails E {
+) -> Standing fails E {
   claim @view.follows(old @view) and @groups.size == old @groups.size
 
   is_in_block = layout.slot_at(slot + 1) <= block_size
-  if is_in_block and @ledger is not none { @finish_if_kept(slot, block_size, load, now, visit) }
+  is_waiting =
+    is_in_block and @ledger is not none and @finish_if_kept(slot, block_size, load, now, visit)
+  if is_waiting { return :waiting }
+
   is_there = is_in_block
     and @groups[slot] is some(Known { id, .. })
     and reader.is_still_there(id, load, edit @view)
-  if not is_there { @forget(slot, visit) }
-  is_there
+  if is_there { return :there }
+  @forget(slot, visit)
+  :gone
 }
 
 // Gives a slot's known group its final reading and reports its retirement, if it's kept and that
-// hasn't been done.
+// hasn't been done. Returns whether that has to wait for the next poll.
 fn Monitor.finish_if_kept<E>(
   edit self,
   slot: Size,
@@ -232,29 +246,32 @@ fn Monitor.finish_if_kept<E>(
   load: fn(Int) -> u64 fails E,
   now: MonotonicTime,
   visit: fn(Event) fails E,
-) fails E {
+) -> Bool fails E {
   proved require layout.slot_at(slot + 1) <= block_size
   claim before reader.will_load(at) { 0 <= at <= block_size - 8 and at % 8 == 0 }
   claim @view.follows(old @view) and @groups.size == old @groups.size
 
-  Known { id, record, is_finished, .. } = @groups[slot] else return
+  Known { id, record, is_finished, read_in_poll, .. } = @groups[slot] else return false
   state = reader.read_state(slot, load, edit @view)
   if not layout.is_kept(state) or layout.generation_in(state) != id.generation {
     // No group is live again after its final reading, so whatever is here now is another.
     if is_finished { @forget(slot, visit) }
-    return
+    return false
   }
 
   if not is_finished {
+    if read_in_poll == @poll_number { return true }
+
     // A kept group never changes, so the reading only fails if it has been dropped or is damaged.
     if not record.fits_in(block_size) or not @deliver(slot, is_final: true, load, now, visit) {
-      return
+      return false
     }
 
     if edit @ledger is some(ledger) { ledger.note(slot, state, is_final: true) }
   }
 
   @report_retired(slot, visit)
+  false
 }
 
 // Gives a slot's kept group its final reading, if that's due, and brings the ledger up to date.
@@ -373,7 +390,7 @@ fn Monitor.learn<E>(
   match take found {
     :group(known) => {
       @forget(id.slot, visit)
-      @remember(known, block_size, load, now, visit)
+      is_remembered = @remember(known, block_size, load, now, visit)
 
       // These keep the proof short, since each user's closures have it searched for again.
       proof {
@@ -381,7 +398,8 @@ fn Monitor.learn<E>(
         prove are_names_of(@slots_by_name, @groups)
       }
 
-      return :known
+      if is_remembered { return :known }
+      visit(:retry(id.slot))
     }
     :changed => return :changed
     :too_large => visit(:retry(id.slot))  // Another attempt would have no more allowance.
@@ -428,6 +446,7 @@ inline fn Monitor.deliver<E>(
   )
   known.words.copy_from(words)
   known.read_at = now
+  known.read_in_poll = @poll_number
   known.is_finished = is_final
   prove if @view.is_sound() { known.is_right(@view) }
   true
@@ -492,6 +511,7 @@ fn describe<E>(
   known
 }
 
+// Returns false if the group can't be read yet, since its name's last owner has to end first.
 fn Monitor.remember<E>(
   edit self,
   take known: Known,
@@ -499,18 +519,18 @@ fn Monitor.remember<E>(
   load: fn(Int) -> u64 fails E,
   now: MonotonicTime,
   visit: fn(Event) fails E,
-) fails E {
+) -> Bool fails E {
   proved require if @view.is_sound() { known.is_right(@view) }
   proved require @groups.get(known.id.slot) is some(none)
   claim @view.follows(old @view) and @groups.size == old @groups.size
   claim if @view.is_sound() { are_right(@groups, @view) }
   claim are_names_of(@slots_by_name, @groups)
-  claim if succeeds { identical(@groups.get(known.id.slot), some(some(known))) }
+  claim if succeeds and result { identical(@groups.get(known.id.slot), some(some(known))) }
 
   // A live group that was seen with this name earlier has been retired, unless this one is kept or
   // the block is damaged. Nothing then says which of the two is right, so both are read.
   if @slots_by_name.get(known.description.name) is some(slot) {
-    _ = @check_on(slot, block_size, load, now, visit)
+    if @check_on(slot, block_size, load, now, visit) is :waiting { return false }
   }
 
   if not @slots_by_name.has(known.description.name) {
@@ -519,6 +539,7 @@ fn Monitor.remember<E>(
 
   prove if @view.is_sound() { known.is_right(@view) and are_right(@groups, @view) }
   @groups[known.id.slot] = known
+  true
 }
 
 // Tells the caller that a slot's group has ended, if it has been read, and frees its name. Doing so
