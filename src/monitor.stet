@@ -222,6 +222,7 @@ inline fn Monitor.check_on<E>(
   now: MonotonicTime,
   visit: fn(Event) fails E,
 ) -> Standing fails E {
+  proved require slot < @groups.size
   claim @view.follows(old @view) and @groups.size == old @groups.size
 
   is_in_block = layout.slot_at(slot + 1) <= block_size
@@ -247,7 +248,7 @@ fn Monitor.finish_if_kept<E>(
   now: MonotonicTime,
   visit: fn(Event) fails E,
 ) -> Bool fails E {
-  proved require layout.slot_at(slot + 1) <= block_size
+  proved require slot < @groups.size and layout.slot_at(slot + 1) <= block_size
   claim before reader.will_load(at) { 0 <= at <= block_size - 8 and at % 8 == 0 }
   claim @view.follows(old @view) and @groups.size == old @groups.size
 
@@ -285,7 +286,7 @@ fn Monitor.account_for<E>(
   visit: fn(Event) fails E,
 ) fails E {
   proved require if @view.is_sound() { @view.has_counted(run, slot + 1) }
-  proved require layout.slot_at(slot + 1) <= block_size
+  proved require slot < @groups.size and layout.slot_at(slot + 1) <= block_size
   claim before reader.will_load(at) { 0 <= at <= block_size - 8 and at % 8 == 0 }
   claim @view.follows(old @view) and @groups.size == old @groups.size
 
@@ -324,7 +325,7 @@ inline fn Monitor.try_slot<E>(
   visit: fn(Event) fails E,
 ) -> Bool fails E {
   proved require if @view.is_sound() { @view.has_counted(run, slot + 1) }
-  proved require layout.slot_at(slot + 1) <= block_size
+  proved require slot < @groups.size and layout.slot_at(slot + 1) <= block_size
   claim before reader.will_load(at) { 0 <= at <= block_size - 8 and at % 8 == 0 }
   claim @view.follows(old @view) and @groups.size == old @groups.size
 
@@ -365,31 +366,49 @@ fn Monitor.learn<E>(
   now: MonotonicTime,
   visit: fn(Event) fails E,
 ) -> Learned fails E {
+  proved require id.slot < @groups.size
   proved require if @view.is_sound() { @view.has_reached(id) }
   proved require layout.slot_at(id.slot + 1) <= block_size
   claim before reader.will_load(at) { 0 <= at <= block_size - 8 and at % 8 == 0 }
   claim @view.follows(old @view) and @groups.size == old @groups.size
   claim if succeeds and result is :known { @knows(id, block_size) }
 
-  if @knows(id, block_size) and @groups[id.slot] is some(known) {
+  is_occupied = layout.is_occupied(id.generation)
+  if is_occupied and @knows(id, block_size) and @groups[id.slot] is some(known) {
     if reader.has_record(id.slot, known.record, known.encoded, load, edit @view) { return :known }
 
-    // It may be the record that's damaged. So the known group stays until another has been found,
-    // which can have its share of the allowance.
-    @allowance += known.record.size
-  } else {
-    @forget(id.slot, visit)
+    // It may be the record that's damaged, so the known group stays until another has been found.
+    return @learn_anew(id, paid: known.record.size, block_size, load, now, visit)
   }
 
-  if not layout.is_occupied(id.generation) { return :vacant }
+  @forget(id.slot, visit)
+  if not is_occupied { return :vacant }
+  @learn_anew(id, paid: 0, block_size, load, now, visit)
+}
+
+// `paid` is how much of this poll's allowance the slot has had already.
+fn Monitor.learn_anew<E>(
+  edit self,
+  id: GroupId,
+  paid: Size,
+  block_size: Size,
+  load: fn(Int) -> u64 fails E,
+  now: MonotonicTime,
+  visit: fn(Event) fails E,
+) -> Learned fails E {
+  proved require id.slot < @groups.size
+  proved require if @view.is_sound() { @view.has_reached(id) }
+  proved require layout.is_occupied(id.generation) and layout.slot_at(id.slot + 1) <= block_size
+  claim before reader.will_load(at) { 0 <= at <= block_size - 8 and at % 8 == 0 }
+  claim @view.follows(old @view) and @groups.size == old @groups.size
+  claim if succeeds and result is :known { @knows(id, block_size) }
 
   spec reached = @view
-  found = discover(id, block_size, edit @allowance, load, edit @view)
+  found = discover(id, paid, block_size, edit @allowance, load, edit @view)
   proof all_stay_right(@groups, reached, @view)  // Its loads have moved the view on.
   prove are_names_of(@slots_by_name, @groups)
   match take found {
     :group(known) => {
-      @forget(id.slot, visit)
       is_remembered = @remember(known, block_size, load, now, visit)
 
       // These keep the proof short, since each user's closures have it searched for again.
@@ -418,6 +437,7 @@ inline fn Monitor.deliver<E>(
   now: MonotonicTime,
   visit: fn(Event) fails E,
 ) -> Bool fails E {
+  proved require @groups.get(slot) is some(some(_))
   proved require if is_final and @view.is_sound() and @groups.get(slot) is some(some(known)) {
     not @view.now().has(known.id) or @view.now().is_kept(slot)
   }
@@ -454,9 +474,10 @@ inline fn Monitor.deliver<E>(
 
 type Discovery = group(Known) | changed | too_large | damaged
 
-// Reads a group's place and description, and takes its record out of the allowance.
+// Reads a group's place and description, and takes what isn't paid for out of the allowance.
 fn discover<E>(
   id: GroupId,
+  paid: Size,
   block_size: Size,
   edit allowance: Int,
   load: fn(Int) -> u64 fails E,
@@ -474,8 +495,9 @@ fn discover<E>(
 
   var found: Known? = none
   if reader.find_record(id, block_size, load, edit view) is some(record) {
-    if record.size > allowance { return :too_large }
-    allowance -= record.size
+    cost = max(record.size - paid, 0)
+    if cost > allowance { return :too_large }
+    allowance -= cost
     found = describe(id, record, load, edit view)
   }
 
@@ -520,8 +542,8 @@ fn Monitor.remember<E>(
   now: MonotonicTime,
   visit: fn(Event) fails E,
 ) -> Bool fails E {
+  proved require known.id.slot < @groups.size
   proved require if @view.is_sound() { known.is_right(@view) }
-  proved require @groups.get(known.id.slot) is some(none)
   claim @view.follows(old @view) and @groups.size == old @groups.size
   claim if @view.is_sound() { are_right(@groups, @view) }
   claim are_names_of(@slots_by_name, @groups)
@@ -533,6 +555,8 @@ fn Monitor.remember<E>(
     if @check_on(slot, block_size, load, now, visit) is :waiting { return false }
   }
 
+  // Any group that's still known here was a false one, with the same id.
+  @forget(known.id.slot, visit)
   if not @slots_by_name.has(known.description.name) {
     @slots_by_name[known.description.name] = known.id.slot
   }
@@ -545,6 +569,7 @@ fn Monitor.remember<E>(
 // Tells the caller that a slot's group has ended, if it has been read, and frees its name. Doing so
 // again does nothing.
 fn Monitor.report_retired<E>(edit self, slot: Size, visit: fn(Event) fails E) fails E {
+  proved require slot < @groups.size
   claim identical(@view, old @view) and @groups.size == old @groups.size
 
   edit known = @groups[slot] else return
@@ -556,7 +581,9 @@ fn Monitor.report_retired<E>(edit self, slot: Size, visit: fn(Event) fails E) fa
 }
 
 fn Monitor.forget<E>(edit self, slot: Size, visit: fn(Event) fails E) fails E {
-  claim identical(@view, old @view)
+  proved require slot < @groups.size
+  claim identical(@view, old @view) and @groups.size == old @groups.size
+  claim if succeeds { @groups.get(slot) is some(none) }
 
   @report_retired(slot, visit)
   @groups[slot] = none
