@@ -1,5 +1,5 @@
 import random { Rng }
-import statblock { Block, Field, Group, Monitor, Publisher }
+import statblock { Block, Field, Group, Memory, Monitor, Publisher }
 
 const requests = Field { name: "requests", kind: :counter }
 
@@ -53,6 +53,20 @@ test "a monitor that's restarted doesn't bill again" {
   stats.apply(stats.declare("a", [requests]).counter("requests").add(4))
   operator.poll(stats.memory)
   expect operator.bills["a"] == 15
+}
+
+test "a later site is billed in full, though a false one was billed under its id" {
+  var stats = Publisher.new(Block(1024), Moment.epoch(), keep: 1), operator = Operator {}
+  a = stats.declare("a", [requests])
+  stats.apply(a.counter("requests").add(5))
+  for site in [a, stats.declare("x", [requests])] { stats.retire(site) }
+  var damaged = copy stats.memory
+  damaged.store(32, damaged.load(32) ^ 1)
+  operator.poll(damaged)
+  if each(false, true) { operator.restart() }
+  stats.apply(stats.declare("b", [requests]).counter("requests").add(900))
+  operator.poll(stats.memory)
+  expect operator.bills["b"] == 900
 }
 
 const keep = 3

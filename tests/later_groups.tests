@@ -69,6 +69,16 @@ test "a kept group that had a later generation doesn't take that group's final r
   expect poll(edit monitor) == []
 }
 
+test "a later group with the false one's name and fields is told apart if it's in another place" {
+  var stats = start(), monitor = Monitor()
+  for group in [declare(edit stats, "a", 5), declare(edit stats, "x")] { stats.retire(group) }
+  flip(0)
+  expect poll(edit monitor) == ["a 5"]
+  _ = declare(edit stats, "y", 1)
+  _ = declare(edit stats, "a", 900)
+  expect poll_after_damage(edit monitor) == ["a 900", "y 1"]
+}
+
 // A live or kept site, and what the monitor was last told of it.
 type Site { group: Group, field: Field, total: u64 = 0, last_read: u64? = none, finals: Size = 0 }
 
