@@ -10,7 +10,7 @@ None.
 4. Wherever the server stops, even halfway through an update, each group is just one of live, kept or dropped, and I can read every live or kept one.
 5. A difference is between two readings of the same group, and a group's differences add up to all that happened between its first reading and its latest.
 6. The room that a retired site took can be used again, and a refused call changes nothing, so it drops no kept group.
-7. A damaged block can't crash my monitor, and one wrong word in a slot or a record doesn't affect what I'm told of the other groups. It may spoil the count of misses.
+7. A damaged block can't crash my monitor, and one wrong word in a slot or a record doesn't affect what I'm told of the other groups. It may spoil the count of misses. A slot's later groups are other groups: short of README.md's limit, one wrong word in a slot never misnames a later site, or costs it its final reading.
 8. A poll soon ends once the server stops writing, however many attempts I allow.
 9. A publisher only uses aligned words inside its memory, and live and kept records overlap neither each other nor the directory.
 10. Within a run that keeps retired groups, my monitor gets exactly one final reading of each, or counts it once as missed: never both, and never neither.
@@ -20,6 +20,7 @@ None.
 14. Clearing changes no gauge and no other group, and the group's handles still work.
 15. A call that a publisher begins after it has been replaced changes nothing in the block.
 16. In a keeping run with no misses, README.md's billing charges each request once, however often my monitor restarts. What it saves doesn't grow with the number of sites that have come and gone.
+17. One poll gives at most one reading of a group.
 
 ## Other rules
 - Live groups have different names, and so do a group's fields. A name or a unit may be any text without a zero byte, even an empty one, and a group may have no fields.
@@ -32,7 +33,7 @@ None.
 - An update can't span two groups, and a poll reads different groups at different moments.
 - Since nothing moves, a block can be full while it has enough free bytes in separate pieces. A slot's 24 bytes stay in the directory until the server restarts.
 - A poll tries a live group four times, or as often as `Monitor(attempts)` says, before it asks for a retry. It asks for one at once if the server has restarted since the poll began, or rather than take in more than two blocks' worth of records.
-- A group that has been read, and is no longer live when a poll begins, is reported as retired by that poll, whatever else has to be retried.
+- A group that has been read, and is no longer live when a poll begins, is reported as retired by that poll, whatever else has to be retried, unless it's kept and damaged.
 - If the publisher keeps no retired groups, what happens to a group between its last reading and its retirement is never reported, and nor is a group that comes and goes between two polls.
 - If damage gives two live groups the same name, both are read, each under its own id.
 - A publisher that's started on a used block retires all that was in it, and keeps none of it. The earlier one is replaced from the moment that the new run number is stored, and then even its update with no changes is refused.
@@ -43,7 +44,8 @@ None.
 - Unless the server restarts, a poll gives the final reading or counts the miss of every group that was retired before it began, and does so before it reads a live group. A group that's retired during a poll may be left to the next.
 - Final readings come in no particular order. But the end of a group that was read while it was live is always reported before any reading of its name's next owner.
 - A monitor that has polled a keeping run is told once of its restart, before any reading of the new run, whether or not that one keeps groups. Several restarts between two polls are told as one.
-- A kept group whose record can't be found or decoded is reported as damaged by each poll, and is missed if it's dropped unread. If damage makes the count of misses overflow, it stops at the largest Int.
+- A group whose record can't be found or decoded is reported as damaged by each poll, even if it has been read before. It isn't reported as retired until it has gone, and if the damage passes, its differences go on. A kept one is missed if it's dropped unread. If damage makes the count of misses overflow, it stops at the largest Int.
+- If damage changes a known group's record into another that decodes, as a wrong letter in its name does, that can't be told from a later group. The known one is reported as retired, and the other is read as new, under the same id, with a final reading of its own.
 - In a block that keeps nothing, the top bit of a slot's generation is ignored. Only damage can set it.
 
 ## Limits that the owner has chosen

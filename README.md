@@ -59,7 +59,7 @@ demo/main.stet goes further, with a simulated monitor that reads during updates,
 | `retire(group)` | Frees a group's name, and its slot and room unless it's kept. Its handles then fail with `:retired`. |
 | `monitor.poll(bytes, now, visit)` | Reads a block that isn't changing. |
 | `monitor.poll_live(size, load, now, visit)` | Reads a block that may be changing, a word at a time. |
-| `reading.value(i)`, `difference(i)`, `elapsed` | A field's value, and its change and the time since the group's last reading. `find(name)` gives `i`. |
+| `reading.value(i)`, `difference(i)`, `elapsed` | A field's value, and its change and the time since the group's last reading, which an earlier poll gave. `find(name)` gives `i`. |
 | `reading.since_cleared(i)` | The same as `value(i)`, but for the one exception under Clearing. |
 | `reading.is_final` | Whether the group has been retired, so that these are its last values. |
 
@@ -81,6 +81,8 @@ By default, what a site counts after its last reading is lost when it retires. W
 | `:reading(site)` with `site.is_final` | Once for each kept group, even one that the monitor never saw alive, and then `:retired`. It has differences if the monitor has read the group before. |
 | `:missed(count)` | That many more groups were dropped before their final reading. A new monitor counts from the start of the server's run. |
 | `:restarted` | Once, when a run that kept groups is over. Its kept groups are gone, and what that lost can't be counted. |
+
+One poll gives at most one reading of a group, so `elapsed` is only zero if you pass two polls the same time. If a group retires during a poll that has read it, its final reading waits for the next poll, and its name's next owner may get a `:retry` until then.
 
 Tell groups apart by `id`, since the final reading of one that was never seen alive can come after a reading of its name's next owner.
 
@@ -138,6 +140,11 @@ If the publisher keeps none, `value(i)` always shows a clearing, so a monitor ne
 
 Update your monitors first. One from before this feature reports each clearable group as `:damaged`, and reads the others as usual.
 
+## Damage
+A wrong word in a slot can make a monitor report anything of that slot, even a group that isn't there. Once the word has been overwritten, the slot's later groups are read under their own names, with no difference at first, and each kept one gets its final reading. The count of misses may stay wrong.
+
+**There's one limit.** A later group can't be told from the false one if it has the very same name and fields, as well as the same id and place in the block. It's then taken for that group. So its first reading has a difference from the false values, which can be nearly 2^64 and would be billed, and if the false group had a final reading, it may get none. The example under Billing can't see a group's place, so it confuses the two even if that differs.
+
 ## Sharing the block
 The package does no input or output, so where the bytes live is up to you.
 - **To simulate a monitor,** give the publisher a `Recording`, and poll a `Replay` of it, which you can advance between any two loads.
@@ -153,10 +160,10 @@ These are the best of several runs of bench/main.stet, on a `Block` with four va
 | Adding to one counter | 4 ns | 60 ns |
 | Changing three values together | 16 ns | 130 ns |
 | Adding to one counter and clearing its site | 14 ns | 260 ns |
-| Polling, for each site that's been seen before | 40 ns | 60 ns |
+| Polling, for each site that's been seen before | 80 ns | 70 ns |
 | Retiring a site and declaring another | 0.9 µs | 3 µs |
 
-Keeping groups doesn't change the time for an update, or for retiring and declaring, however many are kept. It adds about 10 ns to a poll for each slot. A declaration that's refused as full looks at every kept group.
+Keeping groups doesn't change the time for an update, or for retiring and declaring, however many are kept. It adds about 10 ns to a poll for each slot, and each poll compares every live or kept group's description with the block, so long names cost more. A declaration that's refused as full looks at every kept group.
 
 ## What's proved
 The publisher is proved to make only the stores that src/protocol.stet allows. The monitor is proved against every history of such stores, with its loads at any times, so that covers restarts and a server that stops at any store. Together they give the spec's three rules.
@@ -195,7 +202,7 @@ The following are proved without those assumptions.
 
 ## What's only tested
 The proofs say that a reading is right, and not that one arrives. The first six of these are compared with a model, for every way that a poll can overlap any four of eight kinds of step on a small block (five kinds on a keeping one, and any three of five for a clearable group), some of which may be over before it begins, and in long random runs.
-- Each poll gives a reading or a retry for every live group, and a retry only if the server is writing. So every live group can be read, whichever store the server stops at.
+- Each poll gives a reading or a retry for every live group, at most one reading of any group, and a retry only if the server is writing. So every live group can be read, whichever store the server stops at.
 - Each retirement is reported once, neither early nor late, and a publisher's block is never called damaged.
 - A difference and its `elapsed` are from the group's very last reading that was delivered.
 - Each retired group of a keeping run gets exactly one final reading, or is counted once as missed. The arithmetic of that count is proved, but that a poll feeds it every slot's true state is only tested.
@@ -206,7 +213,7 @@ The proofs say that a reading is right, and not that one arrives. The first six 
 - An event that the caller fails to take isn't lost, and none that it took is repeated.
 - A monitor's memory doesn't grow as sites come and go. With or without keeping, 2,000,000 of them pass through a publisher and a monitor under a memory limit of 1 MiB.
 - A poll ends soon after the server stops writing, however many attempts it's allowed.
-- One wrong word past the header changes nothing that's reported of the groups that it's no part of, though it may spoil the count of misses.
+- One wrong word past the header changes nothing that's reported of the groups that it's no part of, though it may spoil the count of misses. That includes a slot's later groups, short of the limit under Damage.
 - A handle points at the field that was asked for by name and kind, and never at a base, and its `add` or `set` describes that change. `value(i)` and `difference(i)` read that field's words as its kind.
 - A replaced publisher finds another run number than its own, whatever the clock says and however many have started since.
 - Another publisher's handle doesn't pass for a live one. If the two started at the same time, that rests on a 64-bit hash.
