@@ -59,6 +59,7 @@ fn write_bases<M: Memory>(edit memory: M, record: Size, own_count: Size, job: Pr
   // Monitors read the backups while the sequence number is odd, so they see none of these stores.
   advance_sequence(edit memory, record, 1)
   for field in 0..own_count {
+    // Only the bases so far have new values.
     invariant if M.is_watched { is_writing_bases(job, memory.now(), layout.value_at, field) }
 
     total = memory.load(record + layout.cell_at(field) + layout.value_at)
@@ -72,6 +73,7 @@ fn write_bases<M: Memory>(edit memory: M, record: Size, own_count: Size, job: Pr
   // This store shows every new base at once, and leaves the backups free to catch up.
   advance_sequence(edit memory, record, 1)
   for field in 0..own_count {
+    // Only the bases so far have new backups.
     invariant if M.is_watched { is_writing_bases(job, memory.now(), layout.backup_at, field) }
 
     total = memory.load(record + layout.cell_at(field) + layout.value_at)

@@ -181,7 +181,8 @@ proof fn same_field(bytes: [u8], a: Field, b: Field) {
     field_bytes(b).is_prefix_of(bytes)
   claim a == b
 
-  // Once the names are the same, the units start at the same place.
   same_text(bytes[1..], a.name, b.name)
+
+  // Once the names are the same, the units start at the same place.
   same_text(bytes[a.name.size + 2..], a.unit, b.unit)
 }

@@ -406,7 +406,6 @@ fn Monitor.learn_anew<E>(
   spec reached = @view
   found = discover(id, paid, block_size, edit @allowance, load, edit @view)
   proof all_stay_right(@groups, reached, @view)  // Its loads have moved the view on.
-  prove are_names_of(@slots_by_name, @groups)
   match take found {
     :group(known) => {
       is_remembered = @remember(known, block_size, load, now, visit)

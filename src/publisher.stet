@@ -345,6 +345,7 @@ fn Publisher.find_room(edit self, size: Size) -> Size fails Refusal {
 
   // If there's room for the record already, it's a slot that's needed.
   for done in 0..max(needed, 1) {
+    // No live group is touched.
     invariant @has_only_dropped(old self)
 
     // The directory stays inside the memory.
