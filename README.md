@@ -63,9 +63,14 @@ demo/main.stet goes further, with a simulated monitor that reads during updates,
 | `reading.since_cleared(i)` | The same as `value(i)`, but for the one exception under Clearing. |
 | `reading.is_final` | Whether the group has been retired, so that these are its last values. |
 
-**Give each block its own monitor, and its own start time.** The time is all that tells two blocks apart, and two calls of `Clock.now()` in a row often give the same one. If two blocks share it, a monitor that's moved from one to the other can show a site's values under another's name, and each publisher takes the other's handles to a group that's the very same in both. Any other publisher's handle fails with `:retired`. A restart on the same bytes is told apart, whatever the clock says.
+To size a block, allow 32 bytes for its header, and for each group 56 bytes, 19 for each field, and the bytes of its names and units. A group that can be cleared takes 57 bytes, and 35 for each field, in place of 56 and 19. Leave some to spare, for the last reason below.
 
-To size a block, allow 32 bytes for its header, and for each group 56 bytes, 19 for each field, and the bytes of its names and units. A group that can be cleared takes 57 bytes, and 35 for each field, in place of 56 and 19. Leave some to spare, since the directory can't grow once a block has filled, until the groups next to it are retired.
+## Limits
+- **A block has one writer at a time.** The parts of a server take turns at one publisher, so threads need a lock around it, or a block each.
+- **Give each block its own monitor, and its own start time.** The time is all that tells two blocks apart, and two calls of `Clock.now()` in a row usually give the same one. If two blocks share it, a monitor that's moved from one to the other can show a site's values under another's name, with a false difference. So can a restart on new bytes, if the clock is stuck or has been reset. Each publisher also takes the other's handles to a group with the same name, fields, id and place, and so changes the right name in the wrong block. Any other publisher's handle fails with `:retired`. A restart on the same bytes is told apart, whatever the clock says.
+- **A busy group may not be read.** A poll tries a live group four times, or as often as `Monitor(attempts)` says, and then gives a `:retry`. That goes on for as long as the group's updates come faster than a monitor can load its values. Smaller groups or more attempts help.
+- **The package shares no memory itself.** Sharing the block, below, says what you have to supply.
+- **A block can be full while it has free bytes,** since nothing in it moves. They may be in separate pieces, and the directory of groups can't grow past a live record. So a block that has once filled can hold no more groups than it did then, until those next to the directory are retired. A 64 KiB block that filled with 9 large groups and 48 small ones took only 10 more small ones after the large ones left, where a fresh block takes 818.
 
 ## Replacing a hung server
 Once a new publisher has started on a block, an earlier one's `declare`, `apply`, `apply_all`, `clear` and `retire` all fail with `:replaced`, before any other reason, and store nothing. Each of them begins by loading the block's run number, so there are limits:
@@ -74,7 +79,7 @@ Once a new publisher has started on a block, an earlier one's `declare`, `apply`
 - A publisher from before this feature doesn't check.
 
 ## Final readings
-By default, what a site counts after its last reading is lost when it retires. With `Publisher.new(memory, Clock.now(), keep: 10)`, the last ten retired groups stay in the block, and a poll can also give these events:
+By default, what a site counts after its last reading is lost when it retires, and a site that comes and goes between two polls is never reported. With `Publisher.new(memory, Clock.now(), keep: 10)`, the last ten retired groups stay in the block, and a poll can also give these events:
 
 | Event | When |
 |-|-|
@@ -86,7 +91,7 @@ One poll gives at most one reading of a group, so `elapsed` is only zero if you 
 
 Tell groups apart by `id`, since the final reading of one that was never seen alive can come after a reading of its name's next owner.
 
-Keep at least as many groups as may retire between two polls of your slowest monitor. A kept group takes just the room that it did while it was live, so size the block as above for the most live groups plus `keep`. In a smaller or a fragmented block, a declaration drops kept groups early, oldest first, and monitors may miss them. A monitor from before this feature refuses a keeping block with `:bad_slot_count`.
+Keep at least as many groups as may retire between two polls of your slowest monitor. A kept group takes just the room that it did while it was live, so size the block as above for the most live groups plus `keep`. In a smaller or a fragmented block, a declaration drops kept groups early, oldest first, until it fits, and monitors may miss them. A monitor from before this feature refuses a keeping block with `:bad_slot_count`.
 
 ## Billing
 In a run that keeps retired groups, a counter's first `value(i)` and its differences add up to all that it counted. But a new monitor is given every live and kept group afresh, final readings included, so you have to remember what you've billed. Copy this example, which is demo/billing.stet:
@@ -143,7 +148,9 @@ Update your monitors first. One from before this feature reports each clearable 
 ## Damage
 A wrong word in a slot can make a monitor report anything of that slot, even a group that isn't there. Once the word has been overwritten, the slot's later groups are read under their own names, with no difference at first, and each kept one gets its final reading. The count of misses may stay wrong.
 
-**There's one limit.** A later group can't be told from the false one if it has the very same name and fields, as well as the same id and place in the block. It's then taken for that group. So its first reading has a difference from the false values, which can be nearly 2^64 and would be billed, and if the false group had a final reading, it may get none. The example under Billing can't see a group's place, so it confuses the two even if that differs.
+**A wrong letter in a name makes a site look new.** A record that's damaged into another which still decodes can't be told from a later group. So the site is reported as retired, and then read as new under the same id, with a final reading of its own if it's kept. Its whole total is billed under the wrong name, and again under its own once that's mended.
+
+**A later group can't be told from a false one** if it has the very same name and fields, as well as the same id and place in the block. It's then taken for that group. So its first reading has a difference from the false values, which can be nearly 2^64 and would be billed, and if the false group had a final reading, it may get none. The example under Billing can't see a group's place, so it confuses the two even if that differs.
 
 ## Sharing the block
 The package does no input or output, so where the bytes live is up to you.
