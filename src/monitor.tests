@@ -2,53 +2,34 @@ import ./description { Field }
 import ./memory { Block }
 import ./publisher { Change, Publisher }
 import ./reading { Number }
-
-const hits = Field { name: "hits", kind: :counter }
-
-fn new_publisher() -> Publisher<Block> { Publisher.new(Block(1024), Moment.from_ms(1)) }
-
-fn summary(event: Event) -> Text {
-  match event {
-    :reading(group) => {
-      var line = "{group.name}:"
-      for index, field in group.fields {
-        line.add(" {field.name}={group.value(index)}{field.unit}")
-      }
-
-      line
-    }
-    :retired(_, name) => "retired {name}"
-    :retry(slot) => "retry {slot}"
-    :damaged(slot) => "damaged {slot}"
-    :missed(count) => "missed {count}"
-    :restarted => "restarted"
-  }
-}
-
-fn Monitor.events(edit self, block: [u8]) -> List<Text> {
-  var events = List<Text>()
-  @poll(block, Clock.monotonic(), event => events.push(summary(event)))
-  events
-}
+import /tests/helpers { Undelivered, hits, new_publisher, poll, poll_live }
 
 test "a monitor learns names, kinds, units and values from the block" {
-  var stats = new_publisher(), monitor = Monitor()
-  expect monitor.events(stats.memory.bytes) == []
-  site = stats.declare("web", [
+  var stats = new_publisher(1024), monitor = Monitor()
+  expect poll(edit monitor, stats.memory.bytes) == []
+  fields: List<Field> = [
     Field { name: "sent", kind: :counter, unit: "B" },
     Field { name: "skew", kind: :gauge, unit: "ms" },
     Field { name: "load", kind: :float },
-  ])
+  ]
 
+  site = stats.declare("web", fields)
   _ = stats.declare("idle", [])
   stats.apply(site.counter("sent").add(u64.max_value()))
   stats.apply_all([site.gauge("skew").set(-4), site.float("load").set(0.25)])
-  expect monitor.events(stats.memory.bytes)
-    == ["web: sent=18446744073709551615B skew=-4ms load=0.25", "idle:"]
+  expect poll(edit monitor, stats.memory.bytes)
+    == ["web: sent=18446744073709551615, skew=-4, load=0.25", "idle:"]
+
+  var found = List<List<Field>>()
+  monitor.poll(stats.memory.bytes, Clock.monotonic(), event => if event is :reading(group) {
+    found.push(group.fields)
+  })
+
+  expect found == [fields, []]
 }
 
 test "a field is found by its name" {
-  var stats = new_publisher(), monitor = Monitor(), found = List<Int?>()
+  var stats = new_publisher(1024), monitor = Monitor(), found = List<Int?>()
   _ = stats.declare("web", [Field { name: "open", kind: :gauge }, hits])
   monitor.poll(stats.memory.bytes, Clock.monotonic(), event => if event is :reading(site) {
     found = [site.find("hits"), site.find("misses")]
@@ -58,22 +39,22 @@ test "a field is found by its name" {
 }
 
 test "a slot that's reused between polls is reported under its new owner" {
-  var stats = new_publisher(), monitor = Monitor()
+  var stats = new_publisher(1024), monitor = Monitor()
   first = stats.declare("a", [hits])
-  expect monitor.events(stats.memory.bytes) == ["a: hits=0"]
+  expect poll(edit monitor, stats.memory.bytes) == ["a: hits=0"]
   stats.retire(first)
   second = stats.declare("b", [hits])
   stats.apply(second.counter("hits").add(9))
-  expect monitor.events(stats.memory.bytes) == ["retired a", "b: hits=9"]
+  expect poll(edit monitor, stats.memory.bytes) == ["retired a", "b: hits=9"]
   stats.retire(second)
-  expect monitor.events(stats.memory.bytes) == ["retired b"]
-  expect monitor.events(stats.memory.bytes) == []
+  expect poll(edit monitor, stats.memory.bytes) == ["retired b"]
+  expect poll(edit monitor, stats.memory.bytes) == []
 }
 
 test "a restarted server's groups aren't taken for the earlier run's" {
-  var earlier = new_publisher(), monitor = Monitor()
+  var earlier = new_publisher(1024), monitor = Monitor()
   for name in ["a", "b"] { _ = earlier.declare(name, [hits]) }
-  _ = monitor.events(earlier.memory.bytes)
+  _ = poll(edit monitor, earlier.memory.bytes)
   var stats = if each(true, false) {
     Publisher.new(earlier.memory, Moment.from_ms(1))
   } else {
@@ -81,109 +62,90 @@ test "a restarted server's groups aren't taken for the earlier run's" {
   }
 
   _ = stats.declare("c", [hits])
-  expect monitor.events(stats.memory.bytes) == ["retired a", "retired b", "c: hits=0"]
+  expect poll(edit monitor, stats.memory.bytes) == ["retired a", "retired b", "c: hits=0"]
 }
 
 test "a clock that's stuck just before 1970 doesn't bring an earlier run back" {
   stuck = Moment.epoch() - 1us
   var first = Publisher.new(Block(1024), stuck), monitor = Monitor()
   _ = first.declare("a", [hits])
-  _ = monitor.events(first.memory.bytes)
+  _ = poll(edit monitor, first.memory.bytes)
   second = Publisher.new(first.memory, stuck)
   var third = Publisher.new(second.memory, stuck)
   third.apply(third.declare("b", [hits]).counter("hits").add(3))
-  expect monitor.events(third.memory.bytes) == ["retired a", "b: hits=3"]
+  expect poll(edit monitor, third.memory.bytes) == ["retired a", "b: hits=3"]
 }
 
 test "a group that never holds still asks for a retry, and doesn't hide the others" {
-  var stats = new_publisher(), monitor = Monitor(), events = List<Text>()
+  var stats = new_publisher(1024), monitor = Monitor()
   busy = stats.declare("busy", [hits]).counter("hits")
   _ = stats.declare("calm", [hits])
-  monitor.poll_live(
-    1024,
-    at => {
-      stats.apply(busy.add(1))
-      stats.memory.bytes.load_le64(at)
-    },
-    Clock.monotonic(),
-    event => events.push(summary(event)),
-  )
+  events = poll_live(edit monitor, 1024, Clock.monotonic(), at => {
+    stats.apply(busy.add(1))
+    stats.memory.load(at)
+  })
 
   expect events == ["retry 0", "calm: hits=0"]
 }
 
 // Polls a group that's updated during each of the first few tries to read it.
-fn Monitor.poll_busy(
-  edit self,
+fn poll_busy(
+  edit monitor: Monitor,
   edit stats: Publisher<Block>,
   change: Change,
   spoiled_tries: Size,
   now: MonotonicTime,
 ) -> List<Text> {
   value_at = Int(stats.memory.bytes.load_le64(40)) + 24
-  var events = List<Text>(), tries = 0
-  @poll_live(
-    1024,
-    at => {
-      if at == value_at {
-        tries += 1
-        if tries <= spoiled_tries { stats.apply(change) }
-      }
+  var tries = 0
+  poll_live(edit monitor, 1024, now, at => {
+    if at == value_at {
+      tries += 1
+      if tries <= spoiled_tries { stats.apply(change) }
+    }
 
-      stats.memory.bytes.load_le64(at)
-    },
-    now,
-    event => events.push(summary(event)),
-  )
-
-  events
+    stats.memory.load(at)
+  })
 }
 
 test "a group is tried four times, or as often as the monitor was told" {
-  var stats = new_publisher()
+  var stats = new_publisher(1024)
   hit = stats.declare("web", [hits]).counter("hits").add(1)
   var (monitor, attempts) = each((Monitor(), 4), (Monitor(1), 1), (Monitor(7), 7))
   now = Clock.monotonic()
-  expect monitor.poll_busy(edit stats, hit, attempts - 1, now) == ["web: hits={attempts - 1}"]
-  expect monitor.poll_busy(edit stats, hit, attempts, now) == ["retry 0"]
+  expect poll_busy(edit monitor, edit stats, hit, attempts - 1, now) == ["web: hits={attempts - 1}"]
+  expect poll_busy(edit monitor, edit stats, hit, attempts, now) == ["retry 0"]
 }
 
 // Polls a block of 1024 bytes, and fails the test if that would go on for ever.
-fn Monitor.live_events(edit self, load: fn(Int) -> u64) -> List<Text> {
-  var events = List<Text>(), loads = 0
-  @poll_live(
-    1024,
-    at => {
-      loads += 1
-      expect loads < 1000
-      load(at)
-    },
-    Clock.monotonic(),
-    event => events.push(summary(event)),
-  )
-
-  events
+fn poll_to_an_end(edit monitor: Monitor, load: fn(Int) -> u64) -> List<Text> {
+  var loads = 0
+  poll_live(edit monitor, 1024, Clock.monotonic(), at => {
+    loads += 1
+    expect loads < 1000
+    load(at)
+  })
 }
 
 test "a poll doesn't keep trying once the server has restarted" {
-  var earlier = new_publisher(), monitor = Monitor(Int.max_value()), is_past_header = false
+  var earlier = new_publisher(1024), monitor = Monitor(Int.max_value()), is_past_header = false
   _ = earlier.declare("a", [hits])
   var stats = Publisher.new(earlier.memory, Moment.from_ms(2))
   _ = stats.declare("b", [hits])
-  events = monitor.live_events(at => {
+  events = poll_to_an_end(edit monitor, at => {
     if at >= 32 { is_past_header = true }
     if is_past_header { stats.memory.load(at) } else { earlier.memory.load(at) }
   })
 
   expect events == ["retry 0"]
-  expect monitor.events(stats.memory.bytes) == ["b: hits=0"]
+  expect poll(edit monitor, stats.memory.bytes) == ["b: hits=0"]
 }
 
 test "a poll doesn't keep trying once it has taken in all the records that it may" {
   name = "x".repeat(600)
-  var stats = new_publisher(), monitor = Monitor(Int.max_value())
+  var stats = new_publisher(1024), monitor = Monitor(Int.max_value())
   var group = stats.declare(name, []), replacements = 0
-  events = monitor.live_events(at => {
+  events = poll_to_an_end(edit monitor, at => {
     if at == 1016 and replacements < 3 {
       stats.retire(group) catch _ { panic("the group is live") }
       group = stats.declare(name, []) catch _ { panic("its room is free") }
@@ -194,13 +156,17 @@ test "a poll doesn't keep trying once it has taken in all the records that it ma
   })
 
   expect events == ["retry 0"]
-  expect monitor.events(stats.memory.bytes) == ["{name}:"]
+  expect poll(edit monitor, stats.memory.bytes) == ["{name}:"]
 }
 
 // The differences of a block's only group, and the time that they cover.
-fn Monitor.differences(edit self, block: [u8], now: MonotonicTime) -> (List<Number>, Duration?) {
+fn poll_differences(
+  edit monitor: Monitor,
+  block: [u8],
+  now: MonotonicTime,
+) -> (List<Number>, Duration?) {
   var differences = List<Number>(), elapsed: Duration? = none
-  @poll(block, now, event => if event is :reading(group) {
+  monitor.poll(block, now, event => if event is :reading(group) {
     for index in 0..group.fields.size {
       if group.difference(index) is some(difference) { differences.push(difference) }
     }
@@ -212,7 +178,7 @@ fn Monitor.differences(edit self, block: [u8], now: MonotonicTime) -> (List<Numb
 }
 
 test "differences are since the last reading, for each kind" {
-  var stats = new_publisher(), monitor = Monitor()
+  var stats = new_publisher(1024), monitor = Monitor()
   start = Clock.monotonic()
   site = stats.declare("web", [
     hits,
@@ -222,56 +188,54 @@ test "differences are since the last reading, for each kind" {
 
   (requests, open, load) = (site.counter("hits"), site.gauge("open"), site.float("load"))
   stats.apply_all([requests.add(u64.max_value() - 1), open.set(5), load.set(1.5)])
-  expect monitor.differences(stats.memory.bytes, start) == ([], none)
+  expect poll_differences(edit monitor, stats.memory.bytes, start) == ([], none)
   stats.apply_all([requests.add(7), open.set(2), load.set(1.0)])
-  expect monitor.differences(stats.memory.bytes, start + 2s)
+  expect poll_differences(edit monitor, stats.memory.bytes, start + 2s)
     == ([:whole(7), :whole(-3), :real(-0.5)], 2s)
-  expect monitor.differences(stats.memory.bytes, start + 3s)
+  expect poll_differences(edit monitor, stats.memory.bytes, start + 3s)
     == ([:whole(0), :whole(0), :real(0.0)], 1s)
 }
 
 test "a group that comes back under the same name, in the same slot, has no difference" {
-  var stats = new_publisher(), monitor = Monitor()
+  var stats = new_publisher(1024), monitor = Monitor()
   first = stats.declare("web", [hits])
   stats.apply(first.counter("hits").add(100))
-  _ = monitor.events(stats.memory.bytes)
+  _ = poll(edit monitor, stats.memory.bytes)
   stats.retire(first)
   stats.apply(stats.declare("web", [hits]).counter("hits").add(3))
-  expect monitor.differences(stats.memory.bytes, Clock.monotonic()) == ([], none)
+  expect poll_differences(edit monitor, stats.memory.bytes, Clock.monotonic()) == ([], none)
 }
 
-data Undelivered {}
-
 test "a difference that couldn't be delivered is part of the next one" {
-  var stats = new_publisher(), monitor = Monitor()
+  var stats = new_publisher(1024), monitor = Monitor()
   start = Clock.monotonic()
   requests = stats.declare("web", [hits]).counter("hits")
-  _ = monitor.differences(stats.memory.bytes, start)
+  _ = poll_differences(edit monitor, stats.memory.bytes, start)
   stats.apply(requests.add(1))
   expect monitor.poll(stats.memory.bytes, start + 1s, _ => fail Undelivered {}) fails Undelivered {}
   stats.apply(requests.add(2))
-  expect monitor.differences(stats.memory.bytes, start + 2s) == ([:whole(3)], 2s)
+  expect poll_differences(edit monitor, stats.memory.bytes, start + 2s) == ([:whole(3)], 2s)
 }
 
 test "a poll that ends in a retry doesn't shorten the time that the next difference covers" {
-  var stats = new_publisher(), monitor = Monitor(2)
+  var stats = new_publisher(1024), monitor = Monitor(2)
   start = Clock.monotonic()
   hit = stats.declare("web", [hits]).counter("hits").add(1)
-  _ = monitor.differences(stats.memory.bytes, start)
-  expect monitor.poll_busy(edit stats, hit, 2, start + 1s) == ["retry 0"]
-  expect monitor.differences(stats.memory.bytes, start + 3s) == ([:whole(2)], 3s)
+  _ = poll_differences(edit monitor, stats.memory.bytes, start)
+  expect poll_busy(edit monitor, edit stats, hit, 2, start + 1s) == ["retry 0"]
+  expect poll_differences(edit monitor, stats.memory.bytes, start + 3s) == ([:whole(2)], 3s)
 }
 
 test "a retirement that couldn't be delivered is reported by the next poll" {
-  var stats = new_publisher(), monitor = Monitor()
+  var stats = new_publisher(1024), monitor = Monitor()
   site = stats.declare("web", [hits])
-  _ = monitor.events(stats.memory.bytes)
+  _ = poll(edit monitor, stats.memory.bytes)
   stats.retire(site)
   expect monitor.poll(
     stats.memory.bytes,
     Clock.monotonic(),
     _ => fail Undelivered {},
   ) fails Undelivered {}
-  expect monitor.events(stats.memory.bytes) == ["retired web"]
-  expect monitor.events(stats.memory.bytes) == []
+  expect poll(edit monitor, stats.memory.bytes) == ["retired web"]
+  expect poll(edit monitor, stats.memory.bytes) == []
 }

@@ -1,8 +1,5 @@
 import ./memory { Block }
-
-const hits = Field { name: "hits", kind: :counter }
-
-fn new_publisher(size: Size) -> Publisher<Block> { Publisher.new(Block(size), Moment.from_ms(1)) }
+import /tests/helpers { hits, new_publisher }
 
 fn words(numbers: [u64]) -> List<u8> { numbers.flat_map(n => n.le_bytes().list()) }
 
@@ -195,10 +192,6 @@ test "a refusal says what was wrong" {
   expect "{Refusal.replaced}" == "the publisher has been replaced by another on the same block"
 }
 
-fn keeping_publisher(size: Size, keep: Size) -> Publisher<Block> {
-  Publisher.new(Block(size), Moment.from_ms(1), keep)
-}
-
 // What the block says is in each slot.
 fn slot_states(stats: Publisher<Block>) -> List<Str> {
   List.filled_by(stats.slots.size, slot => {
@@ -208,7 +201,7 @@ fn slot_states(stats: Publisher<Block>) -> List<Str> {
 }
 
 test "the layout of a keeping block, worked by hand" {
-  var stats = keeping_publisher(120, 1)
+  var stats = new_publisher(120, keep: 1)
   group = stats.declare("web", [hits])
   stats.apply(group.counter("hits").add(7))
   stats.retire(group)
@@ -219,7 +212,7 @@ test "the layout of a keeping block, worked by hand" {
 }
 
 test "a kept group's name is free, and its handles are refused" {
-  var stats = keeping_publisher(512, 2)
+  var stats = new_publisher(512, keep: 2)
   kept = stats.declare("web", [hits])
   stats.retire(kept)
   before = copy stats.memory.bytes
@@ -232,7 +225,7 @@ test "a kept group's name is free, and its handles are refused" {
 }
 
 test "one too many drops the group that was retired longest ago" {
-  var stats = keeping_publisher(512, 2)
+  var stats = new_publisher(512, keep: 2)
   groups = ["a", "b", "c", "d"].map(name => stats.declare(name, []))
   for which in [2, 0] { stats.retire(groups[which]) }
   expect slot_states(stats) == ["kept", "live", "kept", "live"]
@@ -242,7 +235,7 @@ test "one too many drops the group that was retired longest ago" {
 
 // Four records of 64 bytes fill the block, and all but the third are kept.
 fn full_publisher() -> Publisher<Block> {
-  var stats = keeping_publisher(32 + 4 * (24 + 64), Size.max_items())
+  var stats = new_publisher(32 + 4 * (24 + 64), keep: Size.max_items())
   groups = ["a", "b", "c", "d"].map(letter => stats.declare(letter.repeat(39), []))
   for which in [1, 3, 0] { stats.retire(groups[which]) }
   stats
@@ -270,7 +263,7 @@ test "a refused declaration drops no kept group" {
 }
 
 test "a kept group is dropped for its slot, if there's only room for the record" {
-  var stats = keeping_publisher(32 + 24 + 32 + 32, 1)
+  var stats = new_publisher(32 + 24 + 32 + 32, keep: 1)
   stats.retire(stats.declare("a", []))
   _ = stats.declare("b", [])
   expect slot_states(stats) == ["live"]

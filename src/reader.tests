@@ -1,15 +1,13 @@
-import ./description { Field }
 import ./memory { Block }
-import ./publisher { Publisher }
+import /tests/helpers { declare, hits, new_publisher }
 
-const hits = Field { name: "hits", kind: :counter }
 const web = GroupId { run: 1000, slot: 0, generation: 1 }
 const web_record = Record { start: 64, size: 56, field_count: 1 }
 
 // A block whose one group has counted 7 hits.
 fn sample_block() -> List<u8> {
-  var stats = Publisher.new(Block(120), Moment.from_ms(1))
-  stats.apply(stats.declare("web", [hits]).counter("hits").add(7))
+  var stats = new_publisher(120)
+  _ = declare(edit stats, "web", 7)
   stats.memory.bytes
 }
 

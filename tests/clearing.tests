@@ -1,7 +1,6 @@
 // Worked cases of groups that can be cleared.
-import statblock {
-  Block, Event, Field, Group, GroupId, Memory, Monitor, Publisher, Recording, Replay,
-}
+import statblock { Block, Field, Group, Memory, Monitor, Publisher, Recording, Replay }
+import ./helpers { first_poll, ids_and_times, new_publisher, poll, started }
 
 const site_fields: List<Field> = [
   Field { name: "requests", kind: :counter },
@@ -10,21 +9,13 @@ const site_fields: List<Field> = [
   Field { name: "load", kind: :float },
 ]
 
-fn new_publisher(keep: Size = 0) -> Publisher<Block> {
-  Publisher.new(Block(64 * 1024), Clock.now(), keep)
-}
-
-fn declare<M: Memory + Owned>(edit stats: Publisher<M>, name: Str) -> Group {
-  stats.declare(name, site_fields, is_clearable: true)
-}
-
-// Declares a site, and gives it these values.
-fn declare_with<M: Memory + Owned>(
+// Declares a site that can be cleared, and gives it these values.
+fn declare_site<M: Memory + Owned>(
   edit stats: Publisher<M>,
   name: Str,
   values: (u64, u64, Int, F64),
 ) -> Group {
-  site = declare(edit stats, name)
+  site = stats.declare(name, site_fields, is_clearable: true)
   stats.apply_all([
     site.counter("requests").add(values.0),
     site.counter("sent").add(values.1),
@@ -35,122 +26,92 @@ fn declare_with<M: Memory + Owned>(
   site
 }
 
-fn summary(event: Event) -> Text {
-  match event {
-    :reading(group) => {
-      var line = "{if group.is_final { "final " } else { "" }}{group.name}"
-      for field in 0..group.fields.size {
-        line.add(" {group.value(field)}")
-        if group.difference(field) is some(more) { line.add(" (up {more})") }
-      }
-
-      line
-    }
-    :retired(_, name) => "retired {name}"
-    :retry(slot) => "retry {slot}"
-    :damaged(slot) => "damaged {slot}"
-    :missed(count) => "missed {count}"
-    :restarted => "restarted"
-  }
-}
-
-fn poll(edit monitor: Monitor, block: Block) -> List<Text> {
-  var events = List<Text>()
-  monitor.poll(block.bytes, Clock.monotonic(), event => events.push(summary(event)))
-  events
-}
-
-fn first_poll(block: Block) -> List<Text> {
-  var monitor = Monitor()
-  poll(edit monitor, block)
-}
-
-// The id of each reading that a new monitor gives.
-fn ids(block: Block) -> List<GroupId> {
-  var monitor = Monitor(), found = List<GroupId>()
-  monitor.poll(block.bytes, Clock.monotonic(), event => if event is :reading(group) {
-    found.push(group.id)
-  })
-
-  found
-}
-
 test "until it's cleared, a group that can be reads like any other" {
   var stats = new_publisher(keep: each(0, 4)), monitor = Monitor()
-  a = declare_with(edit stats, "a", (5, 900, -2, 0.5))
-  expect first_poll(stats.memory) == ["a 5 900 -2 0.5"]
-  _ = poll(edit monitor, stats.memory)
+  a = declare_site(edit stats, "a", (5, 900, -2, 0.5))
+  expect first_poll(stats.memory.bytes) == ["a: requests=5, sent=900, open=-2, load=0.5"]
+  _ = poll(edit monitor, stats.memory.bytes)
   stats.apply(a.counter("requests").add(3))
-  expect poll(edit monitor, stats.memory) == ["a 8 (up 3) 900 (up 0) -2 (up 0) 0.5 (up 0)"]
+  expect poll(edit monitor, stats.memory.bytes)
+    == ["a: requests=8 up 3, sent=900 up 0, open=-2 up 0, load=0.5 up 0"]
 }
 
 test "counters start again from zero, and the gauges, the id and the handles stay" {
   var stats = new_publisher(), monitor = Monitor()
-  a = declare_with(edit stats, "a", (5, 900, -2, 0.5))
+  a = declare_site(edit stats, "a", (5, 900, -2, 0.5))
   (requests, sent) = (a.counter("requests"), a.counter("sent"))
   stats.clear(a)
-  expect poll(edit monitor, stats.memory) == ["a 0 0 -2 0.5"]
-  expect ids(stats.memory) == [a.id]
+  expect poll(edit monitor, stats.memory.bytes) == ["a: requests=0, sent=0, open=-2, load=0.5"]
+  expect ids_and_times(Monitor(), stats.memory.bytes) == [(a.id, none)]
   stats.apply(requests.add(3))
   stats.apply(sent.add(40))
-  expect poll(edit monitor, stats.memory) == ["a 3 (up 3) 40 (up 40) -2 (up 0) 0.5 (up 0)"]
+  expect poll(edit monitor, stats.memory.bytes)
+    == ["a: requests=3 up 3, sent=40 up 40, open=-2 up 0, load=0.5 up 0"]
 }
 
 test "a group can be cleared again and again, even if its counter wraps" {
   var stats = new_publisher()
-  a = declare(edit stats, "a")
+  a = stats.declare("a", site_fields, is_clearable: true)
   requests = a.counter("requests")
   stats.apply(requests.add(each(7, u64.max_value())))
   stats.clear(a)
   stats.apply(requests.add(2))
-  expect first_poll(stats.memory) == ["a 2 0 0 0"]
+  expect first_poll(stats.memory.bytes) == ["a: requests=2, sent=0, open=0, load=0"]
   stats.clear(a)
   stats.clear(a)
   stats.apply(requests.add(1))
-  expect first_poll(stats.memory) == ["a 1 0 0 0"]
+  expect first_poll(stats.memory.bytes) == ["a: requests=1, sent=0, open=0, load=0"]
 }
 
 test "clearing one group leaves another alone" {
   var stats = new_publisher()
-  a = declare_with(edit stats, "a", (8, 64, 3, 1.5))
-  _ = declare_with(edit stats, "b", (8, 64, 3, 1.5))
+  a = declare_site(edit stats, "a", (8, 64, 3, 1.5))
+  _ = declare_site(edit stats, "b", (8, 64, 3, 1.5))
   stats.clear(a)
-  expect first_poll(stats.memory) == ["a 0 0 3 1.5", "b 8 64 3 1.5"]
+  expect first_poll(stats.memory.bytes)
+    == ["a: requests=0, sent=0, open=3, load=1.5", "b: requests=8, sent=64, open=3, load=1.5"]
 }
 
 test "all of the counters are cleared or none, wherever the server stops" {
   var stats = Publisher.new(Recording(64 * 1024), Clock.now())
-  a = declare_with(edit stats, "a", (5, 900, -2, 0.5))
-  var replay = Replay(stats.memory), polls = [first_poll(replay.block)].list()
+  a = declare_site(edit stats, "a", (5, 900, -2, 0.5))
+  var replay = Replay(stats.memory), polls = [first_poll(replay.block.bytes)].list()
   stats.clear(a)
   while replay.position < stats.memory.stores.size {
     replay.advance(stats.memory, 1)
-    polls.push(first_poll(replay.block))
+    polls.push(first_poll(replay.block.bytes))
   }
 
   polls.dedup()
-  expect polls == [["a 5 900 -2 0.5"], ["a 0 0 -2 0.5"]]
+  expect polls == [
+    ["a: requests=5, sent=900, open=-2, load=0.5"],
+    ["a: requests=0, sent=0, open=-2, load=0.5"],
+  ]
 }
 
 test "a kept group can't be cleared, and nor can its name's next owner through it" {
   var stats = new_publisher(keep: 4)
-  first = declare_with(edit stats, "a", (6, 0, 0, 0.0))
+  first = declare_site(edit stats, "a", (6, 0, 0, 0.0))
   stats.retire(first)
   expect stats.clear(first) fails :retired
-  second = declare_with(edit stats, "a", (2, 0, 0, 0.0))
+  second = declare_site(edit stats, "a", (2, 0, 0, 0.0))
   expect stats.clear(first) fails :retired
-  expect first_poll(stats.memory) == ["final a 6 0 0 0", "retired a", "a 2 0 0 0"]
-  expect ids(stats.memory) == [first.id, second.id]
+  expect first_poll(stats.memory.bytes) == [
+    "final a: requests=6, sent=0, open=0, load=0",
+    "retired a",
+    "a: requests=2, sent=0, open=0, load=0",
+  ]
+  expect ids_and_times(Monitor(), stats.memory.bytes) == [(first.id, none), (second.id, none)]
 }
 
 test "the group that takes a cleared one's slot and room inherits nothing from it" {
   var stats = new_publisher()
-  first = declare_with(edit stats, "a", (6, 7, 0, 0.0))
+  first = declare_site(edit stats, "a", (6, 7, 0, 0.0))
   stats.clear(first)
   stats.retire(first)
-  _ = declare_with(edit stats, "a", (2, 0, 0, 0.0))
+  _ = declare_site(edit stats, "a", (2, 0, 0, 0.0))
   expect stats.clear(first) fails :retired
-  expect first_poll(stats.memory) == ["a 2 0 0 0"]
+  expect first_poll(stats.memory.bytes) == ["a: requests=2, sent=0, open=0, load=0"]
 }
 
 test "clearing a group that has no counters changes no value" {
@@ -160,18 +121,16 @@ test "clearing a group that has no counters changes no value" {
   e = stats.declare("e", [], is_clearable: true)
   stats.clear(g)
   stats.clear(e)
-  expect first_poll(stats.memory) == ["g 4", "e"]
+  expect first_poll(stats.memory.bytes) == ["g: open=4", "e:"]
 }
 
 test "another publisher's group can't be cleared" {
-  var first = new_publisher()
-  _ = Timer.sleep(1s)
-  var second = new_publisher()
-  a = declare_with(edit first, "a", (9, 0, 0, 0.0))
-  _ = declare_with(edit second, "a", (9, 0, 0, 0.0))
+  var first = new_publisher(), second = Publisher.new(Block(64 * 1024), started + 1s)
+  a = declare_site(edit first, "a", (9, 0, 0, 0.0))
+  _ = declare_site(edit second, "a", (9, 0, 0, 0.0))
   expect second.clear(a) fails :retired
-  expect first_poll(first.memory) == ["a 9 0 0 0"]
-  expect first_poll(second.memory) == ["a 9 0 0 0"]
+  expect first_poll(first.memory.bytes) == ["a: requests=9, sent=0, open=0, load=0"]
+  expect first_poll(second.memory.bytes) == ["a: requests=9, sent=0, open=0, load=0"]
 }
 
 test "a group that wasn't declared as clearable is refused, and nothing changes" {
@@ -186,39 +145,42 @@ test "a group that wasn't declared as clearable is refused, and nothing changes"
 
 test "a difference has all that was added, before a clearing and after it" {
   var stats = new_publisher(keep: each(0, 4)), monitor = Monitor()
-  a = declare_with(edit stats, "a", (5, 900, -2, 0.5))
-  _ = poll(edit monitor, stats.memory)
+  a = declare_site(edit stats, "a", (5, 900, -2, 0.5))
+  _ = poll(edit monitor, stats.memory.bytes)
   stats.apply(a.counter("requests").add(10))
   stats.clear(a)
   stats.apply(a.counter("requests").add(3))
-  expect poll(edit monitor, stats.memory) == ["a 3 (up 13) 0 (up 0) -2 (up 0) 0.5 (up 0)"]
+  expect poll(edit monitor, stats.memory.bytes)
+    == ["a: requests=3 up 13, sent=0 up 0, open=-2 up 0, load=0.5 up 0"]
 }
 
 test "a final reading shows a clearing, and its difference has what was cleared" {
   var stats = new_publisher(keep: 4), monitor = Monitor()
-  a = declare_with(edit stats, "a", (5, 900, -2, 0.5))
-  _ = poll(edit monitor, stats.memory)
+  a = declare_site(edit stats, "a", (5, 900, -2, 0.5))
+  _ = poll(edit monitor, stats.memory.bytes)
   stats.apply(a.counter("requests").add(10))
   stats.clear(a)
   stats.retire(a)
-  expect poll(edit monitor, stats.memory)
-    == ["final a 0 (up 10) 0 (up 0) -2 (up 0) 0.5 (up 0)", "retired a"]
+  expect poll(edit monitor, stats.memory.bytes)
+    == ["final a: requests=0 up 10, sent=0 up 0, open=-2 up 0, load=0.5 up 0", "retired a"]
 }
 
 test "in a keeping run, a first value has what was cleared, so that it can be billed" {
   var stats = new_publisher(keep: 4), monitor = Monitor()
-  a = declare_with(edit stats, "a", (6, 900, -2, 0.5))
+  a = declare_site(edit stats, "a", (6, 900, -2, 0.5))
   stats.clear(a)
   stats.apply(a.counter("requests").add(2))
-  expect poll(edit monitor, stats.memory) == ["a 8 900 -2 0.5"]
-  expect poll(edit monitor, stats.memory) == ["a 2 (up 0) 0 (up 0) -2 (up 0) 0.5 (up 0)"]
+  expect poll(edit monitor, stats.memory.bytes) == ["a: requests=8, sent=900, open=-2, load=0.5"]
+  expect poll(edit monitor, stats.memory.bytes)
+    == ["a: requests=2 up 0, sent=0 up 0, open=-2 up 0, load=0.5 up 0"]
   stats.retire(a)
-  expect first_poll(stats.memory) == ["final a 8 900 -2 0.5", "retired a"]
+  expect first_poll(stats.memory.bytes)
+    == ["final a: requests=8, sent=900, open=-2, load=0.5", "retired a"]
 }
 
 test "since_cleared shows a clearing even in a keeping run's first reading" {
   var stats = new_publisher(keep: 4), monitor = Monitor(), shown = List<Text>()
-  a = declare_with(edit stats, "a", (6, 900, -2, 0.5))
+  a = declare_site(edit stats, "a", (6, 900, -2, 0.5))
   stats.clear(a)
   stats.apply(a.counter("requests").add(2))
   if each(true, false) { stats.retire(a) }

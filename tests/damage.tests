@@ -1,59 +1,39 @@
 // Blocks that no publisher wrote.
 import statblock { Block, Field, Monitor, Number, Publisher }
+import ./helpers { hits, new_publisher, poll_names }
 
-const fields: List<Field> = [
-  Field { name: "hits", kind: :counter },
-  Field { name: "load", kind: :float, unit: "%" },
-]
+const fields: List<Field> = [hits, Field { name: "load", kind: :float, unit: "%" }]
 
 fn sample_block(is_clearable: Bool = false) -> List<u8> {
-  var stats = Publisher.new(Block(320), Moment.epoch())
+  var stats = new_publisher(320)
   for name in ["a", "b"] { _ = stats.declare(name, fields, is_clearable) }
   stats.memory.bytes
-}
-
-// Uses all that each event offers, and says what kind it was.
-fn poll(edit monitor: Monitor, block: [u8]) -> List<Text> {
-  var events = List<Text>()
-  monitor.poll(block, Clock.monotonic(), event => events.push(match event {
-    :reading(group) => {
-      for field in 0..group.fields.size { _ = (group.value(field), group.difference(field)) }
-      "{if group.is_final { "final" } else { "read" }} {group.name}"
-    }
-    :retired(_, name) => "retired {name}"
-    :retry(slot) => "retry {slot}"
-    :damaged(slot) => "damaged {slot}"
-    :missed(count) => "missed {count}"
-    :restarted => "restarted"
-  }))
-
-  events
 }
 
 test "a damaged slot doesn't hide the others" {
   var block = sample_block(), monitor = Monitor()
   block.store_le64(40, 8)
-  expect poll(edit monitor, block) == ["damaged 0", "read b"]
-  expect poll(edit monitor, sample_block()) == ["read a", "read b"]
+  expect poll_names(edit monitor, block) == ["damaged 0", "b"]
+  expect poll_names(edit monitor, sample_block()) == ["a", "b"]
 }
 
 test "a vacant slot that looks occupied doesn't hide the group that has its room" {
   name = "x".repeat(500)
-  var stats = Publisher.new(Block(1024), Moment.epoch()), monitor = Monitor()
+  var stats = new_publisher(1024), monitor = Monitor()
   gone = [stats.declare("y".repeat(600), []), stats.declare("small", [])]
   for group in gone { stats.retire(group) }
   _ = stats.declare(name, [])
   var block = copy stats.memory.bytes
   block[32] ^= 1
   for _ in 0..2 {
-    expect poll(edit monitor, block) == ["damaged 0", "read {name}"]
+    expect poll_names(edit monitor, block) == ["damaged 0", "{name}"]
   }
 }
 
 test "a name that's damaged into another group's doesn't retire that group" {
   var block = sample_block(), monitor = Monitor()
   block[block.find_bytes("b\0chits") else panic("the sample has b")] = 'a'
-  for _ in 0..2 { expect poll(edit monitor, block) == ["read a", "read a"] }
+  for _ in 0..2 { expect poll_names(edit monitor, block) == ["a", "a"] }
 }
 
 test "no single wrong word makes the monitor panic, or hides a group that it's no part of" {
@@ -66,8 +46,8 @@ test "no single wrong word makes the monitor panic, or hides a group that it's n
     var block = copy good, monitor = Monitor()
     block.store_le64(at, word)
     for bytes in [block, good, block] {
-      events = poll(edit monitor, bytes) catch _ { List<Text>() }
-      expect is_needed_for_b or events.has("read b")
+      events = poll_names(edit monitor, bytes) catch _ { List<Text>() }
+      expect is_needed_for_b or events.has("b")
     }
   }
 }
@@ -76,21 +56,21 @@ test "many wrong bytes and a missing end cause no panic" (edits: List<(u16, u8)>
   var block = sample_block(is_clearable: each(false, true)), monitor = Monitor()
   for (at, byte) in edits {
     block[Int(at) % block.size] = byte
-    _ = poll(edit monitor, block) catch _ { continue }
-    _ = poll(edit monitor, block[..block.size - missing]) catch _ { continue }
+    _ = poll_names(edit monitor, block) catch _ { continue }
+    _ = poll_names(edit monitor, block[..block.size - missing]) catch _ { continue }
   }
 }
 
 test "a block that shrinks under a known record isn't read past its end" {
   var block = sample_block(), monitor = Monitor()
-  expect poll(edit monitor, block) == ["read a", "read b"]
+  expect poll_names(edit monitor, block) == ["a", "b"]
   block.store_le64(8, 256)
-  expect poll(edit monitor, block[..256]) == ["retired a", "damaged 0", "read b"]
+  expect poll_names(edit monitor, block[..256]) == ["retired a", "damaged 0", "b"]
 }
 
 test "a directory whose slots all lead to one large record doesn't multiply the work" {
   size = 1 << 16
-  var stats = Publisher.new(Block(size), Moment.epoch()), monitor = Monitor(), loads = 0
+  var stats = new_publisher(size), monitor = Monitor(), loads = 0
   _ = stats.declare("x".repeat(size / 2), [])
   var block = copy stats.memory.bytes
   for slot in 1..1000 { block.copy_items(32, 32 + 24 * slot, 24) }
@@ -110,19 +90,19 @@ test "a directory whose slots all lead to one large record doesn't multiply the 
 
 test "the records that a monitor already knows count against what a forged directory may add" {
   name = "x".repeat(600)
-  var stats = Publisher.new(Block(1024), Moment.epoch()), monitor = Monitor()
+  var stats = new_publisher(1024), monitor = Monitor()
   _ = stats.declare(name, [])
   var block = copy stats.memory.bytes
   for slot in 1..4 { block.copy_items(32, 32 + 24 * slot, 24) }
   block.store_le64(24, 4)
   for _ in 0..2 {
-    expect poll(edit monitor, block) == ["read {name}", "read {name}", "read {name}", "retry 3"]
+    expect poll_names(edit monitor, block) == ["{name}", "{name}", "{name}", "retry 3"]
   }
 }
 
 // Groups a and b are kept.
 fn keeping_publisher() -> Publisher<Block> {
-  var stats = Publisher.new(Block(512), Moment.epoch(), keep: 2)
+  var stats = new_publisher(512, keep: 2)
   for name in ["a", "b"] { stats.retire(stats.declare(name, fields)) }
   stats
 }
@@ -131,13 +111,13 @@ test "a damaged kept group is reported by each poll, until it's mended or droppe
   var stats = keeping_publisher(), monitor = Monitor()
   var block = copy stats.memory.bytes
   block.store_le64(40, 8)
-  expect poll(edit monitor, block) == ["damaged 0", "final b", "retired b"]
-  expect poll(edit monitor, block) == ["damaged 0"]
+  expect poll_names(edit monitor, block) == ["damaged 0", "final b", "retired b"]
+  expect poll_names(edit monitor, block) == ["damaged 0"]
   if each(true, false) {
-    expect poll(edit monitor, stats.memory.bytes) == ["final a", "retired a"]
+    expect poll_names(edit monitor, stats.memory.bytes) == ["final a", "retired a"]
   } else {
     stats.retire(stats.declare("c", fields))
-    expect poll(edit monitor, stats.memory.bytes) == ["final c", "retired c", "missed 1"]
+    expect poll_names(edit monitor, stats.memory.bytes) == ["final c", "retired c", "missed 1"]
   }
 }
 
@@ -145,9 +125,9 @@ test "a generation that was wrong doesn't hide the final readings of its slot's 
   var stats = keeping_publisher(), monitor = Monitor()
   var block = copy stats.memory.bytes
   block.store_le64(32, each(4, 1000, (1 << 63) + 5, u64.max_value()))
-  _ = poll(edit monitor, block)
+  _ = poll_names(edit monitor, block)
   for name in ["c", "d"] { stats.retire(stats.declare(name, fields)) }
-  events = poll(edit monitor, stats.memory.bytes)
+  events = poll_names(edit monitor, stats.memory.bytes)
   expect events.filter(event => event.starts_with("final")) == ["final d", "final c"]
 }
 
@@ -155,7 +135,7 @@ test "wrong generations can't make the count of misses overflow" {
   var block = copy keeping_publisher().memory.bytes, monitor = Monitor()
   for slot in 0..4 { block.store_le64(32 + 24 * slot, (1 << 63) - 2) }
   block[24] = 4
-  expect poll(edit monitor, block) == ["missed {Int.max_value()}"]
+  expect poll_names(edit monitor, block) == ["missed {Int.max_value()}"]
 }
 
 test "no flipped bit makes a block that keeps nothing seem to keep something" {
@@ -164,7 +144,7 @@ test "no flipped bit makes a block that keeps nothing seem to keep something" {
     var block = copy good, monitor = Monitor()
     block[at] ^= 1 << bit
     for bytes in [good, block, good] {
-      events = poll(edit monitor, bytes) catch _ { continue }
+      events = poll_names(edit monitor, bytes) catch _ { continue }
       expect not events.any(event => ["final", "missed", "restarted"].has(event.cut(' ').0))
     }
   }
@@ -175,11 +155,11 @@ test "a vacant slot that looked kept doesn't hide the final reading of its next 
   stats.retire(stats.declare("c", fields))
   var block = copy stats.memory.bytes
   block.store_le64(32, (1 << 63) + 3)
-  _ = poll(edit monitor, block)
+  _ = poll_names(edit monitor, block)
   d = stats.declare("d", fields)
-  expect poll(edit monitor, stats.memory.bytes) == ["read d"]
+  expect poll_names(edit monitor, stats.memory.bytes) == ["d"]
   stats.retire(d)
-  expect poll(edit monitor, stats.memory.bytes) == ["final d", "retired d"]
+  expect poll_names(edit monitor, stats.memory.bytes) == ["final d", "retired d"]
 }
 
 fn with_flip(good: [u8], at: Size, bit: u8) -> List<u8> {
@@ -189,39 +169,39 @@ fn with_flip(good: [u8], at: Size, bit: u8) -> List<u8> {
 }
 
 test "a known group that's damaged for a while keeps its difference and its one final reading" {
-  var stats = Publisher.new(Block(512), Moment.epoch(), keep: 1), monitor = Monitor()
+  var stats = new_publisher(512, keep: 1), monitor = Monitor()
   a = stats.declare("a", fields)
-  _ = poll(edit monitor, stats.memory.bytes)
+  _ = poll_names(edit monitor, stats.memory.bytes)
   stats.apply(a.counter("hits").add(3))
   is_retired = each(false, true)
   if is_retired { stats.retire(a) }
   var differences = List<Number?>()
   at = each(40, 48, 511)
-  expect poll(edit monitor, with_flip(stats.memory.bytes, at, 3)) == ["damaged 0"]
+  expect poll_names(edit monitor, with_flip(stats.memory.bytes, at, 3)) == ["damaged 0"]
   if not is_retired { stats.retire(a) }
   monitor.poll(stats.memory.bytes, Clock.monotonic(), event => if event is :reading(group) {
     differences.push(group.difference(0))
   })
 
   expect differences == [:whole(3)]
-  _ = poll(edit monitor, with_flip(stats.memory.bytes, at, 3))
-  expect poll(edit monitor, stats.memory.bytes) == []
+  _ = poll_names(edit monitor, with_flip(stats.memory.bytes, at, 3))
+  expect poll_names(edit monitor, stats.memory.bytes) == []
 }
 
 test "a false group that's known doesn't hide the group that takes its room" {
-  var stats = Publisher.new(Block(1024), Moment.epoch()), monitor = Monitor()
+  var stats = new_publisher(1024), monitor = Monitor()
   gone = [stats.declare("y".repeat(800), []), stats.declare("small", [])]
   for group in gone { stats.retire(group) }
-  _ = poll(edit monitor, with_flip(stats.memory.bytes, 32, 0))
+  _ = poll_names(edit monitor, with_flip(stats.memory.bytes, 32, 0))
   name = "x".repeat(each(700, 800))
   _ = stats.declare(name, [])
   block = with_flip(stats.memory.bytes, 32, 0)
-  for _ in 0..2 { expect poll(edit monitor, block).last() == "read {name}" }
+  for _ in 0..2 { expect poll_names(edit monitor, block).last() == "{name}" }
 }
 
 test "a count of slots that's too low for a while repeats no final reading" {
   var monitor = Monitor()
   good = keeping_publisher().memory.bytes
-  _ = poll(edit monitor, good)
-  for block in [with_flip(good, 24, 1), good] { expect poll(edit monitor, block) == [] }
+  _ = poll_names(edit monitor, good)
+  for block in [with_flip(good, 24, 1), good] { expect poll_names(edit monitor, block) == [] }
 }

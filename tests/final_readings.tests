@@ -1,135 +1,82 @@
 // Worked cases of a publisher that keeps retired groups.
 import random
-import statblock {
-  Block, Event, Field, Group, GroupId, Memory, Monitor, Publisher, Recording, Replay,
-}
-
-const hits = Field { name: "hits", kind: :counter }
-
-fn keeping(keep: Size, size: Size = 64 * 1024) -> Publisher<Block> {
-  Publisher.new(Block(size), Moment.epoch(), keep)
-}
-
-// Declares a group of one counter, and adds to that.
-fn declare<M: Memory + Owned>(edit stats: Publisher<M>, name: Str, amount: u64 = 0) -> Group {
-  group = stats.declare(name, [hits])
-  stats.apply(group.counter("hits").add(amount))
-  group
-}
-
-// A long name is shown by its first letter.
-fn summary(event: Event) -> Text {
-  match event {
-    :reading(group) => {
-      var line = "{if group.is_final { "final " } else { "" }}{group.name[..1]}"
-      for field in 0..group.fields.size {
-        line.add(" {group.value(field)}")
-        if group.difference(field) is some(more) { line.add(" up {more}") }
-      }
-
-      line
-    }
-    :retired(_, name) => "retired {name[..1]}"
-    :retry(slot) => "retry {slot}"
-    :damaged(slot) => "damaged {slot}"
-    :missed(count) => "missed {count}"
-    :restarted => "restarted"
-  }
-}
-
-fn poll(edit monitor: Monitor, block: Block) -> List<Text> {
-  var events = List<Text>()
-  monitor.poll(block.bytes, Clock.monotonic(), event => events.push(summary(event)))
-  events
-}
-
-fn first_poll(block: Block) -> List<Text> {
-  var monitor = Monitor()
-  poll(edit monitor, block)
-}
-
-// The id and the elapsed time of each reading that a monitor would give.
-fn ids_and_times(monitor: Monitor, block: Block) -> List<(GroupId, Duration?)> {
-  var trial = copy monitor, found = List<(GroupId, Duration?)>()
-  trial.poll(block.bytes, Clock.monotonic(), event => if event is :reading(group) {
-    found.push((group.id, group.elapsed))
-  })
-
-  found
+import statblock { Field, Monitor, Publisher, Recording, Replay }
+import ./helpers {
+  declare, first_poll, hits, ids_and_times, new_publisher, poll, poll_until, started, summary,
 }
 
 test "each monitor gets one final reading of a retired group, and then its retirement" {
-  var stats = keeping(4), monitor = Monitor()
+  var stats = new_publisher(keep: 4), monitor = Monitor()
   a = declare(edit stats, "a", 5)
-  expect poll(edit monitor, stats.memory) == ["a 5"]
+  expect poll(edit monitor, stats.memory.bytes) == ["a: hits=5"]
   stats.apply(a.counter("hits").add(3))
   stats.retire(a)
   _ = Timer.sleep(10s)
-  expect ids_and_times(monitor, stats.memory) == [(a.id, 10s)]
-  expect poll(edit monitor, stats.memory) == ["final a 8 up 3", "retired a"]
-  expect poll(edit monitor, stats.memory) == []
-  expect ids_and_times(Monitor(), stats.memory) == [(a.id, none)]
-  expect first_poll(stats.memory) == ["final a 8", "retired a"]
+  expect ids_and_times(monitor, stats.memory.bytes) == [(a.id, 10s)]
+  expect poll(edit monitor, stats.memory.bytes) == ["final a: hits=8 up 3", "retired a"]
+  expect poll(edit monitor, stats.memory.bytes) == []
+  expect ids_and_times(Monitor(), stats.memory.bytes) == [(a.id, none)]
+  expect first_poll(stats.memory.bytes) == ["final a: hits=8", "retired a"]
 }
 
 test "a group that came and went between polls is read before its name's next owner" {
-  var stats = keeping(4), monitor = Monitor()
-  expect poll(edit monitor, stats.memory) == []
+  var stats = new_publisher(keep: 4), monitor = Monitor()
+  expect poll(edit monitor, stats.memory.bytes) == []
   first = declare(edit stats, "a", 7)
   stats.retire(first)
   second = declare(edit stats, "a", 2)
   expect stats.apply(first.counter("hits").add(1)) fails :retired
   expect first.id != second.id
-  expect ids_and_times(monitor, stats.memory) == [(first.id, none), (second.id, none)]
-  expect poll(edit monitor, stats.memory) == ["final a 7", "retired a", "a 2"]
+  expect ids_and_times(monitor, stats.memory.bytes) == [(first.id, none), (second.id, none)]
+  expect poll(edit monitor, stats.memory.bytes) == ["final a: hits=7", "retired a", "a: hits=2"]
 }
 
 test "a final reading comes first even if the name's next owner has an earlier slot" {
-  var stats = keeping(1)
+  var stats = new_publisher(keep: 1)
   stats.retire(declare(edit stats, "x"))
   stats.retire(declare(edit stats, "a", 7))
   expect declare(edit stats, "a", 2).id.slot == 0
-  expect first_poll(stats.memory) == ["final a 7", "retired a", "missed 1", "a 2"]
+  expect first_poll(stats.memory.bytes) == ["final a: hits=7", "retired a", "missed 1", "a: hits=2"]
 }
 
 test "groups that are dropped unread are counted once, by each monitor" {
-  var stats = keeping(2), monitor = Monitor(), newcomer = Monitor()
+  var stats = new_publisher(keep: 2), monitor = Monitor(), newcomer = Monitor()
   groups = ["a", "b", "c", "d", "e"].map(name => declare(edit stats, name))
-  _ = poll(edit monitor, stats.memory)
+  _ = poll(edit monitor, stats.memory.bytes)
   for n, group in groups { stats.apply(group.counter("hits").add(u64(n + 1))) }
   for which in [2, 0, 4, 1, 3] { stats.retire(groups[which]) }
-  expect poll(edit monitor, stats.memory) == [
+  expect poll(edit monitor, stats.memory.bytes) == [
     "retired a",
-    "final b 2 up 2",
+    "final b: hits=2 up 2",
     "retired b",
     "retired c",
-    "final d 4 up 4",
+    "final d: hits=4 up 4",
     "retired d",
     "retired e",
     "missed 3",
   ]
 
-  expect poll(edit newcomer, stats.memory)
-    == ["final b 2", "retired b", "final d 4", "retired d", "missed 3"]
+  expect poll(edit newcomer, stats.memory.bytes)
+    == ["final b: hits=2", "retired b", "final d: hits=4", "retired d", "missed 3"]
   stats.retire(declare(edit stats, "f"))
-  expect poll(edit monitor, stats.memory) == ["final f 0", "retired f"]
-  expect poll(edit newcomer, stats.memory) == ["final f 0", "retired f"]
+  expect poll(edit monitor, stats.memory.bytes) == ["final f: hits=0", "retired f"]
+  expect poll(edit newcomer, stats.memory.bytes) == ["final f: hits=0", "retired f"]
 }
 
 test "a group that's dropped for its room is missed, and a refusal drops none" {
-  var stats = keeping(4, size: 4096)
-  for group in ["x", "y"].map(name => declare(edit stats, name.repeat(1500))) {
-    stats.retire(group)
-  }
-
+  var stats = new_publisher(4096, keep: 4)
+  (x, y, z) = ("x".repeat(1500), "y".repeat(1500), "z".repeat(1500))
+  for group in [x, y].map(name => declare(edit stats, name)) { stats.retire(group) }
   expect stats.declare("w".repeat(5000), [hits]) fails :full
-  expect first_poll(stats.memory) == ["final x 0", "retired x", "final y 0", "retired y"]
-  _ = declare(edit stats, "z".repeat(1500))
-  expect first_poll(stats.memory) == ["final y 0", "retired y", "missed 1", "z 0"]
+  expect first_poll(stats.memory.bytes)
+    == ["final {x}: hits=0", "retired {x}", "final {y}: hits=0", "retired {y}"]
+  _ = declare(edit stats, z)
+  expect first_poll(stats.memory.bytes)
+    == ["final {y}: hits=0", "retired {y}", "missed 1", "{z}: hits=0"]
 }
 
 test "wherever the server stops in a retirement, each group is live, kept or dropped" {
-  var stats = Publisher.new(Recording(64 * 1024), Moment.epoch(), keep: 1)
+  var stats = Publisher.new(Recording(64 * 1024), started, keep: 1)
   stats.retire(declare(edit stats, "k", 6))
   a = stats.declare("a", [
     hits,
@@ -142,22 +89,22 @@ test "wherever the server stops in a retirement, each group is live, kept or dro
   stats.retire(a)
   while replay.position < stats.memory.stores.size {
     replay.advance(stats.memory, 1)
-    polls.push(first_poll(replay.block))
+    polls.push(first_poll(replay.block.bytes))
   }
 
   polls.dedup()
   expect polls == [
-    ["final k 6", "retired k", "a 0 0 0"],
-    ["final k 6", "retired k", "a 4 -2 0.5"],
-    ["missed 1", "a 4 -2 0.5"],
-    ["final a 4 -2 0.5", "retired a", "missed 1"],
+    ["final k: hits=6", "retired k", "a: hits=0, open=0, load=0"],
+    ["final k: hits=6", "retired k", "a: hits=4, open=-2, load=0.5"],
+    ["missed 1", "a: hits=4, open=-2, load=0.5"],
+    ["final a: hits=4, open=-2, load=0.5", "retired a", "missed 1"],
   ]
 }
 
 // Serves 2,000 requests on 200 sites and replaces 10 of them, before each of 1,000 polls. Returns
 // the requests that the monitor accounted for.
 fn serve_changing_sites(keep: Size, finals_each_poll: Size, missed_each_poll: Size) -> i128 {
-  var stats = keeping(keep, size: 1 << 20), monitor = Monitor(), rng = random.new(1)
+  var stats = new_publisher(1 << 20, keep), monitor = Monitor(), rng = random.new(1)
   var sites = List.filled_by(200, n => declare(edit stats, "site-{n}")), total = i128(0)
   var counters = sites.map(site => site.counter("hits"))
   for round in 0..1000 {
@@ -196,95 +143,90 @@ test "if too few are kept the rest are missed, and if none are then nothing is s
 }
 
 test "a restart keeps nothing, and the monitor is told of it once" {
-  var earlier = keeping(4), monitor = Monitor()
+  var earlier = new_publisher(keep: 4), monitor = Monitor()
   a = declare(edit earlier, "a", 5)
-  _ = poll(edit monitor, earlier.memory)
+  _ = poll(edit monitor, earlier.memory.bytes)
   earlier.apply(a.counter("hits").add(3))
   earlier.retire(a)
-  var stats = Publisher.new(earlier.memory, Moment.epoch(), keep: each(4, 0))
+  var stats = Publisher.new(earlier.memory, started, keep: each(4, 0))
   _ = declare(edit stats, "a", 1)
-  expect poll(edit monitor, stats.memory) == ["restarted", "retired a", "a 1"]
-  expect poll(edit monitor, stats.memory) == ["a 1 up 0"]
-  expect first_poll(stats.memory) == ["a 1"]
+  expect poll(edit monitor, stats.memory.bytes) == ["restarted", "retired a", "a: hits=1"]
+  expect poll(edit monitor, stats.memory.bytes) == ["a: hits=1 up 0"]
+  expect first_poll(stats.memory.bytes) == ["a: hits=1"]
 }
 
 test "a restart is only told to a monitor that has polled a keeping run, even an empty one" {
-  var stats = keeping(0), monitor = Monitor(), told = List<Bool>()
-  _ = poll(edit monitor, stats.memory)
+  var stats = new_publisher(keep: 0), monitor = Monitor(), told = List<Bool>()
+  _ = poll(edit monitor, stats.memory.bytes)
   for keep in [1, 1, 0, 0] {
-    stats = Publisher.new(stats.memory, Moment.epoch(), keep)
-    told.push(poll(edit monitor, stats.memory) == ["restarted"])
+    stats = Publisher.new(stats.memory, started, keep)
+    told.push(poll(edit monitor, stats.memory.bytes) == ["restarted"])
   }
 
   expect told == [false, true, true, false]
 }
 
-data Undelivered {}
-
-// Polls with a caller that fails to take one of the events, and returns those that it took.
-fn poll_until(edit monitor: Monitor, block: Block, failing_at: Size) -> List<Text> {
-  var events = List<Text>()
-  monitor.poll(block.bytes, Clock.monotonic(), event => {
-    if events.size == failing_at { fail Undelivered {} }
-    events.push(summary(event))
-  }) catch Undelivered {} {}
-
-  events
-}
-
 test "an event that the caller fails to take isn't lost, and none that it took is repeated" {
-  var stats = keeping(2), monitor = Monitor()
+  var stats = new_publisher(keep: 2), monitor = Monitor()
   groups = ["a", "b"].map(name => declare(edit stats, name, 1))
-  _ = poll(edit monitor, stats.memory)
+  _ = poll(edit monitor, stats.memory.bytes)
   for group in groups + [declare(edit stats, "c", 3)] { stats.retire(group) }
-  var events = poll_until(edit monitor, stats.memory, each(0..7))
-  events += poll_until(edit monitor, stats.memory, each(0..7))
-  expect events + poll(edit monitor, stats.memory)
-    == ["retired a", "final b 1 up 0", "retired b", "final c 3", "retired c", "missed 1"]
+  var events = poll_until(edit monitor, stats.memory.bytes, each(0..7))
+  events += poll_until(edit monitor, stats.memory.bytes, each(0..7))
+  expect events + poll(edit monitor, stats.memory.bytes) == [
+    "retired a",
+    "final b: hits=1 up 0",
+    "retired b",
+    "final c: hits=3",
+    "retired c",
+    "missed 1",
+  ]
 }
 
 test "a group that's dropped is missed only if the caller failed to take its final reading" {
-  var stats = keeping(1), monitor = Monitor()
+  var stats = new_publisher(keep: 1), monitor = Monitor()
   stats.retire(declare(edit stats, "a", 1))
-  taken = poll_until(edit monitor, stats.memory, each(0, 1))
+  taken = poll_until(edit monitor, stats.memory.bytes, each(0, 1))
   stats.retire(declare(edit stats, "b", 2))
-  expect taken + poll(edit monitor, stats.memory)
+  expect taken + poll(edit monitor, stats.memory.bytes)
     == if taken.is_empty() {
-      ["final b 2", "retired b", "missed 1"]
+      ["final b: hits=2", "retired b", "missed 1"]
     } else {
-      ["final a 1", "retired a", "final b 2", "retired b"]
+      ["final a: hits=1", "retired a", "final b: hits=2", "retired b"]
     }
 }
 
 test "a restart loses no event that the caller failed to take" {
-  var earlier = keeping(1), monitor = Monitor()
+  var earlier = new_publisher(keep: 1), monitor = Monitor()
   for name in ["a", "b"] { earlier.retire(declare(edit earlier, name)) }
-  expect poll_until(edit monitor, earlier.memory, 2) == ["final b 0", "retired b"]
-  var stats = Publisher.new(earlier.memory, Moment.epoch(), keep: 1)
+  expect poll_until(edit monitor, earlier.memory.bytes, 2) == ["final b: hits=0", "retired b"]
+  var stats = Publisher.new(earlier.memory, started, keep: 1)
   stats.retire(declare(edit stats, "c"))
-  expect poll_until(edit monitor, stats.memory, each(0..5)) + poll(edit monitor, stats.memory)
-    == ["missed 1", "restarted", "final c 0", "retired c"]
+  expect poll_until(edit monitor, stats.memory.bytes, each(0..5))
+      + poll(edit monitor, stats.memory.bytes)
+    == ["missed 1", "restarted", "final c: hits=0", "retired c"]
 }
 
 test "a block that's sized as README.md says keeps all that it's asked to" {
   (live, keep) = (200, 50)
-  var stats = keeping(keep, size: 32 + (live + keep) * (56 + 19 + "site-0000".size + "hits".size))
+  var stats = new_publisher(32 + (live + keep) * (56 + 19 + "site-0000".size + "hits".size), keep)
   var sites = List.filled_by(live, n => declare(edit stats, "site-{n.zero_pad(4)}"))
   for n in live..1000 {
     stats.retire(sites[n % live])
     sites[n % live] = declare(edit stats, "site-{n.zero_pad(4)}")
   }
 
-  expect first_poll(stats.memory).count(event => event == "final s 0") == keep
+  finals = first_poll(stats.memory.bytes).filter(event => event.starts_with("final site-"))
+  expect finals.size == keep and finals.all(event => event.ends_with(": hits=0"))
 }
 
 test "wherever a restart stops, the monitor is told of it then and not again" {
-  var earlier = Publisher.new(Recording(512), Moment.epoch(), keep: 1), monitor = Monitor()
+  var earlier = Publisher.new(Recording(512), started, keep: 1), monitor = Monitor()
   _ = declare(edit earlier, "a")
   var replay = Replay(earlier.memory)
-  _ = poll(edit monitor, replay.block)
-  stats = Publisher.new(earlier.memory, Moment.epoch(), keep: each(0, 1))
+  _ = poll(edit monitor, replay.block.bytes)
+  stats = Publisher.new(earlier.memory, started, keep: each(0, 1))
   replay.advance(stats.memory, each(1..=5))
-  expect poll(edit monitor, replay.block) == ["restarted", "retired a"]
-  expect poll(edit monitor, stats.memory.block) == []
+  expect poll(edit monitor, replay.block.bytes) == ["restarted", "retired a"]
+  expect poll(edit monitor, stats.memory.block.bytes) == []
 }

@@ -2,7 +2,8 @@
 // given.
 import random { Rng }
 import statblock { Field, Group, Monitor, Number, Publisher, Recording, Replay }
-import ./mapping { FakeMapping, Mapped, Mapping, declare, hits, mapping_size, poll, start, summary }
+import ./helpers { declare, hits, summary }
+import ./mapping { FakeMapping, Mapped, Mapping, mapping_size, poll_mapping, start }
 
 with Mapping = FakeMapping {}
 
@@ -11,72 +12,74 @@ fn flip(bit: u8) { Mapping.store(32, Mapping.load(32) ^ (1 << bit)) }
 
 // The count of misses doesn't matter here, and nor does the retirement of a false group named a.
 fn poll_after_damage(edit monitor: Monitor) -> List<Text> {
-  poll(edit monitor).filter(event => event != "retired a" and not event.starts_with("missed"))
+  poll_mapping(edit monitor)
+    .filter(event => event != "retired a" and not event.starts_with("missed"))
 }
 
 test "a vacant slot that looked occupied doesn't misname its next group" {
   var stats = start(), monitor = Monitor(each(1, 4))
   a = declare(edit stats, "a", 5)
-  _ = poll(edit monitor)
+  _ = poll_mapping(edit monitor)
   stats.retire(a)
-  _ = poll(edit monitor)
+  _ = poll_mapping(edit monitor)
   flip(0)
-  _ = poll(edit monitor)
+  _ = poll_mapping(edit monitor)
   name = each("b", "a-much-longer-name.example")
   b = declare(edit stats, name, 900)
-  expect poll_after_damage(edit monitor) == ["{name} 900"]
-  expect poll(edit monitor) == ["{name} 900 up 0"]
+  expect poll_after_damage(edit monitor) == ["{name}: hits=900"]
+  expect poll_mapping(edit monitor) == ["{name}: hits=900 up 0"]
   stats.retire(b)
-  expect poll(edit monitor) == ["retired {name}"]
+  expect poll_mapping(edit monitor) == ["retired {name}"]
 }
 
 test "a live group that had a later generation doesn't misname the group that gets it" {
   var stats = start(), monitor = Monitor(each(1, 4))
   groups = [declare(edit stats, "a", 5), declare(edit stats, "x", 1)]
-  _ = poll(edit monitor)
+  _ = poll_mapping(edit monitor)
   flip(1)
-  _ = poll(edit monitor)
+  _ = poll_mapping(edit monitor)
   for group in groups { stats.retire(group) }
   _ = declare(edit stats, "y", 1)
   _ = declare(edit stats, "b", 900)
-  expect poll_after_damage(edit monitor) == ["retired x", "b 900", "y 1"]
+  expect poll_after_damage(edit monitor) == ["retired x", "b: hits=900", "y: hits=1"]
 }
 
 test "a vacant slot that looked occupied doesn't misname its next group's final reading" {
   var stats = start(keep: 1), monitor = Monitor(each(1, 4))
   for group in [declare(edit stats, "a", 5), declare(edit stats, "x", 1)] {
     stats.retire(group)
-    _ = poll(edit monitor)
+    _ = poll_mapping(edit monitor)
   }
 
   flip(0)
-  _ = poll(edit monitor)
+  _ = poll_mapping(edit monitor)
   stats.retire(declare(edit stats, "b", 900))
-  expect poll_after_damage(edit monitor) == ["final b 900", "retired b"]
+  expect poll_after_damage(edit monitor) == ["final b: hits=900", "retired b"]
 }
 
 test "a kept group that had a later generation doesn't take that group's final reading" {
   var stats = start(keep: 2), monitor = Monitor(each(1, 4))
   stats.retire(declare(edit stats, "a", 5))
-  _ = poll(edit monitor)
+  _ = poll_mapping(edit monitor)
   flip(1)
-  _ = poll(edit monitor)
+  _ = poll_mapping(edit monitor)
   for (name, amount) in [("x", u64(0)), ("y", 0), ("b", 900)] {
     stats.retire(declare(edit stats, name, amount))
   }
 
-  expect poll_after_damage(edit monitor) == ["final b 900", "retired b", "final y 0", "retired y"]
-  expect poll(edit monitor) == []
+  expect poll_after_damage(edit monitor)
+    == ["final b: hits=900", "retired b", "final y: hits=0", "retired y"]
+  expect poll_mapping(edit monitor) == []
 }
 
 test "a later group with the false one's name and fields is told apart if it's in another place" {
   var stats = start(), monitor = Monitor()
   for group in [declare(edit stats, "a", 5), declare(edit stats, "x")] { stats.retire(group) }
   flip(0)
-  expect poll(edit monitor) == ["a 5"]
+  expect poll_mapping(edit monitor) == ["a: hits=5"]
   _ = declare(edit stats, "y", 1)
   _ = declare(edit stats, "a", 900)
-  expect poll_after_damage(edit monitor) == ["a 900", "y 1"]
+  expect poll_after_damage(edit monitor) == ["a: hits=900", "y: hits=1"]
 }
 
 // A live or kept site, and what the monitor was last told of it.

@@ -1,5 +1,6 @@
 // Memory that's shared, as a mapping is: several publishers can write to it, and so can a test.
-import statblock { Block, Event, Field, Group, Memory, Monitor, Publisher }
+import statblock { Block, Memory, Monitor, Publisher }
+import ./helpers { poll_live, started }
 
 pub port Mapping {
   load(at: Int) -> u64
@@ -27,49 +28,8 @@ pub Mapped is Memory {
   fn store(edit self, at: Int, word: u64) { Mapping.store(at, word) }
 }
 
-pub const hits = Field { name: "hits", kind: :counter }
+pub fn start(keep: Size = 0) -> Publisher<Mapped> { Publisher.new(Mapped {}, started, keep) }
 
-pub fn start(keep: Size = 0) -> Publisher<Mapped> { Publisher.new(Mapped {}, Moment.epoch(), keep) }
-
-// Declares a group of one counter, and adds to that.
-pub fn declare(
-  edit stats: Publisher<Mapped>,
-  name: Str,
-  amount: u64 = 0,
-  is_clearable: Bool = false,
-) -> Group {
-  group = stats.declare(name, [hits], is_clearable)
-  stats.apply(group.counter("hits").add(amount))
-  group
-}
-
-pub fn summary(event: Event) -> Text {
-  match event {
-    :reading(group) => {
-      var line = "{if group.is_final { "final " } else { "" }}{group.name}"
-      for field in 0..group.fields.size {
-        line.add(" {group.value(field)}")
-        if group.difference(field) is some(more) { line.add(" up {more}") }
-      }
-
-      line
-    }
-    :retired(_, name) => "retired {name}"
-    :retry(slot) => "retry {slot}"
-    :damaged(slot) => "damaged {slot}"
-    :missed(count) => "missed {count}"
-    :restarted => "restarted"
-  }
-}
-
-pub fn poll(edit monitor: Monitor) -> List<Text> {
-  var events = List<Text>()
-  monitor.poll_live(
-    mapping_size,
-    at => Mapping.load(at),
-    Clock.monotonic(),
-    event => events.push(summary(event)),
-  )
-
-  events
+pub fn poll_mapping(edit monitor: Monitor) -> List<Text> {
+  poll_live(edit monitor, mapping_size, Clock.monotonic(), at => Mapping.load(at))
 }

@@ -1,6 +1,7 @@
 // A group that retires, and whose name is declared again, during a poll.
 import statblock { Monitor }
-import ./mapping { FakeMapping, Mapping, declare, mapping_size, poll, start, summary }
+import ./helpers { declare, summary }
+import ./mapping { FakeMapping, Mapping, mapping_size, poll_mapping, start }
 
 with Mapping = FakeMapping {}
 
@@ -20,7 +21,7 @@ test "a group that the poll has already read gets its final reading from the nex
   var stats = start(keep: 1), monitor = Monitor(each(1, 4, Int.max_value()))
   a = declare(edit stats, "a")
   stats.retire(declare(edit stats, "x"))
-  _ = poll(edit monitor)
+  _ = poll_mapping(edit monitor)
   _ = Timer.sleep(1s)
   events = poll_and_then(edit monitor, () => {
     stats.apply(a.counter("hits").add(3))
@@ -28,9 +29,10 @@ test "a group that the poll has already read gets its final reading from the nex
     _ = declare(edit stats, "a")
   })
 
-  expect events == ["a 0 up 0 in 1s", "retry 1"]
+  expect events == ["a: hits=0 up 0 in 1s", "retry 1"]
   _ = Timer.sleep(1s)
-  expect poll_and_then(edit monitor, () => {}) == ["final a 3 up 3 in 1s", "retired a", "a 0"]
+  expect poll_and_then(edit monitor, () => {})
+    == ["final a: hits=3 up 3 in 1s", "retired a", "a: hits=0"]
 }
 
 test "a group that the poll hasn't read yet gets its final reading before its name's next owner" {
@@ -38,7 +40,7 @@ test "a group that the poll hasn't read yet gets its final reading before its na
   _ = declare(edit stats, "first")
   stats.retire(declare(edit stats, "x"))
   a = declare(edit stats, "a")
-  _ = poll(edit monitor)
+  _ = poll_mapping(edit monitor)
 
   // The clock stands still, so it can't be what tells one poll from the next.
   events = poll_and_then(edit monitor, () => {
@@ -46,5 +48,6 @@ test "a group that the poll hasn't read yet gets its final reading before its na
     _ = declare(edit stats, "a", 2)
   })
 
-  expect events == ["first 0 up 0 in 0s", "final a 0 up 0 in 0s", "retired a", "a 2"]
+  expect events
+    == ["first: hits=0 up 0 in 0s", "final a: hits=0 up 0 in 0s", "retired a", "a: hits=2"]
 }

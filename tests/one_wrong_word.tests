@@ -1,13 +1,14 @@
 // Damage stays with the slot that it's in, on blocks that are nearly full and have been reused.
 import random { Rng }
 import statblock { Block, Field, Group, GroupId, Monitor, Publisher }
+import ./helpers { hits, new_publisher, summary }
 
 const block_size = 640
 
 // Groups come in a few sizes, so that what a vacant slot last led to often fits a live record.
 // Returns the publisher, its live groups and its retired ones.
 fn used_block(edit rng: Rng, keep: Size = 0) -> (Publisher<Block>, List<Group>, List<Group>) {
-  var stats = Publisher.new(Block(block_size), Moment.epoch(), keep)
+  var stats = new_publisher(block_size, keep)
   var live = List<Group>(), retired = List<Group>()
   for n in 0..20 {
     if live.size > 0 and rng.chance(0.4) {
@@ -17,8 +18,8 @@ fn used_block(edit rng: Rng, keep: Size = 0) -> (Publisher<Block>, List<Group>, 
       continue
     }
 
-    hits = Field { name: "hits", kind: :counter, unit: "x".repeat([0, 100, 340][rng.below(3)]) }
-    group = stats.declare("site-{n.zero_pad(2)}", [hits]) catch :full { continue }
+    field = Field { ..hits, unit: "x".repeat([0, 100, 340][rng.below(3)]) }
+    group = stats.declare("site-{n.zero_pad(2)}", [field]) catch :full { continue }
     stats.apply(group.counter("hits").add(u64(1000 + group.id.slot)))
     live.push(group)
   }
@@ -32,15 +33,11 @@ fn is_part_of(at: Size, group: Group, block: [u8]) -> Bool {
 }
 
 // What a poll says of each id.
-fn poll(edit monitor: Monitor, block: [u8]) -> Map<GroupId, List<Text>> {
+fn poll_by_id(edit monitor: Monitor, block: [u8]) -> Map<GroupId, List<Text>> {
   var said = Map<GroupId, List<Text>>()
   monitor.poll(block, Clock.monotonic(), event => match event {
-    :reading(group) => for field in 0..group.fields.size {
-      growth = if group.difference(field) is some(more) { "+{more}" } else { "new" }
-      said.get_or_insert(group.id, []).push("{group.name} {group.value(field)} {growth}")
-      if group.is_final { said[group.id].push("final") }
-    }
-    :retired(id, _) => said.get_or_insert(id, []).push("retired")
+    :reading(group) => said.get_or_insert(group.id, []).push(summary(event))
+    :retired(id, _) => said.get_or_insert(id, []).push(summary(event))
     :retry(_) | :damaged(_) | :missed(_) | :restarted => {}
   })
 
@@ -56,13 +53,13 @@ test "one wrong word past the header changes nothing that's said of the other gr
     others = live.filter(group => not is_part_of(at, group, good))
     for word in [words[at / 8] ^ 1, words[rng.below(words.size)], words[rng.below(words.size)]] {
       var block = copy good, monitor = Monitor(), has_read = rng.chance(0.5)
-      if has_read { _ = poll(edit monitor, good) }
+      if has_read { _ = poll_by_id(edit monitor, good) }
       block.store_le64(at, word)
       for _ in 0..2 {
-        said = poll(edit monitor, block)
-        growth = if has_read { "+0" } else { "new" }
+        said = poll_by_id(edit monitor, block)
+        growth = if has_read { " up 0" } else { "" }
         for group in others {
-          expect said.get(group.id) == ["{group.name} {1000 + group.id.slot} {growth}"]
+          expect said.get(group.id) == ["{group.name}: hits={1000 + group.id.slot}{growth}"]
         }
 
         has_read = true
@@ -76,7 +73,7 @@ test "one wrong word past the header neither hides nor repeats another's final r
 ) {
   var rng = random.new(seed), follower = Monitor()
   var (stats, live, retired) = used_block(edit rng, keep: 3)
-  _ = poll(edit follower, stats.memory.bytes)
+  _ = poll_by_id(edit follower, stats.memory.bytes)
   leaving = live.first_items(2)
   for group in leaving { stats.retire(group) }
 
@@ -91,13 +88,13 @@ test "one wrong word past the header neither hides nor repeats another's final r
       is_following = rng.chance(0.5)
       var block = copy good, monitor = if is_following { copy follower } else { Monitor() }
       block.store_le64(at, word)
-      polls = [block, block, good].map(bytes => poll(edit monitor, bytes))
+      polls = [block, block, good].map(bytes => poll_by_id(edit monitor, bytes))
       for group in kept.filter(group => not is_part_of(at, group, good)) {
-        growth = if is_following { "+0" } else { "new" }
+        growth = if is_following { " up 0" } else { "" }
         is_due = not is_following or leaving.any(other => other.id == group.id)
-        reading = "{group.name} {1000 + group.id.slot} {growth}"
+        reading = "final {group.name}: hits={1000 + group.id.slot}{growth}"
         expect (polls[0].get(group.id) else [])
-          == if is_due { [reading, "final", "retired"] } else { [] }
+          == if is_due { [reading, "retired {group.name}"] } else { [] }
         expect not polls[1].has(group.id) and not polls[2].has(group.id)
       }
     }

@@ -1,6 +1,7 @@
 // A server that wakes up after another has started on its block.
 import statblock { Group, Monitor, Publisher }
-import ./mapping { FakeMapping, Mapped, Mapping, declare, hits, mapping_size, poll, start }
+import ./helpers { declare, hits }
+import ./mapping { FakeMapping, Mapped, Mapping, mapping_size, poll_mapping, start }
 
 with Mapping = FakeMapping {}
 
@@ -18,14 +19,14 @@ fn expect_refused(edit stats: Publisher<Mapped>, group: Group) {
 test "a publisher that has been replaced is refused, and its replacement carries on" {
   var first = start(keep: each(0, 4)), monitor = Monitor()
   a = declare(edit first, "a", 5, is_clearable: true)
-  expect poll(edit monitor) == ["a 5"]
+  expect poll_mapping(edit monitor) == ["a: hits=5"]
   var second = start(keep: each(0, 4))
   b = declare(edit second, "b", 2)
-  expect poll(edit monitor).last_items(2) == ["retired a", "b 2"]
+  expect poll_mapping(edit monitor).last_items(2) == ["retired a", "b: hits=2"]
   expect_refused(edit first, a)
-  expect poll(edit monitor) == ["b 2 up 0"]
+  expect poll_mapping(edit monitor) == ["b: hits=2 up 0"]
   second.apply(b.counter("hits").add(1))
-  expect poll(edit monitor) == ["b 3 up 1"]
+  expect poll_mapping(edit monitor) == ["b: hits=3 up 1"]
   _ = start()
   expect_refused(edit first, a)
   expect_refused(edit second, b)
