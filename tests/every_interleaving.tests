@@ -5,11 +5,13 @@ import ./model { Observer, Server }
 type Step =
   | update_first
   | update_second
-  | update_both
+  | update_all
   | overflow
+  | clear
   | retire
   | declare_alike
   | declare_different
+  | declare_clearable
   | restart
 
 fn take_step(edit server: Server, step: Step) {
@@ -17,11 +19,14 @@ fn take_step(edit server: Server, step: Step) {
   match step {
     :update_first => server.update(newest, [0])
     :update_second => server.update(newest, [1])
-    :update_both => server.update(newest, [0, 1])
+    :update_all => server.update(newest, [0, 1, 2])
     :overflow => server.overflow(newest)
+    :clear => server.clear(newest)
     :retire => server.retire(newest)
     :declare_alike => server.declare("a", 2)
     :declare_different => server.declare("other.example", 1)
+    // It has two counters, so that a reading could show one of them cleared and not the other.
+    :declare_clearable => server.declare("a", 3, is_clearable: true)
     :restart => server.restart(server.keep())
   }
 }
@@ -68,7 +73,7 @@ fn explore(server: Server, start: Replay, observer: Observer) -> Size {
   }
 }
 
-// Declares a group of two values, which the monitor may have read before the steps begin.
+// Declares and updates a group, which the monitor may have read before the steps begin.
 // The first `already_over` of them have ended when the poll starts.
 fn explore_steps(
   take server: Server,
@@ -76,10 +81,10 @@ fn explore_steps(
   has_read_before: Bool,
   attempts: Int,
   already_over: Size = 0,
+  declaration: Step = :declare_alike,
 ) -> Size {
   var running = take server, observer = Observer(attempts)
-  running.declare("a", 2)
-  take_step(edit running, :update_both)
+  for step in [declaration, :update_all] { take_step(edit running, step) }
   if has_read_before { observer.poll_stopped(running, Replay(running.stats.memory)) }
   for step in steps[..already_over] { take_step(edit running, step) }
   start = Replay(running.stats.memory)
@@ -87,19 +92,30 @@ fn explore_steps(
   explore(running, start, observer)
 }
 
+const plain_steps: List<Step> = [
+  :update_first,
+  :update_second,
+  :update_all,
+  :overflow,
+  :retire,
+  :declare_alike,
+  :declare_different,
+  :restart,
+]
+
 test "any four steps" {
-  (first, second, has_read_before) = (each(Step.all), each(Step.all), each(true, false))
-  for third in Step.all {
-    for fourth in Step.all {
+  (first, second, has_read_before) = (each(plain_steps), each(plain_steps), each(true, false))
+  for third in plain_steps {
+    for fourth in plain_steps {
       _ = explore_steps(Server(512), [first, second, third, fourth], has_read_before, attempts: 1)
     }
   }
 }
 
 test "any four steps, of which some are over before the poll begins" {
-  (first, second, has_read_before) = (each(Step.all), each(Step.all), each(true, false))
-  for third in Step.all {
-    for fourth in Step.all {
+  (first, second, has_read_before) = (each(plain_steps), each(plain_steps), each(true, false))
+  for third in plain_steps {
+    for fourth in plain_steps {
       for already_over in 1..=4 {
         steps = [first, second, third, fourth]
         _ = explore_steps(Server(512), steps, has_read_before, attempts: 1, already_over)
@@ -109,12 +125,12 @@ test "any four steps, of which some are over before the poll begins" {
 }
 
 test "any three steps, with a second attempt" {
-  (steps, already_over) = ([each(Step.all), each(Step.all), each(Step.all)], each(0..3))
+  (steps, already_over) = ([each(plain_steps), each(plain_steps), each(plain_steps)], each(0..3))
   _ = explore_steps(Server(512), steps, each(true, false), attempts: 2, already_over)
 }
 
 test "any three steps, with no limit on attempts" {
-  steps = [each(Step.all), each(Step.all), each(Step.all)]
+  steps = [each(plain_steps), each(plain_steps), each(plain_steps)]
   _ = explore_steps(Server(512), steps, each(true, false), attempts: Int.max_value())
 }
 
@@ -124,12 +140,12 @@ test "a retirement isn't put off by a restart that brings its generation back du
 }
 
 test "after a torn read, the next owner brings the sequence number back to where it was" {
-  steps: List<Step> = [:update_both, each(:retire, :restart), :declare_alike, :update_both]
+  steps: List<Step> = [:update_all, each(:retire, :restart), :declare_alike, :update_all]
   expect explore_steps(Server(512), steps, has_read_before: each(true, false), attempts: 1) > 0
 }
 
 test "after a slot is reused, a restart brings its generation back to where it was" {
-  steps: List<Step> = [:retire, :declare_alike, :update_both, :restart, :declare_alike]
+  steps: List<Step> = [:retire, :declare_alike, :update_all, :restart, :declare_alike]
   expect explore_steps(Server(512), steps, has_read_before: each(true, false), attempts: 1) > 0
 }
 
@@ -147,14 +163,14 @@ test "a name moves to a later slot" {
 fn keeping_server(size: Size) -> Server {
   var server = Server(size, keep: 1)
   server.declare("a", 2)
-  take_step(edit server, :update_both)
+  take_step(edit server, :update_all)
   take_step(edit server, :retire)
   server
 }
 
 // Updates of one value are left out, since keeping doesn't change them.
 const keeping_steps: List<Step> = [
-  :update_both,
+  :update_all,
   :retire,
   :declare_alike,
   :declare_different,
@@ -227,28 +243,18 @@ test "a name has a new owner during each of two polls" {
   observer.poll_stopped(server, Replay(server.stats.memory))
 }
 
-type ClearingStep = clear | update_one | update_all | retire | declare_again
-
-// The group has two counters, so that a reading could show one of them cleared and not the other.
-fn take_clearing_step(edit server: Server, step: ClearingStep) {
-  newest = server.ever_declared() - 1
-  match step {
-    :clear => server.clear(newest)
-    :update_one => server.update(newest, [0])
-    :update_all => server.update(newest, [0, 1, 2])
-    :retire => server.retire(newest)
-    :declare_again => server.declare("a", 3, is_clearable: true)
-  }
-}
+const clearing_steps: List<Step> = [:clear, :update_first, :update_all, :retire, :declare_clearable]
 
 test "any three steps of a server that clears a group" {
-  steps = [each(ClearingStep.all), each(ClearingStep.all), each(ClearingStep.all)]
-  var server = Server(512, keep: each(0, 1)), observer = Observer(1)
-  for step in [ClearingStep.declare_again, :update_all] { take_clearing_step(edit server, step) }
-  if each(true, false) { observer.poll_stopped(server, Replay(server.stats.memory)) }
-  already_over = each(0..3)
-  for step in steps[..already_over] { take_clearing_step(edit server, step) }
-  start = Replay(server.stats.memory)
-  for step in steps[already_over..] { take_clearing_step(edit server, step) }
-  _ = explore(server, start, observer)
+  steps = [each(clearing_steps), each(clearing_steps), each(clearing_steps)]
+  server = Server(512, keep: each(0, 1))
+  (has_read_before, already_over) = (each(true, false), each(0..3))
+  _ = explore_steps(
+    server,
+    steps,
+    has_read_before,
+    attempts: 1,
+    already_over,
+    declaration: :declare_clearable,
+  )
 }
