@@ -1,12 +1,10 @@
-// Blocks that no publisher wrote.
-import statblock { Block, Field, Monitor, Number, Publisher }
-import ./helpers { hits, new_publisher, poll_names }
-
-const fields: List<Field> = [hits, Field { name: "load", kind: :float, unit: "%" }]
+// Blocks that no publisher wrote. What that does to a slot's later groups is in later_groups.tests.
+import statblock { Monitor, Number }
+import ./helpers { new_publisher, poll_names, publisher_with_two_kept, two_fields }
 
 fn sample_block(is_clearable: Bool = false) -> List<u8> {
   var stats = new_publisher(320)
-  for name in ["a", "b"] { _ = stats.declare(name, fields, is_clearable) }
+  for name in ["a", "b"] { _ = stats.declare(name, two_fields, is_clearable) }
   stats.memory.bytes
 }
 
@@ -100,15 +98,8 @@ test "the records that a monitor already knows count against what a forged direc
   }
 }
 
-// Groups a and b are kept.
-fn keeping_publisher() -> Publisher<Block> {
-  var stats = new_publisher(512, keep: 2)
-  for name in ["a", "b"] { stats.retire(stats.declare(name, fields)) }
-  stats
-}
-
 test "a damaged kept group is reported by each poll, until it's mended or dropped" {
-  var stats = keeping_publisher(), monitor = Monitor()
+  var stats = publisher_with_two_kept(), monitor = Monitor()
   var block = copy stats.memory.bytes
   block.store_le64(40, 8)
   expect poll_names(edit monitor, block) == ["damaged 0", "final b", "retired b"]
@@ -116,23 +107,13 @@ test "a damaged kept group is reported by each poll, until it's mended or droppe
   if each(true, false) {
     expect poll_names(edit monitor, stats.memory.bytes) == ["final a", "retired a"]
   } else {
-    stats.retire(stats.declare("c", fields))
+    stats.retire(stats.declare("c", two_fields))
     expect poll_names(edit monitor, stats.memory.bytes) == ["final c", "retired c", "missed 1"]
   }
 }
 
-test "a generation that was wrong doesn't hide the final readings of its slot's later groups" {
-  var stats = keeping_publisher(), monitor = Monitor()
-  var block = copy stats.memory.bytes
-  block.store_le64(32, each(4, 1000, (1 << 63) + 5, u64.max_value()))
-  _ = poll_names(edit monitor, block)
-  for name in ["c", "d"] { stats.retire(stats.declare(name, fields)) }
-  events = poll_names(edit monitor, stats.memory.bytes)
-  expect events.filter(event => event.starts_with("final")) == ["final d", "final c"]
-}
-
 test "wrong generations can't make the count of misses overflow" {
-  var block = copy keeping_publisher().memory.bytes, monitor = Monitor()
+  var block = copy publisher_with_two_kept().memory.bytes, monitor = Monitor()
   for slot in 0..4 { block.store_le64(32 + 24 * slot, (1 << 63) - 2) }
   block[24] = 4
   expect poll_names(edit monitor, block) == ["missed {Int.max_value()}"]
@@ -150,18 +131,6 @@ test "no flipped bit makes a block that keeps nothing seem to keep something" {
   }
 }
 
-test "a vacant slot that looked kept doesn't hide the final reading of its next group" {
-  var stats = keeping_publisher(), monitor = Monitor()
-  stats.retire(stats.declare("c", fields))
-  var block = copy stats.memory.bytes
-  block.store_le64(32, (1 << 63) + 3)
-  _ = poll_names(edit monitor, block)
-  d = stats.declare("d", fields)
-  expect poll_names(edit monitor, stats.memory.bytes) == ["d"]
-  stats.retire(d)
-  expect poll_names(edit monitor, stats.memory.bytes) == ["final d", "retired d"]
-}
-
 fn with_flip(good: [u8], at: Size, bit: u8) -> List<u8> {
   var block = copy good
   block[at] ^= 1 << bit
@@ -170,7 +139,7 @@ fn with_flip(good: [u8], at: Size, bit: u8) -> List<u8> {
 
 test "a known group that's damaged for a while keeps its difference and its one final reading" {
   var stats = new_publisher(512, keep: 1), monitor = Monitor()
-  a = stats.declare("a", fields)
+  a = stats.declare("a", two_fields)
   _ = poll_names(edit monitor, stats.memory.bytes)
   stats.apply(a.counter("hits").add(3))
   is_retired = each(false, true)
@@ -201,7 +170,7 @@ test "a false group that's known doesn't hide the group that takes its room" {
 
 test "a count of slots that's too low for a while repeats no final reading" {
   var monitor = Monitor()
-  good = keeping_publisher().memory.bytes
+  good = publisher_with_two_kept().memory.bytes
   _ = poll_names(edit monitor, good)
   for block in [with_flip(good, 24, 1), good] { expect poll_names(edit monitor, block) == [] }
 }

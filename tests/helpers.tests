@@ -2,12 +2,20 @@
 import statblock { Block, Event, Field, Group, GroupId, Memory, Monitor, Publisher }
 
 pub const hits = Field { name: "hits", kind: :counter }
+pub const two_fields: List<Field> = [hits, Field { name: "load", kind: :float, unit: "%" }]
 
 // A first run that starts then has the number 1000.
 pub const started = Moment.from_ms(1)
 
 pub fn new_publisher(size: Size = 64 * 1024, keep: Size = 0) -> Publisher<Block> {
   Publisher.new(Block(size), started, keep)
+}
+
+// Groups a and b are kept.
+pub fn publisher_with_two_kept() -> Publisher<Block> {
+  var stats = new_publisher(512, keep: 2)
+  for name in ["a", "b"] { stats.retire(stats.declare(name, two_fields)) }
+  stats
 }
 
 // Declares a group of one counter, and adds to that.

@@ -2,7 +2,7 @@
 // given.
 import random { Rng }
 import statblock { Field, Group, Monitor, Number, Publisher, Recording, Replay }
-import ./helpers { declare, hits, summary }
+import ./helpers { declare, hits, poll_names, publisher_with_two_kept, summary, two_fields }
 import ./mapping { FakeMapping, Mapped, Mapping, mapping_size, poll_mapping, start }
 
 with Mapping = FakeMapping {}
@@ -80,6 +80,28 @@ test "a later group with the false one's name and fields is told apart if it's i
   _ = declare(edit stats, "y", 1)
   _ = declare(edit stats, "a", 900)
   expect poll_after_damage(edit monitor) == ["a: hits=900", "y: hits=1"]
+}
+
+test "a generation that was wrong doesn't hide the final readings of its slot's later groups" {
+  var stats = publisher_with_two_kept(), monitor = Monitor()
+  var block = copy stats.memory.bytes
+  block.store_le64(32, each(4, 1000, (1 << 63) + 5, u64.max_value()))
+  _ = poll_names(edit monitor, block)
+  for name in ["c", "d"] { stats.retire(stats.declare(name, two_fields)) }
+  events = poll_names(edit monitor, stats.memory.bytes)
+  expect events.filter(event => event.starts_with("final")) == ["final d", "final c"]
+}
+
+test "a vacant slot that looked kept doesn't hide the final reading of its next group" {
+  var stats = publisher_with_two_kept(), monitor = Monitor()
+  stats.retire(stats.declare("c", two_fields))
+  var block = copy stats.memory.bytes
+  block.store_le64(32, (1 << 63) + 3)
+  _ = poll_names(edit monitor, block)
+  d = stats.declare("d", two_fields)
+  expect poll_names(edit monitor, stats.memory.bytes) == ["d"]
+  stats.retire(d)
+  expect poll_names(edit monitor, stats.memory.bytes) == ["final d", "retired d"]
 }
 
 // A live or kept site, and what the monitor was last told of it.

@@ -1,8 +1,6 @@
-import ./description { Field }
-import ./memory { Block }
-import ./publisher { Change, Publisher }
-import ./reading { Number }
-import /tests/helpers { Undelivered, hits, new_publisher, poll, poll_live }
+// What a poll finds in a block, when it asks for a retry, and the differences that it gives.
+import statblock { Block, Change, Field, Memory, Monitor, Number, Publisher }
+import ./helpers { Undelivered, hits, new_publisher, poll, poll_live }
 
 test "a monitor learns names, kinds, units and values from the block" {
   var stats = new_publisher(1024), monitor = Monitor()
