@@ -1,5 +1,6 @@
 import random { Rng }
 import statblock { Block, Field, Group, Memory, Monitor, Publisher }
+import /tests/offsets { state_at }
 
 const requests = Field { name: "requests", kind: :counter }
 
@@ -61,7 +62,7 @@ test "a later site is billed in full, though a false one was billed under its id
   stats.apply(a.counter("requests").add(5))
   for site in [a, stats.declare("x", [requests])] { stats.retire(site) }
   var damaged = copy stats.memory
-  damaged.store(32, damaged.load(32) ^ 1)
+  damaged.store(state_at(0), damaged.load(state_at(0)) ^ 1)
   operator.poll(damaged)
   if each(false, true) { operator.restart() }
   stats.apply(stats.declare("b", [requests]).counter("requests").add(900))

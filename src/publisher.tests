@@ -1,5 +1,6 @@
 import ./memory { Block }
 import /tests/helpers { hits, new_publisher }
+import /tests/offsets { backup_at, kept_mark, run_at, sequence_at, state_at, value_at }
 
 fn words(numbers: [u64]) -> List<u8> { numbers.flat_map(n => n.le_bytes().list()) }
 
@@ -57,7 +58,7 @@ test "a restarted server refuses the earlier run's handles, whatever the clock s
 
 test "a run is numbered by the clock, unless an earlier run's number is in the way" {
   var leftovers = Block(112)
-  leftovers.store(16, 5000)
+  leftovers.store(run_at, 5000)
   expect Publisher.new(leftovers, Moment.from_ms(1)).run == 1000
   expect Publisher.new(new_publisher(112).memory, Moment.from_ms(7)).run == 7000
   expect Publisher.new(new_publisher(112).memory, Moment.from_ms(each(0, 1))).run == 1001
@@ -71,10 +72,10 @@ const site_fields: List<Field> = [
 
 // The three values, after checking that the group is at rest.
 fn values(stats: Publisher<Block>, group: Group) -> (u64, Int, F64) {
-  bytes = stats.memory.bytes[group.record..]
-  expect bytes.load_le64(16) % 2 == 0
-  for at in [24, 40, 56] { expect bytes.load_le64(at) == bytes.load_le64(at + 8) }
-  (bytes.load_le64(24), Int.wrap(bytes.load_le64(40)), F64.from_bits(bytes.load_le64(56)))
+  expect stats.memory.load(sequence_at(group.record)) % 2 == 0
+  found = List.filled_by(3, cell => stats.memory.load(value_at(group.record, cell)))
+  expect found == List.filled_by(3, cell => stats.memory.load(backup_at(group.record, cell)))
+  (found[0], Int.wrap(found[1]), F64.from_bits(found[2]))
 }
 
 test "changes are made one at a time or together, in order" {
@@ -195,8 +196,8 @@ test "a refusal says what was wrong" {
 // What the block says is in each slot.
 fn slot_states(stats: Publisher<Block>) -> List<Str> {
   List.filled_by(stats.slots.size, slot => {
-    state = stats.memory.load(32 + 24 * slot)
-    if state % 2 == 0 { "vacant" } else if state >= 1 << 63 { "kept" } else { "live" }
+    state = stats.memory.load(state_at(slot))
+    if state % 2 == 0 { "vacant" } else if state >= kept_mark { "kept" } else { "live" }
   })
 }
 
@@ -279,5 +280,7 @@ test "the layout of a group that can be cleared, worked by hand" {
   expect stats.memory.bytes == concat([header, words([1, 56, 72]), record])
   stats.clear(group)
   stats.apply(group.counter("hits").add(2))
+
+  // The record's size, count and sequence number, and then the counter's cell and its base's.
   expect stats.memory.bytes[56..112] == words([72, 2, 6, 9, 9, 7, 7])
 }

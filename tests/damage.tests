@@ -1,6 +1,10 @@
 // Blocks that no publisher wrote. What that does to a slot's later groups is in later_groups.tests.
 import statblock { Monitor, Number }
 import ./helpers { new_publisher, poll_names, publisher_with_two_kept, two_fields }
+import ./offsets {
+  block_size_at, header_size, is_part_of, record_size_at, record_start_at, slot_at, slot_count_at,
+  slot_size, state_at, with_flip, with_word,
+}
 
 fn sample_block(is_clearable: Bool = false) -> List<u8> {
   var stats = new_publisher(320)
@@ -10,7 +14,7 @@ fn sample_block(is_clearable: Bool = false) -> List<u8> {
 
 test "a damaged slot doesn't hide the others" {
   var block = sample_block(), monitor = Monitor()
-  block.store_le64(40, 8)
+  block.store_le64(record_start_at(0), 8)
   expect poll_names(edit monitor, block) == ["damaged 0", "b"]
   expect poll_names(edit monitor, sample_block()) == ["a", "b"]
 }
@@ -21,8 +25,7 @@ test "a vacant slot that looks occupied doesn't hide the group that has its room
   gone = [stats.declare("y".repeat(600), []), stats.declare("small", [])]
   for group in gone { stats.retire(group) }
   _ = stats.declare(name, [])
-  var block = copy stats.memory.bytes
-  block[32] ^= 1
+  block = with_flip(stats.memory.bytes, state_at(0), 0)
   for _ in 0..2 {
     expect poll_names(edit monitor, block) == ["damaged 0", "{name}"]
   }
@@ -37,9 +40,8 @@ test "a name that's damaged into another group's doesn't retire that group" {
 test "no single wrong word makes the monitor panic, or hides a group that it's no part of" {
   good = sample_block(is_clearable: each(false, true))
   wrong_words = List.filled_by(330, n => u64(n)) + [1 << 55, 1 << 56, 1 << 63, u64.max_value()]
-  at = 8 * each(0..40)
-  record_of_b = Int(good.load_le64(64))
-  is_needed_for_b = at < 32 or 56 <= at < 80 or 0 <= at - record_of_b < good.load_le64(72)
+  at = 8 * each(0..good.size / 8)
+  is_needed_for_b = at < header_size or is_part_of(at, 1, good)
   for word in wrong_words {
     var block = copy good, monitor = Monitor()
     block.store_le64(at, word)
@@ -62,7 +64,7 @@ test "many wrong bytes and a missing end cause no panic" (edits: List<(u16, u8)>
 test "a block that shrinks under a known record isn't read past its end" {
   var block = sample_block(), monitor = Monitor()
   expect poll_names(edit monitor, block) == ["a", "b"]
-  block.store_le64(8, 256)
+  block.store_le64(block_size_at, 256)
   expect poll_names(edit monitor, block[..256]) == ["retired a", "damaged 0", "b"]
 }
 
@@ -71,8 +73,8 @@ test "a directory whose slots all lead to one large record doesn't multiply the 
   var stats = new_publisher(size), monitor = Monitor(), loads = 0
   _ = stats.declare("x".repeat(size / 2), [])
   var block = copy stats.memory.bytes
-  for slot in 1..1000 { block.copy_items(32, 32 + 24 * slot, 24) }
-  block.store_le64(24, 1000)
+  for slot in 1..1000 { block.copy_items(slot_at(0), slot_at(slot), slot_size) }
+  block.store_le64(slot_count_at, 1000)
   monitor.poll_live(
     size,
     at => {
@@ -91,8 +93,8 @@ test "the records that a monitor already knows count against what a forged direc
   var stats = new_publisher(1024), monitor = Monitor()
   _ = stats.declare(name, [])
   var block = copy stats.memory.bytes
-  for slot in 1..4 { block.copy_items(32, 32 + 24 * slot, 24) }
-  block.store_le64(24, 4)
+  for slot in 1..4 { block.copy_items(slot_at(0), slot_at(slot), slot_size) }
+  block.store_le64(slot_count_at, 4)
   for _ in 0..2 {
     expect poll_names(edit monitor, block) == ["{name}", "{name}", "{name}", "retry 3"]
   }
@@ -100,8 +102,7 @@ test "the records that a monitor already knows count against what a forged direc
 
 test "a damaged kept group is reported by each poll, until it's mended or dropped" {
   var stats = publisher_with_two_kept(), monitor = Monitor()
-  var block = copy stats.memory.bytes
-  block.store_le64(40, 8)
+  block = with_word(stats.memory.bytes, record_start_at(0), 8)
   expect poll_names(edit monitor, block) == ["damaged 0", "final b", "retired b"]
   expect poll_names(edit monitor, block) == ["damaged 0"]
   if each(true, false) {
@@ -114,8 +115,8 @@ test "a damaged kept group is reported by each poll, until it's mended or droppe
 
 test "wrong generations can't make the count of misses overflow" {
   var block = copy publisher_with_two_kept().memory.bytes, monitor = Monitor()
-  for slot in 0..4 { block.store_le64(32 + 24 * slot, (1 << 63) - 2) }
-  block[24] = 4
+  for slot in 0..4 { block.store_le64(state_at(slot), (1 << 63) - 2) }
+  block[slot_count_at] = 4
   expect poll_names(edit monitor, block) == ["missed {Int.max_value()}"]
 }
 
@@ -131,12 +132,6 @@ test "no flipped bit makes a block that keeps nothing seem to keep something" {
   }
 }
 
-fn with_flip(good: [u8], at: Size, bit: u8) -> List<u8> {
-  var block = copy good
-  block[at] ^= 1 << bit
-  block
-}
-
 test "a known group that's damaged for a while keeps its difference and its one final reading" {
   var stats = new_publisher(512, keep: 1), monitor = Monitor()
   a = stats.declare("a", two_fields)
@@ -145,7 +140,8 @@ test "a known group that's damaged for a while keeps its difference and its one 
   is_retired = each(false, true)
   if is_retired { stats.retire(a) }
   var differences = List<Number?>()
-  at = each(40, 48, 511)
+  end_of_description = stats.memory.bytes.size - 1  // A block's first record is at its very end.
+  at = each(record_start_at(0), record_size_at(0), end_of_description)
   expect poll_names(edit monitor, with_flip(stats.memory.bytes, at, 3)) == ["damaged 0"]
   if not is_retired { stats.retire(a) }
   monitor.poll(stats.memory.bytes, Clock.monotonic(), event => if event is :reading(group) {
@@ -161,10 +157,10 @@ test "a false group that's known doesn't hide the group that takes its room" {
   var stats = new_publisher(1024), monitor = Monitor()
   gone = [stats.declare("y".repeat(800), []), stats.declare("small", [])]
   for group in gone { stats.retire(group) }
-  _ = poll_names(edit monitor, with_flip(stats.memory.bytes, 32, 0))
+  _ = poll_names(edit monitor, with_flip(stats.memory.bytes, state_at(0), 0))
   name = "x".repeat(each(700, 800))
   _ = stats.declare(name, [])
-  block = with_flip(stats.memory.bytes, 32, 0)
+  block = with_flip(stats.memory.bytes, state_at(0), 0)
   for _ in 0..2 { expect poll_names(edit monitor, block).last() == "{name}" }
 }
 
@@ -172,5 +168,7 @@ test "a count of slots that's too low for a while repeats no final reading" {
   var monitor = Monitor()
   good = publisher_with_two_kept().memory.bytes
   _ = poll_names(edit monitor, good)
-  for block in [with_flip(good, 24, 1), good] { expect poll_names(edit monitor, block) == [] }
+  for block in [with_flip(good, slot_count_at, 1), good] {
+    expect poll_names(edit monitor, block) == []
+  }
 }

@@ -4,11 +4,14 @@ import random { Rng }
 import statblock { Field, Group, Monitor, Number, Publisher, Recording, Replay }
 import ./helpers { declare, hits, poll_names, publisher_with_two_kept, summary, two_fields }
 import ./mapping { FakeMapping, Mapped, Mapping, mapping_size, poll_mapping, start }
+import ./offsets { kept_mark, record_size_at, record_start_at, slot_size, state_at, with_word }
 
 with Mapping = FakeMapping {}
 
 // Flips a bit of slot 0's state.
-fn flip(bit: u8) { Mapping.store(32, Mapping.load(32) ^ (1 << bit)) }
+fn flip(bit: u8) {
+  Mapping.store(state_at(0), Mapping.load(state_at(0)) ^ (1 << bit))
+}
 
 // The count of misses doesn't matter here, and nor does the retirement of a false group named a.
 fn poll_after_damage(edit monitor: Monitor) -> List<Text> {
@@ -84,8 +87,7 @@ test "a later group with the false one's name and fields is told apart if it's i
 
 test "a generation that was wrong doesn't hide the final readings of its slot's later groups" {
   var stats = publisher_with_two_kept(), monitor = Monitor()
-  var block = copy stats.memory.bytes
-  block.store_le64(32, each(4, 1000, (1 << 63) + 5, u64.max_value()))
+  block = with_word(stats.memory.bytes, state_at(0), each(4, 1000, kept_mark + 5, u64.max_value()))
   _ = poll_names(edit monitor, block)
   for name in ["c", "d"] { stats.retire(stats.declare(name, two_fields)) }
   events = poll_names(edit monitor, stats.memory.bytes)
@@ -95,8 +97,7 @@ test "a generation that was wrong doesn't hide the final readings of its slot's 
 test "a vacant slot that looked kept doesn't hide the final reading of its next group" {
   var stats = publisher_with_two_kept(), monitor = Monitor()
   stats.retire(stats.declare("c", two_fields))
-  var block = copy stats.memory.bytes
-  block.store_le64(32, (1 << 63) + 3)
+  block = with_word(stats.memory.bytes, state_at(0), kept_mark + 3)
   _ = poll_names(edit monitor, block)
   d = stats.declare("d", two_fields)
   expect poll_names(edit monitor, stats.memory.bytes) == ["d"]
@@ -135,13 +136,14 @@ fn World.declare(edit self, edit rng: Rng) {
 
 fn World.damage(edit self, edit rng: Rng) {
   slot = rng.below(@slots)
-  at = 32 + 24 * slot + [0, 0, 0, 8, 16][rng.below(5)]
+  state = state_at(slot)
+  at = [state, state, state, record_start_at(slot), record_size_at(slot)][rng.below(5)]
   word = Mapping.load(at)
   choices = [
     word ^ (1 << [0, 1, 2, 63][rng.below(4)]),
     word + u64(rng.below(5)),
-    (word + u64(rng.below(5))) ^ (1 << 63),
-    Mapping.load(at + 24),
+    (word + u64(rng.below(5))) ^ kept_mark,
+    Mapping.load(at + slot_size),
   ]
 
   Mapping.store(at, choices[rng.below(choices.size)])
@@ -203,7 +205,7 @@ test "a false group isn't given a later one's values, wherever in a poll that co
   var stats = Publisher.new(Recording(256), Moment.epoch(), keep: each(0, 1)), monitor = Monitor(1)
   for _ in 0..2 { stats.retire(stats.declare("a", [hits])) }
   var replay = Replay(stats.memory)
-  (vacant, wrong) = (replay.load(32), replay.load(32) + 1 + each(0, 1 << 63))
+  (vacant, wrong) = (replay.load(state_at(0)), replay.load(state_at(0)) + 1 + each(0, kept_mark))
   b = stats.declare("b", [hits])
   stats.apply(b.counter("hits").add(900))
   arrived = stats.memory.stores.size
@@ -228,7 +230,7 @@ test "a false group isn't given a later one's values, wherever in a poll that co
 
             if is_moving and loads == second { block.advance(stats.memory, 1000) }
             loads += 1
-            if at == 32 and block.load(at) == vacant { wrong } else { block.load(at) }
+            if at == state_at(0) and block.load(at) == vacant { wrong } else { block.load(at) }
           },
           Clock.monotonic(),
           event => if event is :reading(site) {

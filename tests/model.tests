@@ -1,6 +1,7 @@
 // A server that keeps a plain account of what it did and when, and an observer that holds a
 // monitor's events to that account. Time is counted in stores.
 import statblock { Change, Field, Group, GroupId, Monitor, Publisher, Reading, Recording, Replay }
+import ./offsets { record_size, record_start, slot_at }
 
 // Some values, and the times between which a monitor may see them, which includes both of the calls
 // that began and ended them. The totals are what the values would be if nothing had been cleared.
@@ -63,6 +64,8 @@ pub fn Server.declare(edit self, name: Str, field_count: Size, is_clearable: Boo
   start = @now()
   is_taken = @live().any(i => @lives[i].group.name == name)
   text_size = name.size + 1 + fields.sum(field => 3 + field.name.size + field.unit.size)
+
+  // A record has 24 bytes of its own, 16 for each field and each base, and then its description.
   size = if is_clearable {
     24 + 32 * field_count + (text_size + 1).round_up(8)
   } else {
@@ -98,12 +101,12 @@ pub fn Server.declare(edit self, name: Str, field_count: Size, is_clearable: Boo
 fn Server.fits(self, size: Size, present: [Int]) -> Bool {
   slots =
     @lives.map(life => if life.run == @run() { life.group.id.slot + 1 } else { 0 }).max() else 0
-  var free_from = 32 + 24 * max(slots, present.size + 1)
+  var free_from = slot_at(max(slots, present.size + 1))
   rooms = present.map(which => @lives[which].room).sorted()
   if rooms.any(room => room.0 < free_from) { return false }
-  for (record, record_size) in rooms {
+  for (record, taken) in rooms {
     if record - free_from >= size { return true }
-    free_from = record + record_size
+    free_from = record + taken
   }
 
   @stats.memory.block.bytes.size - free_from >= size
@@ -205,8 +208,8 @@ pub fn Server.overflow(edit self, which: Size) {
 
 // The start and size of a group's record, as the directory gives them.
 fn Server.room_of(self, group: Group) -> (Int, Int) {
-  slot = @stats.memory.block.bytes[32 + 24 * group.id.slot..]
-  (Int(slot.load_le64(8)), Int(slot.load_le64(16)))
+  block = @stats.memory.block.bytes
+  (record_start(block, group.id.slot), record_size(block, group.id.slot))
 }
 
 // No live or kept group has moved, and the stores since `start` were to no record but this group's.

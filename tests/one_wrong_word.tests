@@ -2,6 +2,7 @@
 import random { Rng }
 import statblock { Block, Field, Group, GroupId, Monitor, Publisher }
 import ./helpers { hits, new_publisher, summary }
+import ./offsets { header_size, is_part_of, kept_mark, state_at }
 
 const block_size = 640
 
@@ -27,11 +28,6 @@ fn used_block(edit rng: Rng, keep: Size = 0) -> (Publisher<Block>, List<Group>, 
   (stats, live, retired)
 }
 
-fn is_part_of(at: Size, group: Group, block: [u8]) -> Bool {
-  slot = 32 + 24 * group.id.slot
-  0 <= at - slot < 24 or 0 <= at - Int(block.load_le64(slot + 8)) < block.load_le64(slot + 16)
-}
-
 // What a poll says of each id.
 fn poll_by_id(edit monitor: Monitor, block: [u8]) -> Map<GroupId, List<Text>> {
   var said = Map<GroupId, List<Text>>()
@@ -49,8 +45,8 @@ test "one wrong word past the header changes nothing that's said of the other gr
   (stats, live, _) = used_block(edit rng, keep: each(0, 2))
   good = stats.memory.bytes
   words = List.filled_by(block_size / 8, i => good.load_le64(8 * i))
-  for at in 32..block_size by 8 {
-    others = live.filter(group => not is_part_of(at, group, good))
+  for at in header_size..block_size by 8 {
+    others = live.filter(group => not is_part_of(at, group.id.slot, good))
     for word in [words[at / 8] ^ 1, words[rng.below(words.size)], words[rng.below(words.size)]] {
       var block = copy good, monitor = Monitor(), has_read = rng.chance(0.5)
       if has_read { _ = poll_by_id(edit monitor, good) }
@@ -80,16 +76,16 @@ test "one wrong word past the header neither hides nor repeats another's final r
   good = stats.memory.bytes
   words = List.filled_by(block_size / 8, i => good.load_le64(8 * i))
   kept = (retired + leaving).filter(group => {
-    good.load_le64(32 + 24 * group.id.slot) == group.id.generation + (1 << 63)
+    good.load_le64(state_at(group.id.slot)) == group.id.generation + kept_mark
   })
 
-  for at in 32..block_size by 8 {
-    for word in [words[at / 8] ^ 1, words[at / 8] ^ (1 << 63), words[rng.below(words.size)]] {
+  for at in header_size..block_size by 8 {
+    for word in [words[at / 8] ^ 1, words[at / 8] ^ kept_mark, words[rng.below(words.size)]] {
       is_following = rng.chance(0.5)
       var block = copy good, monitor = if is_following { copy follower } else { Monitor() }
       block.store_le64(at, word)
       polls = [block, block, good].map(bytes => poll_by_id(edit monitor, bytes))
-      for group in kept.filter(group => not is_part_of(at, group, good)) {
+      for group in kept.filter(group => not is_part_of(at, group.id.slot, good)) {
         growth = if is_following { " up 0" } else { "" }
         is_due = not is_following or leaving.any(other => other.id == group.id)
         reading = "final {group.name}: hits={1000 + group.id.slot}{growth}"

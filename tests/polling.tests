@@ -1,6 +1,7 @@
 // What a poll finds in a block, when it asks for a retry, and the differences that it gives.
 import statblock { Block, Change, Field, Memory, Monitor, Number, Publisher }
 import ./helpers { Undelivered, hits, new_publisher, poll, poll_live }
+import ./offsets { header_size, record_start, value_at }
 
 test "a monitor learns names, kinds, units and values from the block" {
   var stats = new_publisher(1024), monitor = Monitor()
@@ -94,10 +95,10 @@ fn poll_busy(
   spoiled_tries: Size,
   now: MonotonicTime,
 ) -> List<Text> {
-  value_at = Int(stats.memory.bytes.load_le64(40)) + 24
+  hits_at = value_at(record_start(stats.memory.bytes, 0), 0)
   var tries = 0
   poll_live(edit monitor, 1024, now, at => {
-    if at == value_at {
+    if at == hits_at {
       tries += 1
       if tries <= spoiled_tries { stats.apply(change) }
     }
@@ -131,7 +132,7 @@ test "a poll doesn't keep trying once the server has restarted" {
   var stats = Publisher.new(earlier.memory, Moment.from_ms(2))
   _ = stats.declare("b", [hits])
   events = poll_to_an_end(edit monitor, at => {
-    if at >= 32 { is_past_header = true }
+    if at >= header_size { is_past_header = true }
     if is_past_header { stats.memory.load(at) } else { earlier.memory.load(at) }
   })
 
@@ -143,8 +144,9 @@ test "a poll doesn't keep trying once it has taken in all the records that it ma
   name = "x".repeat(600)
   var stats = new_publisher(1024), monitor = Monitor(Int.max_value())
   var group = stats.declare(name, []), replacements = 0
+  last_word_of_name = 1024 - 8  // A block's first record is at its very end.
   events = poll_to_an_end(edit monitor, at => {
-    if at == 1016 and replacements < 3 {
+    if at == last_word_of_name and replacements < 3 {
       stats.retire(group) catch _ { panic("the group is live") }
       group = stats.declare(name, []) catch _ { panic("its room is free") }
       replacements += 1
