@@ -1,6 +1,7 @@
 import random { Rng }
 import statblock { Block, Field, Group, Memory, Monitor, Publisher }
-import /tests/offsets { state_at }
+import /tests/helpers { counter_n, declare, new_publisher }
+import /tests/offsets { state_at, with_flip }
 
 const requests = Field { name: "requests", kind: :counter }
 
@@ -30,9 +31,7 @@ fn Operator.poll_live(edit self, size: Size, load: fn(Int) -> u64) {
   @saved = json.encode(@billed)
 }
 
-fn Operator.poll(edit self, block: Block) {
-  @poll_live(block.bytes.size, at => block.bytes.load_le64(at))
-}
+fn Operator.poll(edit self, block: [u8]) { @poll_live(block.size, at => block.load_le64(at)) }
 
 test "a monitor that's restarted doesn't bill again" {
   var stats = Publisher.new(Block(64 * 1024), Moment.epoch(), keep: 4), operator = Operator {}
@@ -40,19 +39,19 @@ test "a monitor that's restarted doesn't bill again" {
   stats.apply(a.counter("requests").add(6))
   stats.clear(a)
   stats.apply(a.counter("requests").add(2))
-  operator.poll(stats.memory)
+  operator.poll(stats.memory.bytes)
   expect operator.bills["a"] == 8
   operator.restart()
   stats.apply(a.counter("requests").add(3))
-  operator.poll(stats.memory)
+  operator.poll(stats.memory.bytes)
   expect operator.bills["a"] == 11
   stats.retire(a)
-  operator.poll(stats.memory)
+  operator.poll(stats.memory.bytes)
   operator.restart()
-  operator.poll(stats.memory)
+  operator.poll(stats.memory.bytes)
   expect operator.bills["a"] == 11
   stats.apply(stats.declare("a", [requests]).counter("requests").add(4))
-  operator.poll(stats.memory)
+  operator.poll(stats.memory.bytes)
   expect operator.bills["a"] == 15
 }
 
@@ -61,13 +60,36 @@ test "a later site is billed in full, though a false one was billed under its id
   a = stats.declare("a", [requests])
   stats.apply(a.counter("requests").add(5))
   for site in [a, stats.declare("x", [requests])] { stats.retire(site) }
-  var damaged = copy stats.memory
-  damaged.store(state_at(0), damaged.load(state_at(0)) ^ 1)
-  operator.poll(damaged)
+  operator.poll(with_flip(stats.memory.bytes, state_at(0), 0))
   if each(false, true) { operator.restart() }
   stats.apply(stats.declare("b", [requests]).counter("requests").add(900))
-  operator.poll(stats.memory)
+  operator.poll(stats.memory.bytes)
   expect operator.bills["b"] == 900
+}
+
+test "a later site with the false one's name is billed in full, if its fields differ" {
+  var stats = new_publisher(keep: 1), operator = Operator { billed: Billed { counter: "n" } }
+  sites = [
+    declare(edit stats, "a", 5, field: counter_n),
+    declare(edit stats, "x", 0, field: counter_n),
+  ]
+
+  for site in sites { stats.retire(site) }
+  operator.poll(with_flip(stats.memory.bytes, state_at(0), 0))
+  expect operator.bills["a"] == 5
+  _ = declare(edit stats, "a", 900, field: Field { ..counter_n, unit: "B" })
+  operator.poll(stats.memory.bytes)
+  expect operator.bills["a"] == 5 + 900
+}
+
+test "a site that has no such counter is charged nothing, and no mark is saved" {
+  var stats = new_publisher(keep: 1), operator = Operator { billed: Billed { counter: "n" } }
+  stats.apply(stats.declare("g", [Field { name: "n", kind: :gauge }]).gauge("n").set(7))
+  _ = declare(edit stats, "h", 9, field: Field { name: "other", kind: :counter })
+  _ = stats.declare("e", [])
+  operator.poll(stats.memory.bytes)
+  expect operator.bills == Map.of_pairs([("g", 0), ("h", 0), ("e", 0)])
+  expect operator.billed.marks.is_empty()
 }
 
 const keep = 3
@@ -128,7 +150,7 @@ test "each request is charged once, whenever the monitor is restarted" (seed: u3
 
     server.unbilled_sites -= retired
     if rng.chance(0.3) {
-      operator.poll(server.stats.memory)
+      operator.poll(server.stats.memory.bytes)
       expect operator.bills == server.served
 
       // The next run gives out the same slots and generations.
@@ -139,7 +161,7 @@ test "each request is charged once, whenever the monitor is restarted" (seed: u3
     }
   }
 
-  operator.poll(server.stats.memory)
+  operator.poll(server.stats.memory.bytes)
   expect operator.bills == server.served
 }
 
@@ -147,7 +169,7 @@ test "what has to be saved doesn't grow as sites come and go" {
   var stats = Publisher.new(Block(2048), Moment.epoch(), keep), operator = Operator {}
   for n in 0..1000 {
     stats.retire(stats.declare("site-{n}", [requests]))
-    operator.poll(stats.memory)
+    operator.poll(stats.memory.bytes)
     expect operator.saved.size < 200 * (keep + 1)
   }
 }

@@ -1,9 +1,12 @@
 // Blocks that no publisher wrote. What that does to a slot's later groups is in later_groups.tests.
 import statblock { Monitor, Number }
-import ./helpers { new_publisher, poll_names, publisher_with_two_kept, two_fields }
+import ./helpers {
+  counter_n, declare, ids_and_times, new_publisher, poll, poll_names, poll_until,
+  publisher_with_two_kept, two_fields,
+}
 import ./offsets {
-  block_size_at, header_size, is_part_of, record_size_at, record_start_at, slot_at, slot_count_at,
-  slot_size, state_at, with_flip, with_word,
+  block_size_at, cell_count_at, description_at, header_size, kept_mark, is_part_of, record_size_at,
+  record_start, record_start_at, slot_at, slot_count_at, slot_size, state_at, with_flip, with_word,
 }
 
 fn sample_block(is_clearable: Bool = false) -> List<u8> {
@@ -171,4 +174,43 @@ test "a count of slots that's too low for a while repeats no final reading" {
   for block in [with_flip(good, slot_count_at, 1), good] {
     expect poll_names(edit monitor, block) == []
   }
+}
+
+test "a known group is damaged while its count of cells is wrong, and then its differences go on" {
+  var stats = new_publisher(keep: each(0, 1)), monitor = Monitor()
+  a = declare(edit stats, "a", 5, field: counter_n)
+  _ = poll(edit monitor, stats.memory.bytes)
+  at = cell_count_at(record_start(stats.memory.bytes, 0))
+  expect poll(edit monitor, with_word(stats.memory.bytes, at, 0)) == ["damaged 0"]
+  stats.apply(a.counter("n").add(3))
+  expect poll(edit monitor, stats.memory.bytes) == ["a: n=8 up 3"]
+}
+
+test "a wrong letter in a name makes a group look new, and so does mending it" {
+  var stats = new_publisher(keep: each(0, 1)), monitor = Monitor()
+  a = declare(edit stats, "a", 5, field: counter_n)
+  _ = poll(edit monitor, stats.memory.bytes)
+  var block = copy stats.memory.bytes
+  block[description_at(record_start(block, 0), cell_count: 1)] = 'c'
+  expect ids_and_times(monitor, block) == [(a.id, none)]
+  expect poll(edit monitor, block) == ["retired a", "c: n=5"]
+  expect poll(edit monitor, stats.memory.bytes) == ["retired c", "a: n=5"]
+}
+
+test "a live group that looked kept is read as new, and still gets its true final reading" {
+  var stats = new_publisher(keep: 1), monitor = Monitor()
+  a = declare(edit stats, "a", 5, field: counter_n)
+  block = with_word(stats.memory.bytes, state_at(0), a.id.generation + kept_mark)
+  expect poll(edit monitor, block) == ["final a: n=5", "retired a"]
+  stats.apply(a.counter("n").add(3))
+  is_taken = each(true, false)
+  if is_taken {
+    expect poll(edit monitor, stats.memory.bytes) == ["a: n=8"]
+  } else {
+    expect poll_until(edit monitor, stats.memory.bytes, failing_at: 0) == []
+  }
+
+  stats.retire(a)
+  expect poll(edit monitor, stats.memory.bytes)
+    == [if is_taken { "final a: n=8 up 0" } else { "final a: n=8" }, "retired a"]
 }

@@ -2,6 +2,7 @@
 import statblock { Block, Event, Field, Group, GroupId, Memory, Monitor, Publisher }
 
 pub const hits = Field { name: "hits", kind: :counter }
+pub const counter_n = Field { name: "n", kind: :counter }
 pub const two_fields: List<Field> = [hits, Field { name: "load", kind: :float, unit: "%" }]
 
 // A first run that starts then has the number 1000.
@@ -24,9 +25,10 @@ pub fn declare<M: Memory + Owned>(
   name: Str,
   amount: u64 = 0,
   is_clearable: Bool = false,
+  field: Field = hits,
 ) -> Group {
-  group = stats.declare(name, [hits], is_clearable)
-  stats.apply(group.counter("hits").add(amount))
+  group = stats.declare(name, [field], is_clearable)
+  stats.apply(group.counter(field.name).add(amount))
   group
 }
 

@@ -3,15 +3,10 @@
 import random { Rng }
 import statblock { Field, Group, Monitor, Number, Publisher, Recording, Replay }
 import ./helpers { declare, hits, poll_names, publisher_with_two_kept, summary, two_fields }
-import ./mapping { FakeMapping, Mapped, Mapping, mapping_size, poll_mapping, start }
+import ./mapping { FakeMapping, Mapped, Mapping, flip, mapping_size, poll_mapping, start }
 import ./offsets { kept_mark, record_size_at, record_start_at, slot_size, state_at, with_word }
 
 with Mapping = FakeMapping {}
-
-// Flips a bit of slot 0's state.
-fn flip(bit: u8) {
-  Mapping.store(state_at(0), Mapping.load(state_at(0)) ^ (1 << bit))
-}
 
 // The count of misses doesn't matter here, and nor does the retirement of a false group named a.
 fn poll_after_damage(edit monitor: Monitor) -> List<Text> {
@@ -25,7 +20,7 @@ test "a vacant slot that looked occupied doesn't misname its next group" {
   _ = poll_mapping(edit monitor)
   stats.retire(a)
   _ = poll_mapping(edit monitor)
-  flip(0)
+  flip(state_at(0), bit: 0)
   _ = poll_mapping(edit monitor)
   name = each("b", "a-much-longer-name.example")
   b = declare(edit stats, name, 900)
@@ -39,7 +34,7 @@ test "a live group that had a later generation doesn't misname the group that ge
   var stats = start(), monitor = Monitor(each(1, 4))
   groups = [declare(edit stats, "a", 5), declare(edit stats, "x", 1)]
   _ = poll_mapping(edit monitor)
-  flip(1)
+  flip(state_at(0), bit: 1)
   _ = poll_mapping(edit monitor)
   for group in groups { stats.retire(group) }
   _ = declare(edit stats, "y", 1)
@@ -54,7 +49,7 @@ test "a vacant slot that looked occupied doesn't misname its next group's final 
     _ = poll_mapping(edit monitor)
   }
 
-  flip(0)
+  flip(state_at(0), bit: 0)
   _ = poll_mapping(edit monitor)
   stats.retire(declare(edit stats, "b", 900))
   expect poll_after_damage(edit monitor) == ["final b: hits=900", "retired b"]
@@ -64,7 +59,7 @@ test "a kept group that had a later generation doesn't take that group's final r
   var stats = start(keep: 2), monitor = Monitor(each(1, 4))
   stats.retire(declare(edit stats, "a", 5))
   _ = poll_mapping(edit monitor)
-  flip(1)
+  flip(state_at(0), bit: 1)
   _ = poll_mapping(edit monitor)
   for (name, amount) in [("x", u64(0)), ("y", 0), ("b", 900)] {
     stats.retire(declare(edit stats, name, amount))
@@ -78,7 +73,7 @@ test "a kept group that had a later generation doesn't take that group's final r
 test "a later group with the false one's name and fields is told apart if it's in another place" {
   var stats = start(), monitor = Monitor()
   for group in [declare(edit stats, "a", 5), declare(edit stats, "x")] { stats.retire(group) }
-  flip(0)
+  flip(state_at(0), bit: 0)
   expect poll_mapping(edit monitor) == ["a: hits=5"]
   _ = declare(edit stats, "y", 1)
   _ = declare(edit stats, "a", 900)

@@ -30,6 +30,8 @@ pub Mapped is Memory {
 
 pub fn start(keep: Size = 0) -> Publisher<Mapped> { Publisher.new(Mapped {}, started, keep) }
 
+pub fn flip(at: Size, bit: u8) { Mapping.store(at, Mapping.load(at) ^ (1 << bit)) }
+
 pub fn poll_mapping(edit monitor: Monitor) -> List<Text> {
   poll_live(edit monitor, mapping_size, Clock.monotonic(), at => Mapping.load(at))
 }

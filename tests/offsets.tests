@@ -19,6 +19,7 @@ pub fn cell_count_at(record: Size) -> Size { record + 8 }
 pub fn sequence_at(record: Size) -> Size { record + 16 }
 pub fn value_at(record: Size, cell: Size) -> Size { record + 24 + 16 * cell }
 pub fn backup_at(record: Size, cell: Size) -> Size { value_at(record, cell) + 8 }
+pub fn description_at(record: Size, cell_count: Size) -> Size { value_at(record, cell_count) }
 
 pub fn record_start(block: [u8], slot: Size) -> Size { Int(block.load_le64(record_start_at(slot))) }
 pub fn record_size(block: [u8], slot: Size) -> Size { Int(block.load_le64(record_size_at(slot))) }

@@ -1,7 +1,8 @@
 // A server that wakes up after another has started on its block.
 import statblock { Group, Monitor, Publisher }
-import ./helpers { declare, hits }
-import ./mapping { FakeMapping, Mapped, Mapping, mapping_size, poll_mapping, start }
+import ./helpers { counter_n, declare, hits }
+import ./mapping { FakeMapping, Mapped, Mapping, flip, mapping_size, poll_mapping, start }
+import ./offsets { run_at }
 
 with Mapping = FakeMapping {}
 
@@ -52,4 +53,19 @@ test "a publisher is replaced whatever the clock says, and however often" {
     for edit earlier in publishers { expect_refused(edit earlier, a) }
     publishers.push(latest)
   }
+}
+
+test "a publisher is refused as replaced for just as long as the run number is wrong" {
+  run = each(1000, 1001)
+  var stats = Publisher.new(Mapped {}, Moment.epoch() + 1us * run), monitor = Monitor()
+  a = declare(edit stats, "a", 5, field: counter_n)
+  expect a.id.run == run
+  _ = poll_mapping(edit monitor)
+  flip(run_at, bit: 0)
+  before = Mapping.stores
+  expect stats.apply(a.counter("n").add(100)) fails :replaced
+  expect Mapping.stores == before
+  flip(run_at, bit: 0)
+  stats.apply(a.counter("n").add(3))
+  expect poll_mapping(edit monitor) == ["a: n=8 up 3"]
 }
