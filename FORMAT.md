@@ -16,18 +16,18 @@ This is enough to write a monitor in another language. Offsets and sizes are in 
 | 8 | The start of the group's record |
 | 16 | The size of that record |
 
-| A record with n fields | |
+| A record with n cells | |
 |-|-|
 | 0 | Its size again |
 | 8 | n |
 | 16 | The sequence number: it changes with each update, and is odd while several values are changing |
-| 24 + 16i | The value of field i |
+| 24 + 16i | The value in cell i |
 | 32 + 16i | Its backup |
 | 24 + 16n | The description |
 
-The description is the group's name, and then each field's kind, name and unit. A text is UTF-8 and ends with a zero byte. A kind is one letter: `c` for an unsigned counter, `g` for a signed gauge, or `f` for an IEEE 754 double. Zeros fill the last word.
+Cell i holds field i. The description is the group's name, and then each field's kind, name and unit. A text is UTF-8 and ends with a zero byte. A kind is one letter: `c` for an unsigned counter, `g` for a signed gauge, or `f` for an IEEE 754 double. Zeros fill the last word.
 
-A group that can be cleared has the letter `z` between its name's zero byte and its first field. Its n is twice the number of fields that it describes. The others are hidden: field n/2 + i is the base of field i, which is the value that field i had when the group was last cleared, or zero if it never was.
+A group that can be cleared has the letter `z` between its name's zero byte and its first field. It has twice as many cells as fields, where any other group has one for each. Cell n/2 + i holds the base of field i, which is the value that field i had when the group was last cleared, or zero if it never was.
 
 ## Reading
 Use atomic acquire loads, in this order. Until the last step has passed, anything may be garbage, so check each offset before you follow it.

@@ -33,18 +33,19 @@ pub fn Publisher.clear(edit self, group: Group) fails Refusal {
 
   job: ProofOnly<Job> = proof_only(@job_for(group.id.slot))
   proof if M.is_watched { start_job(job, @run, @slots, @space.end) }
-  write_bases(edit @memory, group.record, @slots[group.id.slot].field_count / 2, job)
+  field_count = layout.fields_in(@slots[group.id.slot].cell_count, is_clearable: true)
+  write_bases(edit @memory, group.record, field_count, job)
   proof if M.is_watched {
     end_job(job, @memory.now(), @run, @slots, @slots, @space.end)
   }
 }
 
 // A gauge gets a base too, which monitors ignore.
-fn write_bases<M: Memory>(edit memory: M, record: Size, own_count: Size, job: ProofOnly<Job>) {
+fn write_bases<M: Memory>(edit memory: M, record: Size, field_count: Size, job: ProofOnly<Job>) {
   proved require if M.is_watched {
     memory.now() == job.before
       and record == job.start
-      and own_count == job.before.field_count(job.slot) / 2
+      and field_count == clearable_fields(job.before, job.slot)
       and is_updating(job, job.before)
       and is_at_rest(job.before, job.slot)
   }
@@ -58,7 +59,7 @@ fn write_bases<M: Memory>(edit memory: M, record: Size, own_count: Size, job: Pr
 
   // Monitors read the backups while the sequence number is odd, so they see none of these stores.
   advance_sequence(edit memory, record, 1)
-  for field in 0..own_count {
+  for field in 0..field_count {
     // Only the bases so far have new values.
     invariant if M.is_watched { is_writing_bases(job, memory.now(), layout.value_at, field) }
 
@@ -67,12 +68,13 @@ fn write_bases<M: Memory>(edit memory: M, record: Size, own_count: Size, job: Pr
       one_more_base(job, memory.now(), layout.value_at, field, total)
     }
 
-    memory.store(record + layout.cell_at(own_count + field) + layout.value_at, total)
+    base = layout.base_cell(field, field_count)
+    memory.store(record + layout.cell_at(base) + layout.value_at, total)
   }
 
   // This store shows every new base at once, and leaves the backups free to catch up.
   advance_sequence(edit memory, record, 1)
-  for field in 0..own_count {
+  for field in 0..field_count {
     // Only the bases so far have new backups.
     invariant if M.is_watched { is_writing_bases(job, memory.now(), layout.backup_at, field) }
 
@@ -81,16 +83,21 @@ fn write_bases<M: Memory>(edit memory: M, record: Size, own_count: Size, job: Pr
       one_more_base(job, memory.now(), layout.backup_at, field, total)
     }
 
-    memory.store(record + layout.cell_at(own_count + field) + layout.backup_at, total)
+    base = layout.base_cell(field, field_count)
+    memory.store(record + layout.cell_at(base) + layout.backup_at, total)
   }
 }
 
-// Whether each of a group's own fields has the value that it had, and has that as its base too.
+// How many fields a clearable group has. The proofs work out where the bases are for themselves,
+// and not from layout.stet, so that a slip there can't change both sides.
+spec fn clearable_fields(now: Snapshot, slot: Int) -> Int { now.cell_count(slot) / 2 }
+
+// Whether each of a group's fields has the value that it had, and has that as its base too.
 spec fn has_cleared(before: Snapshot, now: Snapshot, slot: Int) -> Bool {
-  own_count = before.field_count(slot) / 2
-  every field in 0..own_count {
+  field_count = clearable_fields(before, slot)
+  every field in 0..field_count {
     now.value(slot, field) == before.value(slot, field)
-      and now.value(slot, own_count + field) == before.value(slot, field)
+      and now.value(slot, field_count + field) == before.value(slot, field)
   }
 }
 
@@ -107,26 +114,26 @@ spec fn is_writing_bases(job: Job, now: Snapshot, half: Int, done: Int) -> Bool 
       job,
       now,
       8 - half,
-      if is_shown { job.before.field_count(job.slot) / 2 } else { 0 },
+      if is_shown { clearable_fields(job.before, job.slot) } else { 0 },
     )
 }
 
 // Whether one half of each cell is as it was, except that the first few bases have been written.
 spec fn has_bases(job: Job, now: Snapshot, half: Int, done: Int) -> Bool {
-  own_count = job.before.field_count(job.slot) / 2
-  every field in 0..job.before.field_count(job.slot) {
-    source = if own_count <= field < own_count + done { field - own_count } else { field }
+  field_count = clearable_fields(job.before, job.slot)
+  every field in 0..job.before.cell_count(job.slot) {
+    source = if field_count <= field < field_count + done { field - field_count } else { field }
     now.word(job.before.cell(job.slot, field) + half)
       == job.before.word(job.before.cell(job.slot, source))
   }
 }
 
 proof fn one_more_base(job: Job, now: Snapshot, half: Int, field: Int, total: u64) {
-  spec own_count = job.before.field_count(job.slot) / 2
-  spec at = now.cell(job.slot, own_count + field) + half
+  spec field_count = clearable_fields(job.before, job.slot)
+  spec at = now.cell(job.slot, field_count + field) + half
 
   require is_updating(job, job.before), is_writing_bases(job, now, half, field)
-  require 0 <= field < own_count, total == job.before.word(job.before.cell(job.slot, field))
+  require 0 <= field < field_count, total == job.before.word(job.before.cell(job.slot, field))
 
   claim now.allows(at, total) and is_writing_bases(job, now.after(at, total), half, field + 1)
 }

@@ -7,6 +7,8 @@
 // A monitor decodes bytes that it didn't write.
 must not panic
 
+import ./layout
+
 // How a field's 64 bits are read.
 pub table Kind | letter: u8 {
   counter      | 'c'  // An unsigned total that only grows, and starts again at 2^64.
@@ -20,13 +22,7 @@ pub data Description { name: Text, fields: List<Field>, is_clearable: Bool = fal
 // It's no kind's letter, so a monitor that doesn't know of clearing won't misread such a group.
 const clearable_letter: u8 = 'z'
 
-// How many fields a group's record has. If it can be cleared, its own are followed by as many
-// hidden ones. Those are their bases: the values that they had when it was last cleared.
-pub fn stored_count(own_count: Size, is_clearable: Bool) -> Int {
-  if is_clearable { 2 * own_count } else { own_count }
-}
-
-pub fn Description.field_count(self) -> Int { stored_count(@fields.size, @is_clearable) }
+pub fn Description.cell_count(self) -> Int { layout.cells_for(@fields.size, @is_clearable) }
 
 // Returns the first text that can't be encoded, because a zero byte would end it early.
 pub fn find_unwritable(name: Str, fields: [Field]) -> Str? {
@@ -60,21 +56,21 @@ pub fn encode(name: Str, fields: [Field], is_clearable: Bool = false) -> List<u8
   bytes
 }
 
-// Returns none if the bytes aren't the description of a record with exactly that many fields.
-pub fn decode(bytes: [u8], field_count: Size) -> Description? {
+// Returns none if the bytes aren't the description of a record with exactly that many cells.
+pub fn decode(bytes: [u8], cell_count: Size) -> Description? {
   claim if result is some(found) {
-    stored_count(found.fields.size, found.is_clearable) == field_count
+    layout.cells_for(found.fields.size, found.is_clearable) == cell_count
   }
 
   claim if result is some(found) { spells(bytes, found.name, found.fields, found.is_clearable) }
 
   (name, after_name) = try cut_text(bytes)
   is_clearable = after_name.first() == clearable_letter
-  if is_clearable and field_count % 2 == 1 { return none }
+  field_count = layout.fields_in(cell_count, is_clearable)
+  if layout.cells_for(field_count, is_clearable) != cell_count { return none }
 
-  own_count = if is_clearable { field_count / 2 } else { field_count }
   var rest = if is_clearable { after_name[1..] } else { after_name }, fields = List<Field>()
-  for _ in 0..own_count {
+  for _ in 0..field_count {
     invariant bytes == heading_bytes(name, is_clearable) + fields_bytes(fields) + rest
 
     letter = try rest.first()

@@ -53,7 +53,7 @@ pub spec fn Job.is_obeyed(self, now: Snapshot) -> Bool {
 pub spec fn is_at_rest(now: Snapshot, slot: Int) -> Bool {
   now.sequence(slot) % 2 == 0
     and not now.is_value(slot, now.last_at)
-    and every field in 0..now.field_count(slot) {
+    and every field in 0..now.cell_count(slot) {
       now.word(now.cell(slot, field)) == now.word(now.cell(slot, field) + 8)
     }
 }

@@ -27,9 +27,9 @@ pub const record_start_at = 8
 pub const record_size_at = 16
 pub const slot_size = 24
 
-// A group's record, from its start. It has a cell for each field, and then the description.
+// A group's record, from its start. It has its cells, and then the description.
 pub const own_size_at = 0
-pub const field_count_at = 8
+pub const cell_count_at = 8
 pub const sequence_at = 16
 pub const cells_at = 24
 
@@ -42,8 +42,20 @@ pub const cell_size = 16
 pub data GroupId { run: u64, slot: Size, generation: u64 }
 
 pub fn slot_at(slot: Size) -> Int { header_size + slot * slot_size }
-pub fn cell_at(field: Size) -> Int { cells_at + field * cell_size }
-pub fn description_at(field_count: Size) -> Int { cell_at(field_count) }
+pub fn cell_at(cell: Size) -> Int { cells_at + cell * cell_size }
+pub fn description_at(cell_count: Size) -> Int { cell_at(cell_count) }
+
+// A record has a cell for each field. If its group can be cleared, those are followed by a cell for
+// each field's base, which is the value that the field had when the group was last cleared.
+pub fn cells_for(field_count: Size, is_clearable: Bool) -> Int {
+  if is_clearable { 2 * field_count } else { field_count }
+}
+
+pub fn fields_in(cell_count: Size, is_clearable: Bool) -> Size {
+  if is_clearable { cell_count / 2 } else { cell_count }
+}
+
+pub fn base_cell(field: Size, field_count: Size) -> Int { field_count + field }
 
 // Whether two stretches of the block have no byte in common.
 pub spec fn are_apart(start: Int, size: Int, other_start: Int, other_size: Int) -> Bool {

@@ -65,8 +65,8 @@ type Known {
   // It has had its final reading, and is only known so that a later group can be told from it.
   is_finished: Bool = false,
 }
-  where words.size == record.field_count,
-    description.field_count() == record.field_count,
+  where words.size == record.cell_count,
+    description.cell_count() == record.cell_count,
     encoded.size == record.description_size()
 
 // Whether all that's remembered of a group is true of that very group.
@@ -445,8 +445,8 @@ inline fn Monitor.deliver<E>(
 
   edit known = @groups[slot] else panic("the slot's group was just found or remembered")
   id = known.id
-  @scratch.grow_to(known.record.field_count, 0)
-  edit words = @scratch[..known.record.field_count]
+  @scratch.grow_to(known.record.cell_count, 0)
+  edit words = @scratch[..known.record.cell_count]
   prove not @view.is_sound() or known.is_right(@view)
   start = @view
   if not reader.read_values(id, known.record, known.encoded, edit words, load, edit @view) {
@@ -524,7 +524,7 @@ fn describe<E>(
   }
 
   (description, encoded) = try reader.read_description(id, record, load, edit view)
-  known = Known { id, record, description, encoded, words: List.filled(record.field_count, u64(0)) }
+  known = Known { id, record, description, encoded, words: List.filled(record.cell_count, u64(0)) }
   proof if view.is_within(old view, id) and record.is_of((old view).now(), id.slot) {
     reader.record_stays(record, view, id)
   }

@@ -43,7 +43,7 @@ pub spec fn Snapshot.generation(self, slot: Int) -> Int {
 
 pub spec fn Snapshot.record(self, slot: Int) -> Int { @word(40 + 24 * slot) }
 pub spec fn Snapshot.record_size(self, slot: Int) -> Int { @word(48 + 24 * slot) }
-pub spec fn Snapshot.field_count(self, slot: Int) -> Int { @word(@record(slot) + 8) }
+pub spec fn Snapshot.cell_count(self, slot: Int) -> Int { @word(@record(slot) + 8) }
 pub spec fn Snapshot.sequence(self, slot: Int) -> Int { @word(@record(slot) + 16) }
 
 pub spec fn Snapshot.cell(self, slot: Int, field: Int) -> Int { @record(slot) + 24 + 16 * field }
@@ -84,8 +84,8 @@ pub spec fn Snapshot.shows_same_in(self, other: Snapshot, slot: Int) -> Bool {
     and other.run() == @run()
     and other.generation(slot) == @generation(slot)
     and other.record(slot) == @record(slot)
-    and other.field_count(slot) == @field_count(slot)
-    and every field in 0..@field_count(slot) { other.value(slot, field) == @value(slot, field) }
+    and other.cell_count(slot) == @cell_count(slot)
+    and every field in 0..@cell_count(slot) { other.value(slot, field) == @value(slot, field) }
 }
 
 pub spec fn Snapshot.shows_same(self, other: Snapshot) -> Bool {
@@ -124,12 +124,13 @@ pub spec fn Snapshot.describes(
 
   any bytes: List<u8> {
     @has_description(slot, bytes)
-      and @field_count(slot) == with_bases(fields, is_clearable)
+      and @cell_count(slot) == with_bases(fields, is_clearable)
       and spells(bytes, name, fields, is_clearable)
   }
 }
 
-// To the protocol, a base is a field like any other, and clearing is an update of the bases.
+// How many cells these fields take. To the rest of the protocol, a base is a field like any other,
+// and clearing is an update of the bases.
 pub spec fn with_bases(fields: [Field], is_clearable: Bool) -> Int {
   if is_clearable { 2 * fields.size } else { fields.size }
 }
@@ -150,7 +151,7 @@ pub proof fn bytes_describe(
   is_clearable: Bool,
 ) {
   require now.has_description(slot, bytes),
-    now.field_count(slot) == with_bases(fields, is_clearable),
+    now.cell_count(slot) == with_bases(fields, is_clearable),
     spells(bytes, name, fields, is_clearable)
   require bytes.size <= 1 << 48
   claim now.describes(slot, name, fields, is_clearable)
@@ -228,7 +229,7 @@ pub spec fn Snapshot.has_just_changed(self, slot: Int) -> Bool {
   @sequence(slot) % 2 == 0 and @is_value(slot, @last_at)
 }
 
-pub spec fn Snapshot.description_at(self, slot: Int) -> Int { @cell(slot, @field_count(slot)) }
+pub spec fn Snapshot.description_at(self, slot: Int) -> Int { @cell(slot, @cell_count(slot)) }
 
 pub spec fn Snapshot.is_in_cells(self, slot: Int, at: Int) -> Bool {
   @cell(slot, 0) <= at < @description_at(slot)
@@ -310,7 +311,7 @@ pub spec fn Snapshot.has_same_record(self, other: Snapshot, slot: Int) -> Bool {
   other.record(slot) == @record(slot)
     and other.record_size(slot) == @record_size(slot)
     and (@record(slot) < 32
-      or (other.field_count(slot) == @field_count(slot)
+      or (other.cell_count(slot) == @cell_count(slot)
         and every at in @description_at(slot)..@record(slot) + @record_size(slot) {
           other.word(at) == @word(at)
         }))
@@ -324,7 +325,7 @@ pub spec fn Snapshot.group_leads_to(self, later: Snapshot, slot: Int) -> Bool {
 
   // Under one sequence number, at most one value changes, and that's the last store.
   (not @has_just_changed(slot) or later.last_at == @last_at)
-    and every field in 0..@field_count(slot) {
+    and every field in 0..@cell_count(slot) {
       later.value(slot, field) == @value(slot, field)
         or (later.has_just_changed(slot)
           and not @has_just_changed(slot)
@@ -392,7 +393,7 @@ pub proof fn a_kept_group_never_changes(history: History, id: GroupId, time: Int
   require history.at(time).record(id.slot) >= 32
   decreases later - time
   claim history.at(later).is_kept(id.slot)
-  claim every field in 0..history.at(time).field_count(id.slot) {
+  claim every field in 0..history.at(time).cell_count(id.slot) {
     history.at(later).value(id.slot, field) == history.at(time).value(id.slot, field)
   }
 
@@ -404,7 +405,7 @@ pub proof fn a_kept_group_never_changes(history: History, id: GroupId, time: Int
     prove before.may_become(next)
     prove every at: Int, word: u64 {
       if before.allows(at, word) and next == before.after(at, word) {
-        next.is_kept(id.slot) and every field in 0..before.field_count(id.slot) {
+        next.is_kept(id.slot) and every field in 0..before.cell_count(id.slot) {
           next.value(id.slot, field) == before.value(id.slot, field)
         }
       }

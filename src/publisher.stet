@@ -176,8 +176,8 @@ spec fn Publisher.changes(self) -> Int {
 
 // The publisher's own copy of a slot, which it checks each handle against. What an update reads
 // comes first, so that it's more often in one cache line.
-data Slot { state: u64, fingerprint: u64, record: Size, field_count: Size, size: Size }
-  where record % word_size == 0, size % word_size == 0, layout.description_at(field_count) < size
+data Slot { state: u64, fingerprint: u64, record: Size, cell_count: Size, size: Size }
+  where record % word_size == 0, size % word_size == 0, layout.description_at(cell_count) < size
 
 // Which group a handle is for. An id isn't enough, since two publishers that start at the same time
 // give out the same ids. The fingerprint is a hash of the group's description.
@@ -191,7 +191,7 @@ pub type Group {
   is_clearable: Bool,
   fingerprint: u64,
   record: Size,
-  cells: Map<Text, (Kind, Size)>,  // Each field's kind and position, by its name.
+  fields_by_name: Map<Text, (Kind, Size)>,  // Each one's kind and position.
 }
   claim is_occupied(@id.generation) and @id.generation < layout.kept_mark
 
@@ -269,14 +269,16 @@ pub fn Publisher.declare(edit self, name: Str, fields: [Field], is_clearable: Bo
   if description.find_unwritable(name, fields) is some(text) { fail :zero_byte(text) }
   if @names.has(name) { fail :name_in_use(name) }
 
-  var cells = Map<Text, (Kind, Size)>()
+  var fields_by_name = Map<Text, (Kind, Size)>()
   for index, field in fields {
-    if cells.put(field.name, (field.kind, index)) is not none { fail :duplicate_field(field.name) }
+    if fields_by_name.put(field.name, (field.kind, index)) is not none {
+      fail :duplicate_field(field.name)
+    }
   }
 
   encoded = description.encode(name, fields, is_clearable)
-  field_count = description.stored_count(fields.size, is_clearable)
-  size = layout.description_at(field_count) + encoded.size
+  cell_count = layout.cells_for(fields.size, is_clearable)
+  size = layout.description_at(cell_count) + encoded.size
   record = @find_room(size)
   prove record % word_size == 0  // So each store to the record is aligned.
   spec earlier_slots = @slots
@@ -284,7 +286,7 @@ pub fn Publisher.declare(edit self, name: Str, fields: [Field], is_clearable: Bo
   slot = @vacant_slots.pop() else @slots.size
   job: ProofOnly<Job> = proof_only(Job { before: @memory.now(), slot, start: record, size })
   proof if M.is_watched { start_job(job, @run, @slots, @space.end) }
-  write_record(edit @memory, record, size, field_count, encoded, job)
+  write_record(edit @memory, record, size, cell_count, encoded, job)
 
   slot_at = layout.slot_at(slot)
   generation = if needs_new_slot { 1 } else { next_generation(@slots[slot].state) }
@@ -302,7 +304,7 @@ pub fn Publisher.declare(edit self, name: Str, fields: [Field], is_clearable: Bo
   }
 
   fingerprint = xxh.xxh64(encoded)
-  entry = Slot { state: generation, fingerprint, record, size, field_count }
+  entry = Slot { state: generation, fingerprint, record, size, cell_count }
   if needs_new_slot { @slots.push(entry) } else { @slots[slot] = entry }
   @names.add(name)
   proof if M.is_watched {
@@ -311,7 +313,7 @@ pub fn Publisher.declare(edit self, name: Str, fields: [Field], is_clearable: Bo
   }
 
   id = GroupId { run: @run, slot, generation }
-  Group { id, name, is_clearable, fingerprint, record, cells }
+  Group { id, name, is_clearable, fingerprint, record, fields_by_name }
 }
 
 fn next_generation(state: u64) -> layout.Generation { layout.generation_in(state) + 1 }
@@ -391,7 +393,7 @@ pub fn Publisher.retire(edit self, group: Group) fails Refusal {
   claim if succeeds and M.is_watched and @keep > 0 {
     @memory.now().has(group.id)
       and @memory.now().is_kept(group.id.slot)
-      and every field in 0..before.field_count(group.id.slot) {
+      and every field in 0..before.cell_count(group.id.slot) {
         @memory.now().value(group.id.slot, field) == before.value(group.id.slot, field)
       }
   }
@@ -424,7 +426,7 @@ fn Publisher.mark_kept(edit self, index: Size) {
   claim @kept_slots.size == old @kept_slots.size + 1 and @kept_slots[@kept_slots.size - 1] == index
   claim every i in 0..old @kept_slots.size { @kept_slots[i] == (old @kept_slots)[i] }
   claim if M.is_watched {
-    every field in 0..before.field_count(index) {
+    every field in 0..before.cell_count(index) {
       @memory.now().value(index, field) == before.value(index, field)
     }
   }
@@ -492,36 +494,35 @@ fn write_record<M: Memory>(
   edit memory: M,
   record: Size,
   size: Size,
-  field_count: Size,
+  cell_count: Size,
   encoded: [u8],
   job: ProofOnly<Job>,
 ) {
-  spec cells_end = record + 24 + 16 * field_count
+  spec cells_end = record + 24 + 16 * cell_count
 
   proved require record % word_size == 0 and encoded.size % word_size == 0
   proved require job.start == record
     and job.size == size
     and record + size == cells_end + encoded.size
-  proved require if M.is_watched { is_drafting(job, memory.now(), field_count, record) }
+  proved require if M.is_watched { is_drafting(job, memory.now(), cell_count, record) }
   claim if M.is_watched {
-    is_drafting(job, memory.now(), field_count, cells_end)
-      and memory.now().holds(cells_end, encoded)
+    is_drafting(job, memory.now(), cell_count, cells_end) and memory.now().holds(cells_end, encoded)
   }
 
   memory.store(record + layout.own_size_at, u64(size))
-  memory.store(record + layout.field_count_at, u64(field_count))
+  memory.store(record + layout.cell_count_at, u64(cell_count))
   memory.store(record + layout.sequence_at, 0)
 
-  description_at = record + layout.description_at(field_count)
+  description_at = record + layout.description_at(cell_count)
   for at in record + layout.cells_at..description_at by word_size {
-    invariant if M.is_watched { is_drafting(job, memory.now(), field_count, at) }
+    invariant if M.is_watched { is_drafting(job, memory.now(), cell_count, at) }
 
     memory.store(at, 0)
   }
 
   for at in 0..encoded.size by word_size {
     invariant if M.is_watched {
-      is_drafting(job, memory.now(), field_count, cells_end)
+      is_drafting(job, memory.now(), cell_count, cells_end)
         and every i in 0..at by 8 { memory.now().word(cells_end + i) == encoded.load_le64(i) }
     }
 

@@ -24,20 +24,20 @@ Unreadable is Shown {
 pub data Header { run: u64, slot_count: Size, is_keeping: Bool = false }
 
 // The room that a group takes in the block.
-pub data Record { start: Size, size: Size, field_count: Size }
-  where layout.description_at(field_count) < size,
+pub data Record { start: Size, size: Size, cell_count: Size }
+  where layout.description_at(cell_count) < size,
     start % word_size == 0,
     size % word_size == 0,
     start >= layout.header_size
 
 pub fn Record.fits_in(self, block_size: Size) -> Bool { @start + @size <= block_size }
-pub fn Record.description_size(self) -> Size { @size - layout.description_at(@field_count) }
+pub fn Record.description_size(self) -> Size { @size - layout.description_at(@cell_count) }
 
 // Whether this is where a snapshot has a slot's record.
 pub spec fn Record.is_of(self, now: Snapshot, slot: Int) -> Bool {
   @start == now.record(slot)
     and @size == now.record_size(slot)
-    and @field_count == now.field_count(slot)
+    and @cell_count == now.cell_count(slot)
 }
 
 // Whether this is a group's record for as long as that's there.
@@ -157,9 +157,9 @@ pub fn find_record<E>(
   if size <= layout.cells_at or size > block_size - start { return none }
   if fetch(start + layout.own_size_at, load, edit view) != u64(size) { return none }
 
-  field_count = try Size.of(fetch(start + layout.field_count_at, load, edit view))
-  if layout.description_at(field_count) >= size { return none }
-  Record { start, size, field_count }
+  cell_count = try Size.of(fetch(start + layout.cell_count_at, load, edit view))
+  if layout.description_at(cell_count) >= size { return none }
+  Record { start, size, cell_count }
 }
 
 // Returns the description, and the bytes that it was decoded from.
@@ -180,7 +180,7 @@ pub fn read_description<E>(
     view.now().describes(id.slot, found.name, found.fields, found.is_clearable)
   }
 
-  offset = layout.description_at(record.field_count)
+  offset = layout.description_at(record.cell_count)
   var bytes = List.filled(record.description_size(), u8(0))
   for at in 0..bytes.size by word_size {
     invariant view.follows(old view)
@@ -210,7 +210,7 @@ pub fn read_description<E>(
     }
   }
 
-  found = try description.decode(bytes, record.field_count)
+  found = try description.decode(bytes, record.cell_count)
   proof if view.is_within(old view, id) and is_its_record {
     protocol.bytes_describe(
       view.now(),
@@ -240,10 +240,10 @@ pub inline fn has_record<E>(
   slot_at = layout.slot_at(slot)
   is_in_place = fetch(slot_at + layout.record_start_at, load, edit view) == u64(record.start)
     and fetch(slot_at + layout.record_size_at, load, edit view) == u64(record.size)
-    and fetch(record.start + layout.field_count_at, load, edit view) == u64(record.field_count)
+    and fetch(record.start + layout.cell_count_at, load, edit view) == u64(record.cell_count)
   if not is_in_place { return false }
 
-  description_at = record.start + layout.description_at(record.field_count)
+  description_at = record.start + layout.description_at(record.cell_count)
   for at in 0..encoded.size by word_size {
     invariant view.follows(old view)
 
@@ -267,7 +267,7 @@ pub inline fn read_values<E>(
     and layout.is_occupied(id.generation)
     and record.belongs_to((old view).history, id)
 
-  require words.size == record.field_count, encoded.size == record.description_size()
+  require words.size == record.cell_count, encoded.size == record.description_size()
   claim view.follows(old view)
   claim if succeeds and result and view.is_sound() and is_known {
     view.history.has_shown(id, words, (old view).time, view.time)
@@ -276,18 +276,18 @@ pub inline fn read_values<E>(
   sequence = fetch(record.start + layout.sequence_at, load, edit view)
   spec first = view
   stable_half = if layout.is_mid_update(sequence) { layout.backup_at } else { layout.value_at }
-  for field in 0..words.size {
+  for cell in 0..words.size {
     invariant view.follows(first)
     invariant if is_known and view.is_undisturbed(first, id) {
-      are_from_one_moment(words[..field], first.now(), view.now(), id.slot)
+      are_from_one_moment(words[..cell], first.now(), view.now(), id.slot)
     }
 
     spec earlier = view
-    spec done = words[..field]
-    words[field] = fetch(record.start + layout.cell_at(field) + stable_half, load, edit view)
+    spec done = words[..cell]
+    words[cell] = fetch(record.start + layout.cell_at(cell) + stable_half, load, edit view)
     proof if is_known and view.is_undisturbed(first, id) {
       look_back(first, view, id)
-      one_more_value(done, words[field], first.now(), earlier.now(), view.now(), id.slot)
+      one_more_value(done, words[cell], first.now(), earlier.now(), view.now(), id.slot)
     }
   }
 
@@ -329,7 +329,7 @@ proof fn one_more_value(
     first.group_leads_to(now, slot)
   require first.record(slot) >= 32,
     now.sequence(slot) == first.sequence(slot),
-    values.size < first.field_count(slot)
+    values.size < first.cell_count(slot)
   require are_from_one_moment(values, first, earlier, slot), value == now.value(slot, values.size)
   claim are_from_one_moment(values + [value], first, now, slot)
 }

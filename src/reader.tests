@@ -6,7 +6,7 @@ import /tests/offsets {
 }
 
 const web = GroupId { run: 1000, slot: 0, generation: 1 }
-const web_record = Record { start: 64, size: 56, field_count: 1 }
+const web_record = Record { start: 64, size: 56, cell_count: 1 }
 
 // A block whose one group has counted 7 hits.
 fn sample_block() -> List<u8> {

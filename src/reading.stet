@@ -1,5 +1,5 @@
 // What a monitor is given for a group: its values, and how they've changed since it last read them.
-import ./description { Description, Field, Kind, stored_count }
+import ./description { Description, Field, Kind }
 import ./layout { GroupId }
 import ./view { View }
 
@@ -22,7 +22,7 @@ pub type Reading {
   pub readonly fields: [Field],
   is_clearable: Bool,
 
-  // A word for each field, and then each field's base if the group can be cleared.
+  // A word for each of the record's cells, so a clearable group's bases are here too.
   words: [u64],
   earlier_words: [u64],
 
@@ -38,7 +38,7 @@ pub type Reading {
   // For proofs, where the monitor was before and after it loaded the values.
   start: ProofOnly<View>,
   end: ProofOnly<View>,
-} where words.size == stored_count(fields.size, is_clearable), earlier_words.size == words.size
+} where words.size == layout.cells_for(fields.size, is_clearable), earlier_words.size == words.size
   // The name and fields are this group's, and not those of its slot's or its room's other owners.
   claim if @end.is_sound() {
     @end.history.has_declared(@id, @name, @fields, @is_clearable)
@@ -63,7 +63,7 @@ internal fn Reading.new(
   start: ProofOnly<View>,
   end: ProofOnly<View>,
 ) -> Reading {
-  require words.size == description.field_count(), earlier_words.size == words.size
+  require words.size == description.cell_count(), earlier_words.size == words.size
   proved require if end.is_sound() {
     end.history.has_declared(id, description.name, description.fields, description.is_clearable)
       and end.history.has_shown(id, words, start.time, end.time)
@@ -105,7 +105,7 @@ pub fn Reading.value(self, field: Size) -> Number {
 pub fn Reading.since_cleared(self, field: Size) -> Number {
   require field < @fields.size
 
-  base = if @is_clearable { @words[@fields.size + field] } else { 0 }
+  base = if @is_clearable { @words[layout.base_cell(field, @fields.size)] } else { 0 }
   value_since(@fields[field].kind, base, @words[field])
 }
 

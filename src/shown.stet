@@ -26,7 +26,7 @@ spec fn Slot.is_shown(self, now: Snapshot, index: Int) -> Bool {
     and (not now.is_occupied(index)
       or (now.record(index) == @record
         and now.record_size(index) == @size
-        and now.field_count(index) == @field_count
+        and now.cell_count(index) == @cell_count
         and is_at_rest(now, index)))
 }
 
@@ -63,11 +63,11 @@ spec fn keeps_directory(job: Job, now: Snapshot) -> Bool {
 }
 
 // A new record has been written up to some offset, and no monitor can see it yet.
-spec fn is_drafting(job: Job, now: Snapshot, field_count: Int, until: Int) -> Bool {
+spec fn is_drafting(job: Job, now: Snapshot, cell_count: Int, until: Int) -> Bool {
   keeps_directory(job, now)
     and not now.is_occupied(job.slot)
     and now.changes == job.before.changes
-    and (until == job.start or now.word(job.start + 8) == field_count)
+    and (until == job.start or now.word(job.start + 8) == cell_count)
     and every at in job.start + 16..until by 8 { now.word(at) == 0 }
 }
 
@@ -78,7 +78,7 @@ spec fn is_updating(job: Job, now: Snapshot) -> Bool {
     and job.start % 8 == 0
     and now.record(job.slot) == job.start
     and now.record_size(job.slot) == job.size
-    and now.field_count(job.slot) == job.before.field_count(job.slot)
+    and now.cell_count(job.slot) == job.before.cell_count(job.slot)
     and now.description_at(job.slot) <= job.start + job.size
 }
 
@@ -90,13 +90,13 @@ spec fn Publisher.job_for(self, index: Int) -> Job {
 spec fn are_for(changes: [Change], job: Job) -> Bool {
   every change in changes {
     change.target.owner.record == job.start
-      and change.target.field < job.before.field_count(job.slot)
+      and change.target.field < job.before.cell_count(job.slot)
   }
 }
 
 // Whether only the fields that these changes are to can differ from their backups.
 spec fn differs_only_by(now: Snapshot, slot: Int, changes: [Change]) -> Bool {
-  every field in 0..now.field_count(slot) {
+  every field in 0..now.cell_count(slot) {
     now.word(now.cell(slot, field)) == now.word(now.cell(slot, field) + 8)
       or any change in changes { change.target.field == field }
   }
@@ -107,7 +107,7 @@ spec fn has_begun(job: Job, now: Snapshot, done: [Change]) -> Bool {
   is_updating(job, now)
     and now.changes == job.before.changes
     and now.sequence(job.slot) % 2 == 1
-    and every field in 0..now.field_count(job.slot) {
+    and every field in 0..now.cell_count(job.slot) {
       now.word(now.cell(job.slot, field) + 8) == job.before.value(job.slot, field)
         and now.word(now.cell(job.slot, field))
           == after_changes(job.before.value(job.slot, field), field, done)
@@ -121,7 +121,7 @@ spec fn is_copying(job: Job, earlier: Snapshot, now: Snapshot, from: Int) -> Boo
     and now.sequence(job.slot) == earlier.sequence(job.slot)
     and from == now.sequence(job.slot) % 2 * 8
     and (from == 8 or not now.is_value(job.slot, now.last_at))
-    and every field in 0..now.field_count(job.slot) {
+    and every field in 0..now.cell_count(job.slot) {
       now.word(now.cell(job.slot, field) + from) == earlier.word(now.cell(job.slot, field) + from)
     }
 }

@@ -28,7 +28,7 @@ pub fn Group.float(self, name: Str) -> FloatGauge fails Refusal {
 }
 
 fn Group.target(self, kind: Kind, name: Str) -> Target {
-  if @cells.get(name) is some((declared_kind, index)) and declared_kind == kind {
+  if @fields_by_name.get(name) is some((declared_kind, index)) and declared_kind == kind {
     return Target { owner: @owner(), field: index }
   }
 
@@ -103,8 +103,8 @@ pub inline fn Publisher.apply_all(edit self, changes: [Change]) fails Refusal {
   owner = (changes.first() else return).target.owner
   if changes.any(change => change.target.owner != owner) { fail :mixed_groups }
   if not @is_live(owner) { fail :retired }
-  field_count = @slots[owner.id.slot].field_count
-  if changes.any(change => change.target.field >= field_count) { fail :retired }
+  cell_count = @slots[owner.id.slot].cell_count
+  if changes.any(change => change.target.field >= cell_count) { fail :retired }
 
   job: ProofOnly<Job> = proof_only(@job_for(owner.id.slot))
   proof if M.is_watched { start_job(job, @run, @slots, @space.end) }
@@ -165,7 +165,7 @@ inline fn write_update<M: Memory>(
 
 // The field is checked too, so that staying inside the record doesn't rest on a hash.
 inline fn Publisher.has_target(self, target: Target) -> Bool {
-  @is_live(target.owner) and target.field < @slots[target.owner.id.slot].field_count
+  @is_live(target.owner) and target.field < @slots[target.owner.id.slot].cell_count
 }
 
 spec fn Publisher.has_targets(self, changes: [Change]) -> Bool {
@@ -226,7 +226,7 @@ spec fn shows_update(before: Snapshot, now: Snapshot, id: GroupId, changes: [Cha
 }
 
 spec fn has_made(before: Snapshot, now: Snapshot, slot: Int, changes: [Change]) -> Bool {
-  every field in 0..before.field_count(slot) {
+  every field in 0..before.cell_count(slot) {
     now.value(slot, field) == after_changes(before.value(slot, field), field, changes)
   }
 }
