@@ -2,7 +2,10 @@
 //
 // A monitor may read between any two stores, and the server may stop there for good. So the order
 // of the stores in this module matters.
-part updates, clearing, shown
+//
+// This file starts a block, and declares and retires groups. The other calls are in updates.stet
+// and clearing.stet, and the words that only claims use are in publisher_proofs.stet.
+part updates, clearing, slots, publisher_proofs
 
 import xxh
 import ./description { Field, Kind }
@@ -109,76 +112,6 @@ pub unique type Publisher<M: Memory + Owned> {
     @changes() <= (old self).changes() + if fails { 0 } else { 1 }
   }
 
-// How many bytes of its memory the publisher uses.
-pub spec fn Publisher.size(self) -> Int { @space.end }
-
-pub spec fn Publisher.has_run(self, run: u64) -> Bool { @run == run }
-
-spec fn Publisher.has_retired(self, id: GroupId) -> Bool {
-  claim every owner: Owner {
-    if result and owner.id == id { not @is_live(owner) }
-  }
-
-  @slots.get(id.slot) is some(slot) and progress(slot.state) > 2 * id.generation
-}
-
-// This goes up with each change of a slot's state. Being kept is halfway to the next generation.
-spec fn progress(state: Int) -> Int {
-  if state >= layout.kept_mark { 2 * (state - layout.kept_mark) + 1 } else { 2 * state }
-}
-
-// Whether its first few kept groups are the newest of those that were kept earlier.
-spec fn Publisher.still_keeps(self, earlier: Publisher<M>, count: Int) -> Bool {
-  dropped = earlier.kept_slots.size - count
-  dropped >= 0 and every i in 0..count {
-    @kept_slots[i] == earlier.kept_slots[dropped + i]
-      and @slots[@kept_slots[i]] == earlier.slots[@kept_slots[i]]
-  }
-}
-
-// Whether some of the oldest kept groups have been dropped, and nothing else has happened.
-spec fn Publisher.has_only_dropped(self, earlier: Publisher<M>) -> Bool {
-  @is_same_run(earlier)
-    and @changes() == earlier.changes()
-    and (not M.is_watched or earlier.memory.now().shows_same(@memory.now()))
-    and @still_keeps(earlier, @kept_slots.size)
-    and every index, slot in earlier.slots {
-      @slots[index] == slot
-        or (slot.state >= layout.kept_mark
-          and @slots[index].state < layout.kept_mark
-          and progress(@slots[index].state) > progress(slot.state))
-    }
-}
-
-// Whether one slot has been given this state, and nothing else has happened to any group.
-spec fn Publisher.has_set_state(self, earlier: Publisher<M>, index: Int, state: Int) -> Bool {
-  @is_same_run(earlier)
-    and @changes() <= earlier.changes() + 1
-    and (not M.is_watched or earlier.memory.now().shows_same_except(@memory.now(), index))
-    and every other, slot in earlier.slots {
-      if other == index { @slots[other].state == state } else { @slots[other] == slot }
-    }
-}
-
-spec fn Publisher.is_same_run(self, earlier: Publisher<M>) -> Bool {
-  @run == earlier.run
-    and @keep == earlier.keep
-    and @size() == earlier.size()
-    and @slots.size == earlier.slots.size
-}
-
-// Nothing else writes to watched memory.
-spec fn Publisher.is_alone(self) -> Bool { M.is_watched }
-
-spec fn Publisher.changes(self) -> Int {
-  if M.is_watched { @memory.now().changes } else { 0 }
-}
-
-// The publisher's own copy of a slot, which it checks each handle against. What an update reads
-// comes first, so that it's more often in one cache line.
-data Slot { state: u64, fingerprint: u64, record: Size, cell_count: Size, size: Size }
-  where record % word_size == 0, size % word_size == 0, layout.description_at(cell_count) < size
-
 // Which group a handle is for. An id isn't enough, since two publishers that start at the same time
 // give out the same ids. The fingerprint is a hash of the group's description.
 type Owner { id: GroupId, fingerprint: u64, record: Size }
@@ -238,6 +171,14 @@ fn next_run(memory: any Memory, started: Moment) -> u64 {
 // Every call begins with this, since its offsets mean nothing in a later run's block.
 inline fn Publisher.check_not_replaced(self) fails Refusal {
   if @memory.load(layout.run_at) != @run { fail :replaced }
+}
+
+inline fn Publisher.is_live(self, owner: Owner) -> Bool {
+  owner.id.run == @run
+    and @slots.get(owner.id.slot) is some(slot)
+    and slot.state == owner.id.generation
+    and slot.fingerprint == owner.fingerprint
+    and slot.record == owner.record
 }
 
 // Publishes a new group, whose values all start at zero. If it doesn't fit, kept groups are dropped
@@ -316,52 +257,48 @@ pub fn Publisher.declare(edit self, name: Str, fields: [Field], is_clearable: Bo
   Group { id, name, is_clearable, fingerprint, record, fields_by_name }
 }
 
-fn next_generation(state: u64) -> layout.Generation { layout.generation_in(state) + 1 }
-
 fn count_word(slots: Size, keep: Size) -> u64 {
   u64(slots) + if keep > 0 { layout.keeping_tag } else { 0 }
 }
 
-// Reserves room for a record, and for a new slot unless one is vacant.
-fn Publisher.find_room(edit self, size: Size) -> Size fails Refusal {
-  proved require size > 0 and size % word_size == 0
-  claim @has_only_dropped(old self)
-  claim if fails { fails :full and identical(self, old self) }
-  claim if succeeds {
-    result % word_size == 0
-      and @space.is_taken(result, size)
-      and (@vacant_slots.size > 0 or layout.slot_at(@slots.size + 1) <= @space.gap_start)
-      and every slot in @slots {
-        not is_occupied(slot.state) or are_apart(result, size, slot.record, slot.size)
-      }
+fn write_record<M: Memory>(
+  edit memory: M,
+  record: Size,
+  size: Size,
+  cell_count: Size,
+  encoded: [u8],
+  job: ProofOnly<Job>,
+) {
+  spec cells_end = record + 24 + 16 * cell_count
+
+  proved require record % word_size == 0 and encoded.size % word_size == 0
+  proved require job.start == record
+    and job.size == size
+    and record + size == cells_end + encoded.size
+  proved require if M.is_watched { is_drafting(job, memory.now(), cell_count, record) }
+  claim if M.is_watched {
+    is_drafting(job, memory.now(), cell_count, cells_end) and memory.now().holds(cells_end, encoded)
   }
 
-  directory_growth = if @vacant_slots.is_empty() { layout.slot_size } else { 0 }
-  if @space.reserve(size, directory_growth) is some(record) { return record }
-  if @kept_slots.is_empty() { fail :full }
+  memory.store(record + layout.own_size_at, u64(size))
+  memory.store(record + layout.cell_count_at, u64(cell_count))
+  memory.store(record + layout.sequence_at, 0)
 
-  needed = @space.releases_needed(size, @kept_slots.size, n => {
-    slot = @slots[@kept_slots[n]]
-    (slot.record, slot.size)
-  }) else fail :full
+  description_at = record + layout.description_at(cell_count)
+  for at in record + layout.cells_at..description_at by word_size {
+    invariant if M.is_watched { is_drafting(job, memory.now(), cell_count, at) }
 
-  // If there's room for the record already, it's a slot that's needed.
-  for done in 0..max(needed, 1) {
-    // No live group is touched.
-    invariant @has_only_dropped(old self)
+    memory.store(at, 0)
+  }
 
-    // The directory stays inside the memory.
-    invariant layout.slot_at(@slots.size) <= @size() and @size() == (old self).size()
-    invariant @kept_slots.size == old @kept_slots.size - done and @vacant_slots.size >= done
-
-    spec earlier = @memory.now()
-    @drop_oldest()
-    proof if M.is_watched {
-      protocol.shows_same_adds_up((old @memory).now(), earlier, @memory.now(), 0)
+  for at in 0..encoded.size by word_size {
+    invariant if M.is_watched {
+      is_drafting(job, memory.now(), cell_count, cells_end)
+        and every i in 0..at by 8 { memory.now().word(cells_end + i) == encoded.load_le64(i) }
     }
-  }
 
-  @space.reserve(size, 0) else panic("enough kept groups have been dropped")
+    memory.store(description_at + at, encoded.load_le64(at))
+  }
 }
 
 // Withdraws a group and frees its name. Its handles are refused from now on. Its slot and its room
@@ -417,115 +354,6 @@ pub fn Publisher.retire(edit self, group: Group) fails Refusal {
   @names.swap_remove(group.name)
 }
 
-fn Publisher.mark_kept(edit self, index: Size) {
-  spec before = (old @memory).now()
-
-  proved require @kept_slots.size < @keep and index < @slots.size
-  proved require is_occupied(@slots[index].state) and @slots[index].state < layout.kept_mark
-  claim @has_set_state(old self, index, old @slots[index].state + layout.kept_mark)
-  claim @kept_slots.size == old @kept_slots.size + 1 and @kept_slots[@kept_slots.size - 1] == index
-  claim every i in 0..old @kept_slots.size { @kept_slots[i] == (old @kept_slots)[i] }
-  claim if M.is_watched {
-    every field in 0..before.cell_count(index) {
-      @memory.now().value(index, field) == before.value(index, field)
-    }
-  }
-
-  spec job = @job_for(index)
-  proof if M.is_watched { start_job(job, @run, @slots, @space.end) }
-
-  edit slot = @slots[index]
-  slot.state += layout.kept_mark
-  @memory.store(layout.slot_at(index) + layout.state_at, slot.state)
-  @kept_slots.push_back(index)
-  proof if M.is_watched {
-    end_job(job, @memory.now(), @run, old @slots, @slots, @space.end)
-  }
-}
-
-fn Publisher.drop_oldest(edit self) {
-  proved require @kept_slots.size > 0
-  claim @has_only_dropped(old self)
-  claim @kept_slots.size == old @kept_slots.size - 1 and @vacant_slots.size > old @vacant_slots.size
-
-  oldest = @kept_slots[0]
-  @kept_slots.pop_front()
-  prove every i in 0..@kept_slots.size { @kept_slots[i] == (old @kept_slots)[i + 1] }
-  @vacate(oldest)
-}
-
-// Frees a slot, and the room of the group that's in it.
-fn Publisher.vacate(edit self, index: Size) {
-  proved require index < @slots.size and is_occupied(@slots[index].state)
-  proved require every i in 0..@kept_slots.size { @kept_slots[i] != index }
-  claim @has_set_state(old self, index, layout.generation_in(old @slots[index].state) + 1)
-  claim identical(@kept_slots, old @kept_slots) and @vacant_slots.size > old @vacant_slots.size
-  claim if M.is_watched and layout.is_kept(old @slots[index].state) {
-    @changes() == (old self).changes() and (old @memory).now().shows_same(@memory.now())
-  }
-
-  spec job = @job_for(index)
-  proof if M.is_watched { start_job(job, @run, @slots, @space.end) }
-
-  prove layout.slot_at(index + 1) <= @size()  // So the store is inside the memory.
-  edit slot = @slots[index]
-  slot.state = next_generation(slot.state)
-  @memory.store(layout.slot_at(index) + layout.state_at, slot.state)
-  @vacant_slots.push(index)
-  @space.release(slot.record, slot.size)
-  proof if M.is_watched {
-    end_job(job, @memory.now(), @run, old @slots, @slots, @space.end)
-  }
-}
-
 fn Group.owner(self) -> Owner {
   Owner { id: @id, fingerprint: @fingerprint, record: @record }
-}
-
-inline fn Publisher.is_live(self, owner: Owner) -> Bool {
-  owner.id.run == @run
-    and @slots.get(owner.id.slot) is some(slot)
-    and slot.state == owner.id.generation
-    and slot.fingerprint == owner.fingerprint
-    and slot.record == owner.record
-}
-
-fn write_record<M: Memory>(
-  edit memory: M,
-  record: Size,
-  size: Size,
-  cell_count: Size,
-  encoded: [u8],
-  job: ProofOnly<Job>,
-) {
-  spec cells_end = record + 24 + 16 * cell_count
-
-  proved require record % word_size == 0 and encoded.size % word_size == 0
-  proved require job.start == record
-    and job.size == size
-    and record + size == cells_end + encoded.size
-  proved require if M.is_watched { is_drafting(job, memory.now(), cell_count, record) }
-  claim if M.is_watched {
-    is_drafting(job, memory.now(), cell_count, cells_end) and memory.now().holds(cells_end, encoded)
-  }
-
-  memory.store(record + layout.own_size_at, u64(size))
-  memory.store(record + layout.cell_count_at, u64(cell_count))
-  memory.store(record + layout.sequence_at, 0)
-
-  description_at = record + layout.description_at(cell_count)
-  for at in record + layout.cells_at..description_at by word_size {
-    invariant if M.is_watched { is_drafting(job, memory.now(), cell_count, at) }
-
-    memory.store(at, 0)
-  }
-
-  for at in 0..encoded.size by word_size {
-    invariant if M.is_watched {
-      is_drafting(job, memory.now(), cell_count, cells_end)
-        and every i in 0..at by 8 { memory.now().word(cells_end + i) == encoded.load_le64(i) }
-    }
-
-    memory.store(description_at + at, encoded.load_le64(at))
-  }
 }

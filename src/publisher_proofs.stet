@@ -1,5 +1,71 @@
-// How a publisher's own account is tied to its block, for proofs.
+// The words that a publisher's claims use, and how its own account is tied to its block. It's only
+// for proofs.
 part of publisher
+
+// How many bytes of its memory the publisher uses.
+pub spec fn Publisher.size(self) -> Int { @space.end }
+
+pub spec fn Publisher.has_run(self, run: u64) -> Bool { @run == run }
+
+spec fn Publisher.has_retired(self, id: GroupId) -> Bool {
+  claim every owner: Owner {
+    if result and owner.id == id { not @is_live(owner) }
+  }
+
+  @slots.get(id.slot) is some(slot) and progress(slot.state) > 2 * id.generation
+}
+
+// This goes up with each change of a slot's state. Being kept is halfway to the next generation.
+spec fn progress(state: Int) -> Int {
+  if state >= layout.kept_mark { 2 * (state - layout.kept_mark) + 1 } else { 2 * state }
+}
+
+// Whether its first few kept groups are the newest of those that were kept earlier.
+spec fn Publisher.still_keeps(self, earlier: Publisher<M>, count: Int) -> Bool {
+  dropped = earlier.kept_slots.size - count
+  dropped >= 0 and every i in 0..count {
+    @kept_slots[i] == earlier.kept_slots[dropped + i]
+      and @slots[@kept_slots[i]] == earlier.slots[@kept_slots[i]]
+  }
+}
+
+// Whether some of the oldest kept groups have been dropped, and nothing else has happened.
+spec fn Publisher.has_only_dropped(self, earlier: Publisher<M>) -> Bool {
+  @is_same_run(earlier)
+    and @changes() == earlier.changes()
+    and (not M.is_watched or earlier.memory.now().shows_same(@memory.now()))
+    and @still_keeps(earlier, @kept_slots.size)
+    and every index, slot in earlier.slots {
+      @slots[index] == slot
+        or (slot.state >= layout.kept_mark
+          and @slots[index].state < layout.kept_mark
+          and progress(@slots[index].state) > progress(slot.state))
+    }
+}
+
+// Whether one slot has been given this state, and nothing else has happened to any group.
+spec fn Publisher.has_set_state(self, earlier: Publisher<M>, index: Int, state: Int) -> Bool {
+  @is_same_run(earlier)
+    and @changes() <= earlier.changes() + 1
+    and (not M.is_watched or earlier.memory.now().shows_same_except(@memory.now(), index))
+    and every other, slot in earlier.slots {
+      if other == index { @slots[other].state == state } else { @slots[other] == slot }
+    }
+}
+
+spec fn Publisher.is_same_run(self, earlier: Publisher<M>) -> Bool {
+  @run == earlier.run
+    and @keep == earlier.keep
+    and @size() == earlier.size()
+    and @slots.size == earlier.slots.size
+}
+
+// Nothing else writes to watched memory.
+spec fn Publisher.is_alone(self) -> Bool { M.is_watched }
+
+spec fn Publisher.changes(self) -> Int {
+  if M.is_watched { @memory.now().changes } else { 0 }
+}
 
 // Whether the block has exactly these slots, with no update under way.
 spec fn is_in_step(now: Snapshot, run: u64, slots: [Slot], size: Int) -> Bool {
@@ -18,10 +84,10 @@ spec fn is_in_step(now: Snapshot, run: u64, slots: [Slot], size: Int) -> Bool {
     and size <= now.words.size
     and now.slots == slots.size
     and now.count() == slots.size
-    and every index, slot in slots { slot.is_shown(now, index) }
+    and every index, slot in slots { slot.is_in_block(now, index) }
 }
 
-spec fn Slot.is_shown(self, now: Snapshot, index: Int) -> Bool {
+spec fn Slot.is_in_block(self, now: Snapshot, index: Int) -> Bool {
   now.state(index) == @state
     and (not now.is_occupied(index)
       or (now.record(index) == @record
@@ -41,7 +107,7 @@ proof fn start_job(job: Job, run: u64, slots: [Slot], size: Int) {
   }
 
   claim job.is_obeyed(job.before)
-  claim if job.slot < slots.size { slots[job.slot].is_shown(job.before, job.slot) }
+  claim if job.slot < slots.size { slots[job.slot].is_in_block(job.before, job.slot) }
 }
 
 proof fn end_job(job: Job, now: Snapshot, run: u64, earlier: [Slot], slots: [Slot], size: Int) {
@@ -50,7 +116,7 @@ proof fn end_job(job: Job, now: Snapshot, run: u64, earlier: [Slot], slots: [Slo
     now.slots == slots.size,
     now.count() == slots.size
   require every index, slot in earlier { index == job.slot or slots[index] == slot }
-  require slots[job.slot].is_shown(now, job.slot)
+  require slots[job.slot].is_in_block(now, job.slot)
   claim is_in_step(now, run, slots, size) and job.before.shows_same_except(now, job.slot)
 }
 
