@@ -10,7 +10,7 @@ pub fn Publisher.clear(edit self, group: Group) fails Refusal {
   spec before = (old @memory).now()
 
   claim fails :replaced
-    or if not (old self).is_live(group.owner()) {
+    or if not (old self).is_live(group.owner) {
       fails :retired
     } else if group.is_clearable {
       succeeds
@@ -28,13 +28,13 @@ pub fn Publisher.clear(edit self, group: Group) fails Refusal {
   }
 
   @check_not_replaced()
-  if not @is_live(group.owner()) { fail :retired }
+  if not @is_live(group.owner) { fail :retired }
   if not group.is_clearable { fail :not_clearable }
 
   job: ProofOnly<Job> = proof_only(@job_for(group.id.slot))
   proof if M.is_watched { start_job(job, @run, @slots, @space.end) }
   field_count = layout.fields_in(@slots[group.id.slot].cell_count, is_clearable: true)
-  write_bases(edit @memory, group.record, field_count, job)
+  write_bases(edit @memory, group.owner.record, field_count, job)
   proof if M.is_watched {
     end_job(job, @memory.now(), @run, @slots, @slots, @space.end)
   }

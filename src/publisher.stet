@@ -121,12 +121,12 @@ type Owner { id: GroupId, fingerprint: u64, record: Size }
 pub type Group {
   pub readonly id: GroupId,
   pub readonly name: Text,
+  owner: Owner,
   is_clearable: Bool,
-  fingerprint: u64,
-  record: Size,
   fields_by_name: Map<Text, (Kind, Size)>,  // Each one's kind and position.
 }
-  claim is_occupied(@id.generation) and @id.generation < layout.kept_mark
+  // Callers can't see the owner, so they have its id in a field of their own.
+  claim @id == @owner.id
 
 // Starts an empty directory in the memory, whatever that held before. Pass the current time, from
 // which monitors tell this run of the server from an earlier one. Two blocks need different times.
@@ -188,7 +188,7 @@ pub fn Publisher.declare(edit self, name: Str, fields: [Field], is_clearable: Bo
   spec before = (old @memory).now()
 
   claim if succeeds {
-    @is_live(result.owner()) and result.is_clearable == is_clearable
+    @is_live(result.owner) and result.is_clearable == is_clearable
   }
 
   claim if succeeds and M.is_watched {
@@ -254,7 +254,7 @@ pub fn Publisher.declare(edit self, name: Str, fields: [Field], is_clearable: Bo
   }
 
   id = GroupId { run: @run, slot, generation }
-  Group { id, name, is_clearable, fingerprint, record, fields_by_name }
+  Group { id, name, owner: Owner { id, fingerprint, record }, is_clearable, fields_by_name }
 }
 
 fn count_word(slots: Size, keep: Size) -> u64 {
@@ -306,11 +306,11 @@ fn write_record<M: Memory>(
 pub fn Publisher.retire(edit self, group: Group) fails Refusal {
   spec before = (old @memory).now()
 
-  claim fails :replaced or succeeds == (old self).is_live(group.owner())
-  claim fails :replaced or not @is_live(group.owner())
+  claim fails :replaced or succeeds == (old self).is_live(group.owner)
+  claim fails :replaced or not @is_live(group.owner)
   claim if succeeds { @has_retired(group.id) }
   claim every other: Owner {
-    if (old self).is_live(other) and other != group.owner() { @is_live(other) }
+    if (old self).is_live(other) and other != group.owner { @is_live(other) }
   }
 
   claim if succeeds and M.is_watched {
@@ -338,7 +338,7 @@ pub fn Publisher.retire(edit self, group: Group) fails Refusal {
   claim if succeeds and M.is_watched and @keep == 0 { not @memory.now().is_occupied(group.id.slot) }
 
   @check_not_replaced()
-  if not @is_live(group.owner()) { fail :retired }
+  if not @is_live(group.owner) { fail :retired }
 
   if @keep == 0 {
     @vacate(group.id.slot)
@@ -352,8 +352,4 @@ pub fn Publisher.retire(edit self, group: Group) fails Refusal {
   }
 
   @names.swap_remove(group.name)
-}
-
-fn Group.owner(self) -> Owner {
-  Owner { id: @id, fingerprint: @fingerprint, record: @record }
 }

@@ -41,7 +41,7 @@ test "a retired group's slot, room and name are reused under a new generation" {
   first = stats.declare("web", [hits])
   stats.retire(first)
   second = stats.declare("web", [hits])
-  expect second.record == first.record
+  expect second.owner.record == first.owner.record
   expect second.id == GroupId { ..first.id, generation: 3 }
   expect stats.retire(first) fails :retired
   expect stats.retire(second) succeeds
@@ -72,9 +72,9 @@ const site_fields: List<Field> = [
 
 // The three values, after checking that the group is at rest.
 fn values(stats: Publisher<Block>, group: Group) -> (u64, Int, F64) {
-  expect stats.memory.load(sequence_at(group.record)) % 2 == 0
-  found = List.filled_by(3, cell => stats.memory.load(value_at(group.record, cell)))
-  expect found == List.filled_by(3, cell => stats.memory.load(backup_at(group.record, cell)))
+  expect stats.memory.load(sequence_at(group.owner.record)) % 2 == 0
+  found = List.filled_by(3, cell => stats.memory.load(value_at(group.owner.record, cell)))
+  expect found == List.filled_by(3, cell => stats.memory.load(backup_at(group.owner.record, cell)))
   (found[0], Int.wrap(found[1]), F64.from_bits(found[2]))
 }
 
@@ -137,7 +137,7 @@ test "a retired group's handle can't write to the group that took its place" {
   stats.apply(stale.add(5))
   stats.retire(gone)
   site = stats.declare("next", site_fields)
-  expect site.record == gone.record and values(stats, site) == (0, 0, 0.0)
+  expect site.owner.record == gone.owner.record and values(stats, site) == (0, 0, 0.0)
   before = copy stats.memory.bytes
   expect stats.apply(stale.add(1)) fails :retired
   expect stats.apply_all([stale.add(1)]) fails :retired

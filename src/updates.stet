@@ -29,7 +29,7 @@ pub fn Group.float(self, name: Str) -> FloatGauge fails Refusal {
 
 fn Group.target(self, kind: Kind, name: Str) -> Target {
   if @fields_by_name.get(name) is some((declared_kind, index)) and declared_kind == kind {
-    return Target { owner: @owner(), field: index }
+    return Target { owner: @owner, field: index }
   }
 
   fail Refusal.no_such_field(kind, name)
