@@ -4,7 +4,7 @@ import ./description { Description }
 import ./layout { GroupId }
 import ./ledger { Ledger }
 import ./reader { Header, Record, Unreadable }
-import ./reading { Reading }
+import ./reading { Earlier, Latest, Reading }
 import ./view { View, look_back, time_only_moves_on }
 
 pub type Event =
@@ -454,15 +454,9 @@ inline fn Monitor.deliver<E>(
   }
 
   proof if is_final and @view.is_sound() { reader.kept_values_are_last(id, words, start, @view) }
-  elapsed = known.read_at.map(earlier => now - earlier)
-  is_keeping = @ledger is not none
-  visit(
-    :reading(
-      Reading(
-        id, known.description, words, known.words, elapsed, is_final, is_keeping, start, @view,
-      )
-    )
-  )
+  latest = Latest { words, is_final, start, end: @view }
+  earlier = Earlier { words: known.words, elapsed: known.read_at.map(then => now - then) }
+  visit(:reading(Reading(id, known.description, latest, earlier, is_keeping: @ledger is not none)))
   known.words.copy_from(words)
   known.read_at = now
   known.read_in_poll = @poll_number

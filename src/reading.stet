@@ -52,23 +52,28 @@ pub type Reading {
   // A final reading has the values that the group was kept with, which are its last.
   claim if @end.is_sound() and @is_final { @end.history.has_kept(@id, @words) }
 
+// The values that a monitor has just loaded. For proofs, it has where the monitor was before and
+// after that.
+internal data Latest { words: [u64], is_final: Bool, start: ProofOnly<View>, end: ProofOnly<View> }
+
+// The group's last reading. If it has had none, `elapsed` is none and the words mean nothing.
+internal data Earlier { words: [u64], elapsed: Duration? }
+
 internal fn Reading.new(
   id: GroupId,
   description: Description,
-  words: [u64],
-  earlier_words: [u64],
-  elapsed: Duration?,
-  is_final: Bool,
+  latest: Latest,
+  earlier: Earlier,
   is_keeping: Bool,
-  start: ProofOnly<View>,
-  end: ProofOnly<View>,
 ) -> Reading {
-  require words.size == description.cell_count(), earlier_words.size == words.size
-  proved require if end.is_sound() {
-    end.history.has_declared(id, description.name, description.fields, description.is_clearable)
-      and end.history.has_shown(id, words, start.time, end.time)
-      and (elapsed is none or end.history.has_shown(id, earlier_words, 0, start.time))
-      and (not is_final or end.history.has_kept(id, words))
+  spec history = latest.end.history
+
+  require latest.words.size == description.cell_count(), earlier.words.size == latest.words.size
+  proved require if latest.end.is_sound() {
+    history.has_declared(id, description.name, description.fields, description.is_clearable)
+      and history.has_shown(id, latest.words, latest.start.time, latest.end.time)
+      and (earlier.elapsed is none or history.has_shown(id, earlier.words, 0, latest.start.time))
+      and (not latest.is_final or history.has_kept(id, latest.words))
   }
 
   Reading {
@@ -76,13 +81,13 @@ internal fn Reading.new(
     name: description.name,
     fields: description.fields,
     is_clearable: description.is_clearable,
-    words,
-    earlier_words,
-    elapsed,
-    is_final,
+    words: latest.words,
+    earlier_words: earlier.words,
+    elapsed: earlier.elapsed,
+    is_final: latest.is_final,
     is_keeping,
-    start,
-    end,
+    start: latest.start,
+    end: latest.end,
   }
 }
 
