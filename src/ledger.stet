@@ -10,7 +10,12 @@ pub type Ledger {
   tallies: List<Tally> = [],
 }
 
-// A slot's state when it was last noted, and whether the group that it kept has been read.
+// A slot's state when it was last noted, and whether a final reading was given in that state.
+//
+// A known group's stage also says whether it has had its final reading, but neither can stand in
+// for the other. The monitor forgets a dropped group before the drop is noted here, maybe polls
+// before, so only this can say that it wasn't missed. And damage can show two groups in one state,
+// so only the stage can say that the second is still owed its own final reading.
 data Tally { state: u64 = 0, has_final: Bool = false }
 
 spec fn Ledger.tally(self, slot: Int) -> Tally { @tallies.get(slot) else Tally {} }

@@ -1,5 +1,7 @@
 // The monitor's side, which follows a block's groups from one poll to the next. It never writes to
 // the block, and the server never waits for it.
+part known
+
 import ./description { Description }
 import ./layout { GroupId }
 import ./ledger { Ledger }
@@ -31,7 +33,6 @@ pub type Monitor {
   slots_by_name: Map<Text, Size> = Map(),
   scratch: List<u64> = [],
   ledger: Ledger? = none,  // Only while the block's run keeps retired groups.
-  // The time can't tell polls apart, since the caller's clock may stand still.
   poll_number: u64 = 0,
 
   // How many more bytes of records this poll may take in, since a forged directory could lead to
@@ -47,45 +48,6 @@ pub type Monitor {
   claim every slot, group in @groups {
     if group is some(known) { known.id.slot == slot }
   }
-
-// A group's place and description can't change while it's live, so they're only decoded once. Each
-// reading compares them with the block, in case it was damage that gave them this id.
-type Known {
-  id: GroupId,
-  record: Record,
-  description: Description,
-  encoded: List<u8>,
-
-  // The last reading that was delivered. It's dropped with the group, so a difference never spans
-  // two owners of a slot.
-  words: List<u64>,
-  read_at: MonotonicTime? = none,
-  read_in_poll: u64? = none,
-
-  // It has had its final reading, and is only known so that a later group can be told from it.
-  is_finished: Bool = false,
-}
-  where words.size == record.cell_count,
-    description.cell_count() == record.cell_count,
-    encoded.size == record.description_size()
-
-// Whether all that's remembered of a group is true of that very group.
-spec fn Known.is_right(self, view: View) -> Bool {
-  opaque
-
-  layout.is_occupied(@id.generation)
-    and (not view.is_sound() or view.has_reached(@id))
-    and @record.belongs_to(view.history, @id)
-    and view.history.has_declared(
-      @id, @description.name, @description.fields, @description.is_clearable,
-    )
-    and (@read_at is none or view.history.has_shown(@id, @words, 0, view.time))
-}
-
-proof fn what_was_right_stays_right(known: Known, earlier: View, later: View) {
-  about known.is_right(earlier), later.follows(earlier)
-  claim if known.is_right(earlier) and later.follows(earlier) { known.is_right(later) }
-}
 
 spec fn are_right(groups: [Known?], view: View) -> Bool {
   every group in groups {
@@ -196,11 +158,11 @@ fn Monitor.forget_retired<E>(
 
   @allowance = 2 * block_size
   for slot in 0..@groups.size {
-    Known { id, record, is_finished, .. } = @groups[slot] else continue
+    Known { id, record, stage, .. } = @groups[slot] else continue
 
     // A damaged count of slots mustn't bring a final reading back.
     is_there = id.run == header.run
-      and (slot < header.slot_count or (is_finished and header.is_keeping))
+      and (slot < header.slot_count or (stage.has_had_final() and header.is_keeping))
       and record.size <= @allowance
       and @check_on(slot, block_size, load, now, visit) is not :gone
     if is_there { @allowance -= record.size } else { @forget(slot, visit) }
@@ -252,16 +214,16 @@ fn Monitor.finish_if_kept<E>(
   claim before reader.will_load(at) { 0 <= at <= block_size - 8 and at % 8 == 0 }
   claim @view.follows(old @view) and @groups.size == old @groups.size
 
-  Known { id, record, is_finished, read_in_poll, .. } = @groups[slot] else return false
+  Known { id, record, stage, .. } = @groups[slot] else return false
   state = reader.read_state(slot, load, edit @view)
   if not layout.is_kept(state) or layout.generation_in(state) != id.generation {
     // No group is live again after its final reading, so whatever is here now is another.
-    if is_finished { @forget(slot, visit) }
+    if stage.has_had_final() { @forget(slot, visit) }
     return false
   }
 
-  if not is_finished {
-    if read_in_poll == @poll_number { return true }
+  if not stage.has_had_final() {
+    if stage is :live(last) and last.poll_number == @poll_number { return true }
 
     // A kept group never changes, so the reading only fails if it has been dropped or is damaged.
     if not record.fits_in(block_size) or not @deliver(slot, is_final: true, load, now, visit) {
@@ -455,12 +417,11 @@ inline fn Monitor.deliver<E>(
 
   proof if is_final and @view.is_sound() { reader.kept_values_are_last(id, words, start, @view) }
   latest = Latest { words, is_final, start, end: @view }
-  earlier = Earlier { words: known.words, elapsed: known.read_at.map(then => now - then) }
+  earlier = Earlier { words: known.words, elapsed: known.stage.read_at().map(then => now - then) }
   visit(:reading(Reading(id, known.description, latest, earlier, is_keeping: @ledger is not none)))
   known.words.copy_from(words)
-  known.read_at = now
-  known.read_in_poll = @poll_number
-  known.is_finished = is_final
+  stamp = Stamp { poll_number: @poll_number, time: now }
+  known.stage = if is_final { :final(stamp) } else { :live(stamp) }
   prove if @view.is_sound() { known.is_right(@view) }
   true
 }
@@ -497,33 +458,6 @@ fn discover<E>(
   if not reader.is_still_there(id, load, edit view) { return :changed }
   known = found else return :damaged
   :group(known)
-}
-
-fn describe<E>(
-  id: GroupId,
-  record: Record,
-  load: fn(Int) -> u64 fails E,
-  edit view: ProofOnly<View>,
-) -> Known? fails E {
-  claim view.follows(old view)
-  claim if succeeds and result is some(known) {
-    known.id == id and known.record == record and known.read_at is none
-  }
-
-  claim if succeeds
-      and result is some(known)
-      and view.is_within(old view, id)
-      and record.is_of((old view).now(), id.slot) {
-    known.is_right(view)
-  }
-
-  (description, encoded) = try reader.read_description(id, record, load, edit view)
-  known = Known { id, record, description, encoded, words: List.filled(record.cell_count, u64(0)) }
-  proof if view.is_within(old view, id) and record.is_of((old view).now(), id.slot) {
-    reader.record_stays(record, view, id)
-  }
-
-  known
 }
 
 // Returns false if the group can't be read yet, since its name's last owner has to end first.
@@ -566,8 +500,8 @@ fn Monitor.report_retired<E>(edit self, slot: Size, visit: fn(Event) fails E) fa
   claim identical(@view, old @view) and @groups.size == old @groups.size
 
   edit known = @groups[slot] else return
-  if known.read_at is not none { visit(:retired(known.id, known.description.name)) }
-  known.read_at = none
+  if known.stage.read_at() is not none { visit(:retired(known.id, known.description.name)) }
+  known.stage = :ended
   if @slots_by_name.get(known.description.name) == slot {
     @slots_by_name.swap_remove(known.description.name)
   }
