@@ -60,12 +60,8 @@ proof fn what_was_right_stays_right(known: Known, earlier: View, later: View) {
   claim if known.is_right(earlier) and later.follows(earlier) { known.is_right(later) }
 }
 
-fn describe<E>(
-  id: GroupId,
-  record: Record,
-  load: fn(Int) -> u64 fails E,
-  edit view: ProofOnly<View>,
-) -> Known? fails E {
+fn describe<E>(id: GroupId, record: Record, load: Load<E>, edit view: ProofOnly<View>) -> Known?
+    fails E {
   claim view.follows(old view)
   claim if succeeds and result is some(known) {
     known.id == id and known.record == record and known.stage is :unread

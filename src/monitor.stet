@@ -48,6 +48,8 @@ pub type Monitor {
   claim every slot, group in @groups {
     if group is some(known) { known.id.slot == slot }
   }
+  claim every method { @view.follows(old @view) }
+  claim every method except [poll, poll_live] { @groups.size == old @groups.size }
 
 spec fn are_right(groups: [Known?], view: View) -> Bool {
   every group in groups {
@@ -67,6 +69,22 @@ proof fn all_stay_right(groups: [Known?], earlier: View, later: View) {
   require later.follows(earlier), not earlier.is_sound() or are_right(groups, earlier)
   claim if later.is_sound() { are_right(groups, later) }
 }
+
+// What stays the same throughout one poll.
+type Poll {
+  stamp: Stamp,
+  block_size: Size,
+  run: u64,
+  slot_count: Size,
+  is_keeping: Bool,
+  counted: ProofOnly<View>,  // For proofs, where the monitor was once it had counted the slots.
+}
+  claim layout.slot_at(@slot_count) <= @block_size
+  claim if @counted.is_sound() { @counted.has_counted(@run, @slot_count) }
+
+// The caller's two closures. They can't be kept in a Poll, so each step is passed those it needs.
+type Load<E> = fn(Int) -> u64 fails E
+type Visit<E> = fn(Event) fails E
 
 // A poll tries each group up to `attempts` times before it asks for a retry.
 pub fn Monitor.new(attempts: Attempts = 4) -> Monitor {
@@ -95,76 +113,77 @@ pub fn Monitor.poll_live<E>(
   now: MonotonicTime,
   visit: fn(Event) fails E,
 ) fails Unreadable | E {
-  @poll_number = @poll_number +% 1
-  header = reader.read_header(block_size, load, edit @view)
-  spec counted = @view
-  @follow_run(header, visit)
-  @forget_retired(header, block_size, load, now, visit)
-  @groups.grow_to(header.slot_count, none)
+  poll = @begin_poll(block_size, load, now)
+  @follow_run(poll, visit)
+  @forget_retired(poll, load, visit)
+  @groups.grow_to(poll.slot_count, none)
 
   // Kept groups come first, since a live one may have the same name.
-  if header.is_keeping {
-    for slot in 0..header.slot_count {
-      invariant @view.follows(counted) and @groups.size >= header.slot_count
+  if poll.is_keeping {
+    for slot in 0..poll.slot_count {
+      invariant @view.follows(poll.counted) and @groups.size >= poll.slot_count
 
-      proof time_only_moves_on(counted, @view, slot)
-      @account_for(header.run, slot, block_size, load, now, visit)
+      proof time_only_moves_on(poll.counted, @view, slot)
+      @account_for(poll, slot, load, visit)
     }
 
     @report_missed(visit)
   }
 
-  for slot in 0..header.slot_count {
-    invariant @view.follows(counted) and @groups.size >= header.slot_count
+  for slot in 0..poll.slot_count {
+    invariant @view.follows(poll.counted) and @groups.size >= poll.slot_count
 
     var is_done = false
     for _ in 0..@attempts {
-      invariant @view.follows(counted) and @groups.size >= header.slot_count
+      invariant @view.follows(poll.counted) and @groups.size >= poll.slot_count
 
-      proof time_only_moves_on(counted, @view, slot)
-      is_done = @try_slot(header.run, slot, block_size, load, now, visit)
+      proof time_only_moves_on(poll.counted, @view, slot)
+      is_done = @try_slot(poll, slot, load, visit)
 
       // Nothing of this run can be read once it's over. The next poll starts on the new one.
-      if is_done or reader.read_run(load, edit @view) != header.run { break }
+      if is_done or reader.read_run(load, edit @view) != poll.run { break }
     }
 
     if not is_done { visit(:retry(slot)) }
   }
 }
 
+fn Monitor.begin_poll<E>(edit self, block_size: Size, load: Load<E>, now: MonotonicTime) -> Poll
+    fails Unreadable | E {
+  claim if succeeds {
+    result.block_size == block_size and identical(result.counted, @view)
+  }
+
+  Header { run, slot_count, is_keeping } = reader.read_header(block_size, load, edit @view)
+  @poll_number = @poll_number +% 1
+  stamp = Stamp { poll_number: @poll_number, time: now }
+  Poll { stamp, block_size, run, slot_count, is_keeping, counted: @view }
+}
+
 // Keeps a ledger for just as long as one keeping run lasts. A run only loses its tag as it ends.
-fn Monitor.follow_run<E>(edit self, header: Header, visit: fn(Event) fails E) fails E {
+fn Monitor.follow_run<E>(edit self, poll: Poll, visit: Visit<E>) fails E {
   claim identical(@view, old @view)
 
-  if @ledger is some(ledger) and (ledger.run != header.run or not header.is_keeping) {
+  if @ledger is some(ledger) and (ledger.run != poll.run or not poll.is_keeping) {
     @report_missed(visit)
     visit(:restarted)
     @ledger = none
   }
 
-  if header.is_keeping and @ledger is none { @ledger = Ledger(header.run) }
+  if poll.is_keeping and @ledger is none { @ledger = Ledger(poll.run) }
 }
 
 // Forgets the groups that have gone, and takes the others' records out of a new allowance.
-fn Monitor.forget_retired<E>(
-  edit self,
-  header: Header,
-  block_size: Size,
-  load: fn(Int) -> u64 fails E,
-  now: MonotonicTime,
-  visit: fn(Event) fails E,
-) fails E {
-  claim @view.follows(old @view)
-
-  @allowance = 2 * block_size
+fn Monitor.forget_retired<E>(edit self, poll: Poll, load: Load<E>, visit: Visit<E>) fails E {
+  @allowance = 2 * poll.block_size
   for slot in 0..@groups.size {
     Known { id, record, stage, .. } = @groups[slot] else continue
 
     // A damaged count of slots mustn't bring a final reading back.
-    is_there = id.run == header.run
-      and (slot < header.slot_count or (stage.has_had_final() and header.is_keeping))
+    is_there = id.run == poll.run
+      and (slot < poll.slot_count or (stage.has_had_final() and poll.is_keeping))
       and record.size <= @allowance
-      and @check_on(slot, block_size, load, now, visit) is not :gone
+      and @check_on(poll, slot, load, visit) is not :gone
     if is_there { @allowance -= record.size } else { @forget(slot, visit) }
   }
 }
@@ -178,18 +197,15 @@ type Standing =
 // Gives a slot's known group its final reading if that's due, and forgets it if it has gone.
 inline fn Monitor.check_on<E>(
   edit self,
+  poll: Poll,
   slot: Size,
-  block_size: Size,
-  load: fn(Int) -> u64 fails E,
-  now: MonotonicTime,
-  visit: fn(Event) fails E,
+  load: Load<E>,
+  visit: Visit<E>,
 ) -> Standing fails E {
   proved require slot < @groups.size
-  claim @view.follows(old @view) and @groups.size == old @groups.size
 
-  is_in_block = layout.slot_at(slot + 1) <= block_size
-  is_waiting =
-    is_in_block and @ledger is not none and @finish_if_kept(slot, block_size, load, now, visit)
+  is_in_block = layout.slot_at(slot + 1) <= poll.block_size
+  is_waiting = is_in_block and poll.is_keeping and @finish_if_kept(poll, slot, load, visit)
   if is_waiting { return :waiting }
 
   is_there = is_in_block
@@ -204,15 +220,13 @@ inline fn Monitor.check_on<E>(
 // hasn't been done. Returns whether that has to wait for the next poll.
 fn Monitor.finish_if_kept<E>(
   edit self,
+  poll: Poll,
   slot: Size,
-  block_size: Size,
-  load: fn(Int) -> u64 fails E,
-  now: MonotonicTime,
-  visit: fn(Event) fails E,
+  load: Load<E>,
+  visit: Visit<E>,
 ) -> Bool fails E {
-  proved require slot < @groups.size and layout.slot_at(slot + 1) <= block_size
-  claim before reader.will_load(at) { 0 <= at <= block_size - 8 and at % 8 == 0 }
-  claim @view.follows(old @view) and @groups.size == old @groups.size
+  proved require slot < @groups.size and layout.slot_at(slot + 1) <= poll.block_size
+  claim before reader.will_load(at) { 0 <= at <= poll.block_size - 8 and at % 8 == 0 }
 
   Known { id, record, stage, .. } = @groups[slot] else return false
   state = reader.read_state(slot, load, edit @view)
@@ -223,10 +237,11 @@ fn Monitor.finish_if_kept<E>(
   }
 
   if not stage.has_had_final() {
-    if stage is :live(last) and last.poll_number == @poll_number { return true }
+    if stage is :live(last) and last.poll_number == poll.stamp.poll_number { return true }
 
     // A kept group never changes, so the reading only fails if it has been dropped or is damaged.
-    if not record.fits_in(block_size) or not @deliver(slot, is_final: true, load, now, visit) {
+    if not record.fits_in(poll.block_size)
+        or not @deliver(poll, slot, is_final: true, load, visit) {
       return false
     }
 
@@ -238,38 +253,28 @@ fn Monitor.finish_if_kept<E>(
 }
 
 // Gives a slot's kept group its final reading, if that's due, and brings the ledger up to date.
-fn Monitor.account_for<E>(
-  edit self,
-  run: u64,
-  slot: Size,
-  block_size: Size,
-  load: fn(Int) -> u64 fails E,
-  now: MonotonicTime,
-  visit: fn(Event) fails E,
-) fails E {
-  proved require if @view.is_sound() { @view.has_counted(run, slot + 1) }
-  proved require slot < @groups.size and layout.slot_at(slot + 1) <= block_size
-  claim before reader.will_load(at) { 0 <= at <= block_size - 8 and at % 8 == 0 }
-  claim @view.follows(old @view) and @groups.size == old @groups.size
+fn Monitor.account_for<E>(edit self, poll: Poll, slot: Size, load: Load<E>, visit: Visit<E>)
+    fails E {
+  proved require if @view.is_sound() { @view.has_counted(poll.run, slot + 1) }
+  proved require slot < @groups.size and layout.slot_at(slot + 1) <= poll.block_size
+  claim before reader.will_load(at) { 0 <= at <= poll.block_size - 8 and at % 8 == 0 }
 
   var state = reader.read_state(slot, load, edit @view)
   if layout.is_kept(state) {
-    id = GroupId { run, slot, generation: layout.generation_in(state) }
+    id = GroupId { run: poll.run, slot, generation: layout.generation_in(state) }
     proof time_only_moves_on(old @view, @view, slot)
-    if @learn(id, block_size, load, now, visit) is :known {
-      _ = @check_on(slot, block_size, load, now, visit)
-    }
+    if @learn(poll, id, load, visit) is :known { _ = @check_on(poll, slot, load, visit) }
 
     // The group may have been dropped before it could be read.
     state = reader.read_state(slot, load, edit @view)
   }
 
-  if reader.read_run(load, edit @view) == run and edit @ledger is some(ledger) {
+  if reader.read_run(load, edit @view) == poll.run and edit @ledger is some(ledger) {
     ledger.note(slot, state)
   }
 }
 
-fn Monitor.report_missed<E>(edit self, visit: fn(Event) fails E) fails E {
+fn Monitor.report_missed<E>(edit self, visit: Visit<E>) fails E {
   if edit @ledger is some(ledger) and ledger.missed > 0 {
     visit(:missed(ledger.missed))
     ledger.clear_missed()
@@ -279,31 +284,28 @@ fn Monitor.report_missed<E>(edit self, visit: fn(Event) fails E) fails E {
 // Returns false if the server changed the slot while it was being read, so it's worth trying again.
 inline fn Monitor.try_slot<E>(
   edit self,
-  run: u64,
+  poll: Poll,
   slot: Size,
-  block_size: Size,
-  load: fn(Int) -> u64 fails E,
-  now: MonotonicTime,
-  visit: fn(Event) fails E,
+  load: Load<E>,
+  visit: Visit<E>,
 ) -> Bool fails E {
-  proved require if @view.is_sound() { @view.has_counted(run, slot + 1) }
-  proved require slot < @groups.size and layout.slot_at(slot + 1) <= block_size
-  claim before reader.will_load(at) { 0 <= at <= block_size - 8 and at % 8 == 0 }
-  claim @view.follows(old @view) and @groups.size == old @groups.size
+  proved require if @view.is_sound() { @view.has_counted(poll.run, slot + 1) }
+  proved require slot < @groups.size and layout.slot_at(slot + 1) <= poll.block_size
+  claim before reader.will_load(at) { 0 <= at <= poll.block_size - 8 and at % 8 == 0 }
 
   state = reader.read_state(slot, load, edit @view)
 
   // If the group has only just been retired, the next poll reads it.
-  if layout.is_kept(state) and @ledger is not none { return true }
+  if layout.is_kept(state) and poll.is_keeping { return true }
 
-  id = GroupId { run, slot, generation: layout.generation_in(state) }
+  id = GroupId { run: poll.run, slot, generation: layout.generation_in(state) }
   spec reached = @view
   prove if reached.is_sound() { reached.has_reached(id) } by {
     time_only_moves_on(old @view, reached, slot)
   }
 
-  match @learn(id, block_size, load, now, visit) {
-    :known => @deliver(slot, is_final: false, load, now, visit)
+  match @learn(poll, id, load, visit) {
+    :known => @deliver(poll, slot, is_final: false, load, visit)
     :changed => false
     :vacant | :reported => true
   }
@@ -320,57 +322,49 @@ type Learned =
   | reported  // The caller has been told why the slot can't be read.
 
 // Reads the place and description of a group, unless it's known, in place of its slot's last one.
-fn Monitor.learn<E>(
-  edit self,
-  id: GroupId,
-  block_size: Size,
-  load: fn(Int) -> u64 fails E,
-  now: MonotonicTime,
-  visit: fn(Event) fails E,
-) -> Learned fails E {
+fn Monitor.learn<E>(edit self, poll: Poll, id: GroupId, load: Load<E>, visit: Visit<E>) -> Learned
+    fails E {
   proved require id.slot < @groups.size
   proved require if @view.is_sound() { @view.has_reached(id) }
-  proved require layout.slot_at(id.slot + 1) <= block_size
-  claim before reader.will_load(at) { 0 <= at <= block_size - 8 and at % 8 == 0 }
-  claim @view.follows(old @view) and @groups.size == old @groups.size
-  claim if succeeds and result is :known { @knows(id, block_size) }
+  proved require layout.slot_at(id.slot + 1) <= poll.block_size
+  claim before reader.will_load(at) { 0 <= at <= poll.block_size - 8 and at % 8 == 0 }
+  claim if succeeds and result is :known { @knows(id, poll.block_size) }
 
   is_occupied = layout.is_occupied(id.generation)
-  if is_occupied and @knows(id, block_size) and @groups[id.slot] is some(known) {
+  if is_occupied and @knows(id, poll.block_size) and @groups[id.slot] is some(known) {
     if reader.has_record(id.slot, known.record, known.encoded, load, edit @view) { return :known }
 
     // It may be the record that's damaged, so the known group stays until another has been found.
-    return @learn_anew(id, paid: known.record.size, block_size, load, now, visit)
+    return @learn_anew(poll, id, paid: known.record.size, load, visit)
   }
 
   @forget(id.slot, visit)
   if not is_occupied { return :vacant }
-  @learn_anew(id, paid: 0, block_size, load, now, visit)
+  @learn_anew(poll, id, paid: 0, load, visit)
 }
 
 // `paid` is how much of this poll's allowance the slot has had already.
 fn Monitor.learn_anew<E>(
   edit self,
+  poll: Poll,
   id: GroupId,
   paid: Size,
-  block_size: Size,
-  load: fn(Int) -> u64 fails E,
-  now: MonotonicTime,
-  visit: fn(Event) fails E,
+  load: Load<E>,
+  visit: Visit<E>,
 ) -> Learned fails E {
   proved require id.slot < @groups.size
   proved require if @view.is_sound() { @view.has_reached(id) }
-  proved require layout.is_occupied(id.generation) and layout.slot_at(id.slot + 1) <= block_size
-  claim before reader.will_load(at) { 0 <= at <= block_size - 8 and at % 8 == 0 }
-  claim @view.follows(old @view) and @groups.size == old @groups.size
-  claim if succeeds and result is :known { @knows(id, block_size) }
+  proved require layout.is_occupied(id.generation)
+    and layout.slot_at(id.slot + 1) <= poll.block_size
+  claim before reader.will_load(at) { 0 <= at <= poll.block_size - 8 and at % 8 == 0 }
+  claim if succeeds and result is :known { @knows(id, poll.block_size) }
 
   spec reached = @view
-  found = discover(id, paid, block_size, edit @allowance, load, edit @view)
+  found = discover(id, paid, poll.block_size, edit @allowance, load, edit @view)
   proof all_stay_right(@groups, reached, @view)  // Its loads have moved the view on.
   match take found {
     :group(known) => {
-      is_remembered = @remember(known, block_size, load, now, visit)
+      is_remembered = @remember(poll, known, load, visit)
 
       // These keep the proof short, since each user's closures have it searched for again.
       proof {
@@ -392,18 +386,16 @@ fn Monitor.learn_anew<E>(
 // Gives a reading of a slot's known group, or returns false if the server got in the way.
 inline fn Monitor.deliver<E>(
   edit self,
+  poll: Poll,
   slot: Size,
   is_final: Bool,
-  load: fn(Int) -> u64 fails E,
-  now: MonotonicTime,
-  visit: fn(Event) fails E,
+  load: Load<E>,
+  visit: Visit<E>,
 ) -> Bool fails E {
   proved require @groups.get(slot) is some(some(_))
   proved require if is_final and @view.is_sound() and @groups.get(slot) is some(some(known)) {
     not @view.now().has(known.id) or @view.now().is_kept(slot)
   }
-
-  claim @view.follows(old @view) and @groups.size == old @groups.size
 
   edit known = @groups[slot] else panic("the slot's group was just found or remembered")
   id = known.id
@@ -417,11 +409,14 @@ inline fn Monitor.deliver<E>(
 
   proof if is_final and @view.is_sound() { reader.kept_values_are_last(id, words, start, @view) }
   latest = Latest { words, is_final, start, end: @view }
-  earlier = Earlier { words: known.words, elapsed: known.stage.read_at().map(then => now - then) }
-  visit(:reading(Reading(id, known.description, latest, earlier, is_keeping: @ledger is not none)))
+  earlier = Earlier {
+    words: known.words,
+    elapsed: known.stage.read_at().map(then => poll.stamp.time - then),
+  }
+
+  visit(:reading(Reading(id, known.description, latest, earlier, poll.is_keeping)))
   known.words.copy_from(words)
-  stamp = Stamp { poll_number: @poll_number, time: now }
-  known.stage = if is_final { :final(stamp) } else { :live(stamp) }
+  known.stage = if is_final { :final(poll.stamp) } else { :live(poll.stamp) }
   prove if @view.is_sound() { known.is_right(@view) }
   true
 }
@@ -434,7 +429,7 @@ fn discover<E>(
   paid: Size,
   block_size: Size,
   edit allowance: Int,
-  load: fn(Int) -> u64 fails E,
+  load: Load<E>,
   edit view: ProofOnly<View>,
 ) -> Discovery fails E {
   proved require layout.is_occupied(id.generation) and layout.slot_at(id.slot + 1) <= block_size
@@ -463,15 +458,13 @@ fn discover<E>(
 // Returns false if the group can't be read yet, since its name's last owner has to end first.
 fn Monitor.remember<E>(
   edit self,
+  poll: Poll,
   take known: Known,
-  block_size: Size,
-  load: fn(Int) -> u64 fails E,
-  now: MonotonicTime,
-  visit: fn(Event) fails E,
+  load: Load<E>,
+  visit: Visit<E>,
 ) -> Bool fails E {
   proved require known.id.slot < @groups.size
   proved require if @view.is_sound() { known.is_right(@view) }
-  claim @view.follows(old @view) and @groups.size == old @groups.size
   claim if @view.is_sound() { are_right(@groups, @view) }
   claim are_names_of(@slots_by_name, @groups)
   claim if succeeds and result { identical(@groups.get(known.id.slot), some(some(known))) }
@@ -479,7 +472,7 @@ fn Monitor.remember<E>(
   // A live group that was seen with this name earlier has been retired, unless this one is kept or
   // the block is damaged. Nothing then says which of the two is right, so both are read.
   if @slots_by_name.get(known.description.name) is some(slot) {
-    if @check_on(slot, block_size, load, now, visit) is :waiting { return false }
+    if @check_on(poll, slot, load, visit) is :waiting { return false }
   }
 
   // Any group that's still known here was a false one, with the same id.
@@ -495,9 +488,9 @@ fn Monitor.remember<E>(
 
 // Tells the caller that a slot's group has ended, if it has been read, and frees its name. Doing so
 // again does nothing.
-fn Monitor.report_retired<E>(edit self, slot: Size, visit: fn(Event) fails E) fails E {
+fn Monitor.report_retired<E>(edit self, slot: Size, visit: Visit<E>) fails E {
   proved require slot < @groups.size
-  claim identical(@view, old @view) and @groups.size == old @groups.size
+  claim identical(@view, old @view)
 
   edit known = @groups[slot] else return
   if known.stage.read_at() is not none { visit(:retired(known.id, known.description.name)) }
@@ -507,9 +500,9 @@ fn Monitor.report_retired<E>(edit self, slot: Size, visit: fn(Event) fails E) fa
   }
 }
 
-fn Monitor.forget<E>(edit self, slot: Size, visit: fn(Event) fails E) fails E {
+fn Monitor.forget<E>(edit self, slot: Size, visit: Visit<E>) fails E {
   proved require slot < @groups.size
-  claim identical(@view, old @view) and @groups.size == old @groups.size
+  claim identical(@view, old @view)
   claim if succeeds { @groups.get(slot) is some(none) }
 
   @report_retired(slot, visit)
