@@ -1,5 +1,7 @@
 // The monitor's side, which follows a block's groups from one poll to the next. It never writes to
 // the block, and the server never waits for it.
+//
+// This file has a poll's steps, and known.stet has what's remembered of each group between polls.
 part known
 
 import ./description { Description }
@@ -51,25 +53,6 @@ pub type Monitor {
   claim every method { @view.follows(old @view) }
   claim every method except [poll, poll_live] { @groups.size == old @groups.size }
 
-spec fn are_right(groups: [Known?], view: View) -> Bool {
-  every group in groups {
-    if group is some(known) { known.is_right(view) }
-  }
-}
-
-spec fn are_names_of(slots_by_name: Map<Text, Size>, groups: [Known?]) -> Bool {
-  opaque
-
-  every name, slot in slots_by_name {
-    groups.get(slot) is some(some(known)) and known.description.name == name
-  }
-}
-
-proof fn all_stay_right(groups: [Known?], earlier: View, later: View) {
-  require later.follows(earlier), not earlier.is_sound() or are_right(groups, earlier)
-  claim if later.is_sound() { are_right(groups, later) }
-}
-
 // What stays the same throughout one poll.
 type Poll {
   stamp: Stamp,
@@ -81,6 +64,18 @@ type Poll {
 }
   claim layout.slot_at(@slot_count) <= @block_size
   claim if @counted.is_sound() { @counted.has_counted(@run, @slot_count) }
+
+// Whether a poll has begun, and the monitor has a place for each slot that it counted.
+spec fn Monitor.is_in(self, poll: Poll) -> Bool {
+  @view.follows(poll.counted) and @groups.size >= poll.slot_count
+}
+
+// How a step with one slot came out.
+type Outcome =
+  | done         // All that was due has been delivered, which may be nothing.
+  | interrupted  // The server changed the slot while it was being read.
+  | postponed    // It has to wait for the next poll, so there's no point in another attempt.
+  | damaged
 
 // The caller's two closures. They can't be kept in a Poll, so each step is passed those it needs.
 type Load<E> = fn(Int) -> u64 fails E
@@ -115,39 +110,28 @@ pub fn Monitor.poll_live<E>(
 ) fails Unreadable | E {
   poll = @begin_poll(block_size, load, now)
   @follow_run(poll, visit)
-  @forget_retired(poll, load, visit)
+  @review_known_groups(poll, load, visit)
   @groups.grow_to(poll.slot_count, none)
 
   // Kept groups come first, since a live one may have the same name.
   if poll.is_keeping {
     for slot in 0..poll.slot_count {
-      invariant @view.follows(poll.counted) and @groups.size >= poll.slot_count
+      invariant @is_in(poll)
 
-      proof time_only_moves_on(poll.counted, @view, slot)
-      @account_for(poll, slot, load, visit)
+      @read_if_kept(poll, slot, load, visit)
     }
 
     @report_missed(visit)
   }
 
   for slot in 0..poll.slot_count {
-    invariant @view.follows(poll.counted) and @groups.size >= poll.slot_count
+    invariant @is_in(poll)
 
-    var is_done = false
-    for _ in 0..@attempts {
-      invariant @view.follows(poll.counted) and @groups.size >= poll.slot_count
-
-      proof time_only_moves_on(poll.counted, @view, slot)
-      is_done = @try_slot(poll, slot, load, visit)
-
-      // Nothing of this run can be read once it's over. The next poll starts on the new one.
-      if is_done or reader.read_run(load, edit @view) != poll.run { break }
-    }
-
-    if not is_done { visit(:retry(slot)) }
+    @read_if_live(poll, slot, load, visit)
   }
 }
 
+// Reads the block's header, and refills the allowance.
 fn Monitor.begin_poll<E>(edit self, block_size: Size, load: Load<E>, now: MonotonicTime) -> Poll
     fails Unreadable | E {
   claim if succeeds {
@@ -155,6 +139,7 @@ fn Monitor.begin_poll<E>(edit self, block_size: Size, load: Load<E>, now: Monoto
   }
 
   Header { run, slot_count, is_keeping } = reader.read_header(block_size, load, edit @view)
+  @allowance = 2 * block_size
   @poll_number = @poll_number +% 1
   stamp = Stamp { poll_number: @poll_number, time: now }
   Poll { stamp, block_size, run, slot_count, is_keeping, counted: @view }
@@ -173,97 +158,43 @@ fn Monitor.follow_run<E>(edit self, poll: Poll, visit: Visit<E>) fails E {
   if poll.is_keeping and @ledger is none { @ledger = Ledger(poll.run) }
 }
 
-// Forgets the groups that have gone, and takes the others' records out of a new allowance.
-fn Monitor.forget_retired<E>(edit self, poll: Poll, load: Load<E>, visit: Visit<E>) fails E {
-  @allowance = 2 * poll.block_size
+fn Monitor.report_missed<E>(edit self, visit: Visit<E>) fails E {
+  if edit @ledger is some(ledger) and ledger.missed > 0 {
+    visit(:missed(ledger.missed))
+    ledger.clear_missed()
+  }
+}
+
+// Ends each group from an earlier poll that has been retired. Those that stay known are the first
+// to be paid for out of the allowance.
+fn Monitor.review_known_groups<E>(edit self, poll: Poll, load: Load<E>, visit: Visit<E>) fails E {
   for slot in 0..@groups.size {
     Known { id, record, stage, .. } = @groups[slot] else continue
 
     // A damaged count of slots mustn't bring a final reading back.
-    is_there = id.run == poll.run
-      and (slot < poll.slot_count or (stage.has_had_final() and poll.is_keeping))
-      and record.size <= @allowance
-      and @check_on(poll, slot, load, visit) is not :gone
-    if is_there { @allowance -= record.size } else { @forget(slot, visit) }
-  }
-}
-
-type Standing =
-  | there  // It's live or kept.
-  // It's kept, but this poll has read it already, so its final reading is the next one's.
-  | waiting
-  | gone
-
-// Gives a slot's known group its final reading if that's due, and forgets it if it has gone.
-inline fn Monitor.check_on<E>(
-  edit self,
-  poll: Poll,
-  slot: Size,
-  load: Load<E>,
-  visit: Visit<E>,
-) -> Standing fails E {
-  proved require slot < @groups.size
-
-  is_in_block = layout.slot_at(slot + 1) <= poll.block_size
-  is_waiting = is_in_block and poll.is_keeping and @finish_if_kept(poll, slot, load, visit)
-  if is_waiting { return :waiting }
-
-  is_there = is_in_block
-    and @groups[slot] is some(Known { id, .. })
-    and reader.is_still_there(id, load, edit @view)
-  if is_there { return :there }
-  @forget(slot, visit)
-  :gone
-}
-
-// Gives a slot's known group its final reading and reports its retirement, if it's kept and that
-// hasn't been done. Returns whether that has to wait for the next poll.
-fn Monitor.finish_if_kept<E>(
-  edit self,
-  poll: Poll,
-  slot: Size,
-  load: Load<E>,
-  visit: Visit<E>,
-) -> Bool fails E {
-  proved require slot < @groups.size and layout.slot_at(slot + 1) <= poll.block_size
-  claim before reader.will_load(at) { 0 <= at <= poll.block_size - 8 and at % 8 == 0 }
-
-  Known { id, record, stage, .. } = @groups[slot] else return false
-  state = reader.read_state(slot, load, edit @view)
-  if not layout.is_kept(state) or layout.generation_in(state) != id.generation {
-    // No group is live again after its final reading, so whatever is here now is another.
-    if stage.has_had_final() { @forget(slot, visit) }
-    return false
-  }
-
-  if not stage.has_had_final() {
-    if stage is :live(last) and last.poll_number == poll.stamp.poll_number { return true }
-
-    // A kept group never changes, so the reading only fails if it has been dropped or is damaged.
-    if not record.fits_in(poll.block_size)
-        or not @deliver(poll, slot, is_final: true, load, visit) {
-      return false
+    is_counted = slot < poll.slot_count or (stage.has_had_final() and poll.is_keeping)
+    if id.run == poll.run and is_counted and record.size <= @allowance {
+      _ = @end_if_retired(poll, slot, load, visit)
+      if @groups[slot] is not none { @allowance -= record.size }
+    } else {
+      @forget(slot, visit)
     }
-
-    if edit @ledger is some(ledger) { ledger.note(slot, state, is_final: true) }
   }
-
-  @report_retired(slot, visit)
-  false
 }
 
 // Gives a slot's kept group its final reading, if that's due, and brings the ledger up to date.
-fn Monitor.account_for<E>(edit self, poll: Poll, slot: Size, load: Load<E>, visit: Visit<E>)
+fn Monitor.read_if_kept<E>(edit self, poll: Poll, slot: Size, load: Load<E>, visit: Visit<E>)
     fails E {
-  proved require if @view.is_sound() { @view.has_counted(poll.run, slot + 1) }
-  proved require slot < @groups.size and layout.slot_at(slot + 1) <= poll.block_size
-  claim before reader.will_load(at) { 0 <= at <= poll.block_size - 8 and at % 8 == 0 }
+  proved require @is_in(poll) and slot < poll.slot_count
 
-  var state = reader.read_state(slot, load, edit @view)
+  var state = @load_state(poll, slot, load)
   if layout.is_kept(state) {
-    id = GroupId { run: poll.run, slot, generation: layout.generation_in(state) }
-    proof time_only_moves_on(old @view, @view, slot)
-    if @learn(poll, id, load, visit) is :known { _ = @check_on(poll, slot, load, visit) }
+    match @learn(poll, poll.id_in(slot, state), load, visit) {
+      :done => _ = @end_if_retired(poll, slot, load, visit)
+      :interrupted => {}  // A kept group never changes, so it's gone.
+      :postponed => visit(:retry(slot))
+      :damaged => visit(:damaged(slot))
+    }
 
     // The group may have been dropped before it could be read.
     state = reader.read_state(slot, load, edit @view)
@@ -274,124 +205,125 @@ fn Monitor.account_for<E>(edit self, poll: Poll, slot: Size, load: Load<E>, visi
   }
 }
 
-fn Monitor.report_missed<E>(edit self, visit: Visit<E>) fails E {
-  if edit @ledger is some(ledger) and ledger.missed > 0 {
-    visit(:missed(ledger.missed))
-    ledger.clear_missed()
+// Gives a slot's live group a reading, or else tells the caller why it couldn't.
+inline fn Monitor.read_if_live<E>(edit self, poll: Poll, slot: Size, load: Load<E>, visit: Visit<E>)
+    fails E {
+  proved require @is_in(poll) and slot < poll.slot_count
+
+  var outcome = Outcome.interrupted
+  for _ in 0..@attempts {
+    invariant @view.follows(old @view) and @groups.size == old @groups.size
+
+    outcome = @attempt_live_reading(poll, slot, load, visit)
+
+    // Nothing of this run can be read once it's over. The next poll starts on the new one.
+    if outcome is not :interrupted or reader.read_run(load, edit @view) != poll.run { break }
+  }
+
+  match outcome {
+    :done => {}
+    :interrupted | :postponed => visit(:retry(slot))
+    :damaged => visit(:damaged(slot))
   }
 }
 
-// Returns false if the server changed the slot while it was being read, so it's worth trying again.
-inline fn Monitor.try_slot<E>(
+inline fn Monitor.attempt_live_reading<E>(
   edit self,
   poll: Poll,
   slot: Size,
   load: Load<E>,
   visit: Visit<E>,
-) -> Bool fails E {
-  proved require if @view.is_sound() { @view.has_counted(poll.run, slot + 1) }
-  proved require slot < @groups.size and layout.slot_at(slot + 1) <= poll.block_size
-  claim before reader.will_load(at) { 0 <= at <= poll.block_size - 8 and at % 8 == 0 }
+) -> Outcome fails E {
+  proved require @is_in(poll) and slot < poll.slot_count
 
-  state = reader.read_state(slot, load, edit @view)
+  state = @load_state(poll, slot, load)
 
   // If the group has only just been retired, the next poll reads it.
-  if layout.is_kept(state) and poll.is_keeping { return true }
+  if layout.is_kept(state) and poll.is_keeping { return :done }
 
-  id = GroupId { run: poll.run, slot, generation: layout.generation_in(state) }
-  spec reached = @view
-  prove if reached.is_sound() { reached.has_reached(id) } by {
-    time_only_moves_on(old @view, reached, slot)
+  if not layout.is_occupied(state) {
+    @forget(slot, visit)
+    return :done
   }
 
-  match @learn(poll, id, load, visit) {
-    :known => @deliver(poll, slot, is_final: false, load, visit)
-    :changed => false
-    :vacant | :reported => true
-  }
+  learned = @learn(poll, poll.id_in(slot, state), load, visit)
+  if learned is not :done { return learned }
+  @give_reading(poll, slot, is_final: false, load, visit)
 }
 
-inline fn Monitor.knows(self, id: GroupId, block_size: Size) -> Bool {
-  @groups[id.slot] is some(known) and known.id == id and known.record.fits_in(block_size)
+inline fn Monitor.load_state<E>(edit self, poll: Poll, slot: Size, load: Load<E>) -> u64 fails E {
+  proved require @is_in(poll) and slot < poll.slot_count
+  claim if succeeds and @view.is_sound() { @view.has_reached(poll.id_in(slot, result)) }
+
+  state = reader.read_state(slot, load, edit @view)
+  proof time_only_moves_on(poll.counted, @view, slot)
+  state
 }
 
-type Learned =
-  | known
-  | vacant
-  | changed   // The server got in the way.
-  | reported  // The caller has been told why the slot can't be read.
-
-// Reads the place and description of a group, unless it's known, in place of its slot's last one.
-fn Monitor.learn<E>(edit self, poll: Poll, id: GroupId, load: Load<E>, visit: Visit<E>) -> Learned
-    fails E {
-  proved require id.slot < @groups.size
-  proved require if @view.is_sound() { @view.has_reached(id) }
-  proved require layout.slot_at(id.slot + 1) <= poll.block_size
-  claim before reader.will_load(at) { 0 <= at <= poll.block_size - 8 and at % 8 == 0 }
-  claim if succeeds and result is :known { @knows(id, poll.block_size) }
-
-  is_occupied = layout.is_occupied(id.generation)
-  if is_occupied and @knows(id, poll.block_size) and @groups[id.slot] is some(known) {
-    if reader.has_record(id.slot, known.record, known.encoded, load, edit @view) { return :known }
-
-    // It may be the record that's damaged, so the known group stays until another has been found.
-    return @learn_anew(poll, id, paid: known.record.size, load, visit)
-  }
-
-  @forget(id.slot, visit)
-  if not is_occupied { return :vacant }
-  @learn_anew(poll, id, paid: 0, load, visit)
+inline fn Poll.id_in(self, slot: Size, state: u64) -> GroupId {
+  GroupId { run: @run, slot, generation: layout.generation_in(state) }
 }
 
-// `paid` is how much of this poll's allowance the slot has had already.
-fn Monitor.learn_anew<E>(
+// Ends a slot's known group if it's kept, and forgets it if it has left the block. That's only
+// postponed if it's kept and this poll has read it already, since no poll reads a group twice.
+inline fn Monitor.end_if_retired<E>(
   edit self,
   poll: Poll,
-  id: GroupId,
-  paid: Size,
+  slot: Size,
   load: Load<E>,
   visit: Visit<E>,
-) -> Learned fails E {
-  proved require id.slot < @groups.size
-  proved require if @view.is_sound() { @view.has_reached(id) }
-  proved require layout.is_occupied(id.generation)
-    and layout.slot_at(id.slot + 1) <= poll.block_size
-  claim before reader.will_load(at) { 0 <= at <= poll.block_size - 8 and at % 8 == 0 }
-  claim if succeeds and result is :known { @knows(id, poll.block_size) }
+) -> Outcome fails E {
+  proved require slot < @groups.size
 
-  spec reached = @view
-  found = discover(id, paid, poll.block_size, edit @allowance, load, edit @view)
-  proof all_stay_right(@groups, reached, @view)  // Its loads have moved the view on.
-  match take found {
-    :group(known) => {
-      is_remembered = @remember(poll, known, load, visit)
-
-      // These keep the proof short, since each user's closures have it searched for again.
-      proof {
-        prove if @view.is_sound() { are_right(@groups, @view) }
-        prove are_names_of(@slots_by_name, @groups)
-      }
-
-      if is_remembered { return :known }
-      visit(:retry(id.slot))
+  Known { id, stage, .. } = @groups[slot] else return :done
+  var is_gone = layout.slot_at(slot + 1) > poll.block_size
+  if poll.is_keeping and not is_gone {
+    state = reader.read_state(slot, load, edit @view)
+    if layout.is_kept(state) and layout.generation_in(state) == id.generation {
+      if stage.was_read_live_in(poll) { return :postponed }
+      @end_kept_group(poll, slot, state, load, visit)
+    } else {
+      // No group is live again after its final reading, so whatever is here now is another.
+      is_gone = stage.has_had_final()
     }
-    :changed => return :changed
-    :too_large => visit(:retry(id.slot))  // Another attempt would have no more allowance.
-    :damaged => visit(:damaged(id.slot))
   }
 
-  :reported
+  if is_gone or not reader.is_still_there(id, load, edit @view) { @forget(slot, visit) }
+  :done
 }
 
-// Gives a reading of a slot's known group, or returns false if the server got in the way.
-inline fn Monitor.deliver<E>(
+// Gives a known group its final reading and then reports its retirement, as far as those are due.
+fn Monitor.end_kept_group<E>(
+  edit self,
+  poll: Poll,
+  slot: Size,
+  state: u64,
+  load: Load<E>,
+  visit: Visit<E>,
+) fails E {
+  proved require @groups.get(slot) is some(some(known))
+    and (not @view.is_sound() or not @view.now().has(known.id) or @view.now().is_kept(slot))
+
+  Known { record, stage, .. } = @groups[slot] else return
+  if not stage.has_had_final() {
+    // A kept group never changes, so the reading only fails if it has been dropped or is damaged.
+    if not record.fits_in(poll.block_size) { return }
+    if @give_reading(poll, slot, is_final: true, load, visit) is not :done { return }
+    if edit @ledger is some(ledger) { ledger.note(slot, state, is_final: true) }
+  }
+
+  @report_retired(slot, visit)
+}
+
+// Gives the caller a reading of a slot's known group, unless that's interrupted.
+inline fn Monitor.give_reading<E>(
   edit self,
   poll: Poll,
   slot: Size,
   is_final: Bool,
   load: Load<E>,
   visit: Visit<E>,
-) -> Bool fails E {
+) -> Outcome fails E {
   proved require @groups.get(slot) is some(some(_))
   proved require if is_final and @view.is_sound() and @groups.get(slot) is some(some(known)) {
     not @view.now().has(known.id) or @view.now().is_kept(slot)
@@ -404,107 +336,16 @@ inline fn Monitor.deliver<E>(
   prove not @view.is_sound() or known.is_right(@view)
   start = @view
   if not reader.read_values(id, known.record, known.encoded, edit words, load, edit @view) {
-    return false
+    return :interrupted
   }
 
   proof if is_final and @view.is_sound() { reader.kept_values_are_last(id, words, start, @view) }
+  elapsed = known.stage.read_at().map(then => poll.stamp.time - then)
   latest = Latest { words, is_final, start, end: @view }
-  earlier = Earlier {
-    words: known.words,
-    elapsed: known.stage.read_at().map(then => poll.stamp.time - then),
-  }
-
+  earlier = Earlier { words: known.words, elapsed }
   visit(:reading(Reading(id, known.description, latest, earlier, poll.is_keeping)))
   known.words.copy_from(words)
   known.stage = if is_final { :final(poll.stamp) } else { :live(poll.stamp) }
   prove if @view.is_sound() { known.is_right(@view) }
-  true
-}
-
-type Discovery = group(Known) | changed | too_large | damaged
-
-// Reads a group's place and description, and takes what isn't paid for out of the allowance.
-fn discover<E>(
-  id: GroupId,
-  paid: Size,
-  block_size: Size,
-  edit allowance: Int,
-  load: Load<E>,
-  edit view: ProofOnly<View>,
-) -> Discovery fails E {
-  proved require layout.is_occupied(id.generation) and layout.slot_at(id.slot + 1) <= block_size
-  proved require if view.is_sound() { view.has_reached(id) }
-  claim before reader.will_load(at) { 0 <= at <= block_size - 8 and at % 8 == 0 }
-  claim view.follows(old view)
-  claim if succeeds and result is :group(known) {
-    known.id == id
-      and known.record.fits_in(block_size)
-      and (not view.is_sound() or known.is_right(view))
-  }
-
-  var found: Known? = none
-  if reader.find_record(id, block_size, load, edit view) is some(record) {
-    cost = max(record.size - paid, 0)
-    if cost > allowance { return :too_large }
-    allowance -= cost
-    found = describe(id, record, load, edit view)
-  }
-
-  if not reader.is_still_there(id, load, edit view) { return :changed }
-  known = found else return :damaged
-  :group(known)
-}
-
-// Returns false if the group can't be read yet, since its name's last owner has to end first.
-fn Monitor.remember<E>(
-  edit self,
-  poll: Poll,
-  take known: Known,
-  load: Load<E>,
-  visit: Visit<E>,
-) -> Bool fails E {
-  proved require known.id.slot < @groups.size
-  proved require if @view.is_sound() { known.is_right(@view) }
-  claim if @view.is_sound() { are_right(@groups, @view) }
-  claim are_names_of(@slots_by_name, @groups)
-  claim if succeeds and result { identical(@groups.get(known.id.slot), some(some(known))) }
-
-  // A live group that was seen with this name earlier has been retired, unless this one is kept or
-  // the block is damaged. Nothing then says which of the two is right, so both are read.
-  if @slots_by_name.get(known.description.name) is some(slot) {
-    if @check_on(poll, slot, load, visit) is :waiting { return false }
-  }
-
-  // Any group that's still known here was a false one, with the same id.
-  @forget(known.id.slot, visit)
-  if not @slots_by_name.has(known.description.name) {
-    @slots_by_name[known.description.name] = known.id.slot
-  }
-
-  prove if @view.is_sound() { known.is_right(@view) and are_right(@groups, @view) }
-  @groups[known.id.slot] = known
-  true
-}
-
-// Tells the caller that a slot's group has ended, if it has been read, and frees its name. Doing so
-// again does nothing.
-fn Monitor.report_retired<E>(edit self, slot: Size, visit: Visit<E>) fails E {
-  proved require slot < @groups.size
-  claim identical(@view, old @view)
-
-  edit known = @groups[slot] else return
-  if known.stage.read_at() is not none { visit(:retired(known.id, known.description.name)) }
-  known.stage = :ended
-  if @slots_by_name.get(known.description.name) == slot {
-    @slots_by_name.swap_remove(known.description.name)
-  }
-}
-
-fn Monitor.forget<E>(edit self, slot: Size, visit: Visit<E>) fails E {
-  proved require slot < @groups.size
-  claim identical(@view, old @view)
-  claim if succeeds { @groups.get(slot) is some(none) }
-
-  @report_retired(slot, visit)
-  @groups[slot] = none
+  :done
 }
