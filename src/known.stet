@@ -54,6 +54,7 @@ inline fn Monitor.knows(self, id: GroupId, block_size: Size) -> Bool {
 fn Monitor.learn<E>(edit self, poll: Poll, id: GroupId, load: Load<E>, visit: Visit<E>) -> Outcome
     fails E {
   proved require @may_learn(poll, id)
+  claim before reader.will_load(at) { poll.has_word(at) }
   claim if succeeds and result is :done { @knows(id, poll.block_size) }
 
   if @knows(id, poll.block_size) and @groups[id.slot] is some(known) {
@@ -77,6 +78,7 @@ fn Monitor.learn_anew<E>(
   visit: Visit<E>,
 ) -> Outcome fails E {
   proved require @may_learn(poll, id)
+  claim before reader.will_load(at) { poll.has_word(at) }
   claim if succeeds and result is :done { @knows(id, poll.block_size) }
 
   var found: Known? = none
@@ -89,7 +91,16 @@ fn Monitor.learn_anew<E>(
 
   if not reader.is_still_there(id, load, edit @view) { return :interrupted }
   known = found else return :damaged
-  @remember(poll, known, load, visit)
+  proof all_stay_right(@groups, old @view, @view)  // Those loads have moved the view on.
+  outcome = @remember(poll, known, load, visit)
+
+  // These keep the proof short, since each user's closures have it searched for again.
+  proof {
+    prove if @view.is_sound() { are_right(@groups, @view) }
+    prove are_names_of(@slots_by_name, @groups)
+  }
+
+  outcome
 }
 
 fn describe<E>(id: GroupId, record: Record, load: Load<E>, edit view: ProofOnly<View>) -> Known?
@@ -125,6 +136,8 @@ fn Monitor.remember<E>(
 ) -> Outcome fails E {
   proved require known.id.slot < @groups.size
   proved require if @view.is_sound() { known.is_right(@view) }
+  claim if @view.is_sound() { are_right(@groups, @view) }
+  claim are_names_of(@slots_by_name, @groups)
   claim if succeeds and result is :done { identical(@groups.get(known.id.slot), some(some(known))) }
 
   // A live group that was seen with this name earlier has been retired, unless this one is kept or

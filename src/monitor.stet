@@ -65,6 +65,8 @@ type Poll {
   claim layout.slot_at(@slot_count) <= @block_size
   claim if @counted.is_sound() { @counted.has_counted(@run, @slot_count) }
 
+spec fn Poll.has_word(self, at: Int) -> Bool { 0 <= at <= @block_size - 8 and at % 8 == 0 }
+
 // Whether a poll has begun, and the monitor has a place for each slot that it counted.
 spec fn Monitor.is_in(self, poll: Poll) -> Bool {
   @view.follows(poll.counted) and @groups.size >= poll.slot_count
@@ -303,6 +305,8 @@ fn Monitor.end_kept_group<E>(
 ) fails E {
   proved require @groups.get(slot) is some(some(known))
     and (not @view.is_sound() or not @view.now().has(known.id) or @view.now().is_kept(slot))
+  proved require layout.slot_at(slot + 1) <= poll.block_size
+  claim before reader.will_load(at) { poll.has_word(at) }
 
   Known { record, stage, .. } = @groups[slot] else return
   if not stage.has_had_final() {
