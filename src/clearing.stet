@@ -31,10 +31,11 @@ pub fn Publisher.clear(edit self, group: Group) fails Refusal {
   if not @is_live(group.owner) { fail :retired }
   if not group.is_clearable { fail :not_clearable }
 
-  job: ProofOnly<Job> = proof_only(@job_for(group.id.slot))
+  Owner { id, record, .. } = group.owner
+  job: ProofOnly<Job> = proof_only(@job_for(id.slot))
   proof if M.is_watched { start_job(job, @run, @slots, @space.end) }
-  field_count = layout.fields_in(@slots[group.id.slot].cell_count, is_clearable: true)
-  write_bases(edit @memory, group.owner.record, field_count, job)
+  field_count = layout.fields_in(@slots[id.slot].cell_count, is_clearable: true)
+  write_bases(edit @memory, record, field_count, job)
   proof if M.is_watched {
     end_job(job, @memory.now(), @run, @slots, @slots, @space.end)
   }

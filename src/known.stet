@@ -51,8 +51,13 @@ inline fn Monitor.knows(self, id: GroupId, block_size: Size) -> Bool {
 }
 
 // Makes a group its slot's known one, in place of the last, unless it's that already.
-fn Monitor.learn<E>(edit self, poll: Poll, id: GroupId, load: Load<E>, visit: Visit<E>) -> Outcome
-    fails E {
+inline fn Monitor.learn<E>(
+  edit self,
+  poll: Poll,
+  id: GroupId,
+  load: Load<E>,
+  visit: Visit<E>,
+) -> Outcome fails E {
   proved require @may_learn(poll, id)
   claim before reader.will_load(at) { poll.has_word(at) }
   claim if succeeds and result is :done { @knows(id, poll.block_size) }

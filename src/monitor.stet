@@ -283,7 +283,7 @@ inline fn Monitor.end_if_retired<E>(
     state = reader.read_state(slot, load, edit @view)
     if layout.is_kept(state) and layout.generation_in(state) == id.generation {
       if stage.was_read_live_in(poll) { return :postponed }
-      @end_kept_group(poll, slot, state, load, visit)
+      if stage is not :ended { @end_kept_group(poll, slot, state, load, visit) }
     } else {
       // No group is live again after its final reading, so whatever is here now is another.
       is_gone = stage.has_had_final()

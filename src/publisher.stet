@@ -211,6 +211,7 @@ pub fn Publisher.declare(edit self, name: Str, fields: [Field], is_clearable: Bo
   if @names.has(name) { fail :name_in_use(name) }
 
   var fields_by_name = Map<Text, (Kind, Size)>()
+  fields_by_name.reserve(fields.size)
   for index, field in fields {
     if fields_by_name.put(field.name, (field.kind, index)) is not none {
       fail :duplicate_field(field.name)
