@@ -141,6 +141,7 @@ fn Monitor.remember<E>(
 ) -> Outcome fails E {
   proved require known.id.slot < @groups.size
   proved require if @view.is_sound() { known.is_right(@view) }
+  claim before reader.will_load(at) { poll.has_word(at) }
   claim if @view.is_sound() { are_right(@groups, @view) }
   claim are_names_of(@slots_by_name, @groups)
   claim if succeeds and result is :done { identical(@groups.get(known.id.slot), some(some(known))) }
@@ -213,6 +214,8 @@ proof fn what_was_right_stays_right(known: Known, earlier: View, later: View) {
 }
 
 spec fn are_right(groups: [Known?], view: View) -> Bool {
+  opaque
+
   every group in groups {
     if group is some(known) { known.is_right(view) }
   }
@@ -227,6 +230,6 @@ spec fn are_names_of(slots_by_name: Map<Text, Size>, groups: [Known?]) -> Bool {
 }
 
 proof fn all_stay_right(groups: [Known?], earlier: View, later: View) {
-  require later.follows(earlier), not earlier.is_sound() or are_right(groups, earlier)
-  claim if later.is_sound() { are_right(groups, later) }
+  about are_right(groups, earlier), later.follows(earlier)
+  claim if are_right(groups, earlier) and later.follows(earlier) { are_right(groups, later) }
 }

@@ -50,6 +50,7 @@ pub type Monitor {
   claim every slot, group in @groups {
     if group is some(known) { known.id.slot == slot }
   }
+  // Its loads only move on through the block's history, and none of a poll's steps adds a slot.
   claim every method { @view.follows(old @view) }
   claim every method except [poll, poll_live] { @groups.size == old @groups.size }
 
@@ -65,6 +66,8 @@ type Poll {
   claim layout.slot_at(@slot_count) <= @block_size
   claim if @counted.is_sound() { @counted.has_counted(@run, @slot_count) }
 
+// proved.stet claims this of all of a poll's loads. A few steps claim it too, to keep that proof
+// short.
 spec fn Poll.has_word(self, at: Int) -> Bool { 0 <= at <= @block_size - 8 and at % 8 == 0 }
 
 // Whether a poll has begun, and the monitor has a place for each slot that it counted.
@@ -74,7 +77,7 @@ spec fn Monitor.is_in(self, poll: Poll) -> Bool {
 
 // How a step with one slot came out.
 type Outcome =
-  | done         // All that was due has been delivered, which may be nothing.
+  | done         // It did all that was due, which may be nothing.
   | interrupted  // The server changed the slot while it was being read.
   | postponed    // It has to wait for the next poll, so there's no point in another attempt.
   | damaged
@@ -253,6 +256,7 @@ inline fn Monitor.attempt_live_reading<E>(
   @give_reading(poll, slot, is_final: false, load, visit)
 }
 
+// Loads a slot's state, and shows the proofs that the group which it names has been reached.
 inline fn Monitor.load_state<E>(edit self, poll: Poll, slot: Size, load: Load<E>) -> u64 fails E {
   proved require @is_in(poll) and slot < poll.slot_count
   claim if succeeds and @view.is_sound() { @view.has_reached(poll.id_in(slot, result)) }
@@ -308,7 +312,7 @@ fn Monitor.end_kept_group<E>(
   proved require layout.slot_at(slot + 1) <= poll.block_size
   claim before reader.will_load(at) { poll.has_word(at) }
 
-  Known { record, stage, .. } = @groups[slot] else return
+  Known { record, stage, .. } = @groups[slot] else panic("the slot's group was just found")
   if not stage.has_had_final() {
     // A kept group never changes, so the reading only fails if it has been dropped or is damaged.
     if not record.fits_in(poll.block_size) { return }
