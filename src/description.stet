@@ -177,6 +177,7 @@ proof fn same_field(bytes: [u8], a: Field, b: Field) {
     field_bytes(b).is_prefix_of(bytes)
   claim a == b
 
+  // Both names start just after the kind's letter.
   same_text(bytes[1..], a.name, b.name)
 
   // Once the names are the same, the units start at the same place.

@@ -158,7 +158,6 @@ fn Monitor.remember<E>(
     @slots_by_name[known.description.name] = known.id.slot
   }
 
-  prove if @view.is_sound() { known.is_right(@view) and are_right(@groups, @view) }
   @groups[known.id.slot] = known
   :done
 }

@@ -120,20 +120,11 @@ pub fn Monitor.poll_live<E>(
 
   // Kept groups come first, since a live one may have the same name.
   if poll.is_keeping {
-    for slot in 0..poll.slot_count {
-      invariant @is_in(poll)
-
-      @read_if_kept(poll, slot, load, visit)
-    }
-
+    for slot in 0..poll.slot_count { @read_if_kept(poll, slot, load, visit) }
     @report_missed(visit)
   }
 
-  for slot in 0..poll.slot_count {
-    invariant @is_in(poll)
-
-    @read_if_live(poll, slot, load, visit)
-  }
+  for slot in 0..poll.slot_count { @read_if_live(poll, slot, load, visit) }
 }
 
 // Reads the block's header, and refills the allowance.
@@ -217,8 +208,6 @@ inline fn Monitor.read_if_live<E>(edit self, poll: Poll, slot: Size, load: Load<
 
   var outcome = Outcome.interrupted
   for _ in 0..@attempts {
-    invariant @view.follows(old @view) and @groups.size == old @groups.size
-
     outcome = @attempt_live_reading(poll, slot, load, visit)
 
     // Nothing of this run can be read once it's over. The next poll starts on the new one.

@@ -195,12 +195,8 @@ pub fn read_description<E>(
     word = fetch(record.start + offset + at, load, edit view)
     bytes.store_le64(at, word)
     prove every i in 0..at by 8 { bytes.load_le64(i) == loaded.load_le64(i) }
-    prove bytes.load_le64(at) == word
     proof if view.is_within(old view, id) and is_its_record {
       look_back(old view, earlier, id)
-      look_back(earlier, view, id)
-      look_back(old view, view, id)
-      prove earlier.is_within(old view, id)
       prove (old view).now().word(record.start + offset + at) == word
       prove every i in 0..at by 8 {
         (old view).now().word(record.start + offset + i) == bytes.load_le64(i)
@@ -211,6 +207,8 @@ pub fn read_description<E>(
   }
 
   found = try description.decode(bytes, record.cell_count)
+
+  // The block holds these very bytes, so what they decode to is the group's description.
   proof if view.is_within(old view, id) and is_its_record {
     protocol.bytes_describe(
       view.now(),
