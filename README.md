@@ -1,8 +1,13 @@
 # statblock
 
-Publishes a server's changing set of counters in one self-describing block of bytes, which a separate monitor can read without asking the server. The server never waits for a monitor, and if it hangs or dies, even halfway through an update, its last completed update can still be read.
+statblock lets you see a server's counters even when the server has stopped answering. The server keeps their names, kinds, units and values in one block of bytes, and a separate monitor reads that block without asking it. The server never waits for a monitor. If it hangs or dies, even halfway through an update, its last completed update can still be read.
 
-Add it with `stet add DIR local/statblock`.
+It's meant for a server whose counters come and go, such as a host with a few for each customer's site.
+
+## Publishing and reading counters
+The server declares a *group* of values for each site, and retires it when the site leaves. Each value is a *field*, which is a counter that only grows, a gauge that goes up and down, or a float gauge. The monitor polls the block, and gets a *reading* of each group, with its values and how much they've changed since the last one.
+
+Add the package to your program with `stet add DIR local/statblock`, where DIR is this folder. Then make this your src/main.stet, and run it with `stet run src/main.stet`.
 
 ```stet
 import local/statblock { Block, Field, Monitor, Publisher }
@@ -45,7 +50,9 @@ shop.example requests: 2 (up 1)
 shop.example sent: 612 (up 100)
 ```
 
-demo/main.stet goes further, with a simulated monitor that reads during updates, a reused slot and a server that hangs. Build it with `stet build demo/main.stet -o tmp/demo`, and run `tmp/demo`.
+Here one program plays both parts. For a monitor in another process, see Sharing the block, below. demo/main.stet goes further, with a simulated monitor that reads during updates, a reused slot and a server that hangs. Run it from this folder with `stet run demo/main.stet`.
+
+Each group has a numbered *slot* in the block's directory, which a later group may reuse. A *run* is the life of one publisher, so a server's restart begins a new one. A group's `id` tells it from every other that the block has held, even one with the same name.
 
 | Call | What it does |
 |-|-|
@@ -59,11 +66,50 @@ demo/main.stet goes further, with a simulated monitor that reads during updates,
 | `retire(group)` | Frees a group's name, and its slot and room unless it's kept. Its handles then fail with `:retired`. |
 | `monitor.poll(bytes, now, visit)` | Reads a block that isn't changing. |
 | `monitor.poll_live(size, load, now, visit)` | Reads a block that may be changing, a word at a time. |
-| `reading.value(i)`, `difference(i)`, `elapsed` | A field's value, and its change and the time since the group's last reading, which an earlier poll gave. `find(name)` gives `i`. |
-| `reading.since_cleared(i)` | The same as `value(i)`, but for the one exception under Clearing. |
-| `reading.is_final` | Whether the group has been retired, so that these are its last values. |
+| `reading.value(i)`, `difference(i)`, `elapsed` | Give a field's value, and its change and the time since the group's last reading, which an earlier poll gave. `find(name)` gives `i`. |
+| `reading.since_cleared(i)` | Gives the same as `value(i)`, but for the one exception under Clearing. |
+| `reading.is_final` | Says whether the group has been retired, so that these are its last values. |
 
-To size a block, allow 32 bytes for its header, and for each group 56 bytes, 19 for each field, and the bytes of its names and units. A group that can be cleared takes 57 bytes, and 35 for each field, in place of 56 and 19. Leave some to spare, for the last reason below.
+To size a block, allow 32 bytes for its header, and for each group 56 bytes, 19 for each field, and the bytes of its names and units. A group that can be cleared takes 57 bytes, and 35 for each field, in place of 56 and 19. Leave some to spare, for the last reason under Limits.
+
+## What's proved
+The first four hold however the server's writes and the monitor's reads overlap, and wherever the server stops. Kept groups, final readings and clearing are explained further down.
+- **A reading never has another group's values.** Its name, fields and values all belong to the group with its id, even if the slot is reused or the server restarts. A difference is from values that the same group had earlier.
+- **A reading's values are from one completed update.** You see all of an `apply_all` or a `clear`, or none of it. An update changes no other group, and a clearing changes no gauge.
+- **A live counter never moves** in the block.
+- **A final reading has its group's last values.**
+
+They rest on three assumptions.
+- Only one publisher at a time writes to the block, and nothing else does, so they say nothing of a damaged block. The monitor stays with that one block.
+- The memory keeps what's stored in it, and the monitor sees whole words in the order that they were stored. `Block` is proved to keep its words, but nothing checks your own `Memory` or `load`.
+- The block's run and update numbers never come within 2 of 2^64. From a fresh block, that would take about 2^63 restarts, or as many updates of one group.
+
+The following are proved without those assumptions.
+- **No block can crash a monitor.** Whatever the block holds, `poll_live` doesn't panic and only asks for aligned words inside it, and reading a field's value or difference doesn't panic either. Running out of memory isn't covered.
+- A publisher only uses aligned words inside its memory, and never gives two live or kept groups the same room.
+- A publisher stores nothing until it has seen its own run's number in the block, and its call is refused as `:replaced` if it finds another.
+- Apart from that, an update to one live group is only refused if a gauge would overflow, and a clearing only if the group wasn't declared as clearable. A retired group's handles are always refused, and so is an update that mixes groups.
+- Kept groups are dropped oldest first, and never by an update or a refused call. A retirement only drops one if there would be too many.
+- The arithmetic of a difference is exact, for a whole-number gauge anywhere in its range, and for a counter that gains less than 2^64 between readings, even if it wraps or is cleared. So is that of a cleared counter's value.
+- Updating or clearing a group in a `Block` doesn't allocate.
+
+`stet prove` in a program that uses the package proves some of these again, for that program's own `Memory` and closures. That takes up to about 20 seconds the first time, and asks nothing of you.
+
+## What's only tested
+The proofs say that a reading is right, and not that one arrives, or that a bill adds up. These four are compared with a simple model, in long random runs and for every way that a poll can overlap three or four steps of a small server, chosen from up to eight kinds.
+- **Every live group gets one reading or a retry from each poll,** and a retry only if the server is writing. So a stopped server can always be read.
+- **Differences add up to all that was counted.** Each is from the last reading that was delivered. If the publisher keeps retired groups, a first value has all that came before it, even what was cleared.
+- **If the publisher keeps retired groups, each gets one final reading or is counted once as missed.** A poll does that for those that retired before it began, before it reads any live group.
+- The retirement of each group that has been read is reported once, neither early nor late, and so is the end of a run that kept groups. An undamaged block is never called damaged.
+
+The rest have tests of their own.
+- **The example under Billing charges each request once,** however often the monitor restarts, if groups are kept and none is missed.
+- One wrong word past the header changes nothing that's reported of the other groups, short of the limits under Damage. It may spoil the count of misses.
+- A handle changes the field that you asked for, in the way that you asked, and `value(i)` and `difference(i)` read that field as its kind.
+- Another publisher's handle is refused, short of the case under Limits. If the two started at the same time, that rests on a 64-bit hash. A publisher that has been replaced finds another run's number, whatever the clock says.
+- An event that your `visit` fails to take isn't lost, and none that it took is repeated. A poll ends soon after the server stops writing.
+- Neither a monitor's memory nor what the billing saves grows as sites come and go. Two million sites pass through a publisher and a monitor in 1 MiB.
+- Freed room is reused, live groups have different names, and a publisher doesn't panic. Exactly when a declaration is refused, how many kept groups it drops, and when a gauge overflows are only tested too.
 
 ## Limits
 - **A block has one writer at a time.** The parts of a server take turns at one publisher, so threads need a lock around it, or a block each.
@@ -76,22 +122,21 @@ To size a block, allow 32 bytes for its header, and for each group 56 bytes, 19 
 Once a new publisher has started on a block, an earlier one's `declare`, `apply`, `apply_all`, `clear` and `retire` all fail with `:replaced`, before any other reason, and store nothing. Each of them begins by loading the block's run number, so there are limits:
 - **A call that was already under way may still finish,** and its stores can spoil the new run's sites. So can a call that begins while `Publisher.new` is still running. If you can, stop the old server first.
 - **Damage to the header may look like a replacement.** A publisher is refused for as long as the run number is wrong. Damage can also hide a replacement, if the two publishers have the same start time.
-- A publisher from before this feature doesn't check.
 
 ## Final readings
-By default, what a site counts after its last reading is lost when it retires, and a site that comes and goes between two polls is never reported. With `Publisher.new(memory, Clock.now(), keep: 10)`, the last ten retired groups stay in the block, and a poll can also give these events:
+By default, what a site counts after its last reading is lost when it retires, and a site that comes and goes between two polls is never reported. With `Publisher.new(memory, Clock.now(), keep: 10)`, the last ten retired groups are *kept* in the block, until later ones cause them to be *dropped*. A poll can then also give these events:
 
 | Event | When |
 |-|-|
-| `:reading(site)` with `site.is_final` | Once for each kept group, even one that the monitor never saw alive, and then `:retired`. It has differences if the monitor has read the group before. |
+| `:reading(site)` with `site.is_final` | This comes once for each kept group, even one that the monitor never saw alive, and is followed by `:retired`. It has differences if the monitor has read the group before. |
 | `:missed(count)` | That many more groups were dropped before their final reading. A new monitor counts from the start of the server's run. |
-| `:restarted` | Once, when a run that kept groups is over. Its kept groups are gone, and what that lost can't be counted. |
+| `:restarted` | This comes once, when a run that kept groups is over. Its kept groups are gone, and what that lost can't be counted. |
 
 One poll gives at most one reading of a group, so `elapsed` is only zero if you pass two polls the same time. If a group retires during a poll that has read it, its final reading waits for the next poll, and its name's next owner may get a `:retry` until then.
 
 Tell groups apart by `id`, since the final reading of one that was never seen alive can come after a reading of its name's next owner.
 
-Keep at least as many groups as may retire between two polls of your slowest monitor. A kept group takes just the room that it did while it was live, so size the block as above for the most live groups plus `keep`. In a smaller or a fragmented block, a declaration drops kept groups early, oldest first, until it fits, and monitors may miss them. A monitor from before this feature refuses a keeping block with `:bad_slot_count`.
+Keep at least as many groups as may retire between two polls of your slowest monitor. A kept group takes just the room that it did while it was live, so size the block as above for the most live groups plus `keep`. In a smaller or a fragmented block, a declaration drops kept groups early, oldest first, until it fits, and monitors may miss them.
 
 ## Billing
 In a run that keeps retired groups, a counter's first `value(i)` and its differences add up to all that it counted. But a new monitor is given every live and kept group afresh, final readings included, so you have to remember what you've billed. Copy this example, which is demo/billing.stet:
@@ -143,10 +188,8 @@ Clearing takes nothing off a rate or a bill:
 
 If the publisher keeps none, `value(i)` always shows a clearing, so a monitor never learns what was cleared before it first read the group.
 
-Update your monitors first. One from before this feature reports each clearable group as `:damaged`, and reads the others as usual.
-
 ## Damage
-A wrong word in a slot can make a monitor report anything of that slot, even a group that isn't there. Once the word has been overwritten, the slot's later groups are read under their own names, with no difference at first, and each kept one gets its final reading. The count of misses may stay wrong.
+The block has no checksum, so damage to a value, a name or the directory can go unnoticed. A wrong word in a slot can make a monitor report anything of that slot, even a group that isn't there. Once the word has been overwritten, the slot's later groups are read under their own names, with no difference at first, and each kept one gets its final reading. The count of misses may stay wrong.
 
 **A wrong letter in a name makes a site look new.** A record that's damaged into another which still decodes can't be told from a later group. So the site is reported as retired, and then read as new under the same id, with a final reading of its own if it's kept. Its whole total is billed under the wrong name, and again under its own once that's mended.
 
@@ -170,61 +213,7 @@ These are the best of several runs of bench/main.stet, on a `Block` with four va
 | Polling, for each site that's been seen before | 80 ns | 70 ns |
 | Retiring a site and declaring another | 0.9 µs | 3 µs |
 
-Keeping groups doesn't change the time for an update, or for retiring and declaring, however many are kept. It adds about 10 ns to a poll for each slot, and each poll compares every live or kept group's description with the block, so long names cost more. A declaration that's refused as full looks at every kept group.
+Keeping groups doesn't change the time for an update, or for retiring and declaring, however many are kept. It adds at most about 10 ns to a poll for each slot, and each poll compares every live or kept group's description with the block, so long names cost more. A declaration that's refused as full looks at every kept group.
 
-## What's proved
-The publisher is proved to make only the stores that src/protocol.stet allows. The monitor is proved against every history of such stores, with its loads at any times, so that covers restarts and a server that stops at any store. Together they give the spec's three rules.
-- **A value is never attributed to another group.** A reading has the name, fields, kinds and units that its id was declared with, and that group's values. An id never comes back, even if its slot is reused or the server restarts. A difference is from values that the same group had earlier.
-- **A group's values are from one completed update.** The block showed all of a reading's values at one moment during the read. At most one store of a `declare`, a `retire` or an update changes the live groups that the block shows, and none does if the call is refused. An update makes its changes in order, to the fields that its handles point at, and every other live group stays as it was.
-- **A live counter never moves.** A live or kept group's record keeps its place, its size and its description.
-
-They also give the rule for final readings.
-- **A final reading has exactly its group's name and last values,** even if its slot or room is reused during the poll. A publisher that keeps groups retires one with the values that it had. From then on it's never live again and its values never change, and a reading is only marked as final if it has those values.
-
-And they give the rules for clearing. A counter's total never goes back: clearing saves it as the counter's hidden *base*.
-- **A group's counters are all cleared or none is, wherever the server stops.** One update saves all of their bases.
-- **Clearing changes no total, no gauge's level and no other group.** The group keeps its id, and its handles still work.
-- **`since_cleared(i)` is what a counter has gained since its base,** even if it wraps. So is `value(i)`, except in a monitor's first reading of a group whose publisher keeps retired groups.
-- **If the publisher keeps retired groups, clearing takes nothing off a bill.** A counter's first `value(i)` is its whole total, and a difference is between two totals, modulo 2^64.
-
-For `value(i)` and for bills, just the arithmetic is proved. It's only tested that a monitor knows which reading is its first and whether the publisher keeps retired groups, and that it takes each difference from the reading just before.
-
-The rules above rest on three assumptions.
-- The memory keeps what's stored in it, as `Block` is proved to, and a monitor sees whole words in the order that they were stored. Nothing checks that of your own `Memory` or `load`.
-- Only one publisher at a time writes to the block, and nothing else does. The monitor follows that one block, and not a new one that replaces it.
-- No run or sequence number comes within 2 of 2^64. From a fresh block, that would take about 2^63 updates of one group, or as many restarts.
-
-The following are proved without those assumptions.
-- Live and kept records overlap neither each other nor the directory, and a publisher only gives its `Memory` aligned offsets inside it. That holds for any calls with any handles, even if the memory returns wrong words.
-- A call stores nothing until it has loaded its own publisher's run number from the block, and it's refused as `:replaced` just when it finds another. The next two rules are about calls that find their own.
-- A group is live from when it's declared until it's retired, and never after. An update to one live group can only be refused for a gauge's overflow. One that has a retired group's handle, or mixes groups, is always refused.
-- A live group that was declared as clearable can always be cleared. Any other live group is refused with `:not_clearable`, and a retired one with `:retired`, and nothing changes then.
-- A retirement drops a kept group only if there would be one too many. It's always the oldest that are dropped, and an update or a refused call drops none.
-- A monitor remembers at most one name for each slot.
-- Whatever words a block gives, `poll_live` doesn't panic, and only asks for aligned words inside the block. Nor does asking a reading for its fields' values and differences panic. (Running out of memory isn't covered.)
-- The subtraction behind a difference is exact, for a gauge anywhere in its range, and for a counter that gains less than 2^64 between readings, even if it wraps.
-- Updating a `Block`, or clearing a group in one, doesn't allocate.
-
-`stet prove` in a program that uses the package proves some of these again, for that program's own `Memory` and closures. That takes about 20 seconds the first time, and asks nothing of you.
-
-## What's only tested
-The proofs say that a reading is right, and not that one arrives. The first six of these are compared with a model, for every way that a poll can overlap any four of eight kinds of step on a small block (five kinds on a keeping one, and any three of five for a clearable group), some of which may be over before it begins, and in long random runs.
-- Each poll gives a reading or a retry for every live group, at most one reading of any group, and a retry only if the server is writing. So every live group can be read, whichever store the server stops at.
-- Each retirement is reported once, neither early nor late, and a publisher's block is never called damaged.
-- A difference and its `elapsed` are from the group's very last reading that was delivered.
-- Each retired group of a keeping run gets exactly one final reading, or is counted once as missed. The arithmetic of that count is proved, but that a poll feeds it every slot's true state is only tested.
-- A poll accounts for each group that was retired before it began, before it reads any live one.
-- A monitor is told of the end of a keeping run once, before any reading of the next.
-- Over a whole run with clearings, each reading shows what was added since the latest, and its differences and a keeping run's first values leave out nothing. This is compared with the same model.
-- The example under Billing charges each request once in a keeping run with no misses, however often the monitor restarts, and what it saves doesn't grow as sites come and go.
-- An event that the caller fails to take isn't lost, and none that it took is repeated.
-- A monitor's memory doesn't grow as sites come and go. With or without keeping, 2,000,000 of them pass through a publisher and a monitor under a memory limit of 1 MiB.
-- A poll ends soon after the server stops writing, however many attempts it's allowed.
-- One wrong word past the header changes nothing that's reported of the groups that it's no part of, though it may spoil the count of misses. That includes a slot's later groups, short of the limit under Damage.
-- A handle points at the field that was asked for by name and kind, and never at a base, and its `add` or `set` describes that change. `value(i)` and `difference(i)` read that field's words as its kind.
-- A replaced publisher finds another run number than its own, whatever the clock says and however many have started since.
-- Another publisher's handle doesn't pass for a live one. If the two started at the same time, that rests on a 64-bit hash.
-- Exactly when a declaration is refused, how many kept groups it drops, when a gauge overflows, and that live groups have different names.
-- Freed room is merged and reused, and a publisher doesn't panic.
-
-Each update checks at run time that its publisher hasn't been replaced, and that its group is still live. There's no checksum, so damage to a value, a name or the directory can go unnoticed.
+## Older versions
+Update your monitors before your servers. A monitor that's too old to know of kept groups refuses a block that keeps them, with `:bad_slot_count`. One that's too old to know of clearing reports each clearable group as `:damaged`, and reads the others as usual. A publisher that's too old to know of `:replaced` goes on writing after another has started on its block.

@@ -1,7 +1,7 @@
 import random { Rng }
 import statblock { Block, Field, Group, Memory, Monitor, Publisher }
 import /tests/helpers { counter_n, declare, new_publisher }
-import /tests/offsets { state_at, with_flip }
+import /tests/offsets { description_at, record_start, state_at, with_flip }
 
 const requests = Field { name: "requests", kind: :counter }
 
@@ -80,6 +80,15 @@ test "a later site with the false one's name is billed in full, if its fields di
   _ = declare(edit stats, "a", 900, field: Field { ..counter_n, unit: "B" })
   operator.poll(stats.memory.bytes)
   expect operator.bills["a"] == 5 + 900
+}
+
+test "a wrong letter in a name has the whole total billed under it, and again once it's mended" {
+  var stats = new_publisher(keep: 1), operator = Operator {}
+  _ = declare(edit stats, "a", 5, field: requests)
+  var block = copy stats.memory.bytes
+  block[description_at(record_start(block, 0), cell_count: 1)] = 'c'
+  for bytes in [stats.memory.bytes, block, stats.memory.bytes] { operator.poll(bytes) }
+  expect operator.bills == Map.of_pairs([("a", 10), ("c", 5)])
 }
 
 test "a site that has no such counter is charged nothing, and no mark is saved" {
